@@ -1,6 +1,7 @@
 // Floors for tests, drawn as text. A # is a booth, and any other character is open floor.
 import ./floor { Floor }
 import ./grid { Grid, Square }
+import ./routes { Routes }
 
 pub fn at(x: Int, y: Int) -> Square { Square { x, y } }
 
@@ -21,11 +22,7 @@ pub fn marked(sketch: [Str], mark: u8) -> List<Square> {
   found
 }
 
-pub type Small = Int where 0 <= it < 7
-
-// A floor of seven squares by seven, for generated tests.
-pub fn floor_without(taken: [(Small, Small)]) -> Floor {
-  var squares = Grid.new(7, 7, true)
-  for (x, y) in taken { squares.set(at(x, y), false) }
-  Floor { squares }
+// The routes to the exits that are marked A and B.
+pub fn exits_of(sketch: [Str]) -> List<Routes> {
+  "AB".bytes.map(mark => Routes(floor_of(sketch), marked(sketch, mark)))
 }
