@@ -1,9 +1,12 @@
 // Floors for tests, drawn as text. A # is a booth, and any other character is open floor.
 import ./floor { Floor }
 import ./grid { Grid, Square }
+import ./rect { Rect }
 import ./routes { Routes }
 
 pub fn at(x: Int, y: Int) -> Square { Square { x, y } }
+
+pub fn rect(x: Int, y: Int, width: Int, depth: Int) -> Rect { Rect { x, y, width, depth } }
 
 pub fn floor_of(sketch: [Str]) -> Floor {
   var squares = Grid.new(sketch[0].size, sketch.size, true)

@@ -1,0 +1,29 @@
+// The hall's four walls, and the exits in them.
+import json { Json }
+import ./rect { Extent, Position, Rect }
+
+// The whole check runs again at each step of a drag, and this size keeps that quick.
+pub type Side = Int where 6 <= it <= 120, "Enter 6 to 120 meters."
+
+pub data Hall is Json { width: Side, depth: Side }
+
+pub type Wall = north | east | south | west
+
+pub type Letter = a | b | c | d | e | f | g | h | i | j | k | l
+
+pub fn Letter.capital(self) -> Text { @name.upper_ascii() }
+
+// An exit is a row of doors, each a meter wide. `start` counts from its wall's north or west end.
+pub data Exit is Json { key letter: Letter, wall: Wall, start: Position, doors: Extent }
+
+pub fn Exit.title(self) -> Text { "Exit {@letter.capital()}" }
+
+// The squares just inside an exit's doors.
+pub fn Hall.doorway(self, exit: Exit) -> Rect {
+  match exit.wall {
+    :north => Rect { x: exit.start, y: 0, width: exit.doors, depth: 1 }
+    :south => Rect { x: exit.start, y: @depth - 1, width: exit.doors, depth: 1 }
+    :west => Rect { x: 0, y: exit.start, width: 1, depth: exit.doors }
+    :east => Rect { x: @width - 1, y: exit.start, width: 1, depth: exit.doors }
+  }
+}

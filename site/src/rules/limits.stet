@@ -1,0 +1,16 @@
+// What the venue allows. Lengths are in whole meters.
+import json { Json }
+
+pub type Distance = Int where 1 <= it <= 999, "Enter 1 to 999 meters."
+pub type AisleWidth = Int where 1 <= it <= 20, "Enter 1 to 20 meters."
+pub type DoorLoad = Int where 1 <= it <= 9999, "Enter 1 to 9,999 people."
+
+// The defaults are only examples, and come from no building code.
+pub data Limits is Json {
+  walk: Distance = 45,
+  dead_end: Distance = 6,
+  people_per_door: DoorLoad = 160,
+  narrowest_aisle: AisleWidth = 3,
+  // An opening that's wider than this is open floor, and not the mouth of a dead end.
+  widest_mouth: AisleWidth = 6,
+}

@@ -1,0 +1,158 @@
+// A floor plan: the hall, its exits, and what stands in it.
+import json { Json }
+import ./floor { Floor }
+import ./grid { Grid, Square }
+import ./hall { Exit, Hall, Letter }
+import ./limits { Limits }
+import ./rect { Rect }
+
+pub type Visitors = Int where 0 <= it <= 100_000, "Enter 0 to 100,000 people."
+
+pub table Kind | label: Str {
+  booth        | "Booth"
+  obstacle     | "Obstacle"
+}
+
+// A piece keeps its tag when it's moved, since exhibitors are told their booth's number.
+pub data Tag { kind: Kind, number: Int }
+
+pub fn Tag.title(self) -> Text { "{@kind.label} {@number}" }
+
+// `name` is a booth's exhibitor, or what an obstacle is.
+pub data Piece { tag: Tag, area: Rect, name: Text = "" }
+
+pub table Refusal | reason: Str {
+  outside         | "That doesn't fit in the hall."
+  occupied        | "Something already stands there."
+  blocks_doors    | "Nothing may stand in an exit's doorway."
+  exits_overlap   | "There's already an exit there."
+  too_many_exits  | "A hall can have 12 exits at most."
+  duplicate       | "That's already on the plan."
+}
+
+pub type Plan {
+  pub title: Text = "Untitled show",
+  pub visitors: Visitors = 1000,
+  pub limits: Limits = Limits {},
+  pub readonly hall: Hall,
+  pub readonly exits: List<Exit> = [],
+  pub readonly pieces: List<Piece> = [],
+}
+  // Everything is inside the hall.
+  claim every piece in @pieces { piece.area.fits_in(@hall.width, @hall.depth) }
+  claim every exit in @exits { @hall.doorway(exit).fits_in(@hall.width, @hall.depth) }
+  // No floor is sold twice, and no number is given twice.
+  // allow(slow-guard): the hall has room for only so many pieces.
+  claim every i, a in @pieces {
+    every j, b in @pieces { i == j or (a.tag != b.tag and not a.area.overlaps(b.area)) }
+  }
+  // No door is counted twice, and none is built over.
+  // allow(slow-guard): there are only twelve letters.
+  claim every i, a in @exits {
+    every j, b in @exits {
+      i == j or (a.letter != b.letter and not @hall.doorway(a).overlaps(@hall.doorway(b)))
+    }
+  }
+  // allow(slow-guard): there are only twelve exits.
+  claim every exit in @exits {
+    every piece in @pieces { not piece.area.overlaps(@hall.doorway(exit)) }
+  }
+
+pub Plan is Json
+
+pub fn Plan.new(hall: Hall) -> Plan { Plan { hall } }
+
+pub fn Plan.booths(self) -> List<Piece> { @pieces.filter(piece => piece.tag.kind == :booth) }
+
+pub fn Plan.place(edit self, take piece: Piece) {
+  claim if fails { identical(self, old self) } else { @pieces == old @pieces + [old piece] }
+
+  if not piece.area.fits_in(@hall.width, @hall.depth) { fail Refusal.outside }
+  if @pieces.any(other => other.area.overlaps(piece.area)) { fail Refusal.occupied }
+  if @exits.any(exit => piece.area.overlaps(@hall.doorway(exit))) { fail Refusal.blocks_doors }
+  if @pieces.any(other => other.tag == piece.tag) { fail Refusal.duplicate }
+  @pieces.push(piece)
+}
+
+// Places a new piece, which gets the lowest number that's free.
+pub fn Plan.add(edit self, kind: Kind, area: Rect, name: Str = "") {
+  taken = Set.of(@pieces.filter_map(piece => if piece.tag.kind == kind {
+    some(piece.tag.number)
+  } else {
+    none
+  }))
+
+  var number = 1
+  while taken.has(number) { number += 1 }
+  @place(Piece { tag: Tag { kind, number }, area, name })
+}
+
+pub fn Plan.remove(edit self, tags: [Tag]) { @pieces.retain(piece => not tags.has(piece.tag)) }
+
+pub fn Plan.rename(edit self, tag: Tag, name: Str) {
+  position = @pieces.find_where(piece => piece.tag == tag) else return
+  @pieces[position].name = name
+}
+
+pub fn Plan.free_letter(self) -> Letter {
+  Letter.all.first_where(letter => @exits.all(exit => exit.letter != letter))
+    else fail Refusal.too_many_exits
+}
+
+// Exits are kept in the order of their letters, which settles who gets a tie.
+pub fn Plan.place_exit(edit self, exit: Exit) {
+  claim if fails { identical(self, old self) } else { @exits.has(exit) }
+
+  doorway = @hall.doorway(exit)
+  if not doorway.fits_in(@hall.width, @hall.depth) { fail Refusal.outside }
+  if @exits.any(other => @hall.doorway(other).overlaps(doorway)) { fail Refusal.exits_overlap }
+  if @pieces.any(piece => piece.area.overlaps(doorway)) { fail Refusal.blocks_doors }
+  if @exits.any(other => other.letter == exit.letter) { fail Refusal.duplicate }
+  @exits.insert(@exits.count(other => Int(other.letter) < Int(exit.letter)), exit)
+}
+
+pub fn Plan.remove_exit(edit self, letter: Letter) { @exits.retain(exit => exit.letter != letter) }
+
+// The same plan in a hall of another size. It fails if anything no longer fits.
+pub fn Plan.resized(self, hall: Hall) -> Plan {
+  var resized = Plan { title: @title, visitors: @visitors, limits: @limits, hall }
+  for piece in @pieces { resized.place(piece) }
+  for exit in @exits { resized.place_exit(exit) }
+  resized
+}
+
+pub fn Plan.floor(self) -> Floor {
+  claim every square: Square { result.is_open(square) == @is_free(square) }
+
+  var squares = Grid.new(@hall.width, @hall.depth, true)
+  for i, piece in @pieces {
+    invariant squares.width == @hall.width and squares.depth == @hall.depth
+    invariant every square: Square {
+      if squares.has(square) {
+        squares.at(square) == every other in @pieces[..i] { not other.area.has(square) }
+      }
+    }
+
+    cover(edit squares, piece.area.squares())
+  }
+
+  Floor { squares }
+}
+
+// A square is free if it's in the hall and nothing stands on it.
+pub spec fn Plan.is_free(self, square: Square) -> Bool {
+  0 <= square.x < @hall.width
+    and 0 <= square.y < @hall.depth
+    and every piece in @pieces { not piece.area.has(square) }
+}
+
+fn cover(edit squares: Grid<Bool>, covered: [Square]) {
+  claim squares.width == old squares.width and squares.depth == old squares.depth
+  claim every square: Square {
+    if squares.has(square) {
+      squares.at(square) == ((old squares).at(square) and not covered.has(square))
+    }
+  }
+
+  for square in covered { squares.set(square, false) }
+}
