@@ -7,7 +7,13 @@ pub type Side = Int where 6 <= it <= 120, "Enter 6 to 120 meters."
 
 pub data Hall is Json { width: Side, depth: Side }
 
-pub type Wall = north | east | south | west
+// The columns give a step out of the hall through that wall.
+pub table Wall | out_x: Int | out_y: Int {
+  north        | 0          | -1
+  east         | 1          | 0
+  south        | 0          | 1
+  west         | -1         | 0
+}
 
 pub type Letter = a | b | c | d | e | f | g | h | i | j | k | l
 
@@ -26,4 +32,9 @@ pub fn Hall.doorway(self, exit: Exit) -> Rect {
     :west => Rect { x: 0, y: exit.start, width: 1, depth: exit.doors }
     :east => Rect { x: @width - 1, y: exit.start, width: 1, depth: exit.doors }
   }
+}
+
+// The squares just outside an exit's doors.
+pub fn Hall.threshold(self, exit: Exit) -> Rect {
+  @doorway(exit).moved(exit.wall.out_x, exit.wall.out_y)
 }

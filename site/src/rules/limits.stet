@@ -1,5 +1,7 @@
 // What the venue allows. Lengths are in whole meters.
 import json { Json }
+import ./floor { meter }
+import ./hall { Exit }
 
 pub type Distance = Int where 1 <= it <= 999, "Enter 1 to 999 meters."
 pub type AisleWidth = Int where 1 <= it <= 20, "Enter 1 to 20 meters."
@@ -14,3 +16,9 @@ pub data Limits is Json {
   // An opening that's wider than this is open floor, and not the mouth of a dead end.
   widest_mouth: AisleWidth = 6,
 }
+
+pub fn Limits.capacity(self, exit: Exit) -> Int { exit.doors * @people_per_door }
+
+pub fn Limits.is_long_walk(self, centimeters: Int) -> Bool { centimeters > @walk * meter }
+
+pub fn Limits.is_long_dead_end(self, centimeters: Int) -> Bool { centimeters > @dead_end * meter }

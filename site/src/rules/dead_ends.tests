@@ -1,0 +1,94 @@
+import ./gaps { find_gaps }
+import ./sketches { at, floor_of }
+
+// The doors are in the west and east walls, in the top row.
+fn lengths(sketch: [Str], widest: Int = 3) -> List<Int> {
+  floor = floor_of(sketch)
+  doors = [at(-1, 0), at(sketch[0].size, 0)]
+  find_dead_ends(floor, find_gaps(floor, widest), doors).map(dead_end => dead_end.length)
+}
+
+test "an empty hall has no dead ends, even in its corners" {
+  expect lengths(["......", "......", "......", "......"]) == []
+}
+
+test "a side aisle is as long as it is deep, however wide it is" {
+  expect lengths([".......", "#...#.#", "#...#.#", "#...###"]) == [300, 200]
+}
+
+test "an aisle that's open at both ends isn't a dead end" {
+  expect lengths([".......", "#.###.#", "#.....#"]) == []
+}
+
+test "a dead end is measured round its bends, and past a pillar" {
+  expect lengths([".......", "#.#####", "#....##"]) == [500]
+  expect lengths([".......", "#...###", "#.#.###", "#...###"]) == [400]
+}
+
+test "a loop with one way in is a dead end" {
+  expect lengths([".....", "##.##", "#...#", "#.#.#", "#...#"]) == [600]
+}
+
+test "a bay that's wider than the widest mouth is open floor" {
+  bay = ["......", "#....#", "#....#"]
+  expect lengths(bay, widest: 3) == []
+  expect lengths(bay, widest: 4) == [200]
+}
+
+test "a room that's entered between two corners is a dead end" {
+  sketch = [
+    "..........", "#####.....", "#####.....", "#####.....", "..........", "......####",
+    "......####", "......####",
+  ]
+  expect lengths(sketch).size == 1
+}
+
+test "floor that's sealed off isn't a dead end" {
+  expect lengths([".....", "#####", "#...#"]) == []
+}
+
+test "closing an exit makes a dead end of the aisle that led to it" {
+  floor = floor_of(["........", "....####", "....####", "....####"])
+  gaps = find_gaps(floor, 3)
+  expect find_dead_ends(floor, gaps, [at(-1, 0), at(8, 0)]) == []
+  expect find_dead_ends(floor, gaps, [at(-1, 0)]).map(it => (it.far_end, it.length))
+    == [(at(7, 0), 400)]
+}
+
+test "a square that's hemmed in between two dead ends joins them" {
+  floor = floor_of([
+    "#...#...", ".#.....#", "..#.#.##", "........", "........", "........", "........", "........",
+  ])
+  found = find_dead_ends(floor, find_gaps(floor, 4), [at(-1, 7), at(6, 8)])
+  expect found.map(it => it.squares.size) == [11, 3]  // The second is the nook by the west wall.
+  expect found[0].squares.has(at(4, 1))
+}
+
+type Small = Int where 0 <= it < 8
+
+test "the short cut finds the same floor as trying one rope at a time" (
+  taken: List<(Small, Small)>,
+  west: Small,
+  south: Small,
+) {
+  var squares = Grid.new(8, 8, true)
+  for (x, y) in taken { squares.set(at(x, y), false) }
+  for doorway in [at(0, west), at(south, 7)] { squares.set(doorway, true) }
+  floor = Floor { squares }
+  doors = [at(-1, west), at(south, 8)]
+  gaps = find_gaps(floor, 4)
+
+  var outside_dead_ends = copy floor
+  for gap in gaps {
+    reached = reach(floor, tie_ropes(floor, [gap]), doors)
+    for square in reached.squares_where(it => not it) {
+      outside_dead_ends.squares.set(square, false)
+    }
+  }
+
+  no_ropes = tie_ropes(floor, [])
+  (at_all, directly) = (reach(floor, no_ropes, doors), reach(outside_dead_ends, no_ropes, doors))
+  expected = floor.open_squares().filter(square => at_all.at(square) and not directly.at(square))
+  found = find_dead_ends(floor, gaps, doors).flat_map(dead_end => dead_end.squares)
+  expect found.sorted_by(square => (square.y, square.x)) == expected
+}

@@ -1,0 +1,103 @@
+// A gap is a short line across open floor, with something solid at each end. Narrow aisles and the
+// mouths of dead ends are both found among the gaps.
+import ./floor { Floor, meter }
+import ./grid { Square }
+import ./rect { Rect }
+
+// A point where four squares meet. It's the north-west corner of the square with the same x and y.
+pub data Corner { x: Int, y: Int }
+
+// `from` is never south of `to`.
+pub data Gap { from: Corner, to: Corner }
+
+// Two squares that share a side. The first is to the north or the west of the second.
+pub type Crossing = (Square, Square)
+
+pub fn Corner.squares(self) -> [Square; 4] {
+  own = Square { x: @x, y: @y }
+  [own.plus(-1, -1), own.plus(0, -1), own.plus(-1, 0), own]
+}
+
+// In centimeters, rounded down.
+pub fn Gap.width(self) -> Int {
+  (dx, dy) = (F64(@to.x - @from.x), F64(@to.y - @from.y))
+  ((dx * dx + dy * dy).sqrt() * F64(meter)).floor().to_int() else panic("a gap is inside the hall")
+}
+
+// The steps that a rope across the gap would bar. A slanting gap is followed as a staircase.
+pub fn Gap.crossings(self) -> List<Crossing> {
+  (across, down) = ((@to.x - @from.x).abs(), @to.y - @from.y)
+  direction = if @to.x < @from.x { -1 } else { 1 }
+  var crossings = List<Crossing>(), x = @from.x, y = @from.y
+  while x != @to.x or y != @to.y {
+    if (2 * (x - @from.x).abs() + 1) * down < (2 * (y - @from.y) + 1) * across {
+      below = Square { x: min(x, x + direction), y }
+      crossings.push((below.plus(0, -1), below))
+      x += direction
+    } else {
+      crossings.push((Square { x: x - 1, y }, Square { x, y }))
+      y += 1
+    }
+  }
+
+  crossings
+}
+
+// Finds the gaps that are at most `widest` meters wide.
+pub fn find_gaps(floor: Floor, widest: Int) -> List<Gap> {
+  var gaps = List<Gap>()
+  for y in 0..floor.squares.depth {
+    for x in 0..floor.squares.width {
+      from = Corner { x, y }
+      open = open_around(floor, from)
+      if open is not 2..=3 { continue }
+      if straight_gap(floor, from, 1, 0, widest) is some(gap) { gaps.push(gap) }
+      if straight_gap(floor, from, 0, 1, widest) is some(gap) { gaps.push(gap) }
+      if open == 3 { gaps.append(slanting_gaps(floor, from, widest)) }
+    }
+  }
+
+  gaps
+}
+
+fn open_around(floor: Floor, corner: Corner) -> Int {
+  corner.squares().count(square => floor.is_open(square))
+}
+
+// Follows a grid line east or south until it meets something solid.
+fn straight_gap(floor: Floor, from: Corner, dx: Int, dy: Int, widest: Int) -> Gap? {
+  beside = Square { x: from.x, y: from.y }
+  if not floor.is_open(beside) or not floor.is_open(beside.plus(-dy, -dx)) { return none }
+  for length in 1..=widest {
+    to = Corner { x: from.x + dx * length, y: from.y + dy * length }
+    if open_around(floor, to) < 4 { return Gap { from, to } }
+  }
+
+  none
+}
+
+// Two booths whose corners face each other leave a gap that no grid line crosses.
+fn slanting_gaps(floor: Floor, from: Corner, widest: Int) -> List<Gap> {
+  [north_west, north_east, _, _] = from.squares()
+  if floor.is_open(north_west) and floor.is_open(north_east) { return [] }
+  (solid, direction) = if floor.is_open(north_east) { (north_west, 1) } else { (north_east, -1) }
+
+  var gaps = List<Gap>()
+  for down in 1..widest {
+    for across in 1..widest {
+      facing = solid.plus((across + 1) * direction, down + 1)
+      if floor.is_open(facing) or across * across + down * down > widest * widest { continue }
+      between = Rect.between(solid.plus(direction, 1), facing.plus(-direction, -1))
+      if is_clear_around(floor, between) {
+        gaps.push(Gap { from, to: Corner { x: from.x + across * direction, y: from.y + down } })
+      }
+    }
+  }
+
+  gaps
+}
+
+fn is_clear_around(floor: Floor, area: Rect) -> Bool {
+  area.border().all(square => floor.is_open(square))
+    and area.squares().all(square => floor.is_open(square))
+}

@@ -1,0 +1,109 @@
+// Measures a plan: first what doesn't depend on which exits are open, and then each case.
+import ./crowd { Group, Loads, count_out, spread }
+import ./dead_ends { DeadEnd, find_dead_ends }
+import ./floor { Floor }
+import ./gaps { Gap, find_gaps }
+import ./grid { Grid, Square }
+import ./plan { Piece, Plan }
+import ./routes { Routes }
+import ./walks { Walk, walk_from, walk_from_any }
+
+// `exits` has the routes to each of the plan's exits. `mouths` are the gaps where a dead end could
+// begin.
+pub type Survey {
+  pub readonly plan: Plan,
+  pub readonly floor: Floor,
+  pub readonly crowd: List<Group>,
+  exits: List<Routes>,
+  mouths: List<Gap>,
+}
+  claim every square: Square { @floor.is_open(square) == @plan.is_free(square) }
+  claim @exits.size == @plan.exits.size
+  claim every i, routes in @exits {
+    identical(routes.floor, @floor) and every square: Square {
+      routes.goals.has(square) == @plan.hall.doorway(@plan.exits[i]).has(square)
+    }
+  }
+  claim @crowd.is_empty() or @crowd.sum(group => group.people) == @plan.visitors
+
+// What happens with every exit open, or with the one at position `closed` shut.
+pub data Outcome {
+  closed: Size?,
+  walks: Grid<Walk?>,
+  longest_walk: Walk?,
+  loads: Loads,
+  dead_ends: List<DeadEnd>,
+}
+
+pub fn Survey.new(plan: Plan) -> Survey {
+  claim identical(result.plan, plan)
+
+  floor = plan.floor()
+  Survey {
+    plan,
+    floor,
+    crowd: spread(plan.visitors, floor.open_squares()),
+    exits: plan.exits.map(exit => Routes(floor, plan.hall.doorway(exit).squares())),
+    mouths: find_gaps(floor, plan.limits.widest_mouth),
+  }
+}
+
+pub fn Survey.loads(self, closed: Size?) -> Loads {
+  // Nobody is lost or counted twice, and nobody leaves by a closed exit.
+  claim result.by_exit.size == @plan.exits.size
+  claim result.by_exit.sum() + result.cut_off == @plan.visitors
+  claim every exit, load in result.by_exit {
+    if closed == exit { load == 0 }
+  }
+
+  var loads = count_out(@crowd, @exits, closed)
+
+  // A hall with no open floor has nowhere to stand, and so no way out.
+  if @crowd.is_empty() { loads.cut_off = @plan.visitors }
+  loads
+}
+
+// A booth's walk starts at its edge, on whichever side gives the shortest way out.
+pub fn Survey.booth_walk(self, booth: Piece, closed: Size?) -> Walk? {
+  claim if result is some(walk) {
+    walk_from_any(@exits, none, booth.area.border()) is some(usual) and usual.length <= walk.length
+  }
+
+  walk_from_any(@exits, closed, booth.area.border())
+}
+
+// The squares that a walk passes over.
+pub fn Survey.route(self, walk: Walk) -> List<Square> {
+  // Nobody is sent through a booth, an obstacle or a wall.
+  claim every square in result { @plan.is_free(square) }
+  claim if result.last() is some(end) { @plan.hall.doorway(@plan.exits[walk.exit]).has(end) }
+
+  @exits[walk.exit].route(walk.from)
+}
+
+pub fn Survey.outcome(self, closed: Size?) -> Outcome {
+  claim result.loads == @loads(closed)
+
+  found = @crowd.filter_map(group => walk_from(@exits, closed, group.square))
+  var walks: Grid<Walk?> = Grid.new(@plan.hall.width, @plan.hall.depth, none)
+  for walk in found { walks.set(walk.from, walk) }
+
+  Outcome {
+    closed,
+    walks,
+    longest_walk: found.max_by(walk => walk.length),
+    loads: @loads(closed),
+    dead_ends: find_dead_ends(@floor, @mouths, open_thresholds(@plan, closed)),
+  }
+}
+
+fn open_thresholds(plan: Plan, closed: Size?) -> List<Square> {
+  var squares = List<Square>()
+  for position, exit in plan.exits {
+    if closed != position { squares.append(plan.hall.threshold(exit).squares()) }
+  }
+
+  squares
+}
+
+pub fn Outcome.longest_dead_end(self) -> Int? { @dead_ends.map(dead_end => dead_end.length).max() }
