@@ -1,0 +1,30 @@
+.drawing { display: block; width: 100%; height: auto; user-select: none; }
+text { text-anchor: middle; dominant-baseline: central; font-size: 1.05px; font-weight: 600; }
+
+.floor { fill: var(--floor); }
+.band { fill: var(--exit); shape-rendering: crispEdges; }
+.ruling { fill: url(#ruling); }
+#ruling path { fill: none; stroke: var(--ink); stroke-width: 0.06; opacity: 0.16; }
+.walls { fill: none; stroke: var(--ink); stroke-width: 0.4; }
+
+.dead-end { fill: url(#hatching); }
+#hatching rect { fill: var(--ink); opacity: 0.45; }
+.trouble-area { fill: var(--trouble); fill-opacity: 0.5; shape-rendering: crispEdges; }
+.pin circle { fill: var(--trouble); stroke: white; stroke-width: 0.18; }
+.pin text { fill: white; }
+
+.piece rect { fill: var(--booth); stroke: var(--ink); stroke-width: 0.09; }
+.piece text { fill: var(--ink); }
+.piece .name { font-size: 0.85px; font-weight: 450; }
+.piece[data-kind="obstacle"] rect { fill: var(--obstacle); }
+.piece[data-kind="obstacle"] text { fill: white; font-size: 1px; }
+
+.opening { fill: var(--floor); }
+.doors { fill: var(--exit); fill-opacity: 0.35; stroke: var(--exit); stroke-width: 0.1; }
+.sign rect { fill: var(--exit); }
+.sign text { fill: white; }
+.sign .letter { font-size: 1.25px; font-weight: 750; }
+.sign .load { font-size: 0.78px; }
+.exit.closed { --exit: var(--obstacle); }
+.closed .doors { display: none; }
+.closed .opening { fill: var(--trouble); }

@@ -1,0 +1,136 @@
+// The plan as a drawing, with what one check found.
+import ../rules/hall { Exit, Hall, Wall }
+import ../rules/plan { Piece }
+import ../rules/review { Check }
+import ../rules/survey { Survey }
+import ./shapes { area_path, bands, beside_exit, door_swings, margin }
+
+pub view Drawing(survey: Survey, check: Check, children: view(), ...svg) {
+  live hall = survey.plan.hall
+
+  <svg
+    class="drawing"
+    viewBox="{-margin} {-margin} {@hall.width + 2 * margin} {@hall.depth + 2 * margin}"
+    ...
+  >
+    <Patterns/>
+    <rect class="floor" width={@hall.width} height={@hall.depth}/>
+    <Catchments survey={survey} check={check}/>
+    <rect class="ruling" width={@hall.width} height={@hall.depth}/>
+    for i, dead_end in check.outcome.dead_ends key i {
+      <path class="dead-end" d={area_path(dead_end.squares)}/>
+    }
+    for piece in survey.plan.pieces key piece.tag.title() { <PieceShape piece={piece}/> }
+    for i, trouble in check.trouble key i {
+      <path class="trouble-area" d={area_path(trouble.squares)}/>
+    }
+    <rect
+      class="walls"
+      x="-0.2"
+      y="-0.2"
+      width={F64(@hall.width) + 0.4}
+      height={F64(@hall.depth) + 0.4}
+    />
+    for position, exit in survey.plan.exits {
+      load = check.outcome.loads.by_exit[position]
+      <ExitShape hall={@hall} exit={exit} load={load} is_closed={check.closed == exit.letter}/>
+    }
+    children()
+    <Pins check={check} hall={@hall}/>
+  </svg>
+}
+
+view Patterns() {
+  <defs>
+    <pattern id="ruling" width="1" height="1" patternUnits="userSpaceOnUse">
+      <path d="M0 1V0H1"/>
+    </pattern>
+    <pattern
+      id="hatching"
+      width="0.7"
+      height="0.7"
+      patternUnits="userSpaceOnUse"
+      patternTransform="rotate(45)"
+    >
+      <rect width="0.16" height="0.7"/>
+    </pattern>
+  </defs>
+}
+
+// Each exit's color is strongest at its doors, and fades with each band of distance.
+view Catchments(survey: Survey, check: Check) {
+  for band in bands(check.outcome) key "{band.exit} {band.step}" {
+    <path
+      class="band"
+      data-exit={survey.plan.exits[band.exit].letter}
+      fill-opacity={max(0.52 - 0.08 * F64(band.step), 0.1)}
+      d={band.path}
+    />
+  }
+}
+
+view PieceShape(piece: Piece) {
+  live area = piece.area
+
+  // A name is shown only where there's room for it.
+  live shows_name =
+    not piece.name.is_blank() and @area.depth > 2 and piece.name.char_count() <= 2 * @area.width
+  live is_booth = piece.tag.kind == :booth
+
+  <g class="piece" data-kind={piece.tag.kind} transform="translate({@area.x} {@area.y})">
+    <rect width={@area.width} height={@area.depth}/>
+    <g transform="translate({F64(@area.width) / 2.0} {F64(@area.depth) / 2.0})">
+      if @is_booth {
+        <text y={if @shows_name { -0.55 } else { 0.0 }}>
+          "{piece.tag.number}"
+        </text>
+      }
+      if @shows_name {
+        <text class="name" y={if @is_booth { 0.6 } else { 0.0 }}>
+          {piece.name}
+        </text>
+      }
+    </g>
+  </g>
+}
+
+table degrees(wall: Wall) -> Int {
+  :north => 0
+  :east  => 90
+  :south => 180
+  :west  => 270
+}
+
+view ExitShape(hall: Hall, exit: Exit, load: Int, is_closed: Bool) {
+  (x, y) = beside_exit(hall, exit, 0.0)
+  (sign_x, sign_y) = beside_exit(hall, exit, 2.5)
+
+  <g class="exit" class.closed={is_closed} data-exit={exit.letter}>
+    <g transform="translate({x} {y}) rotate({degrees(exit.wall)})">
+      <rect class="opening" x={F64(exit.doors) / -2.0} y="-0.45" width={exit.doors} height="0.47"/>
+      <path class="doors" d={door_swings(exit.doors)}/>
+    </g>
+    <g class="sign" transform="translate({sign_x} {sign_y})">
+      <rect x="-1.35" y="-1.25" width="2.7" height="2.5" rx="0.45"/>
+      <text class="letter" y="-0.42">{exit.letter.capital()}</text>
+      <text class="load" y="0.66">
+        if is_closed { "closed" } else { {load.with_commas()} }
+      </text>
+    </g>
+  </g>
+}
+
+// The numbers match the list of trouble spots. Pins grow with the hall, so that they stay legible.
+view Pins(check: Check, hall: Hall) {
+  scale = max(F64(max(hall.width, hall.depth)) / 55.0, 0.5)
+
+  for i, trouble in check.trouble key i {
+    <g
+      class="pin"
+      transform="translate({F64(trouble.pin.x) + 0.5} {F64(trouble.pin.y) + 0.5}) scale({scale})"
+    >
+      <circle r="0.95"/>
+      <text>"{i + 1}"</text>
+    </g>
+  }
+}
