@@ -4,6 +4,7 @@
 
 :root {
   --font-size: 14px;
+  --bar-height: 52px;
   --ink: light-dark(#2b2f36, #d5d8de);
   --floor: light-dark(#f7f5f0, #17191d);
   --booth: light-dark(#fffefb, #30343b);

@@ -1,14 +1,12 @@
 // A trade show's floor planner, which measures every walk to an exit.
-import ./state/document
-import ./views/drawing { Drawing }
+import icons { Icon }
+import ./views/planner { Planner }
 
 view Page() {
-  <main>
-    <Drawing
-      survey={document.review.survey}
-      check={document.review.checks[0]}
-      role="img"
-      aria-label="Floor plan"
-    />
-  </main>
+  <div>
+    <header class="top-bar">
+      <h1><Icon name={icons.door_open}/>"Booths and Exits"</h1>
+    </header>
+    <main><Planner/></main>
+  </div>
 }

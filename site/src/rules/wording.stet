@@ -1,0 +1,43 @@
+// How figures and trouble are put into words, on the page and in the report.
+import ./hall { Letter }
+import ./limits { Limits }
+import ./trouble { Problem }
+
+// This rounds up, so that a length that's over its limit never reads as if it were at it.
+pub fn meters(centimeters: Int) -> Text { tenths_as_meters(centimeters.ceil_div(10)) }
+
+pub fn meters_or_none(centimeters: Int?) -> Text { centimeters.map(meters) else "none" }
+
+fn tenths_as_meters(tenths: Int) -> Text {
+  if tenths % 10 == 0 { "{tenths / 10} m" } else { "{tenths / 10}.{tenths % 10} m" }
+}
+
+pub fn check_title(closed: Letter?) -> Text {
+  if closed is some(letter) { "Exit {letter.capital()} closed" } else { "All exits open" }
+}
+
+pub fn trouble_count(count: Int) -> Text {
+  if count == 0 { "No trouble" } else { count.with_noun("trouble spot", "trouble spots") }
+}
+
+pub fn headline(problem: Problem) -> Text {
+  match problem {
+    :cut_off(_) => "Floor with no way out"
+    :booths_cut_off(count) => "{count.with_noun("booth", "booths")} with no way out"
+    :overload(exit, _) => "{exit.title()} is overloaded"
+    :dead_end(length) => "Dead end of {meters(length)}"
+    :long_walk(length) => "Walk of {meters(length)}"
+    :narrow_aisle(width) => "Aisle of only {tenths_as_meters(width / 10)}"
+  }
+}
+
+pub fn detail(problem: Problem, limits: Limits) -> Text {
+  match problem {
+    :cut_off(people) => "{people.with_noun("visitor is", "visitors are")} cut off here."
+    :booths_cut_off(_) => "No side opens onto an aisle that leads to an exit."
+    :overload(exit, people) => "{people.with_commas()} people come here, and it may take {limits.capacity(exit).with_commas()}."
+    :dead_end(_) => "The limit is {limits.dead_end} m."
+    :long_walk(_) => "The limit is {limits.walk} m."
+    :narrow_aisle(_) => "Aisles must be {limits.narrowest_aisle} m wide."
+  }
+}

@@ -1,0 +1,26 @@
+// The screen where the hall is laid out.
+import ../state/shown
+import ./check_picker { CheckPicker }
+import ./drawing { Drawing }
+import ./results { Results }
+import ./shapes { band_meters }
+
+pub view Planner() {
+  <div class="planner">
+    <div class="desk">
+      <Drawing survey={shown.review.survey} check={shown.check} role="img" aria-label="Floor plan"/>
+      <Legend/>
+      <CheckPicker/>
+    </div>
+    <aside><Results/></aside>
+  </div>
+}
+
+pub view Legend() {
+  <ul class="legend">
+    <li><i class="bands"></i>"Nearest exit, paler every {band_meters} m"</li>
+    <li><i class="hatched"></i>"Dead end"</li>
+    <li><i class="red"></i>"Breaks a limit"</li>
+    <li><i></i>"A square is 1 m"</li>
+  </ul>
+}
