@@ -1,0 +1,92 @@
+// What a drag across the plan means.
+import ./blocks { BoothSize, block }
+import ./changes { Change }
+import ./grid { Square }
+import ./hall { Exit, Hall, Wall }
+import ./plan { Piece, Plan, Tag }
+import ./rect { Rect }
+
+// What the pointer is drawing or carrying. A lasso only selects.
+pub type Grip =
+  | new_booths(BoothSize)
+  | new_obstacle
+  | new_exit
+  | pieces(List<Tag>)
+  | exit(Exit)
+  | lasso
+
+// Either square may be outside the hall.
+pub data Drag { grip: Grip, from: Square, to: Square }
+
+pub fn Drag.change(self, hall: Hall) -> Change? {
+  (from, to) = (nearest_inside(hall, @from), nearest_inside(hall, @to))
+  match @grip {
+    :new_booths(size) => :lay_booths(block(hall, size, from, to))
+    :new_obstacle => :add_obstacle(Rect.between(from, to))
+    :new_exit => {
+      wall = nearest_wall(hall, @from)
+      (first, last) = (along(wall, from), along(wall, to))
+      :add_exit(wall, min(first, last), (last - first).abs() + 1)
+    }
+    :pieces(tags) if from != to => :move(tags, to.x - from.x, to.y - from.y)
+    :exit(exit) if @from != @to => :replace_exit(carried(hall, exit, @from, @to))
+    else => none
+  }
+}
+
+// The rectangles that show where the drag would put things.
+pub fn Drag.outlines(self, plan: Plan) -> List<Rect> {
+  if @grip == :lasso and @from != @to { return [Rect.between(@from, @to)] }
+  change = @change(plan.hall) else return []
+  match change {
+    :lay_booths(areas) => areas
+    :add_obstacle(area) => [area]
+    :move(tags, dx, dy) =>
+      plan.pieces.filter(it => tags.has(it.tag)).map(it => it.area.moved(dx, dy))
+    :add_exit(wall, start, doors) => [plan.hall.doorway(Exit { letter: :a, wall, start, doors })]
+    :replace_exit(exit) => [plan.hall.doorway(exit)]
+    else => []
+  }
+}
+
+// An exit follows the pointer along whichever wall is nearest.
+fn carried(hall: Hall, exit: Exit, from: Square, to: Square) -> Exit {
+  wall = nearest_wall(hall, to)
+  start = exit.start + along(wall, to) - along(exit.wall, from)
+  wall_length = along(wall, Square { x: hall.width, y: hall.depth })
+  Exit { ..exit, wall, start: max(min(start, wall_length - exit.doors), 0) }
+}
+
+pub fn nearest_inside(hall: Hall, square: Square) -> Square {
+  Square { x: square.x.clamp(0, hall.width - 1), y: square.y.clamp(0, hall.depth - 1) }
+}
+
+fn nearest_wall(hall: Hall, square: Square) -> Wall {
+  Wall.all.min_by(wall => inward(hall, wall, square)) else panic("a hall has walls")
+}
+
+// How far a square is inside a wall. It's negative outside.
+fn inward(hall: Hall, wall: Wall, square: Square) -> Int {
+  match wall {
+    :north => square.y
+    :east => hall.width - 1 - square.x
+    :south => hall.depth - 1 - square.y
+    :west => square.x
+  }
+}
+
+pub fn along(wall: Wall, square: Square) -> Int {
+  if wall is :north | :south { square.x } else { square.y }
+}
+
+pub fn piece_at(plan: Plan, square: Square) -> Piece? {
+  plan.pieces.first_where(it => it.area.has(square))
+}
+
+// An exit is picked up by its doorway, or by its doors and its sign outside the wall.
+pub fn exit_at(plan: Plan, square: Square) -> Exit? {
+  plan.exits.first_where(
+    exit => inward(plan.hall, exit.wall, square) <= 0
+      and 0 <= along(exit.wall, square) - exit.start < exit.doors
+  )
+}
