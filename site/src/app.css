@@ -1,2 +1,2 @@
 .top-bar { display: flex; flex-wrap: wrap; align-items: center; gap: 4px 24px; min-height: var(--bar-height); padding: 4px 16px; border-bottom: 1px solid var(--border); background: var(--card); }
-h1 { display: flex; align-items: center; gap: 8px; color: var(--primary-text); font-size: 17px; }
+h1 { display: flex; align-items: center; gap: 8px; margin: 0; color: var(--primary-text); font-size: 17px; }

@@ -1,5 +1,8 @@
 .drawing { display: block; width: 100%; height: auto; user-select: none; }
-text { text-anchor: middle; dominant-baseline: central; font-size: 1.05px; font-weight: 600; }
+.drawing :global(*) { pointer-events: none; }
+
+/* Text is centered by a shift, since browsers misplace the baselines of such tiny fonts. */
+text { text-anchor: middle; transform: translateY(0.35em); text-rendering: geometricPrecision; font-size: 1.05px; font-weight: 600; }
 
 .floor { fill: var(--floor); }
 .band { fill: var(--exit); shape-rendering: crispEdges; }

@@ -3,7 +3,7 @@
 
 aside { display: flex; flex-direction: column; gap: 18px; padding: 14px 18px; background: var(--card); }
 aside :global(section) { display: grid; gap: 8px; }
-aside :global(h2) { font-size: 14px; }
+aside :global(h2) { margin: 0; font-size: 14px; }
 
 .legend { display: flex; flex-wrap: wrap; justify-content: center; gap: 4px 18px; margin: 0; padding: 6px 16px; color: var(--muted-foreground); font-size: 12px; }
 .legend li { display: flex; align-items: center; gap: 6px; }

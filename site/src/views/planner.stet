@@ -1,14 +1,15 @@
 // The screen where the hall is laid out.
-import ../state/shown
+import ./board { Board }
 import ./check_picker { CheckPicker }
-import ./drawing { Drawing }
 import ./results { Results }
 import ./shapes { band_meters }
+import ./toolbar { Toolbar }
 
 pub view Planner() {
   <div class="planner">
     <div class="desk">
-      <Drawing survey={shown.review.survey} check={shown.check} role="img" aria-label="Floor plan"/>
+      <Toolbar/>
+      <Board/>
       <Legend/>
       <CheckPicker/>
     </div>

@@ -1,0 +1,77 @@
+import test_tabs { css, open_tab }
+import ../pages { click_square, drag, empty_show, open_with, saved_areas, saved_plan, start_drag }
+import ../rules/hall { Exit }
+import ../rules/sketches { rect }
+
+with test_tabs
+
+test "a block is previewed while it's dragged, and kept when it's let go" {
+  tab = open_with(empty_show())
+  start_drag(tab, (2, 2), (6, 3))
+  expect tab.count(css(".piece")) == 2 and saved_areas(tab) == []
+  tab.pointer_up()
+  expect saved_areas(tab) == [rect(2, 2, 3, 3), rect(5, 2, 3, 3)]
+  tab.reload()
+  expect tab.texts(css(".piece")) == ["1", "2"]
+}
+
+test "exits, obstacles and other sizes of booth are drawn, undone and redone" {
+  tab = open_with(empty_show())
+  tab.click("Exit")
+  drag(tab, (7, 6), (5, 6))
+  expect saved_plan(tab).exits[2] == Exit { letter: :c, wall: :south, start: 5, doors: 3 }
+  tab.press("o")
+  drag(tab, (0, 4), (1, 5))
+  tab.type("Booth size", "6 × 3 m")
+  click_square(tab, 3, 1)
+  expect saved_areas(tab) == [rect(0, 4, 2, 2), rect(3, 1, 6, 3)]
+  for _ in 0..3 { tab.click("Undo") }
+  expect saved_plan(tab) == empty_show() and tab.is_disabled("Undo")
+  tab.click("Redo")
+  expect saved_plan(tab).exits.size == 3
+}
+
+test "a booth in a doorway is refused, with the reason" {
+  tab = open_with(empty_show())
+  click_square(tab, 0, 0)
+  expect tab.has_text(css(".toast"), "Nothing may stand in an exit's doorway.")
+  expect saved_areas(tab) == [] and tab.is_disabled("Undo")
+}
+
+test "a drag that's interrupted by a key draws nothing" {
+  tab = open_with(empty_show())
+  for key in ["escape", "ctrl+z", "o"] {
+    start_drag(tab, (2, 2), (6, 3))
+    tab.press(key)
+    tab.pointer_up()
+    expect saved_areas(tab) == []
+  }
+}
+
+test "a finger draws too, and neither a second finger nor a canceled touch does" {
+  tab = open_with(empty_show())
+  tab.finger_down(css("#plan"), 2.5, 2.5)
+  tab.cancel_touch()
+  expect saved_areas(tab) == [] and tab.count(css(".piece")) == 0
+  tab.finger_down(css("#plan"), 2.5, 2.5)
+  tab.finger_down(css("#plan"), 9.5, 2.5, finger: 2)
+  tab.finger_up(finger: 2)
+  tab.finger_up()
+  expect saved_areas(tab) == [rect(2, 2, 3, 3)]
+}
+
+test "a booth lands under the pointer when the plan is zoomed in" {
+  tab = open_with(empty_show())
+  tab.set_reduced_motion(true)
+  tab.click("Zoom in")
+  click_square(tab, 5, 2)
+  expect saved_areas(tab) == [rect(5, 2, 3, 3)]
+}
+
+test "two tabs share the plan, and neither can undo the other's work" {
+  first = open_with(empty_show())
+  click_square(first, 2, 2)
+  second = open_tab("/")
+  click_square(second, 5, 2)
+  expect first.count(css(".piece")) == 2 and first.is_disabled("Undo")
+}
