@@ -2,16 +2,22 @@
 import widgets/shortcuts { Command }
 import ./document
 import ./editor { Tool }
+import ./selection
 
-pub type Action = pick(Tool) | undo | redo | cancel
+pub type Action = pick(Tool) | turn | delete | backspace | undo | redo | cancel
 
 pub const all: List<Command<Action>> = [
+  Command { id: Action.pick(:select), label: "Select", keys: "v" },
   Command { id: Action.pick(:booths), label: "Lay booths", keys: "b" },
   Command { id: Action.pick(:exit), label: "Draw an exit", keys: "e" },
   Command { id: Action.pick(:obstacle), label: "Draw an obstacle", keys: "o" },
+  Command { id: Action.pick(:pan), label: "Pan", keys: "h" },
+  Command { id: Action.turn, label: "Turn the selected booth", keys: "r" },
+  Command { id: Action.delete, label: "Delete the selection", keys: "delete" },
+  Command { id: Action.backspace, label: "Delete the selection", keys: "backspace" },
   Command { id: Action.undo, label: "Undo", keys: "mod+z" },
   Command { id: Action.redo, label: "Redo", keys: "mod+shift+z" },
-  Command { id: Action.cancel, label: "Cancel", keys: "escape" },
+  Command { id: Action.cancel, label: "Cancel a drag, and deselect", keys: "escape" },
 ]
 
 pub fn run(chosen: Action) {
@@ -21,6 +27,8 @@ pub fn run(chosen: Action) {
     :pick(tool) => editor.pick_tool(tool)
     :undo => document.step_back()
     :redo => document.step_forward()
-    :cancel => {}
+    :turn => selection.turn()
+    :delete | :backspace => selection.delete()
+    :cancel => selection.clear()
   }
 }

@@ -2,20 +2,26 @@
 import ../rules/blocks { BoothSize }
 import ../rules/drags { Drag, Grip }
 import ../rules/grid { Square }
+import ../rules/rect { Rect }
 import ./document
+import ./selection
 
 pub table Tool | label: Str | hint: Str {
+  select       | "Select"   | "Drag a booth or an exit to move it. Drag across the floor to select a block."
   booths       | "Booths"   | "Click to place a booth, or drag out a block."
   exit         | "Exit"     | "Drag along a wall. Each meter is one door."
   obstacle     | "Obstacle" | "Drag out a stage, a pillar or a room."
+  pan          | "Pan"      | "Zoom in, and then drag to look around."
 }
 
-pub var tool = Tool.booths
+pub var tool = Tool.select
 pub var booth_size = BoothSize.standard
 pub var pointer: Square? = none
 
 // What was taken hold of, and where, for as long as the button is down.
 var held: (Grip, Square)? = none
+
+pub live is_holding = @held is not none
 
 // A pointer that only hovers shows what a click would draw.
 pub live drag = drag_to(@pointer, @held, drawing_grip(@tool, @booth_size))
@@ -31,12 +37,14 @@ fn drawing_grip(chosen: Tool, size: BoothSize) -> Grip? {
     :booths => :new_booths(size)
     :exit => :new_exit
     :obstacle => :new_obstacle
+    :select | :pan => none
   }
 }
 
 pub fn pick_tool(chosen: Tool) {
   @tool = chosen
   @held = none
+  if chosen is not :select | :pan { selection.clear() }
 }
 
 pub fn pick_booth_size(size: BoothSize) {
@@ -46,9 +54,15 @@ pub fn pick_booth_size(size: BoothSize) {
 
 pub fn point_at(square: Square) { @pointer = square }
 
-pub fn press(square: Square) {
+pub fn press(square: Square, extends: Bool) {
   @pointer = square
-  @held = (drawing_grip(@tool, @booth_size) else return, square)
+  grip = if @tool == :select {
+    selection.grab(square, extends)
+  } else {
+    drawing_grip(@tool, @booth_size)
+  }
+
+  @held = grip.map(it => (it, square))
 }
 
 pub fn release() {
@@ -58,6 +72,9 @@ pub fn release() {
   // Without a pointer there's no preview, so what was just done stays in view until it next moves.
   cancel()
   if finished.change(document.plan.hall) is some(change) { document.make(change) }
+  if finished.grip == :lasso {
+    selection.add_within(Rect.between(finished.from, finished.to))
+  }
 }
 
 pub fn cancel() {

@@ -1,10 +1,13 @@
 // The drawing, as something to work on.
 import extra/zoomable { Zoomable }
+import ../rules/drags { nearest_inside }
 import ../rules/grid { Square }
 import ../state/document
 import ../state/editor
+import ../state/selection
 import ../state/shown
 import ./drawing { Drawing }
+import ./overlays { Overlays }
 import ./shapes { margin }
 
 pub view Board() {
@@ -22,18 +25,21 @@ view Surface() {
   var last_square: Square? = none
 
   fn press(event: PointerEvent) {
-    if event.button != 0 { return }
+    if event.button != 0 or editor.tool == :pan { return }
 
     // Otherwise the frame would pan.
     event.stop_propagation()
     if @pressed_id is some(id) and id != event.id { return }
     @pressed_id = event.id
-    editor.press(square_under(event))
+    editor.press(square_under(event), event.shift)
   }
 
   fn follow(event: PointerEvent) {
     square = square_under(event)
-    if (@pressed_id else event.id) != event.id or @last_square == square { return }
+    if (@pressed_id else event.id) == event.id and @last_square != square { move_to(square) }
+  }
+
+  fn move_to(square: Square) {
     @last_square = square
     editor.point_at(square)
   }
@@ -50,20 +56,42 @@ view Surface() {
     editor.cancel()
   }
 
+  // The arrows move the selection, or else a cursor for which Enter is the mouse's button.
+  fn hear_key(event: KeyEvent) {
+    hall = document.plan.hall
+    cursor = @last_square else Square { x: hall.width / 2, y: hall.depth / 2 }
+    if arrow(event.key) is some((dx, dy)) {
+      if selection.is_empty or editor.is_holding {
+        move_to(nearest_inside(hall, cursor.plus(dx, dy)))
+      } else {
+        selection.nudge(dx, dy)
+      }
+    } else if event.key == "Enter" {
+      if editor.is_holding { editor.release() } else { editor.press(cursor, event.shift) }
+    } else {
+      return
+    }
+
+    event.prevent_default()
+    event.stop_propagation()
+  }
+
   <Drawing
     survey={shown.review.survey}
     check={shown.check}
     id="plan"
     role="application"
     aria-label="Floor plan"
+    tabindex="0"
     data-tool={editor.tool}
+    on.keydown={hear_key(event)}
     on.pointerdown={press(event)}
     on.pointermove={follow(event)}
     on.pointerup={lift(event)}
     on.pointercancel={leave(event)}
     on.pointerleave={leave(event)}
   >
-    <Outlines/>
+    <Overlays/>
   </Drawing>
 }
 
@@ -80,12 +108,10 @@ fn square_under(event: PointerEvent) -> Square {
 
 fn round_down(meters: F64) -> Int { meters.floor().to_int_clamped(-1000, 1000) }
 
-view Outlines() {
-  drag = editor.drag else return
-
-  <g class="outlines" class.refused={shown.preview is :refused(_)}>
-    for i, area in drag.outlines(document.plan) key i {
-      <rect x={area.x} y={area.y} width={area.width} height={area.depth}/>
-    }
-  </g>
+table arrow(key: Str) -> (Int, Int)? {
+  "ArrowLeft"  => (-1, 0)
+  "ArrowRight" => (1, 0)
+  "ArrowUp"    => (0, -1)
+  "ArrowDown"  => (0, 1)
+  else         => none
 }

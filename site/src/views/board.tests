@@ -1,12 +1,18 @@
-import test_tabs { css, open_tab }
+import test_tabs { BrowserTab, css, open_tab }
 import ../pages { click_square, drag, empty_show, open_with, saved_areas, saved_plan, start_drag }
 import ../rules/hall { Exit }
 import ../rules/sketches { rect }
 
 with test_tabs
 
-test "a block is previewed while it's dragged, and kept when it's let go" {
+fn open_to_lay_booths() -> BrowserTab {
   tab = open_with(empty_show())
+  tab.click("Booths")
+  tab
+}
+
+test "a block is previewed while it's dragged, and kept when it's let go" {
+  tab = open_to_lay_booths()
   start_drag(tab, (2, 2), (6, 3))
   expect tab.count(css(".piece")) == 2 and saved_areas(tab) == []
   tab.pointer_up()
@@ -16,7 +22,7 @@ test "a block is previewed while it's dragged, and kept when it's let go" {
 }
 
 test "exits, obstacles and other sizes of booth are drawn, undone and redone" {
-  tab = open_with(empty_show())
+  tab = open_to_lay_booths()
   tab.click("Exit")
   drag(tab, (7, 6), (5, 6))
   expect saved_plan(tab).exits[2] == Exit { letter: :c, wall: :south, start: 5, doors: 3 }
@@ -32,14 +38,14 @@ test "exits, obstacles and other sizes of booth are drawn, undone and redone" {
 }
 
 test "a booth in a doorway is refused, with the reason" {
-  tab = open_with(empty_show())
+  tab = open_to_lay_booths()
   click_square(tab, 0, 0)
   expect tab.has_text(css(".toast"), "Nothing may stand in an exit's doorway.")
   expect saved_areas(tab) == [] and tab.is_disabled("Undo")
 }
 
 test "a drag that's interrupted by a key draws nothing" {
-  tab = open_with(empty_show())
+  tab = open_to_lay_booths()
   for key in ["escape", "ctrl+z", "o"] {
     start_drag(tab, (2, 2), (6, 3))
     tab.press(key)
@@ -49,7 +55,7 @@ test "a drag that's interrupted by a key draws nothing" {
 }
 
 test "a finger draws too, and neither a second finger nor a canceled touch does" {
-  tab = open_with(empty_show())
+  tab = open_to_lay_booths()
   tab.finger_down(css("#plan"), 2.5, 2.5)
   tab.cancel_touch()
   expect saved_areas(tab) == [] and tab.count(css(".piece")) == 0
@@ -61,7 +67,7 @@ test "a finger draws too, and neither a second finger nor a canceled touch does"
 }
 
 test "a booth lands under the pointer when the plan is zoomed in" {
-  tab = open_with(empty_show())
+  tab = open_to_lay_booths()
   tab.set_reduced_motion(true)
   tab.click("Zoom in")
   click_square(tab, 5, 2)
@@ -69,9 +75,10 @@ test "a booth lands under the pointer when the plan is zoomed in" {
 }
 
 test "two tabs share the plan, and neither can undo the other's work" {
-  first = open_with(empty_show())
+  first = open_to_lay_booths()
   click_square(first, 2, 2)
   second = open_tab("/")
+  second.click("Booths")
   click_square(second, 5, 2)
   expect first.count(css(".piece")) == 2 and first.is_disabled("Undo")
 }

@@ -50,8 +50,10 @@ pub view Toolbar() {
 
 view ToolIcon(tool: Tool) {
   match tool {
+    :select => <Icon name={icons.mouse_pointer_2}/>
     :booths => <Icon name={icons.layout_grid}/>
     :exit => <Icon name={icons.door_open}/>
     :obstacle => <Icon name={icons.brick_wall}/>
+    :pan => <Icon name={icons.hand}/>
   }
 }
