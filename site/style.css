@@ -25,3 +25,6 @@
 [data-exit="j"] { --exit: #527a8c; }
 [data-exit="k"] { --exit: #2f8a2a; }
 [data-exit="l"] { --exit: #86688f; }
+
+label.inline { display: flex; align-items: center; justify-content: space-between; gap: 12px; font-weight: 400; }
+label.inline input[type="number"] { flex: none; width: 6.5rem; }

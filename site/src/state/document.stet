@@ -3,14 +3,16 @@ import storage
 import extra/undo { History }
 import widgets/toasts
 import ../rules/changes { Change, changed }
-import ../rules/plan { Plan }
+import ../rules/plan { Plan, Tag }
 import ../rules/review { Review }
 import ../rules/sample { sample_plan }
 
 var history = History<Plan>.new(max_steps: 200)
 
-// After another tab has saved, an undo here would erase its work.
-live saved = storage.slot("plan", sample_plan(), on.outside_change: @history.clear())
+// The piece whose name is being typed. All those keys are undone as one step.
+var naming: Tag? = none
+
+live saved = storage.slot("plan", sample_plan(), on.outside_change: forget_history())
 
 pub live plan = @saved.value
 pub live review = Frozen.of(Review(@plan))
@@ -24,21 +26,34 @@ pub fn make(change: Change) {
     return
   }
 
-  replace_with(next)
+  named: Tag? = if change is :rename(tag, _) { tag } else { none }
+  if named is not none and named == @naming { save(next) } else { replace_with(next) }
+  @naming = named
 }
 
 pub fn replace_with(next: Plan) {
   if next == @plan { return }
   @history.record(@plan)
-  @saved.set(next)
+  save(next)
 }
 
 pub fn step_back() {
   var restored = copy @plan
-  if @history.undo(edit restored) { @saved.set(restored) }
+  if @history.undo(edit restored) { save(restored) }
 }
 
 pub fn step_forward() {
   var restored = copy @plan
-  if @history.redo(edit restored) { @saved.set(restored) }
+  if @history.redo(edit restored) { save(restored) }
+}
+
+fn save(next: Plan) {
+  @naming = none
+  @saved.set(next)
+}
+
+// After another tab has saved, an undo here would erase its work.
+fn forget_history() {
+  @history.clear()
+  @naming = none
 }

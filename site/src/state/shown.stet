@@ -1,10 +1,13 @@
 // What's on the screen: one check of the plan, as it would be if the drag ended now.
 import ../rules/changes { Change, changed }
+import ../rules/drags { piece_at }
 import ../rules/hall { Letter }
-import ../rules/plan { Plan, Refusal }
+import ../rules/plan { Piece, Plan, Refusal }
 import ../rules/review { Review }
+import ../rules/walks { Walk }
 import ./document
 import ./editor
+import ./selection
 
 pub type Preview = nothing | refused(Refusal) | possible(Frozen<Review>)
 
@@ -15,6 +18,38 @@ live proposal = editor.drag?.change(document.plan.hall)
 pub live preview = try_out(document.plan, @proposal)
 pub live review = if @preview is :possible(proposed) { proposed } else { document.review }
 pub live check = @review.with_closed(@closed)
+
+// This is looked up in the preview, so that its walk follows it as it's dragged.
+live selected_booth: Piece? = if selection.pieces is [piece] {
+  @review.survey.plan.booths().first_where(booth => booth.tag == piece.tag)
+} else {
+  none
+}
+
+pub live selected_walk = if @selected_booth is some(booth) { walk_of(booth) } else { none }
+
+// The walk that's drawn is that of what's pointed at, of the selected booth, or else the longest.
+pub live walk = if editor.tool == :select
+    and editor.pointer is some(square)
+    and @check.outcome.walks.has(square) {
+  if piece_at(@review.survey.plan, square) is some(piece) {
+    walk_of(piece)
+  } else {
+    @check.outcome.walks.at(square)
+  }
+} else if @selected_booth is not none {
+  @selected_walk
+} else {
+  @check.outcome.longest_walk
+}
+
+fn walk_of(piece: Piece) -> Walk? {
+  if piece.tag.kind == :booth {
+    @review.survey.booth_walk(piece, @check.outcome.closed)
+  } else {
+    none
+  }
+}
 
 fn try_out(plan: Plan, change: Change?) -> Preview {
   next = changed(plan, change else return :nothing) catch refusal { return :refused(refusal) }

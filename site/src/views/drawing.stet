@@ -3,7 +3,7 @@ import ../rules/hall { Exit, Hall, Wall }
 import ../rules/plan { Piece }
 import ../rules/review { Check }
 import ../rules/survey { Survey }
-import ./shapes { area_path, bands, beside_exit, door_swings, margin }
+import ./shapes { area_path, bands, beside_exit, door_swings, label_scale, margin }
 
 pub view Drawing(survey: Survey, check: Check, children: view(), ...svg) {
   live hall = survey.plan.hall
@@ -120,9 +120,9 @@ view ExitShape(hall: Hall, exit: Exit, load: Int, is_closed: Bool) {
   </g>
 }
 
-// The numbers match the list of trouble spots. Pins grow with the hall, so that they stay legible.
+// The numbers match the list of trouble spots.
 view Pins(check: Check, hall: Hall) {
-  scale = max(F64(max(hall.width, hall.depth)) / 55.0, 0.5)
+  scale = label_scale(hall)
 
   for i, trouble in check.trouble key i {
     <g

@@ -1,6 +1,7 @@
 // The screen where the hall is laid out.
 import ./board { Board }
 import ./check_picker { CheckPicker }
+import ./inspector { Inspector }
 import ./results { Results }
 import ./shapes { band_meters }
 import ./toolbar { Toolbar }
@@ -13,7 +14,10 @@ pub view Planner() {
       <Legend/>
       <CheckPicker/>
     </div>
-    <aside><Results/></aside>
+    <aside>
+      <Inspector/>
+      <Results/>
+    </aside>
   </div>
 }
 

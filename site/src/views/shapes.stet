@@ -36,6 +36,11 @@ pub fn area_path(squares: [Square]) -> Text {
   path
 }
 
+// Pins and labels grow with the hall, so that they stay legible.
+pub fn label_scale(hall: Hall) -> F64 {
+  max(max(F64(hall.width) / 55.0, F64(hall.depth) / 40.0), 0.5)
+}
+
 // The middle of an exit, moved out of the hall by some meters.
 pub fn beside_exit(hall: Hall, exit: Exit, outward: F64) -> (F64, F64) {
   doorway = hall.doorway(exit)

@@ -1,0 +1,4 @@
+.inspector { padding: 10px 12px; border: 1px solid var(--primary); border-radius: var(--radius); }
+.heading { display: flex; align-items: center; gap: 6px; }
+h2 { flex: 1; }
+small { color: var(--muted-foreground); font-weight: 400; }
