@@ -12,6 +12,10 @@ fn tenths_as_meters(tenths: Int) -> Text {
   if tenths % 10 == 0 { "{tenths / 10} m" } else { "{tenths / 10}.{tenths % 10} m" }
 }
 
+pub fn signed(number: Int) -> Text {
+  if number < 0 { "−{number.abs().with_commas()}" } else { "+{number.with_commas()}" }
+}
+
 pub fn check_title(closed: Letter?) -> Text {
   if closed is some(letter) { "Exit {letter.capital()} closed" } else { "All exits open" }
 }

@@ -12,6 +12,9 @@ var history = History<Plan>.new(max_steps: 200)
 // The piece whose name is being typed. All those keys are undone as one step.
 var naming: Tag? = none
 
+// The review from before the last change, to show what that did.
+pub var previous: Frozen<Review>? = none
+
 live saved = storage.slot("plan", sample_plan(), on.outside_change: forget_history())
 
 pub live plan = @saved.value
@@ -49,11 +52,13 @@ pub fn step_forward() {
 
 fn save(next: Plan) {
   @naming = none
+  @previous = @review
   @saved.set(next)
 }
 
 // After another tab has saved, an undo here would erase its work.
 fn forget_history() {
   @history.clear()
+  @previous = none
   @naming = none
 }

@@ -18,6 +18,10 @@ live proposal = editor.drag?.change(document.plan.hall)
 pub live preview = try_out(document.plan, @proposal)
 pub live review = if @preview is :possible(proposed) { proposed } else { document.review }
 pub live check = @review.with_closed(@closed)
+pub live is_preview = @preview is :possible(_)
+
+// What the review on the screen is compared with.
+pub live baseline: Frozen<Review>? = if @is_preview { document.review } else { document.previous }
 
 // This is looked up in the preview, so that its walk follows it as it's dragged.
 live selected_booth: Piece? = if selection.pieces is [piece] {

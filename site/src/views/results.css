@@ -8,6 +8,7 @@ dd { margin: 0; font-size: 22px; font-weight: 650; font-variant-numeric: tabular
 .bar { flex: 1; height: 10px; overflow: hidden; border-radius: 5px; background: var(--border); }
 .bar div { height: 100%; background: var(--exit); transition: width 120ms; }
 .count { min-width: 5.6em; text-align: end; font-variant-numeric: tabular-nums; }
+.change { min-width: 2.4em; font-size: 12px; font-weight: 650; text-align: end; }
 .over .bar div { background: var(--trouble); }
 .over .count { color: var(--destructive); font-weight: 650; }
 

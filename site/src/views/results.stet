@@ -1,9 +1,11 @@
 // What the check on the screen found.
 import ../rules/hall { Exit }
+import ../rules/impact { load_change }
 import ../rules/limits { Limits }
 import ../rules/trouble { Trouble }
-import ../rules/wording { check_title, detail, headline, meters_or_none }
+import ../rules/wording { check_title, detail, headline, meters_or_none, signed }
 import ../state/shown
+import ./impact_card { ImpactCard }
 
 pub view Results() {
   live plan = shown.review.survey.plan
@@ -44,6 +46,7 @@ pub view Results() {
       />
     }
   </section>
+  <ImpactCard/>
   <section>
     <h2>"Trouble spots"</h2>
     <TroubleList trouble={shown.check.trouble} limits={@plan.limits}/>
@@ -55,6 +58,10 @@ view Figure(label: Str, value: Str, is_over: Bool) {
 }
 
 view ExitLoad(exit: Exit, load: Int, capacity: Int) {
+  live change = shown.baseline.map(
+    before => load_change(before, shown.review, shown.check.closed, exit.letter)
+  ) else 0
+
   <div class="exit-load" class.over={load > capacity} data-exit={exit.letter}>
     <b class="letter">{exit.letter.capital()}</b>
     <div class="bar"><div style.width="{min(load * 100 / capacity, 100)}%"></div></div>
@@ -64,6 +71,9 @@ view ExitLoad(exit: Exit, load: Int, capacity: Int) {
       } else {
         "{load.with_commas()} of {capacity.with_commas()}"
       }
+    </span>
+    <span class="change">
+      if @change != 0 { {signed(@change)} }
     </span>
   </div>
 }

@@ -1,0 +1,33 @@
+import test_tabs { css }
+import ../pages { click_square, empty_show, open_with, point }
+
+with test_tabs
+
+test "a new booth's effect shows before the click, stays after it, and is reversed by Undo" {
+  var plan = empty_show()
+  plan.limits.dead_end = 2
+  tab = open_with(plan)
+  tab.click("Booths")
+
+  // The booth covers nine of Exit A's 36 squares, and turns two more toward B. That leaves A with
+  // 25 of the 63 open squares, and 28 of the 72 visitors.
+  point(tab, 2, 3)
+  effect: List<Text> = [
+    "Dead end of 3 m",
+    "Makes a dead end of 3 m",
+    "The longest walk goes from 8.1 m to 9.1 m",
+  ]
+  expect tab.has_text(css(".impact h2"), "If you do this")
+  expect tab.texts(css(".impact .badge")) == ["+1 booth"]
+  expect tab.texts(css(".impact li")) == effect
+  expect tab.texts(css(".exit-load .change")) == ["−8", "+8"]
+
+  click_square(tab, 2, 3)
+  expect tab.has_text(css(".impact h2"), "Your last change")
+  expect tab.texts(css(".impact li")) == effect
+
+  tab.click("Undo")
+  expect tab.texts(css(".impact .badge")) == ["−1 booth"]
+  expect tab.texts(css(".impact li"))[..2]
+    == ["No new or worse trouble in any check", "Removes a dead end of 3 m"]
+}
