@@ -1,10 +1,19 @@
 // The screen where the hall is laid out.
+import widgets/tabs
 import ./board { Board }
 import ./check_picker { CheckPicker }
 import ./inspector { Inspector }
 import ./results { Results }
 import ./shapes { band_meters }
 import ./toolbar { Toolbar }
+import ./venue_form { VenueForm }
+
+table Panel | label: Str {
+  results   | "Results"
+  venue     | "Hall and limits"
+}
+
+var panel = Panel.results
 
 pub view Planner() {
   <div class="planner">
@@ -16,7 +25,21 @@ pub view Planner() {
     </div>
     <aside>
       <Inspector/>
-      <Results/>
+      <tabs.Tabs
+        id="panels"
+        aria-label="Panels"
+        items={Panel.all}
+        selected={@panel}
+        on.select={@panel = value}
+      >
+        view label(item) { {item.label} }
+      </tabs.Tabs>
+      <tabs.Panel id="panels" class="panel">
+        match @panel {
+          :results => <Results/>
+          :venue => <VenueForm/>
+        }
+      </tabs.Panel>
     </aside>
   </div>
 }
