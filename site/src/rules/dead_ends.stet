@@ -11,7 +11,7 @@ import ./patches { patches_of }
 import ./routes { Routes }
 
 // `length` is the walk from its far end back to its mouth.
-pub data DeadEnd { squares: List<Square>, far_end: Square, length: Int }
+pub data DeadEnd { squares: List<Square>, length: Int }
 
 // Whether a rope runs along a square's north side, and along its west side.
 data Ropes { north: Bool = false, west: Bool = false }
@@ -31,8 +31,7 @@ pub fn find_dead_ends(floor: Floor, gaps: [Gap], thresholds: [Square]) -> List<D
 
 // A pocket that has no way back at all is cut off, which is reported as that.
 fn measure(squares: [Square], ways_back: Routes) -> DeadEnd? {
-  far_end = try squares.max_by(square => ways_back.distance(square) else 0)
-  DeadEnd { squares, far_end, length: try ways_back.distance(far_end) }
+  DeadEnd { squares, length: try squares.filter_map(square => ways_back.distance(square)).max() }
 }
 
 // This grid has an extra square on every side for the walls, so it's shifted by one.

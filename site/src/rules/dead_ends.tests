@@ -1,5 +1,5 @@
 import ./gaps { find_gaps }
-import ./sketches { at, floor_of }
+import ./sketches { at, floor_of, rect }
 
 // The doors are in the west and east walls, in the top row.
 fn lengths(sketch: [Str], widest: Int = 3) -> List<Int> {
@@ -51,8 +51,8 @@ test "closing an exit makes a dead end of the aisle that led to it" {
   floor = floor_of(["........", "....####", "....####", "....####"])
   gaps = find_gaps(floor, 3)
   expect find_dead_ends(floor, gaps, [at(-1, 0), at(8, 0)]) == []
-  expect find_dead_ends(floor, gaps, [at(-1, 0)]).map(it => (it.far_end, it.length))
-    == [(at(7, 0), 400)]
+  expect find_dead_ends(floor, gaps, [at(-1, 0)]).map(it => (it.squares, it.length))
+    == [(rect(4, 0, 4, 1).squares(), 400)]
 }
 
 test "a square that's hemmed in between two dead ends joins them" {

@@ -35,3 +35,9 @@ fn take_patch(edit left: Grid<Bool>, start: Square, joining: Joining) -> List<Sq
 
   patch
 }
+
+// The square that's nearest to a patch's center, which in a bent patch may itself lie outside.
+pub fn middle_of(patch: [Square]) -> Square {
+  (x, y) = (patch.sum(it => it.x) / patch.size, patch.sum(it => it.y) / patch.size)
+  patch.min_by(it => (it.x - x).abs() + (it.y - y).abs()) else panic("a patch is never empty")
+}

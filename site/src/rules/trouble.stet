@@ -3,7 +3,7 @@ import ./floor { meter }
 import ./gaps { find_gaps }
 import ./grid { Grid, Square }
 import ./hall { Exit }
-import ./patches { patches_of }
+import ./patches { middle_of, patches_of }
 import ./survey { Outcome, Survey }
 
 // Lengths and widths are in centimeters.
@@ -36,7 +36,7 @@ fn cut_off_floor(survey: Survey, outcome: Outcome) -> List<Trouble> {
   people = Map.of(stranded, group => (group.square, group.people))
   places(survey, people.keys()).map(squares => Trouble {
     problem: :cut_off(squares.sum(square => people[square])),
-    pin: squares[squares.size / 2],
+    pin: middle_of(squares),
     squares,
   })
 }
@@ -47,7 +47,7 @@ fn cut_off_booths(survey: Survey, outcome: Outcome) -> List<Trouble> {
   corners = Set.of(stranded.map(booth => Square { x: booth.area.x, y: booth.area.y }))
   places(survey, stranded.flat_map(booth => booth.area.squares())).map(squares => Trouble {
     problem: :booths_cut_off(squares.count(square => corners.has(square))),
-    pin: squares[0],
+    pin: middle_of(squares),
     squares,
   })
 }
@@ -58,20 +58,18 @@ fn overloads(survey: Survey, outcome: Outcome) -> List<Trouble> {
     people = outcome.loads.by_exit[position]
     if people <= survey.plan.limits.capacity(exit) { continue }
     squares = survey.plan.hall.doorway(exit).squares()
-    found.push(Trouble {
-      problem: :overload(exit, people),
-      pin: squares[squares.size / 2],
-      squares,
-    })
+    found.push(Trouble { problem: :overload(exit, people), pin: middle_of(squares), squares })
   }
 
   found
 }
 
 fn long_dead_ends(survey: Survey, outcome: Outcome) -> List<Trouble> {
-  outcome.dead_ends
-    .filter(it => survey.plan.limits.is_long_dead_end(it.length))
-    .map(it => Trouble { problem: :dead_end(it.length), pin: it.far_end, squares: it.squares })
+  outcome.dead_ends.filter(it => survey.plan.limits.is_long_dead_end(it.length)).map(it => Trouble {
+    problem: :dead_end(it.length),
+    pin: middle_of(it.squares),
+    squares: it.squares,
+  })
 }
 
 fn long_walks(survey: Survey, outcome: Outcome) -> List<Trouble> {
@@ -98,7 +96,7 @@ fn narrow_aisles(survey: Survey, outcome: Outcome) -> List<Trouble> {
   places(survey, widths.keys()).filter_map(squares => {
     width = try squares.map(square => widths[square]).min()
     tightest = squares.filter(square => widths[square] == width)
-    Trouble { problem: :narrow_aisle(width), pin: tightest[tightest.size / 2], squares }
+    Trouble { problem: :narrow_aisle(width), pin: middle_of(tightest), squares }
   })
 }
 

@@ -3,5 +3,6 @@
 .board { flex: 1 1 75vw; min-height: 0; margin: 0 8px; }
 .board :global(.zoomable-frame) { background: none; }
 .board :global(#plan) { cursor: crosshair; touch-action: none; outline-offset: -2px; }
+.board :global(#plan:not(:focus-visible)) { outline: none; }
 .board :global(#plan[data-tool="select"]) { cursor: default; }
 .board :global(#plan[data-tool="pan"]) { cursor: grab; }

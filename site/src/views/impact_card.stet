@@ -61,8 +61,8 @@ fn differences(before: Outcome, after: Outcome) -> List<Text> {
 }
 
 fn describe_setback(setback: Setback) -> Text {
-  letter = setback.closed else return headline(setback.problem)
-  "{headline(setback.problem)} with Exit {letter.capital()} closed"
+  letter = setback.closed else return "Breaks a limit: {headline(setback.problem)}"
+  "With Exit {letter.capital()} closed: {headline(setback.problem)}"
 }
 
 fn describe_dead_end(change: DeadEndChange) -> Text {

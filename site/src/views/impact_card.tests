@@ -13,7 +13,7 @@ test "a new booth's effect shows before the click, stays after it, and is revers
   // 25 of the 63 open squares, and 28 of the 72 visitors.
   point(tab, 2, 3)
   effect: List<Text> = [
-    "Dead end of 3 m",
+    "Breaks a limit: Dead end of 3 m",
     "Makes a dead end of 3 m",
     "The longest walk goes from 8.1 m to 9.1 m",
   ]

@@ -46,9 +46,10 @@ pub view Planner() {
 
 pub view Legend() {
   <ul class="legend">
-    <li><i class="bands"></i>"Nearest exit, paler every {band_meters} m"</li>
+    <li><i class="bands"></i>"Nearest exit, fainter every {band_meters} m"</li>
     <li><i class="hatched"></i>"Dead end"</li>
     <li><i class="red"></i>"Breaks a limit"</li>
+    <li><i class="dotted"></i>"Way out"</li>
     <li><i></i>"A square is 1 m"</li>
   </ul>
 }
