@@ -2,7 +2,7 @@
 import json { Json }
 import ./rect { Extent, Position, Rect }
 
-// The whole check runs again at each step of a drag, and this size keeps that quick.
+// Every check runs again at each change, which takes about half a second at the largest size.
 pub type Side = Int where 6 <= it <= 120, "Enter 6 to 120 meters."
 
 pub data Hall is Json { width: Side, depth: Side }

@@ -9,13 +9,36 @@ import ./document
 import ./editor
 import ./selection
 
+const most_walks_while_moving = 20_000
+
 pub type Preview = nothing | refused(Refusal) | possible(Frozen<Review>)
 
 var closed: Letter? = none
 
 live proposal = editor.drag?.change(document.plan.hall)
 
-pub live preview = try_out(document.plan, @proposal)
+// A review of a large hall is too slow to keep up with the pointer, so it waits for that to rest.
+live is_large =
+  document.review.survey.crowd.size * document.review.checks.size > most_walks_while_moving
+
+var rested_on: Change? = none
+
+task wait_for_rest {
+  run while @is_large
+  restart on @proposal
+
+  await sleep(200ms)
+  @rested_on = @proposal
+}
+
+live is_preview_due = not @is_large or @rested_on == @proposal
+
+pub live preview: Preview = if @is_preview_due {
+  try_out(document.plan, @proposal)
+} else {
+  :nothing
+}
+
 pub live review = if @preview is :possible(proposed) { proposed } else { document.review }
 pub live check = @review.with_closed(@closed)
 pub live is_preview = @preview is :possible(_)

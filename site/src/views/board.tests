@@ -1,6 +1,6 @@
-import test_tabs { BrowserTab, css, open_tab }
+import test_tabs { BrowserTab, css, open_tab, wait }
 import ../pages { click_square, drag, empty_show, open_with, saved_areas, saved_plan, start_drag }
-import ../rules/hall { Exit }
+import ../rules/hall { Exit, Hall }
 import ../rules/sketches { rect }
 
 with test_tabs
@@ -19,6 +19,15 @@ test "a block is previewed while it's dragged, and kept when it's let go" {
   expect saved_areas(tab) == [rect(2, 2, 3, 3), rect(5, 2, 3, 3)]
   tab.reload()
   expect tab.texts(css(".piece")) == ["1", "2"]
+}
+
+test "in a large hall the outline follows at once, and the checks when the pointer rests" {
+  tab = open_with(empty_show().resized(Hall { width: 100, depth: 80 }))
+  tab.click("Booths")
+  tab.press_in(css("#plan"), "left")
+  expect tab.count(css(".proposed rect")) == 1 and tab.count(css(".impact.preview")) == 0
+  wait(250ms)
+  expect tab.count(css(".impact.preview")) == 1
 }
 
 test "exits, obstacles and other sizes of booth are drawn, undone and redone" {

@@ -9,13 +9,14 @@ import ./impact_card { ImpactCard }
 
 pub view Results() {
   live plan = shown.review.survey.plan
-  live outcome = shown.check.outcome
+
+  outcome = shown.check.outcome
 
   <section>
     <h2>{check_title(shown.check.closed)}</h2>
     <dl class="figures">
-      walk = @outcome.longest_walk?.length
-      dead_end = @outcome.longest_dead_end()
+      walk = outcome.longest_walk?.length
+      dead_end = outcome.longest_dead_end()
       <Figure
         label="Longest walk"
         value={meters_or_none(walk)}
@@ -28,8 +29,8 @@ pub view Results() {
       />
       <Figure
         label="People cut off"
-        value={@outcome.loads.cut_off.with_commas()}
-        is_over={@outcome.loads.cut_off > 0}
+        value={outcome.loads.cut_off.with_commas()}
+        is_over={outcome.loads.cut_off > 0}
       />
     </dl>
   </section>
@@ -41,7 +42,7 @@ pub view Results() {
     for position, exit in @plan.exits {
       <ExitLoad
         exit={exit}
-        load={@outcome.loads.by_exit[position]}
+        load={outcome.loads.by_exit[position]}
         capacity={@plan.limits.capacity(exit)}
       />
     }
