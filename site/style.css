@@ -28,3 +28,8 @@
 
 label.inline { display: flex; align-items: center; justify-content: space-between; gap: 12px; font-weight: 400; }
 label.inline input[type="number"] { flex: none; width: 6.5rem; }
+
+/* A screen that's read from top to bottom. */
+.sheet { max-width: 62rem; margin: 0 auto; padding: 24px 16px; }
+.sheet > header { display: flex; flex-wrap: wrap; align-items: start; justify-content: space-between; gap: 12px; margin-bottom: 16px; }
+.sheet h2 { font-size: 22px; }

@@ -1,2 +1,4 @@
 .top-bar { display: flex; flex-wrap: wrap; align-items: center; gap: 4px 24px; min-height: var(--bar-height); padding: 4px 16px; border-bottom: 1px solid var(--border); background: var(--card); }
 h1 { display: flex; align-items: center; gap: 8px; margin: 0; color: var(--primary-text); font-size: 17px; }
+.screens { margin: 0; border: 0; box-shadow: none; }
+.screen { margin: 0; padding: 0; }

@@ -1,21 +1,50 @@
 // A trade show's floor planner, which measures every walk to an exit.
 import icons { Icon }
 import widgets/shortcuts
+import widgets/tabs
 import widgets/toasts
 import widgets/tooltips
 import ./state/commands
+import ./views/booth_table { BoothTable }
 import ./views/planner { Planner }
 
+table Screen | label: Str {
+  plan       | "Plan"
+  booths     | "Booth list"
+}
+
 view Page() {
+  var screen = Screen.plan
   var listener = shortcuts.Listener()
 
-  <div
-    on.keydown={if @listener.press(event, commands.all) is some(chosen) { commands.run(chosen) }}
-  >
+  // A key mustn't change a plan that's out of sight.
+  fn hear_key(event: KeyEvent) {
+    if @screen != :plan { return }
+    if @listener.press(event, commands.all) is some(chosen) { commands.run(chosen) }
+  }
+
+  <div on.keydown={hear_key(event)}>
     <header class="top-bar">
-      <h1><Icon name={icons.door_open}/>"Booths and Exits"</h1>
+      <h1><Icon name={icons.door_open}/><span class="wide-only">"Booths and Exits"</span></h1>
+      <tabs.Tabs
+        id="screens"
+        class="screens"
+        aria-label="Screens"
+        items={Screen.all}
+        selected={@screen}
+        on.select={@screen = value}
+      >
+        view label(item) { {item.label} }
+      </tabs.Tabs>
     </header>
-    <main><Planner/></main>
+    <main>
+      <tabs.Panel id="screens" class="screen">
+        match @screen {
+          :plan => <Planner/>
+          :booths => <BoothTable/>
+        }
+      </tabs.Panel>
+    </main>
     <toasts.ToastList/>
     <tooltips.Tooltips/>
   </div>

@@ -1,15 +1,25 @@
 // How figures and trouble are put into words, on the page and in the report.
 import ./hall { Letter }
 import ./limits { Limits }
+import ./plan { Plan }
 import ./trouble { Problem }
 
 // This rounds up, so that a length that's over its limit never reads as if it were at it.
-pub fn meters(centimeters: Int) -> Text { tenths_as_meters(centimeters.ceil_div(10)) }
+pub fn in_meters(centimeters: Int) -> Text { as_decimal(centimeters.ceil_div(10)) }
+
+pub fn meters(centimeters: Int) -> Text { "{in_meters(centimeters)} m" }
 
 pub fn meters_or_none(centimeters: Int?) -> Text { centimeters.map(meters) else "none" }
 
-fn tenths_as_meters(tenths: Int) -> Text {
-  if tenths % 10 == 0 { "{tenths / 10} m" } else { "{tenths / 10}.{tenths % 10} m" }
+fn as_decimal(tenths: Int) -> Text {
+  if tenths % 10 == 0 { "{tenths / 10}" } else { "{tenths / 10}.{tenths % 10}" }
+}
+
+pub fn booth_totals(plan: Plan) -> Text {
+  booths = plan.booths()
+  area = booths.sum(booth => booth.area.size())
+  percent = area * 100 / (plan.hall.width * plan.hall.depth)
+  "{booths.size.with_noun("booth", "booths")} on {area.with_commas()} m², {percent}% of the hall"
 }
 
 pub fn signed(number: Int) -> Text {
@@ -31,7 +41,7 @@ pub fn headline(problem: Problem) -> Text {
     :overload(exit, _) => "{exit.title()} is overloaded"
     :dead_end(length) => "Dead end of {meters(length)}"
     :long_walk(length) => "Walk of {meters(length)}"
-    :narrow_aisle(width) => "Aisle of only {tenths_as_meters(width / 10)}"
+    :narrow_aisle(width) => "Aisle of only {as_decimal(width / 10)} m"
   }
 }
 

@@ -2,6 +2,7 @@
 import extra/zoomable { Zoomable }
 import ../rules/drags { nearest_inside }
 import ../rules/grid { Square }
+import ../rules/wording { booth_totals }
 import ../state/document
 import ../state/editor
 import ../state/selection
@@ -11,9 +12,12 @@ import ./overlays { Overlays }
 import ./shapes { margin }
 
 pub view Board() {
-  <p class="hint">
-    if shown.preview is :refused(refusal) { {refusal.reason} } else { {editor.tool.hint} }
-  </p>
+  <div class="caption">
+    <span class="muted">
+      if shown.preview is :refused(refusal) { {refusal.reason} } else { {editor.tool.hint} }
+    </span>
+    <b role="status">{booth_totals(document.plan)}</b>
+  </div>
   <div class="board">
     <Zoomable label="Zoom and pan" fills={true}><Surface/></Zoomable>
   </div>

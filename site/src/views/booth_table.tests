@@ -1,0 +1,53 @@
+import csv
+import test_tabs { BrowserTab, css }
+import ../pages { empty_show, open_with }
+import ../rules/plan { Plan }
+import ../rules/sketches { small_show }
+
+with test_tabs
+
+fn open_list(plan: Plan) -> BrowserTab {
+  tab = open_with(plan)
+  tab.click("Booth list")
+  tab
+}
+
+fn lines(tab: BrowserTab) -> List<Text> {
+  tab.texts(css("tbody td")).chunks(8).map(row => row.join("|"))
+}
+
+test "each booth is listed with both its walks, and what's wrong with them" {
+  tab = open_list(small_show())
+  expect tab.is_visible("5 booths on 42 m², 58% of the hall")
+  expect lines(tab) == [
+    "1||4 × 3 m|A|1 m|B|8.5 m|OK",
+    "2||6 × 3 m|B|1 m|A|6.5 m|OK",
+    "3||6 × 1 m|A|8 m|B|10 m|Second exit too far",
+    "4||4 × 1 m||none||none|No way out",
+    "5||2 × 1 m||none||none|No way out",
+  ]
+}
+
+test "a booth is flagged for a long dead end, a long walk, or having only one exit" {
+  var plan = small_show()
+  plan.limits.dead_end = 2
+  expect lines(open_list(plan))[2].ends_with("|On a long dead end")
+  plan.limits.walk = 7
+  expect lines(open_list(plan))[2].ends_with("|Too far")
+  plan.remove_exit(:a)
+  expect lines(open_list(plan))[1] == "2||6 × 3 m|B|1 m||none|No second exit"
+}
+
+test "the download has the same figures, and no name can run as a formula" {
+  var plan = small_show()
+  plan.rename(plan.pieces[0].tag, "=Bolt, Inc")
+  tab = open_list(plan)
+  tab.click("Download CSV")
+  rows = csv.rows(tab.downloads()[0].text(), ',')
+  expect rows.size == 6
+  expect rows[1] == ["1", "'=Bolt, Inc", "4 × 3 m", "12", "A", "1", "B", "8.5", "OK"]
+}
+
+test "an empty list says what to do" {
+  expect open_list(empty_show()).is_visible("There are no booths yet. Lay some on the plan.")
+}
