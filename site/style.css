@@ -33,3 +33,4 @@ label.inline input[type="number"] { flex: none; width: 6.5rem; }
 .sheet { max-width: 62rem; margin: 0 auto; padding: 24px 16px; }
 .sheet > header { display: flex; flex-wrap: wrap; align-items: start; justify-content: space-between; gap: 12px; margin-bottom: 16px; }
 .sheet h2 { font-size: 22px; }
+.sheet :is(th, td) { padding-inline: 10px; }

@@ -2,3 +2,7 @@
 h1 { display: flex; align-items: center; gap: 8px; margin: 0; color: var(--primary-text); font-size: 17px; }
 .screens { margin: 0; border: 0; box-shadow: none; }
 .screen { margin: 0; padding: 0; }
+
+@media print {
+  .top-bar { display: none; }
+}

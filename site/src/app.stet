@@ -7,10 +7,12 @@ import widgets/tooltips
 import ./state/commands
 import ./views/booth_table { BoothTable }
 import ./views/planner { Planner }
+import ./views/report { Report }
 
 table Screen | label: Str {
   plan       | "Plan"
   booths     | "Booth list"
+  report     | "Report"
 }
 
 view Page() {
@@ -42,6 +44,7 @@ view Page() {
         match @screen {
           :plan => <Planner/>
           :booths => <BoothTable/>
+          :report => <Report/>
         }
       </tabs.Panel>
     </main>

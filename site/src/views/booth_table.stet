@@ -7,14 +7,14 @@ import ../rules/wording { booth_totals, meters_or_none }
 import ../state/document
 
 pub live booth_columns = [
-  column("number", "Booth"),
-  column("exhibitor", "Exhibitor", cell_class: "wrap"),
-  column("size", "Size"),
-  column("exit", "Nearest exit", filter: true),
-  column("walk", "Walk", searchable: false),
-  column("next_exit", "Second exit"),
-  column("next_walk", "Second walk", searchable: false),
-  column("verdict", "Way out", filter: true),
+  column("number", "Booth", width: 84),
+  column("exhibitor", "Exhibitor", width: 164, cell_class: "wrap"),
+  column("size", "Size", width: 84),
+  column("exit", "Nearest exit", filter: true, width: 120),
+  column("walk", "Walk", width: 84, searchable: false),
+  column("next_exit", "Second exit", width: 132),
+  column("next_walk", "Second walk", width: 124, searchable: false),
+  column("verdict", "Way out", filter: true, width: 166),
 ]
 
 pub view BoothTable() {

@@ -3,8 +3,8 @@ import widgets/tabs
 import ./board { Board }
 import ./check_picker { CheckPicker }
 import ./inspector { Inspector }
+import ./legend { Legend }
 import ./results { Results }
-import ./shapes { band_meters }
 import ./toolbar { Toolbar }
 import ./venue_form { VenueForm }
 
@@ -20,7 +20,7 @@ pub view Planner() {
     <div class="desk">
       <Toolbar/>
       <Board/>
-      <Legend/>
+      <Legend shows_route={true}/>
       <CheckPicker/>
     </div>
     <aside>
@@ -42,14 +42,4 @@ pub view Planner() {
       </tabs.Panel>
     </aside>
   </div>
-}
-
-pub view Legend() {
-  <ul class="legend">
-    <li><i class="bands"></i>"Nearest exit, fainter every {band_meters} m"</li>
-    <li><i class="hatched"></i>"Dead end"</li>
-    <li><i class="red"></i>"Breaks a limit"</li>
-    <li><i class="dotted"></i>"Way out"</li>
-    <li><i></i>"A square is 1 m"</li>
-  </ul>
 }

@@ -1,0 +1,24 @@
+// What the figures mean, for the organizer and for the venue.
+pub view Method() {
+  <ul>
+    <li>
+      <b>"Walks "</b>
+      "go from square to square, straight or diagonally, and never through a booth or across its corner. "
+      "A booth's walk starts at its edge, on the side with the shortest way out."
+    </li>
+    <li>
+      <b>"The crowd "</b>
+      "is spread evenly over the open floor, and everyone goes to the nearest open exit. "
+      "A tie goes to the earlier letter."
+    </li>
+    <li>
+      <b>"A dead end "</b>
+      "is floor that one rope across one aisle would shut off from every open exit. "
+      "Its length is the walk from its far end back to its mouth."
+    </li>
+    <li><b>"With an exit closed, "</b>"the same limits are checked again."</li>
+  </ul>
+  <p class="muted">
+    "This is a planning aid. It doesn't model queues or smoke, and it isn't the venue's approval."
+  </p>
+}

@@ -1,0 +1,29 @@
+import test_tabs { css }
+import ../pages { click_square, open_with, saved_plan }
+import ../rules/sketches { small_show }
+
+with test_tabs
+
+test "the report has the limits, every check with its trouble, and the booths" {
+  tab = open_with(small_show())
+  tab.click("Report")
+  expect tab.texts(css(".facts dd"))
+    == ["12 × 6 m", "300", "120", "A 120 · B 120", "9 m", "3 m", "1 m", "2 m"]
+  expect tab.texts(css(".check-table td")).chunks(6).map(row => row.join("|")) == [
+    "All exits open|8.5 m|3 m|A 120 · B 60|120|2",
+    "Exit A closed|12 m|11 m|B 180|120|6",
+    "Exit B closed|12 m|11 m|A 180|120|5",
+  ]
+  expect tab.texts(css(".sign .load")) == ["120", "60", "closed", "180", "180", "closed"]
+  expect tab.count(css(".pin")) == 13 and tab.count(css(".trouble li")) == 13
+  tab.set_printing(true)
+  expect tab.texts(css(".booth-table td b")) == ["1", "2", "3", "4", "5"]
+}
+
+test "keys don't change the plan while the report is open" {
+  tab = open_with(small_show())
+  click_square(tab, 1, 2)
+  tab.click("Report")
+  tab.press("delete")
+  expect saved_plan(tab) == small_show()
+}
