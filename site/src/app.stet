@@ -5,7 +5,10 @@ import widgets/tabs
 import widgets/toasts
 import widgets/tooltips
 import ./state/commands
+import ./state/document
 import ./views/booth_table { BoothTable }
+import ./views/file_menu { FileMenu }
+import ./views/help { Help }
 import ./views/planner { Planner }
 import ./views/report { Report }
 
@@ -38,7 +41,13 @@ view Page() {
       >
         view label(item) { {item.label} }
       </tabs.Tabs>
+      <div class="menus"><FileMenu on.open={@screen = :plan}/><Help/></div>
     </header>
+    if document.is_unreadable {
+      <p class="alert warning" role="alert">
+        "The plan that was saved here couldn't be read, so this is the sample."
+      </p>
+    }
     <main>
       <tabs.Panel id="screens" class="screen">
         match @screen {

@@ -18,6 +18,7 @@ pub var previous: Frozen<Review>? = none
 live saved = storage.slot("plan", sample_plan(), on.outside_change: forget_history())
 
 pub live plan = @saved.value
+pub live is_unreadable = @saved.is_unreadable
 pub live review = Frozen.of(Review(@plan))
 pub live can_undo = @history.can_undo()
 pub live can_redo = @history.can_redo()
@@ -32,6 +33,12 @@ pub fn make(change: Change) {
   named: Tag? = if change is :rename(tag, _) { tag } else { none }
   if named is not none and named == @naming { save(next) } else { replace_with(next) }
   @naming = named
+}
+
+// There's no sense in comparing this plan with the one that it replaces.
+pub fn open(other: Plan) {
+  replace_with(other)
+  @previous = none
 }
 
 pub fn replace_with(next: Plan) {

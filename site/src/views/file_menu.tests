@@ -1,0 +1,47 @@
+import test_tabs { BrowserTab, css, open_blank_tab }
+import ../pages { open_with, saved_plan }
+import ../rules/sketches { small_show }
+
+with test_tabs
+
+fn choose(tab: BrowserTab, item: Str) {
+  tab.click("File")
+  tab.click(item)
+}
+
+fn open_text(tab: BrowserTab, text: Str) {
+  choose(tab, "Open a file…")
+  tab.add_file("plan.json", "application/json", text.bytes)
+  tab.type("Plan file", "plan.json")
+}
+
+test "a plan that's saved to a file opens again" {
+  tab = open_with(small_show())
+  choose(tab, "Save to a file")
+  choose(tab, "Open the sample")
+  expect saved_plan(tab) == sample_plan()
+  open_text(tab, tab.downloads()[0].text())
+  expect saved_plan(tab) == small_show()
+}
+
+test "a file that isn't a plan changes nothing" {
+  tab = open_with(small_show())
+  open_text(tab, `{"hall": 3}`)
+  expect tab.has_text(css(".toast"), "isn't a floor plan") and saved_plan(tab) == small_show()
+}
+
+test "a new hall starts with the Exit tool, and can be undone" {
+  tab = open_with(small_show())
+  tab.click("Booth list")
+  choose(tab, "New empty hall")
+  expect tab.count(css(".piece")) == 0 and tab.attribute("Exit", "aria-pressed") == "true"
+  tab.click("Undo")
+  expect saved_plan(tab) == small_show()
+}
+
+test "a saved plan that can't be read is reported" {
+  tab = open_blank_tab()
+  tab.store(:local, "plan", "scribbles")
+  tab.visit("/")
+  expect tab.is_visible("The plan that was saved here couldn't be read, so this is the sample.")
+}
