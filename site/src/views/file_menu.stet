@@ -2,6 +2,7 @@
 import browser
 import icons { Icon }
 import json
+import uploads
 import widgets/dialog
 import widgets/menus
 import widgets/toasts
@@ -46,12 +47,16 @@ pub view FileMenu(on.open) {
   if @is_choosing {
     <dialog.Dialog aria-label="Open a file" on.close={@is_choosing = false}>
       <h2>"Open a saved plan"</h2>
-      <input
-        type="file"
-        aria-label="Plan file"
-        accept=".json"
-        on.change={for file in event.files { open_file(file) }}
-      />
+      <uploads.DropZone class="empty" on.files={for file in value { open_file(file) }}>
+        <p>"Drop it here, or"</p>
+        <uploads.FileButton
+          accept=".json"
+          multiple={false}
+          on.files={for file in value { open_file(file) }}
+        >
+          "Choose a file"
+        </uploads.FileButton>
+      </uploads.DropZone>
       <footer><button on.click={@is_choosing = false}>"Cancel"</button></footer>
     </dialog.Dialog>
   }

@@ -12,7 +12,7 @@ fn choose(tab: BrowserTab, item: Str) {
 fn open_text(tab: BrowserTab, text: Str) {
   choose(tab, "Open a file…")
   tab.add_file("plan.json", "application/json", text.bytes)
-  tab.type("Plan file", "plan.json")
+  tab.drop_files(css(".drop-zone"), ["plan.json"])
 }
 
 test "a plan that's saved to a file opens again" {
