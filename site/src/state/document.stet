@@ -31,7 +31,7 @@ pub fn make(change: Change) {
   }
 
   named: Tag? = if change is :rename(tag, _) { tag } else { none }
-  if named is not none and named == @naming { save(next) } else { replace_with(next) }
+  if named is not none and named == @naming { amend(next) } else { replace_with(next) }
   @naming = named
 }
 
@@ -46,6 +46,9 @@ pub fn replace_with(next: Plan) {
   @history.record(@plan)
   save(next)
 }
+
+// Adds to the last change, so that both are undone as one step.
+pub fn amend(next: Plan) { @saved.set(next) }
 
 pub fn step_back() {
   var restored = copy @plan

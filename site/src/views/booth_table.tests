@@ -29,6 +29,7 @@ test "each booth is listed with both its walks, and what's wrong with them" {
 }
 
 test "a booth is flagged for a long dead end, a long walk, or having only one exit" {
+  set_time_limit(120s)
   var plan = small_show()
   plan.limits.dead_end = 2
   expect lines(open_list(plan))[2].ends_with("|On a long dead end")

@@ -3,6 +3,7 @@ import ../rules/blocks { BoothSize }
 import ../state/commands
 import ../state/document
 import ../state/editor { Tool }
+import ../state/filler
 
 pub view Toolbar() {
   <div class="toolbar">
@@ -25,6 +26,7 @@ pub view Toolbar() {
     >
       for size in BoothSize.all { <option value={size.name}>{size.label()}</option> }
     </select>
+    <FillButton/>
     <div class="history">
       <button
         class="ghost icon"
@@ -46,6 +48,17 @@ pub view Toolbar() {
       </button>
     </div>
   </div>
+}
+
+view FillButton() {
+  <button
+    data-tip="Grow the blocks wherever that adds no trouble"
+    disabled={document.plan.booths().is_empty() or document.plan.exits.is_empty()}
+    on.click={if filler.fill.running { filler.fill.stop() } else { filler.fill() }}
+  >
+    <Icon name={icons.sparkles}/>
+    if filler.fill.running { "Stop fitting" } else { "Fit more booths" }
+  </button>
 }
 
 view ToolIcon(tool: Tool) {

@@ -1,0 +1,49 @@
+// Looks for room for more booths, by growing the blocks that are there.
+import ./blocks { BoothSize }
+import ./changes { changed }
+import ./floor { Floor }
+import ./grid { Grid }
+import ./impact { new_trouble }
+import ./patches { patches_of }
+import ./plan { Plan }
+import ./rect { Rect }
+import ./review { Check, Review }
+import ./survey { Survey }
+
+// The places for a booth that are flush with one side of an area, and in line with another.
+pub fn places_beside(area: Rect, size: BoothSize) -> List<Rect> {
+  booth = Rect { ..area, width: size.width, depth: size.depth }
+  var places = List<Rect>()
+  for dy in [0, area.depth - size.depth] {
+    places.extend([booth.moved(-size.width, dy), booth.moved(area.width, dy)])
+  }
+
+  for dx in [0, area.width - size.width] {
+    places.extend([booth.moved(dx, -size.depth), booth.moved(dx, area.depth)])
+  }
+
+  places
+}
+
+// The plan with one more booth, unless that wouldn't fit, would close an aisle, or would add
+// trouble to any check.
+pub fn with_harmless_booth(review: Review, area: Rect) -> Plan? {
+  plan = changed(review.survey.plan, :lay_booths([area])) catch _ { return none }
+  if closes_an_aisle(review.survey.floor, area) { return none }
+  survey = Survey(plan)
+  is_harmless = review.checks.all(
+    before => new_trouble(before, Check(survey, before.outcome.closed)).is_empty()
+  )
+  if is_harmless { plan } else { none }
+}
+
+// A booth that plugs an aisle leaves the open squares round it in more than one piece.
+fn closes_an_aisle(floor: Floor, area: Rect) -> Bool {
+  around = Rect { x: area.x - 1, y: area.y - 1, width: area.width + 2, depth: area.depth + 2 }
+  var ring = Grid.new(around.width, around.depth, false)
+  for square in around.squares() {
+    ring.set(square.plus(-around.x, -around.y), floor.is_open(square) and not area.has(square))
+  }
+
+  patches_of(ring).size > 1
+}
