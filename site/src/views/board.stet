@@ -10,6 +10,7 @@ import ../state/shown
 import ./drawing { Drawing }
 import ./overlays { Overlays }
 import ./shapes { margin }
+import ./walkers { Walkers }
 
 pub view Board() {
   <div class="caption">
@@ -95,6 +96,7 @@ view Surface() {
     on.pointercancel={leave(event)}
     on.pointerleave={leave(event)}
   >
+    <Walkers/>
     <Overlays/>
   </Drawing>
 }

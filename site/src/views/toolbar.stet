@@ -4,6 +4,7 @@ import ../state/commands
 import ../state/document
 import ../state/editor { Tool }
 import ../state/filler
+import ./walkers { DrillButton }
 
 pub view Toolbar() {
   <div class="toolbar">
@@ -27,6 +28,7 @@ pub view Toolbar() {
       for size in BoothSize.all { <option value={size.name}>{size.label()}</option> }
     </select>
     <FillButton/>
+    <DrillButton/>
     <div class="history">
       <button
         class="ghost icon"
