@@ -1,4 +1,6 @@
 import test_tabs { css, open_tab }
+import ./pages { open_with }
+import ./rules/sketches { small_show }
 
 with test_tabs
 
@@ -14,4 +16,9 @@ test "the help lists the keys" {
   expect tab.is_visible("Lay booths")
   tab.click("Close")
   expect not tab.is_visible("Lay booths")
+}
+
+test "random clicks and keys break nothing" {
+  set_time_limit(120s)
+  open_with(small_show()).run_random_steps(120)
 }

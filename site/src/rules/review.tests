@@ -42,3 +42,9 @@ test "with no exits, or no floor, everyone is cut off" {
   plan.add(:booth, rect(0, 0, 6, 6))
   expect Review(plan).checks[0].outcome.loads.cut_off == 1000
 }
+
+test "a hall that one obstacle fills doesn't pass" {
+  var plan = Plan(Hall { width: 6, depth: 6 })
+  plan.add(:obstacle, rect(0, 0, 6, 6))
+  expect problems(plan) == [:cut_off(1000)]
+}

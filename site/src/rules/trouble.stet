@@ -32,6 +32,12 @@ pub fn find_trouble(survey: Survey, outcome: Outcome) -> List<Trouble> {
 }
 
 fn cut_off_floor(survey: Survey, outcome: Outcome) -> List<Trouble> {
+  if survey.crowd.is_empty() {
+    return [
+      Trouble { problem: :cut_off(outcome.loads.cut_off), pin: Square { x: 0, y: 0 }, squares: [] },
+    ]
+  }
+
   stranded = survey.crowd.filter(group => outcome.walks.at(group.square) is none)
   people = Map.of(stranded, group => (group.square, group.people))
   places(survey, people.keys()).map(squares => Trouble {

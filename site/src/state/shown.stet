@@ -15,6 +15,13 @@ pub type Preview = nothing | refused(Refusal) | possible(Frozen<Review>)
 
 var closed: Letter? = none
 
+// A deleted exit's letter goes to the next new one, which shouldn't start out closed.
+task forget_deleted_exit {
+  restart on document.plan.exits
+
+  if document.plan.exits.all(exit => exit.letter != @closed) { @closed = none }
+}
+
 live proposal = editor.drag?.change(document.plan.hall)
 
 // A review of a large hall is too slow to keep up with the pointer, so it waits for that to rest.

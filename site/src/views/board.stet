@@ -63,6 +63,7 @@ view Surface() {
 
   // The arrows move the selection, or else a cursor for which Enter is the mouse's button.
   fn hear_key(event: KeyEvent) {
+    if event.ctrl or event.alt or event.meta { return }
     hall = document.plan.hall
     cursor = @last_square else Square { x: hall.width / 2, y: hall.depth / 2 }
     if arrow(event.key) is some((dx, dy)) {
@@ -90,6 +91,7 @@ view Surface() {
     tabindex="0"
     data-tool={editor.tool}
     on.keydown={hear_key(event)}
+    on.blur={editor.cancel()}
     on.pointerdown={press(event)}
     on.pointermove={follow(event)}
     on.pointerup={lift(event)}

@@ -91,3 +91,28 @@ test "two tabs share the plan, and neither can undo the other's work" {
   click_square(second, 5, 2)
   expect first.count(css(".piece")) == 2 and first.is_disabled("Undo")
 }
+
+test "a double click lays one booth, and doesn't zoom" {
+  tab = open_to_lay_booths()
+  tab.double_click(css("#plan"))
+  wait(1s)
+  expect saved_areas(tab).size == 1 and tab.is_disabled("Zoom out")
+}
+
+test "a drag by keyboard ends when the focus leaves the plan" {
+  tab = open_to_lay_booths()
+  tab.press_in(css("#plan"), "enter")
+  expect tab.count(css(".piece")) == 1
+  tab.focus("Booth size")
+  expect tab.count(css(".piece")) == 0
+}
+
+test "a new exit isn't shown closed because it has the letter of one that was" {
+  tab = open_with(empty_show())
+  tab.click(css(".checks b", text: "Exit B closed"))
+  click_square(tab, 14, 0)
+  tab.click("Delete")
+  tab.click("Exit")
+  click_square(tab, 5, 6)
+  expect tab.texts(css(".checks [aria-pressed=true] b")) == ["All exits open"]
+}
