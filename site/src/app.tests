@@ -22,3 +22,14 @@ test "random clicks and keys break nothing" {
   set_time_limit(120s)
   open_with(small_show()).run_random_steps(120)
 }
+
+test "every screen fits a phone" {
+  tab = open_with(small_show())
+  tab.resize(360, 740)
+  for screen in ["Booth list", "Report", "Plan"] {
+    tab.click(screen)
+    expect not tab.overflows_horizontally(css("html"))
+  }
+
+  expect not tab.bounding_box("Zoom in").overlaps(tab.bounding_box(css("#plan")))
+}

@@ -9,7 +9,7 @@ const exits = [
   Exit { letter: :a, wall: :north, start: 25, doors: 4 },
   Exit { letter: :b, wall: :east, start: 11, doors: 4 },
   Exit { letter: :c, wall: :south, start: 24, doors: 6 },
-  Exit { letter: :d, wall: :west, start: 21, doors: 3 },
+  Exit { letter: :d, wall: :west, start: 21, doors: 4 },
 ]
 
 // Each block has its booths' size, its x and y, and its columns and rows.
@@ -41,6 +41,7 @@ fn build() -> Plan {
   var plan = Plan(Hall { width: 54, depth: 36 })
   plan.title = "Spring Makers Fair"
   plan.visitors = 1500
+  plan.limits.walk = 36
   for exit in exits { plan.place_exit(exit) }
   for (size, x, y, columns, rows) in layout {
     from = Square { x, y }

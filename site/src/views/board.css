@@ -9,4 +9,8 @@
 
 @media (max-width: 1100px) {
   .caption { flex-direction: column-reverse; justify-content: start; height: 58px; }
+
+  /* This keeps the zoom buttons off the corner of the hall. */
+  .board { flex-basis: 85vw; }
+  .board :global(.zoomable-frame) { height: calc(100% - 40px); }
 }

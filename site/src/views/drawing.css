@@ -13,6 +13,7 @@ text { text-anchor: middle; transform: translateY(0.35em); text-rendering: geome
 .dead-end { fill: url(#hatching); }
 #hatching rect { fill: var(--ink); opacity: 0.45; }
 .trouble-area { fill: var(--trouble); fill-opacity: 0.5; shape-rendering: crispEdges; }
+.no-exits .trouble-area { fill-opacity: 0.08; }
 .pin circle { fill: var(--trouble); stroke: white; stroke-width: 0.18; }
 .pin text { fill: white; }
 

@@ -10,6 +10,7 @@ pub view Drawing(survey: Survey, check: Check, children: view(), ...svg) {
 
   <svg
     class="drawing"
+    class.no-exits={survey.plan.exits.is_empty()}
     viewBox="{-margin} {-margin} {@hall.width + 2 * margin} {@hall.depth + 2 * margin}"
     ...
   >
