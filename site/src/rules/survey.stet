@@ -1,7 +1,7 @@
 // Measures a plan: first what doesn't depend on which exits are open, and then each case.
 import ./crowd { Group, Loads, count_out, spread }
 import ./dead_ends { DeadEnd, find_dead_ends }
-import ./floor { Floor }
+import ./floor { Floor, route_length }
 import ./gaps { Gap, find_gaps }
 import ./grid { Grid, Square }
 import ./plan { Piece, Plan }
@@ -56,6 +56,8 @@ pub fn Survey.loads(self, closed: Size?) -> Loads {
     if closed == exit { load == 0 }
   }
 
+  claim @crowd.is_empty() or result == count_out(@crowd, @exits, closed)
+
   var loads = count_out(@crowd, @exits, closed)
 
   // A hall with no open floor has nowhere to stand, and so no way out.
@@ -65,6 +67,13 @@ pub fn Survey.loads(self, closed: Size?) -> Loads {
 
 // A booth's walk starts at its edge, on whichever side gives the shortest way out.
 pub fn Survey.booth_walk(self, booth: Piece, closed: Size?) -> Walk? {
+  claim every side in booth.area.border() {
+    if walk_from(@exits, closed, side) is some(other) {
+      result is some(walk) and walk.length <= other.length
+    }
+  }
+
+  // Closing an exit never brings a booth nearer to one.
   claim if result is some(walk) {
     walk_from_any(@exits, none, booth.area.border()) is some(usual) and usual.length <= walk.length
   }
@@ -76,6 +85,20 @@ pub fn Survey.booth_walk(self, booth: Piece, closed: Size?) -> Walk? {
 pub fn Survey.route(self, walk: Walk) -> List<Square> {
   // Nobody is sent through a booth, an obstacle or a wall.
   claim every square in result { @plan.is_free(square) }
+
+  // Nor does anyone jump over one, or across its corner.
+  claim every i in 1..result.size {
+    (result[i].x - result[i - 1].x).abs() <= 1
+      and (result[i].y - result[i - 1].y).abs() <= 1
+      and @plan.is_free(Square { x: result[i].x, y: result[i - 1].y })
+      and @plan.is_free(Square { x: result[i - 1].x, y: result[i].y })
+  }
+
+  // The route is as long as the search said, and ends at the right exit's doors.
+  claim if @exits[walk.exit].distance(walk.from) is some(length) {
+    result.first() == walk.from and route_length(result) == length
+  }
+
   claim if result.last() is some(end) { @plan.hall.doorway(@plan.exits[walk.exit]).has(end) }
 
   @exits[walk.exit].route(walk.from)
@@ -83,15 +106,19 @@ pub fn Survey.route(self, walk: Walk) -> List<Square> {
 
 pub fn Survey.outcome(self, closed: Size?) -> Outcome {
   claim result.loads == @loads(closed)
+  claim every group in @crowd {
+    result.walks.at(group.square) == walk_from(@exits, closed, group.square)
+  }
 
-  found = @crowd.filter_map(group => walk_from(@exits, closed, group.square))
   var walks: Grid<Walk?> = Grid.new(@plan.hall.width, @plan.hall.depth, none)
-  for walk in found { walks.set(walk.from, walk) }
+  for group in @crowd {
+    walks.set(group.square, walk_from(@exits, closed, group.square))
+  }
 
   Outcome {
     closed,
     walks,
-    longest_walk: found.max_by(walk => walk.length),
+    longest_walk: @crowd.filter_map(group => walks.at(group.square)).max_by(walk => walk.length),
     loads: @loads(closed),
     dead_ends: find_dead_ends(@floor, @mouths, open_thresholds(@plan, closed)),
   }

@@ -1,0 +1,72 @@
+// Compares the survey with a slow model that has its own idea of a step and of a door.
+import ./hall { Exit, Hall, Wall }
+import ./review { Review }
+import ./sketches { at, rect }
+
+const width = 8
+const depth = 6
+const no_way = 1_000_000
+
+type Spot = Int where 0 <= it < 7
+type Span = Int where 1 <= it <= 3
+
+fn is_floor(plan: Plan, x: Int, y: Int) -> Bool {
+  0 <= x < width and 0 <= y < depth and not plan.pieces.any(piece => piece.area.has(at(x, y)))
+}
+
+fn is_door(exit: Exit, x: Int, y: Int) -> Bool {
+  (is_on_wall, along) = match exit.wall {
+    :north => (y == 0, x)
+    :south => (y == depth - 1, x)
+    :west => (x == 0, y)
+    :east => (x == width - 1, y)
+  }
+
+  is_on_wall and exit.start <= along < exit.start + exit.doors
+}
+
+// Goes over the whole floor until no square can be improved.
+fn model_lengths(plan: Plan, open_exits: [Exit]) -> Map<Square, Int> {
+  var lengths = Map<Square, Int>()
+  loop {
+    before = copy lengths
+    for Square { x, y } in rect(0, 0, width, depth).squares() {
+      if not is_floor(plan, x, y) { continue }
+      var best = if open_exits.any(exit => is_door(exit, x, y)) { 100 } else { no_way }
+      for next in rect(x - 1, y - 1, 3, 3).squares() {
+        if not is_floor(plan, x, next.y) or not is_floor(plan, next.x, y) { continue }
+        step = if next.x != x and next.y != y { 142 } else { 100 }
+        best = min(best, step + (lengths.get(next) else no_way))
+      }
+
+      if best < no_way { lengths[at(x, y)] = best }
+    }
+
+    if lengths == before { return lengths }
+  }
+}
+
+test "every square's walk matches the model, whichever exit is closed" (
+  exits: [(Wall, Spot, Span); 3],
+  booths: List<(Spot, Spot, Span, Span)>,
+) {
+  set_time_limit(120s)
+
+  // Whatever doesn't fit is left out, as it is on the page.
+  var plan = Plan(Hall { width, depth })
+  for (wall, start, doors) in exits {
+    plan.place_exit(Exit { letter: plan.free_letter(), wall, start, doors }) catch _ {}
+  }
+
+  for (x, y, across, down) in booths {
+    plan.add(:booth, rect(x, y, across, down)) catch _ {}
+  }
+
+  for check in Review(plan).checks {
+    lengths = model_lengths(plan, plan.exits.filter(exit => exit.letter != check.closed))
+    expect check.outcome.longest_walk?.length == lengths.values().max()
+    for square in rect(0, 0, width, depth).squares() {
+      expect check.outcome.walks.at(square)?.length == lengths.get(square)
+    }
+  }
+}
