@@ -125,16 +125,7 @@ pub fn Plan.floor(self) -> Floor {
   claim every square: Square { result.is_open(square) == @is_free(square) }
 
   var squares = Grid.new(@hall.width, @hall.depth, true)
-  for i, piece in @pieces {
-    invariant squares.width == @hall.width and squares.depth == @hall.depth
-    invariant every square: Square {
-      if squares.has(square) {
-        squares.at(square) == every other in @pieces[..i] { not other.area.has(square) }
-      }
-    }
-
-    cover(edit squares, piece.area.squares())
-  }
+  for piece in @pieces { cover(edit squares, piece.area.squares()) }
 
   Floor { squares }
 }

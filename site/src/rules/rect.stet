@@ -48,8 +48,6 @@ pub fn Rect.squares(self) -> List<Square> {
 
   var squares = List<Square>()
   for y in @y..@y + @depth {
-    invariant every square: Square { squares.has(square) == (@has(square) and square.y < y) }
-
     for x in @x..@x + @width {
       invariant every square: Square {
         squares.has(square) == (@has(square) and (square.y < y or (square.y == y and square.x < x)))

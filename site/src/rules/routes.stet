@@ -67,15 +67,10 @@ pub fn Routes.new(floor: Floor, goals: [Square]) -> Routes {
 
   var posts: Signposts = Grid.new(floor.squares.width, floor.squares.depth, none)
   var queue = List<Square>()
-  for i, goal in goals {
-    invariant fits(floor, posts)
+  for goal in goals {
     invariant every square: Square { leads_on(floor, goals, posts, square) }
     invariant every square: Square {
       if post_at(posts, square) is some(post) { post.next == square and queue.has(square) }
-    }
-
-    invariant every other in goals[..i] {
-      if floor.is_open(other) { is_within(posts, other, meter) }
     }
 
     if floor.is_open(goal) {
@@ -86,14 +81,10 @@ pub fn Routes.new(floor: Floor, goals: [Square]) -> Routes {
 
   var done = 0
   while done < queue.size {
-    invariant 0 <= done <= queue.size and fits(floor, posts)
+    // Every signpost is true all along, and any that could still help a neighbor is in the queue.
     invariant every square: Square { leads_on(floor, goals, posts, square) }
     invariant every square: Square {
       is_settled(floor, posts, square) or queue[done..].has(square)
-    }
-
-    invariant every goal in goals {
-      if floor.is_open(goal) { is_within(posts, goal, meter) }
     }
 
     improved = settle(floor, goals, queue[done], edit posts)
@@ -120,7 +111,6 @@ fn settle(floor: Floor, goals: [Square], square: Square, edit posts: Signposts) 
   var improved = List<Square>()
   for i, from in neighbors {
     invariant fits(floor, posts) and only_improved(old posts, posts, improved)
-    invariant post_at(posts, square) == post
     invariant every other: Square { leads_on(floor, goals, posts, other) }
     invariant every other in neighbors[..i] {
       if floor.can_step(other, square) {
@@ -166,7 +156,6 @@ pub fn Routes.route(self, from: Square) -> List<Square> {
   var route: List<Square> = [from]
   while post.next != route[route.size - 1] {
     invariant route.size > 0 and route[0] == from and post_at(@posts, route[route.size - 1]) == post
-    invariant every square in route { @floor.is_open(square) }
     invariant every i in 1..route.size { @floor.can_step(route[i - 1], route[i]) }
     invariant @distance(from) is some(distance)
       and distance == route_length(route) + post.distance - meter
@@ -192,9 +181,5 @@ proof fn bounded_by_each_stop(routes: Routes, route: [Square], stop: Int) {
     is_within(routes.posts, route[0], route_length(route[..stop + 1]) + rest - meter)
   }
 
-  if stop > 0 {
-    prove is_settled(routes.floor, routes.posts, route[stop])
-    prove routes.floor.can_step(route[stop - 1], route[stop])
-    bounded_by_each_stop(routes, route, stop - 1)
-  }
+  if stop > 0 { bounded_by_each_stop(routes, route, stop - 1) }
 }
