@@ -1,5 +1,5 @@
 import ./changes { Change, changed }
-import ./sketches { rect, small_show }
+import ./sketches { at, rect, small_show }
 
 fn after(change: Change) -> Review { Review(changed(small_show(), change)) }
 
@@ -37,4 +37,10 @@ test "a narrow aisle that gets longer is a setback, though it's no narrower" {
 
 test "removing the first exit sends its people to the second" {
   expect load_change(Review(small_show()), after(:remove_exit(:a)), none, :b) == 120
+}
+
+test "a walk that gets longer from the same squares is worse" {
+  short = Trouble { problem: :long_walk(900), pin: at(0, 0), squares: [at(0, 0)] }
+  long = Trouble { ..short, problem: :long_walk(942) }
+  expect is_no_worse(short, long) and not is_no_worse(long, short)
 }

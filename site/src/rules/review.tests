@@ -48,3 +48,11 @@ test "a hall that one obstacle fills doesn't pass" {
   plan.add(:obstacle, rect(0, 0, 6, 6))
   expect problems(plan) == [:cut_off(1000)]
 }
+
+test "a booth behind a partition is cut off when its side's exit is closed" {
+  var plan = small_show()
+  plan.remove(plan.pieces[1..].map(piece => piece.tag))
+  plan.add(:obstacle, rect(6, 0, 1, 6))
+  expect problems(plan, closed: :a).has(:booths_cut_off(1))
+  expect not problems(plan, closed: :b).has(:booths_cut_off(1))
+}

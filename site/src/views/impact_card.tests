@@ -1,5 +1,6 @@
 import test_tabs { css }
 import ../pages { click_square, empty_show, open_with, point }
+import ../rules/sketches { small_show }
 
 with test_tabs
 
@@ -30,4 +31,15 @@ test "a new booth's effect shows before the click, stays after it, and is revers
   expect tab.texts(css(".impact .badge")) == ["−1 booth"]
   expect tab.texts(css(".impact li"))[..2]
     == ["No new or worse trouble in any check", "Removes a dead end of 3 m"]
+}
+
+test "with an exit closed, a change is compared with that same check" {
+  tab = open_with(small_show())
+  tab.click(css(".checks b", text: "Exit A closed"))
+  tab.click("Hall and limits")
+  tab.type("Visitors at once", "270")
+  tab.click("Results")
+  expect tab.texts(css("[data-exit=b] .change")) == ["−18"]
+  expect tab.texts(css(".impact li"))
+    == ["No new or worse trouble in any check", "No dead end changes in length"]
 }

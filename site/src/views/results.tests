@@ -12,6 +12,7 @@ test "the results give the figures, the loads and the trouble" {
   expect tab.texts(css(".figures .danger")) == ["120"]
   expect tab.texts(css(".exit-load .count")) == ["120 of 120", "60 of 120"]
   expect tab.count(css(".exit-load.over")) == 0
+  expect tab.attribute(css("[data-exit=b] .bar div"), "style") == "width: 50%;"
   expect tab.texts(css(".trouble b")) == ["Floor with no way out", "2 booths with no way out"]
   expect tab.texts(css(".checks small"))
     == ["2 trouble spots", "6 trouble spots", "5 trouble spots"]
@@ -21,6 +22,7 @@ test "choosing a closed exit shows that check, on the plan and beside it" {
   tab = open_with(small_show())
   tab.click(css(".checks b", text: "Exit B closed"))
   expect tab.texts(css(".figures dd")) == ["12 m", "11 m", "120"]
+  expect tab.count(css(".figures .danger")) == 3
   expect tab.texts(css(".exit-load .count")) == ["180 of 120", "closed"]
   expect tab.texts(css(".exit-load.over .letter")) == ["A"]
   expect tab.texts(css(".sign .load")) == ["180", "closed"]
