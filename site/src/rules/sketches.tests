@@ -1,7 +1,8 @@
 // Floors for tests, drawn as text. A # is a booth, and any other character is open floor.
+import ./blocks { block }
 import ./floor { Floor }
 import ./grid { Grid, Square }
-import ./hall { Exit, Hall }
+import ./hall { Exit, Hall, Wall }
 import ./limits { Limits }
 import ./plan { Plan }
 import ./rect { Rect }
@@ -58,6 +59,31 @@ pub fn small_show() -> Plan {
     rect(0, 1, 4, 3), rect(6, 1, 6, 3), rect(0, 4, 6, 1), rect(6, 4, 4, 1), rect(10, 4, 2, 1),
   ] {
     plan.add(:booth, area)
+  }
+
+  plan
+}
+
+// An empty hall. Each exit is given as its wall, its start and its doors, from A onward.
+pub fn hall_with(width: Int, depth: Int, exits: [(Wall, Int, Int)], visitors: Int = 0) -> Plan {
+  var plan = Plan(Hall { width, depth })
+  plan.visitors = visitors
+  for (wall, start, doors) in exits {
+    plan.place_exit(Exit { letter: plan.free_letter(), wall, start, doors })
+  }
+
+  plan
+}
+
+// Sixteen blocks of eight booths, and an exit in the middle of each wall.
+pub fn full_show() -> Plan {
+  exits: List<(Wall, Int, Int)> = [(:north, 30, 3), (:east, 18, 3), (:south, 30, 3), (:west, 18, 3)]
+  var plan = hall_with(63, 39, exits, visitors: 1450)
+  plan.limits.people_per_door = 120
+  for y in [3, 12, 21, 30] {
+    for x in [3, 18, 33, 48] {
+      for area in block(plan.hall, :standard, at(x, y), at(x + 11, y + 5)) { plan.add(:booth, area) }
+    }
   }
 
   plan

@@ -1,8 +1,8 @@
 import csv
 import test_tabs { BrowserTab, css }
-import ../pages { empty_show, open_with }
+import ../pages { empty_show, open_with, point }
 import ../rules/plan { Plan }
-import ../rules/sketches { small_show }
+import ../rules/sketches { hall_with, rect, small_show }
 
 with test_tabs
 
@@ -51,4 +51,18 @@ test "the download has the same figures, and no name can run as a formula" {
 
 test "an empty list says what to do" {
   expect open_list(empty_show()).is_visible("There are no booths yet. Lay some on the plan.")
+}
+
+test "a booth's tie goes to the earliest letter in the list, the CSV, the report and the plan" {
+  var plan = hall_with(9, 9, [(:east, 3, 3), (:south, 3, 3), (:north, 3, 3)])
+  plan.add(:booth, rect(3, 3, 3, 3))
+  tab = open_list(plan)
+  expect lines(tab) == ["1||3 × 3 m|A|3 m|B|3 m|OK"]
+  tab.click("Download CSV")
+  expect csv.rows(tab.downloads()[0].text(), ',')[1][4..8] == ["A", "3", "B", "3"]
+  tab.click("Report")
+  expect tab.texts(css(".booth-table td"))[3..7] == ["A", "3 m", "B", "3 m"]
+  tab.click("Plan")
+  point(tab, 4, 4)
+  expect tab.attribute(css(".route path"), "d") == "M6 3L7 3L8 3l1 0"
 }
