@@ -1,5 +1,5 @@
 // Compares the survey with a slow model that has its own idea of a step and of a door.
-import ./hall { Exit, Hall, Wall }
+import ./hall { Exit, Hall, Letter, Wall }
 import ./review { Review }
 import ./sketches { at, rect }
 
@@ -46,13 +46,30 @@ fn model_lengths(plan: Plan, open_exits: [Exit]) -> Map<Square, Int> {
   }
 }
 
-test "every square's walk matches the model, whichever exit is closed" (
-  exits: [(Wall, Spot, Span); 3],
-  booths: List<(Spot, Spot, Span, Span)>,
-) {
-  set_time_limit(120s)
+// For each exit, the lengths of the walks to it.
+type Model = Map<Letter, Map<Square, Int>>
 
-  // Whatever doesn't fit is left out, as it is on the page.
+fn model_of(plan: Plan) -> Model {
+  Map.of(plan.exits, exit => (exit.letter, model_lengths(plan, [exit])))
+}
+
+// The length and the exit of the shortest walk from any of `starts`.
+fn model_walk(model: Model, closed: Letter?, starts: [Square]) -> (Int, Letter)? {
+  var choices = List<(Int, Letter)>()
+  for letter, lengths in model {
+    if letter == closed { continue }
+    for start in starts { choices.push((lengths.get(start) else continue, letter)) }
+  }
+
+  choices.min_by(((length, letter)) => (length, letter.capital()))
+}
+
+fn length_and_exit(plan: Plan, walk: Walk?) -> (Int, Letter)? {
+  walk.map(it => (it.length, plan.exits[it.exit].letter))
+}
+
+// Whatever doesn't fit is left out, as it is on the page.
+fn plan_with(exits: [(Wall, Spot, Span)], booths: [(Spot, Spot, Span, Span)]) -> Plan {
   var plan = Plan(Hall { width, depth })
   for (wall, start, doors) in exits {
     plan.place_exit(Exit { letter: plan.free_letter(), wall, start, doors }) catch _ {}
@@ -62,11 +79,28 @@ test "every square's walk matches the model, whichever exit is closed" (
     plan.add(:booth, rect(x, y, across, down)) catch _ {}
   }
 
-  for check in Review(plan).checks {
+  plan
+}
+
+test "every square's and booth's walk and exit match the model, whichever exit is closed" (
+  exits: [(Wall, Spot, Span); 3],
+  booths: List<(Spot, Spot, Span, Span)>,
+) {
+  set_time_limit(120s)
+  plan = plan_with(exits, booths)
+  (review, model) = (Review(plan), model_of(plan))
+  for check in review.checks {
     lengths = model_lengths(plan, plan.exits.filter(exit => exit.letter != check.closed))
     expect check.outcome.longest_walk?.length == lengths.values().max()
     for square in rect(0, 0, width, depth).squares() {
-      expect check.outcome.walks.at(square)?.length == lengths.get(square)
+      walk = check.outcome.walks.at(square)
+      expect walk?.length == lengths.get(square)
+      expect length_and_exit(plan, walk) == model_walk(model, check.closed, [square])
+    }
+
+    for booth in plan.booths() {
+      walk = review.survey.booth_walk(booth, check.outcome.closed)
+      expect length_and_exit(plan, walk) == model_walk(model, check.closed, booth.area.border())
     }
   }
 }

@@ -8,7 +8,7 @@ pub data Walk { from: Square, exit: Size, length: Int }
 // The walk to the nearest exit that isn't `closed`. In a tie, the first exit wins.
 pub fn walk_from(exits: [Routes], closed: Size?, from: Square) -> Walk? {
   claim if result is some(walk) { walk.from == from and is_real(exits, closed, walk) }
-  claim is_no_longer_than_any(exits, closed, from, result)
+  claim is_first_choice(exits, closed, from, result)
 
   var best: Walk? = none
   for exit, routes in exits {
@@ -24,7 +24,7 @@ pub fn walk_from(exits: [Routes], closed: Size?, from: Square) -> Walk? {
 // The shortest walk from any of `starts`, such as the squares along a booth's sides.
 pub fn walk_from_any(exits: [Routes], closed: Size?, starts: [Square]) -> Walk? {
   claim if result is some(walk) { starts.has(walk.from) and is_real(exits, closed, walk) }
-  claim every start in starts { is_no_longer_than_any(exits, closed, start, result) }
+  claim every start in starts { is_first_choice(exits, closed, start, result) }
 
   var best: Walk? = none
   for start in starts {
@@ -43,10 +43,11 @@ spec fn is_real(exits: [Routes], closed: Size?, walk: Walk) -> Bool {
 }
 
 // If any open exit can be reached from `from`, then there's a walk, and it's no longer than that.
-spec fn is_no_longer_than_any(exits: [Routes], closed: Size?, from: Square, found: Walk?) -> Bool {
+// If it's just as long, its exit is no later in the list.
+spec fn is_first_choice(exits: [Routes], closed: Size?, from: Square, found: Walk?) -> Bool {
   every exit, routes in exits {
     if closed != exit and routes.distance(from) is some(length) {
-      found is some(walk) and walk.length <= length
+      found is some(walk) and (walk.length, walk.exit) <= (length, exit)
     }
   }
 }
