@@ -21,7 +21,8 @@ pub fn walk_from(exits: [Routes], closed: Size?, from: Square) -> Walk? {
   best
 }
 
-// The shortest walk from any of `starts`, such as the squares along a booth's sides.
+// The shortest walk from any of `starts`, such as the squares along a booth's sides. In a tie, the
+// first exit wins here too, whichever start it's reached from.
 pub fn walk_from_any(exits: [Routes], closed: Size?, starts: [Square]) -> Walk? {
   claim if result is some(walk) { starts.has(walk.from) and is_real(exits, closed, walk) }
   claim every start in starts { is_first_choice(exits, closed, start, result) }
@@ -29,7 +30,7 @@ pub fn walk_from_any(exits: [Routes], closed: Size?, starts: [Square]) -> Walk? 
   var best: Walk? = none
   for start in starts {
     walk = walk_from(exits, closed, start) else continue
-    if best is some(known) and known.length <= walk.length { continue }
+    if best is some(known) and (known.length, known.exit) <= (walk.length, walk.exit) { continue }
     best = walk
   }
 
