@@ -1,4 +1,5 @@
 // Floors for tests, drawn as text. A # is a booth, and any other character is open floor.
+import json
 import ./blocks { block }
 import ./floor { Floor }
 import ./grid { Grid, Square }
@@ -87,4 +88,9 @@ pub fn full_show() -> Plan {
   }
 
   plan
+}
+
+// The plan's file, with its last exit listed first.
+pub fn saved_backward(plan: Plan) -> Text {
+  json.encode(plan).replace(json.encode(plan.exits), json.encode(plan.exits.reversed()))
 }

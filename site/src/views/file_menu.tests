@@ -1,6 +1,6 @@
 import test_tabs { BrowserTab, css, open_blank_tab }
 import ../pages { open_with, saved_plan }
-import ../rules/sketches { small_show }
+import ../rules/sketches { hall_with, saved_backward, small_show }
 
 with test_tabs
 
@@ -22,6 +22,18 @@ test "a plan that's saved to a file opens again" {
   expect saved_plan(tab) == sample_plan()
   open_text(tab, tab.downloads()[0].text())
   expect saved_plan(tab) == small_show()
+}
+
+test "a tie goes to the earlier letter in a file, or in storage, that lists the exits backward" {
+  saved = saved_backward(hall_with(7, 6, [(:west, 0, 6), (:east, 0, 6)], visitors: 42))
+  tab = open_with(small_show())
+  open_text(tab, saved)
+  expect tab.texts(css("[data-exit=a] .load")) == ["24"]
+  expect tab.texts(css("[data-exit=b] .load")) == ["18"]
+  tab.store(:local, "plan", saved)
+  tab.reload()
+  tab.click("Report")
+  expect tab.texts(css(".check-table td"))[3] == "A 24 · B 18"
 }
 
 test "a file that isn't a plan changes nothing" {
