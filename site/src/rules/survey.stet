@@ -73,6 +73,8 @@ pub fn Survey.booth_walk(self, booth: Piece, closed: Size?) -> Walk? {
     }
   }
 
+  claim every side in booth.area.border() { @has_earliest_letter(closed, side, result) }
+
   // Closing an exit never brings a booth nearer to one.
   claim if result is some(walk) {
     walk_from_any(@exits, none, booth.area.border()) is some(usual) and usual.length <= walk.length
@@ -108,6 +110,7 @@ pub fn Survey.outcome(self, closed: Size?) -> Outcome {
   claim result.loads == @loads(closed)
   claim every group in @crowd {
     result.walks.at(group.square) == walk_from(@exits, closed, group.square)
+      and @has_earliest_letter(closed, group.square, result.walks.at(group.square))
   }
 
   var walks: Grid<Walk?> = Grid.new(@plan.hall.width, @plan.hall.depth, none)
@@ -121,6 +124,16 @@ pub fn Survey.outcome(self, closed: Size?) -> Outcome {
     longest_walk: @crowd.filter_map(group => walks.at(group.square)).max_by(walk => walk.length),
     loads: @loads(closed),
     dead_ends: find_dead_ends(@floor, @mouths, open_thresholds(@plan, closed)),
+  }
+}
+
+// No open exit that's just as near to `from` has an earlier letter than the walk's.
+spec fn Survey.has_earliest_letter(self, closed: Size?, from: Square, found: Walk?) -> Bool {
+  walk = found else return true
+  every position, other in @plan.exits {
+    if closed != position and @exits[position].distance(from) == walk.length {
+      Int(@plan.exits[walk.exit].letter) <= Int(other.letter)
+    }
   }
 }
 

@@ -1,7 +1,8 @@
 // Compares the survey with a slow model that has its own idea of a step and of a door.
+import json
 import ./hall { Exit, Hall, Letter, Wall }
 import ./review { Review }
-import ./sketches { at, rect }
+import ./sketches { at, rect, saved_backward }
 
 const width = 8
 const depth = 6
@@ -85,9 +86,11 @@ fn plan_with(exits: [(Wall, Spot, Span)], booths: [(Spot, Spot, Span, Span)]) ->
 test "every square's and booth's walk and exit match the model, whichever exit is closed" (
   exits: [(Wall, Spot, Span); 3],
   booths: List<(Spot, Spot, Span, Span)>,
+  is_saved_backward: Bool,
 ) {
   set_time_limit(120s)
-  plan = plan_with(exits, booths)
+  var plan = plan_with(exits, booths)
+  if is_saved_backward { plan = json.decode<Plan>(saved_backward(plan)) }
   (review, model) = (Review(plan), model_of(plan))
   for check in review.checks {
     lengths = model_lengths(plan, plan.exits.filter(exit => exit.letter != check.closed))
