@@ -35,6 +35,7 @@ These are proved for every plan, whenever the code returns an answer.
 - **Distances follow the open aisles, and never cut through a booth.** Each distance to an exit is the length of a real route to its doors, which enters no booth or obstacle and crosses no corner of one. No route over the squares is shorter, and a square has no distance only if it has no route. (`routes.stet`, `survey.stet`)
 - **Every visitor is assigned to exactly one exit, or reported as cut off.** Each exit's load is the people for whom it's the nearest open one, a closed exit has none, and the loads and those cut off add up to the crowd. (`crowd.stet`, `survey.stet`)
 - **Closing an exit never shortens anyone's walk,** from a square or from a booth, and never gives a way out to someone who had none. (`walks.stet`)
+- **Of equally near open exits, a visitor or a booth gets the one with the earliest letter,** in whatever order a saved plan lists them. (`plan.stet`, `survey.stet`)
 - Booths and obstacles stay inside the hall, off each other and out of doorways, and no two booths share a number. A saved plan is checked for this as it's read. (`plan.stet`)
 
 The rest is only tested:

@@ -42,23 +42,48 @@ pub type Plan {
   claim every piece in @pieces { piece.area.fits_in(@hall.width, @hall.depth) }
   claim every exit in @exits { @hall.doorway(exit).fits_in(@hall.width, @hall.depth) }
   // No floor is sold twice, and no number is given twice.
-  // allow(slow-guard): the hall has room for only so many pieces.
   claim every i, a in @pieces {
     every j, b in @pieces { i == j or (a.tag != b.tag and not a.area.overlaps(b.area)) }
   }
   // No door is counted twice, and none is built over.
-  // allow(slow-guard): there are only twelve letters.
   claim every i, a in @exits {
-    every j, b in @exits {
-      i == j or (a.letter != b.letter and not @hall.doorway(a).overlaps(@hall.doorway(b)))
-    }
+    every j, b in @exits { i == j or not @hall.doorway(a).overlaps(@hall.doorway(b)) }
   }
-  // allow(slow-guard): there are only twelve exits.
   claim every exit in @exits {
     every piece in @pieces { not piece.area.overlaps(@hall.doorway(exit)) }
   }
+  // Exits are in the order of their letters, which settles who gets a tie. No two share a letter.
+  claim every i, a in @exits {
+    every j, b in @exits { i >= j or Int(a.letter) < Int(b.letter) }
+  }
 
-pub Plan is Json
+// A plan as it's kept in a file or in the browser, where its exits may be in any order.
+pub data SavedPlan is Json {
+  title: Text = "Untitled show",
+  visitors: Visitors = 1000,
+  limits: Limits = Limits {},
+  hall: Hall,
+  exits: List<Exit> = [],
+  pieces: List<Piece> = [],
+}
+
+pub Plan is StandIn {
+  fn stand_in(self) -> SavedPlan {
+    Plan { title, visitors, limits, hall, exits, pieces } = self
+    SavedPlan { title, visitors, limits, hall, exits, pieces }
+  }
+
+  fn from_stand_in(take saved: SavedPlan) -> Plan? {
+    saved.laid_out() catch _ { return none }
+  }
+}
+
+fn SavedPlan.laid_out(self) -> Plan {
+  var plan = Plan { title: @title, visitors: @visitors, limits: @limits, hall: @hall }
+  for piece in @pieces { plan.place(piece) }
+  for exit in @exits { plan.place_exit(exit) }
+  plan
+}
 
 pub fn Plan.new(hall: Hall) -> Plan { Plan { hall } }
 
@@ -99,7 +124,6 @@ pub fn Plan.free_letter(self) -> Letter {
     else fail Refusal.too_many_exits
 }
 
-// Exits are kept in the order of their letters, which settles who gets a tie.
 pub fn Plan.place_exit(edit self, exit: Exit) {
   claim if fails { identical(self, old self) } else { @exits.has(exit) }
 
@@ -114,12 +138,7 @@ pub fn Plan.place_exit(edit self, exit: Exit) {
 pub fn Plan.remove_exit(edit self, letter: Letter) { @exits.retain(exit => exit.letter != letter) }
 
 // The same plan in a hall of another size. It fails if anything no longer fits.
-pub fn Plan.resized(self, hall: Hall) -> Plan {
-  var resized = Plan { title: @title, visitors: @visitors, limits: @limits, hall }
-  for piece in @pieces { resized.place(piece) }
-  for exit in @exits { resized.place_exit(exit) }
-  resized
-}
+pub fn Plan.resized(self, hall: Hall) -> Plan { SavedPlan { ..@stand_in(), hall }.laid_out() }
 
 pub fn Plan.floor(self) -> Floor {
   claim every square: Square { result.is_open(square) == @is_free(square) }

@@ -62,3 +62,17 @@ test "a saved plan reads back, unless it was changed to break a rule" {
   broken = each(`"x":3,"y":1`, `"x":7,"y":1`, `"x":9223372036854775807,"y":5`)
   expect json.try_decode<Plan>(saved.replace(`"x":0,"y":5`, broken)) is none
 }
+
+test "a file may list its exits in any order, but may not give a letter twice" {
+  saved = """
+    \{"hall": \{"width": 7, "depth": 6}, "exits": [
+      \{"letter": "e", "wall": "east", "start": 0, "doors": 6},
+      \{"letter": "a", "wall": "west", "start": 1, "doors": 2}
+    ]}
+    """
+  var plan = Plan(Hall { width: 7, depth: 6 })
+  plan.place_exit(Exit { letter: :a, wall: :west, start: 1, doors: 2 })
+  plan.place_exit(Exit { letter: :e, wall: :east, start: 0, doors: 6 })
+  expect json.try_decode<Plan>(saved) == plan
+  expect json.try_decode<Plan>(saved.replace(`"e"`, `"a"`)) is none
+}

@@ -83,7 +83,9 @@ pub fn full_show() -> Plan {
   plan.limits.people_per_door = 120
   for y in [3, 12, 21, 30] {
     for x in [3, 18, 33, 48] {
-      for area in block(plan.hall, :standard, at(x, y), at(x + 11, y + 5)) { plan.add(:booth, area) }
+      for area in block(plan.hall, :standard, at(x, y), at(x + 11, y + 5)) {
+        plan.add(:booth, area)
+      }
     }
   }
 

@@ -110,7 +110,10 @@ pub fn Survey.outcome(self, closed: Size?) -> Outcome {
   claim result.loads == @loads(closed)
   claim every group in @crowd {
     result.walks.at(group.square) == walk_from(@exits, closed, group.square)
-      and @has_earliest_letter(closed, group.square, result.walks.at(group.square))
+  }
+
+  claim every group in @crowd {
+    @has_earliest_letter(closed, group.square, result.walks.at(group.square))
   }
 
   var walks: Grid<Walk?> = Grid.new(@plan.hall.width, @plan.hall.depth, none)
