@@ -1,10 +1,17 @@
 import ./crowd { Loads }
 import ./hall { Hall }
-import ./sketches { at, rect, small_show }
+import ./sample { sample_plan }
+import ./sketches { at, full_show, hall_with, rect, small_show }
 import ./trouble { Problem }
 
 fn problems(plan: Plan, closed: Letter? = none) -> List<Problem> {
   Review(plan).with_closed(closed).trouble.map(trouble => trouble.problem)
+}
+
+fn usual_loads(plan: Plan) -> Loads { Survey(plan).loads(none) }
+
+fn overloaded(plan: Plan) -> List<Letter> {
+  problems(plan).filter_map(it => if it is :overload(exit, _) { some(exit.letter) } else { none })
 }
 
 test "the crowd is counted with every exit open, and with each one closed" {
@@ -13,6 +20,49 @@ test "the crowd is counted with every exit open, and with each one closed" {
     Loads { by_exit: [0, 180], cut_off: 120 },
     Loads { by_exit: [180, 0], cut_off: 120 },
   ]
+}
+
+test "two matching exits that face each other take half the crowd each" {
+  var plan = hall_with(60, 40, [(:west, 19, 2), (:east, 19, 2)], visitors: 600)
+  plan.limits.people_per_door = 150
+  expect usual_loads(plan).by_exit == [300, 300]
+  expect overloaded(plan) == []
+}
+
+test "a thin crowd is halved too, and an odd person goes to the earlier letter" {
+  var plan = hall_with(30, 20, [(:west, 9, 2), (:east, 9, 2)], visitors: 20)
+  expect usual_loads(plan).by_exit == [10, 10]
+  plan.visitors = 21
+  expect usual_loads(plan).by_exit == [11, 10]
+}
+
+test "the people left over go to the shares with the largest fractions" {
+  var plan = sample_plan()
+  expect usual_loads(plan).by_exit == [355, 276, 481, 388]
+  plan.visitors = 1150
+  expect usual_loads(plan).by_exit == [272, 211, 369, 298]
+}
+
+test "in a full hall, an exit whose share is one too many is overloaded" {
+  expect usual_loads(full_show()).by_exit == [371, 367, 351, 361]
+  expect overloaded(full_show()) == [:a, :b, :d]
+}
+
+test "sealed floor has its share of a thin crowd" {
+  var plan = hall_with(31, 20, [(:east, 9, 2)], visitors: 20)
+  plan.add(:obstacle, rect(15, 0, 1, 20))
+  expect usual_loads(plan) == Loads { by_exit: [10], cut_off: 10 }
+  expect problems(plan) == [:cut_off(10)]
+
+  // Between equal fractions, those cut off come last.
+  plan.visitors = 21
+  expect usual_loads(plan) == Loads { by_exit: [11], cut_off: 10 }
+}
+
+test "two matching spots with no way out have half of those cut off each" {
+  var plan = hall_with(31, 20, [], visitors: 20)
+  plan.add(:obstacle, rect(15, 0, 1, 20))
+  expect problems(plan) == [:cut_off(10), :cut_off(10)]
 }
 
 test "a load, a dead end and an aisle that are exactly at their limits are allowed" {
