@@ -57,12 +57,22 @@ pub fn Survey.loads(self, closed: Size?) -> Loads {
   }
 
   claim @crowd.is_empty() or result == count_out(@crowd, @exits, closed)
+  claim every exit, load in result.by_exit { @is_near_share(closed, exit, load) }
+  claim @is_near_share(closed, none, result.cut_off)
 
   var loads = count_out(@crowd, @exits, closed)
 
   // A hall with no open floor has nowhere to stand, and so no way out.
   if @crowd.is_empty() { loads.cut_off = @plan.visitors }
   loads
+}
+
+// An exit's share is the visitors, times the squares for which it's nearest, over all the squares.
+// A load is less than one person from that, or less than two with an exit closed.
+spec fn Survey.is_near_share(self, closed: Size?, exit: Size?, load: Int) -> Bool {
+  squares = @crowd.count(group => walk_from(@exits, closed, group.square)?.exit == exit)
+  leeway = if closed is none { @crowd.size } else { 2 * @crowd.size }
+  @crowd.is_empty() or (load * @crowd.size - @plan.visitors * squares).abs() < leeway
 }
 
 // A booth's walk starts at its edge, on whichever side gives the shortest way out.

@@ -1,6 +1,7 @@
 // Compares the survey with a slow model that has its own idea of a step and of a door.
 import json
 import ./hall { Exit, Hall, Letter, Wall }
+import ./plan { Visitors }
 import ./review { Review }
 import ./sketches { at, rect, saved_backward }
 
@@ -105,5 +106,56 @@ test "every square's and booth's walk and exit match the model, whichever exit i
       walk = review.survey.booth_walk(booth, check.outcome.closed)
       expect length_and_exit(plan, walk) == model_walk(model, check.closed, booth.area.border())
     }
+  }
+}
+
+// How many open squares go to each exit, and last how many are cut off.
+fn model_areas(plan: Plan, model: Model, closed: Letter?) -> List<Int> {
+  nearest = rect(0, 0, width, depth)
+    .squares()
+    .filter(square => is_floor(plan, square.x, square.y))
+    .map(square => model_walk(model, closed, [square]).map(walk => walk.1))
+  var areas = model.keys().map(letter => nearest.count(it => it == letter))
+  areas.push(nearest.count(it => it is none))
+  areas
+}
+
+fn model_loads(visitors: Int, areas: [Int]) -> List<Int> {
+  var loads = areas.map(area => visitors * area / areas.sum())
+  ranking = List.filled_by(areas.size, i => i).sorted_by(i => -(visitors * areas[i] % areas.sum()))
+  left_over = visitors - loads.sum()
+  for i in ranking[..left_over] { loads[i] += 1 }
+  loads
+}
+
+test "every exit, and every spot with no way out, has its share of the crowd in every check" (
+  exits: [(Wall, Spot, Span); 5],
+  booths: List<(Spot, Spot, Span, Span)>,
+  visitors: Visitors,
+) {
+  set_time_limit(120s)
+  var plan = plan_with(exits, booths)
+  plan.visitors = visitors
+  model = model_of(plan)
+  whole = model_areas(plan, model, none).sum()
+  if whole == 0 { return }
+  usual = model_loads(visitors, model_areas(plan, model, none))
+  for check in Review(plan).checks {
+    loads = check.outcome.loads.by_exit + [check.outcome.loads.cut_off]
+    expect loads.sum() == visitors
+    if check.closed is none { expect loads == usual }
+    for i, area in model_areas(plan, model, check.closed) {
+      expect (loads[i] * whole - visitors * area).abs() < 2 * whole
+      expect if check.outcome.closed == i { loads[i] == 0 } else { loads[i] >= usual[i] }
+    }
+
+    var in_spots = 0
+    for spot in check.trouble {
+      :cut_off(people) = spot.problem else continue
+      expect (people * whole - visitors * spot.squares.size).abs() < whole
+      in_spots += people
+    }
+
+    expect in_spots == check.outcome.loads.cut_off
   }
 }
