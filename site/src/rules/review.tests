@@ -65,6 +65,11 @@ test "two matching spots with no way out have half of those cut off each" {
   expect problems(plan) == [:cut_off(10), :cut_off(10)]
 }
 
+test "of two longest walks, the one that's given is the first in reading order" {
+  plan = hall_with(8, 6, [(:east, 0, 6), (:west, 0, 6)])
+  expect Review(plan).checks[0].outcome.longest_walk?.from == at(3, 0)
+}
+
 test "a load, a dead end and an aisle that are exactly at their limits are allowed" {
   expect problems(small_show()) == [:cut_off(120), :booths_cut_off(2)]
 }

@@ -1,9 +1,10 @@
 // Measures a plan: first what doesn't depend on which exits are open, and then each case.
-import ./crowd { Group, Loads, count_out, spread }
+import ./crowd { Group, Loads, count_out, is_even, is_near_share, others_keep_their_people, spread }
 import ./dead_ends { DeadEnd, find_dead_ends }
 import ./floor { Floor, route_length }
 import ./gaps { Gap, find_gaps }
 import ./grid { Grid, Square }
+import ./patches { patches_of }
 import ./plan { Piece, Plan }
 import ./routes { Routes }
 import ./walks { Walk, walk_from, walk_from_any }
@@ -25,6 +26,7 @@ pub type Survey {
     }
   }
   claim @crowd.is_empty() or @crowd.sum(group => group.people) == @plan.visitors
+  claim is_even(@crowd, @plan.visitors, @exits)
 
 // What happens with every exit open, or with the one at position `closed` shut.
 pub data Outcome {
@@ -39,11 +41,15 @@ pub fn Survey.new(plan: Plan) -> Survey {
   claim identical(result.plan, plan)
 
   floor = plan.floor()
+  exits = plan.exits.map(exit => Routes(floor, plan.hall.doorway(exit).squares()))
+
+  // Taking the floor patch by patch gives each sealed spot its own share.
+  squares = patches_of(floor.squares).flat_map(patch => patch)
   Survey {
     plan,
     floor,
-    crowd: spread(plan.visitors, floor.open_squares()),
-    exits: plan.exits.map(exit => Routes(floor, plan.hall.doorway(exit).squares())),
+    crowd: spread(plan.visitors, squares, exits),
+    exits,
     mouths: find_gaps(floor, plan.limits.widest_mouth),
   }
 }
@@ -57,8 +63,11 @@ pub fn Survey.loads(self, closed: Size?) -> Loads {
   }
 
   claim @crowd.is_empty() or result == count_out(@crowd, @exits, closed)
-  claim every exit, load in result.by_exit { @is_near_share(closed, exit, load) }
-  claim @is_near_share(closed, none, result.cut_off)
+  claim every exit, load in result.by_exit {
+    is_near_share(load, exit, closed, @crowd, @plan.visitors, @exits)
+  }
+
+  claim is_near_share(result.cut_off, none, closed, @crowd, @plan.visitors, @exits)
 
   var loads = count_out(@crowd, @exits, closed)
 
@@ -67,12 +76,15 @@ pub fn Survey.loads(self, closed: Size?) -> Loads {
   loads
 }
 
-// An exit's share is the visitors, times the squares for which it's nearest, over all the squares.
-// A load is less than one person from that, or less than two with an exit closed.
-spec fn Survey.is_near_share(self, closed: Size?, exit: Size?, load: Int) -> Bool {
-  squares = @crowd.count(group => walk_from(@exits, closed, group.square)?.exit == exit)
-  leeway = if closed is none { @crowd.size } else { 2 * @crowd.size }
-  @crowd.is_empty() or (load * @crowd.size - @plan.visitors * squares).abs() < leeway
+// Closing an exit takes nobody from another, or from those who are cut off.
+pub proof fn closing_an_exit_lightens_no_other(survey: Survey, closed: Size) {
+  claim every exit, load in survey.loads(closed).by_exit {
+    exit == closed or load >= survey.loads(none).by_exit[exit]
+  }
+
+  claim survey.loads(closed).cut_off >= survey.loads(none).cut_off
+
+  others_keep_their_people(survey.crowd, survey.exits, closed)
 }
 
 // A booth's walk starts at its edge, on whichever side gives the shortest way out.
@@ -134,7 +146,9 @@ pub fn Survey.outcome(self, closed: Size?) -> Outcome {
   Outcome {
     closed,
     walks,
-    longest_walk: @crowd.filter_map(group => walks.at(group.square)).max_by(walk => walk.length),
+    longest_walk: @floor.open_squares()
+      .filter_map(square => walks.at(square))
+      .max_by(walk => walk.length),
     loads: @loads(closed),
     dead_ends: find_dead_ends(@floor, @mouths, open_thresholds(@plan, closed)),
   }

@@ -11,7 +11,7 @@ test "a new booth's effect shows before the click, stays after it, and is revers
   tab.click("Booths")
 
   // The booth covers nine of Exit A's 36 squares, and turns two more toward B. That leaves A with
-  // 25 of the 63 open squares, and 28 of the 72 visitors.
+  // 25 of the 63 open squares, and a share of 28.57 of the 72 visitors, which is rounded up.
   point(tab, 2, 3)
   effect: List<Text> = [
     "Breaks a limit: Dead end of 3 m",
@@ -21,7 +21,7 @@ test "a new booth's effect shows before the click, stays after it, and is revers
   expect tab.has_text(css(".impact h2"), "If you do this")
   expect tab.texts(css(".impact .badge")) == ["+1 booth"]
   expect tab.texts(css(".impact li")) == effect
-  expect tab.texts(css(".exit-load .change")) == ["−8", "+8"]
+  expect tab.texts(css(".exit-load .change")) == ["−7", "+7"]
 
   click_square(tab, 2, 3)
   expect tab.has_text(css(".impact h2"), "Your last change")
