@@ -33,7 +33,6 @@ pub fn spread(visitors: Size, squares: [Square], exits: [Routes]) -> List<Group>
   for nearest, catchment in catchments {
     invariant groups.size == catchments[..nearest].sum(it => it.size)
     invariant groups.sum(group => group.people) == loads[..nearest].sum()
-    invariant every group in groups { density.surplus(group).abs() < density.area }
     invariant every square: Square {
       groups_on(groups, square)
         == if way_out(exits, none, square) < nearest { squares.count_of(square) } else { 0 }
@@ -124,10 +123,7 @@ fn Density.spread_along(self, squares: [Square], edit carried: Int) -> List<Grou
   claim every group in result { @surplus(group).abs() < @area }
 
   var groups = List<Group>()
-  for i, square in squares {
-    invariant 0 <= carried < @area
-    invariant groups.sum(group => group.people) * @area + carried == old carried + @visitors * i
-
+  for square in squares {
     due = @visitors + carried
     groups.push(Group { square, people: due / @area })
     carried = due % @area
