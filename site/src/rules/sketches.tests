@@ -96,3 +96,9 @@ pub fn full_show() -> Plan {
 pub fn saved_backward(plan: Plan) -> Text {
   json.encode(plan).replace(json.encode(plan.exits), json.encode(plan.exits.reversed()))
 }
+
+// The largest hall, with three exits in each wall and more visitors than some of them may take.
+pub fn large_show() -> Plan {
+  exits = Wall.all.flat_map(wall => [15, 57, 99].map(start => (wall, start, 6)))
+  hall_with(120, 120, exits, visitors: 12_000)
+}

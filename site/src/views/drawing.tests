@@ -1,6 +1,7 @@
-import test_tabs { css }
+import test_tabs { BrowserTab, css }
 import ../pages { open_with }
-import ../rules/sketches { small_show }
+import ../rules/plan { Plan }
+import ../rules/sketches { large_show, small_show }
 
 with test_tabs
 
@@ -14,4 +15,36 @@ test "the drawing shows who goes where, the dead end and the sealed floor" {
   expect tab.count(css(".trouble-area[d='M0 5h12v1h-12z']")) == 1
   expect tab.attribute(css(".pin", text: "1"), "transform") == "translate(5.5 5.5) scale(0.5)"
   expect tab.attribute(css("[data-exit=b] .sign"), "transform") == "translate(14.5 0.5)"
+}
+
+// Every sign is whole, is at least 20 pixels tall, and has no pin or other sign on it.
+fn expect_legible_signs(tab: BrowserTab, drawing: Str, plan: Plan) {
+  frame = tab.bounding_box(css(drawing))
+  var others = tab.texts(css("{drawing} .pin"))
+    .map(number => tab.bounding_box(css("{drawing} .pin", text: number)))
+  expect not others.is_empty()
+  for exit in plan.exits {
+    sign = tab.bounding_box(css("{drawing} [data-exit={exit.letter.name}] .sign rect"))
+    expect not others.any(other => other.overlaps(sign))
+    expect sign.height >= 20.0
+    expect frame.x <= sign.x <= frame.x + frame.width - sign.width
+    expect frame.y <= sign.y <= frame.y + frame.height - sign.height
+    others.push(sign)
+  }
+}
+
+// The report's first map is large, and the rest are all like its second.
+fn expect_legible_everywhere(plan: Plan) {
+  tab = open_with(plan)
+  tab.resize(1400, 900)
+  expect_legible_signs(tab, "#plan", plan)
+  tab.click("Report")
+  for map in [1, 2] {
+    expect_legible_signs(tab, ".map:nth-child({map}) .drawing", plan)
+  }
+}
+
+test "in the largest hall, all twelve signs can be read, and no pin covers one" {
+  set_time_limit(120s)
+  expect_legible_everywhere(large_show())
 }
