@@ -1,7 +1,8 @@
 import test_tabs { BrowserTab, css }
 import ../pages { open_with }
+import ../rules/hall { Wall }
 import ../rules/plan { Plan }
-import ../rules/sketches { large_show, small_show }
+import ../rules/sketches { hall_with, large_show, small_show }
 
 with test_tabs
 
@@ -47,4 +48,11 @@ fn expect_legible_everywhere(plan: Plan) {
 test "in the largest hall, all twelve signs can be read, and no pin covers one" {
   set_time_limit(120s)
   expect_legible_everywhere(large_show())
+}
+
+test "signs can be read in a hall of any shape, even with its exits crowded at one corner" {
+  set_time_limit(120s)
+  (width, depth) = each((6, 6), (120, 6), (6, 120), (54, 36))
+  exits = [Wall.north, Wall.west].flat_map(wall => [1, 2, 3].map(start => (wall, start, 1)))
+  expect_legible_everywhere(hall_with(width, depth, exits, visitors: 12_000))
 }
