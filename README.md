@@ -27,6 +27,7 @@ Help lists the keys, and every change can be undone.
 - A dead end is floor that one rope across one aisle would shut off from every open exit. An opening of over 6 m isn't taken for an aisle, and you can change that.
 - An exit's *share* is the visitors, times the open squares for which it's the nearest open exit, divided by all the open squares. Sealed-off floor has a share too, and those visitors are reported as cut off.
 - With all exits open, each share is rounded down, and the people left over go to the largest fractions. Between equal fractions the earlier letter comes first, and those cut off come last. Closing an exit moves only that exit's people.
+- Exits' signs grow with the hall, and stay clear of the numbered pins. Where exits are close together, their signs move apart along the walls, in the same order.
 - There's a fourth limit, the narrowest aisle. A narrower gap is marked as trouble, but people still walk through it.
 
 ## The rules, and what's proved

@@ -5,6 +5,7 @@ import ./grid { Square }
 import ./hall { Exit, Hall, Wall }
 import ./plan { Piece, Plan, Tag }
 import ./rect { Rect }
+import ./signs { signs_of }
 
 // What the pointer is drawing or carrying. A lasso only selects.
 pub type Grip =
@@ -85,6 +86,10 @@ pub fn piece_at(plan: Plan, square: Square) -> Piece? {
 
 // An exit is picked up by its doorway, or by its doors and its sign outside the wall.
 pub fn exit_at(plan: Plan, square: Square) -> Exit? {
+  if signs_of(plan).first_where(it => it.covers(square, plan.hall)) is some(sign) {
+    return sign.exit
+  }
+
   plan.exits.first_where(
     exit => inward(plan.hall, exit.wall, square) <= 0
       and 0 <= along(exit.wall, square) - exit.start < exit.doors

@@ -106,7 +106,7 @@ view Surface() {
 // The drawing is as large as fits in its element, with the middle of the hall in the middle.
 fn square_under(event: PointerEvent) -> Square {
   (width, depth) = (F64(document.plan.hall.width), F64(document.plan.hall.depth))
-  margins = F64(2 * margin)
+  margins = 2.0 * margin(document.plan.hall)
   meters_a_pixel = max((width + margins) / event.width, (depth + margins) / event.height)
   Square {
     x: round_down(width / 2.0 + (event.x - event.width / 2.0) * meters_a_pixel),

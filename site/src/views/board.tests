@@ -83,6 +83,14 @@ test "a booth lands under the pointer when the plan is zoomed in" {
   expect saved_areas(tab) == [rect(5, 2, 3, 3)]
 }
 
+test "in a large hall, whose margin is wider, a booth lands under the pointer" {
+  set_time_limit(120s)
+  tab = open_with(empty_show().resized(Hall { width: 120, depth: 20 }))
+  tab.click("Booths")
+  click_square(tab, 110, 15)
+  expect saved_areas(tab) == [rect(110, 15, 3, 3)]
+}
+
 test "two tabs share the plan, and neither can undo the other's work" {
   first = open_to_lay_booths()
   click_square(first, 2, 2)

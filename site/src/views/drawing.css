@@ -27,7 +27,7 @@ text { text-anchor: middle; transform: translateY(0.35em); text-rendering: geome
 .doors { fill: var(--exit); fill-opacity: 0.35; stroke: var(--exit); stroke-width: 0.1; }
 .sign rect { fill: var(--exit); }
 .sign text { fill: white; }
-.sign .letter { font-size: 1.25px; font-weight: 750; }
+.sign .letter { font-size: 1.5px; font-weight: 750; }
 .sign .load { font-size: 0.78px; }
 .exit.closed { --exit: var(--obstacle); }
 .closed .doors { display: none; }

@@ -1,17 +1,19 @@
 // The plan as a drawing, with what one check found.
-import ../rules/hall { Exit, Hall, Wall }
+import ../rules/hall { Hall, Wall }
 import ../rules/plan { Piece }
 import ../rules/review { Check }
+import ../rules/signs { Sign, beside_exit, sign_height, sign_scale, sign_width, signs_of }
 import ../rules/survey { Survey }
-import ./shapes { area_path, bands, beside_exit, door_swings, label_scale, margin }
+import ./shapes { area_path, bands, door_swings, label_scale, margin }
 
 pub view Drawing(survey: Survey, check: Check, children: view(), ...svg) {
   live hall = survey.plan.hall
+  live room = margin(@hall)
 
   <svg
     class="drawing"
     class.no-exits={survey.plan.exits.is_empty()}
-    viewBox="{-margin} {-margin} {@hall.width + 2 * margin} {@hall.depth + 2 * margin}"
+    viewBox="{-@room} {-@room} {F64(@hall.width) + 2.0 * @room} {F64(@hall.depth) + 2.0 * @room}"
     ...
   >
     <Patterns/>
@@ -32,9 +34,9 @@ pub view Drawing(survey: Survey, check: Check, children: view(), ...svg) {
       width={F64(@hall.width) + 0.4}
       height={F64(@hall.depth) + 0.4}
     />
-    for position, exit in survey.plan.exits {
+    for position, sign in signs_of(survey.plan) key sign.exit.letter {
       load = check.outcome.loads.by_exit[position]
-      <ExitShape hall={@hall} exit={exit} load={load} is_closed={check.closed == exit.letter}/>
+      <ExitShape hall={@hall} sign={sign} load={load} is_closed={check.closed == sign.exit.letter}/>
     }
     children()
     <Pins check={check} hall={@hall}/>
@@ -102,21 +104,29 @@ table degrees(wall: Wall) -> Int {
   :west  => 270
 }
 
-view ExitShape(hall: Hall, exit: Exit, load: Int, is_closed: Bool) {
+view ExitShape(hall: Hall, sign: Sign, load: Int, is_closed: Bool) {
+  exit = sign.exit
   (x, y) = beside_exit(hall, exit, 0.0)
-  (sign_x, sign_y) = beside_exit(hall, exit, 2.5)
 
   <g class="exit" class.closed={is_closed} data-exit={exit.letter}>
     <g transform="translate({x} {y}) rotate({degrees(exit.wall)})">
       <rect class="opening" x={F64(exit.doors) / -2.0} y="-0.45" width={exit.doors} height="0.47"/>
       <path class="doors" d={door_swings(exit.doors)}/>
     </g>
-    <g class="sign" transform="translate({sign_x} {sign_y})">
-      <rect x="-1.35" y="-1.25" width="2.7" height="2.5" rx="0.45"/>
-      <text class="letter" y="-0.42">{exit.letter.capital()}</text>
-      <text class="load" y="0.66">
-        if is_closed { "closed" } else { {load.with_commas()} }
-      </text>
+    <g class="sign" transform="translate({sign.x} {sign.y})">
+      <g transform="scale({sign_scale(hall)})">
+        <rect
+          x={sign_width / -2.0}
+          y={sign_height / -2.0}
+          width={sign_width}
+          height={sign_height}
+          rx="0.45"
+        />
+        <text class="letter" y="-0.42">{exit.letter.capital()}</text>
+        <text class="load" y="0.66">
+          if is_closed { "closed" } else { {load.with_commas()} }
+        </text>
+      </g>
     </g>
   </g>
 }

@@ -1,11 +1,12 @@
 // Turns squares into SVG paths. One unit of the drawing is one meter.
 import ../rules/floor { meter }
 import ../rules/grid { Square }
-import ../rules/hall { Exit, Hall }
+import ../rules/hall { Hall }
+import ../rules/signs { sign_scale }
 import ../rules/survey { Outcome }
 
 // The room round the hall, for the doors and their signs.
-pub const margin = 4
+pub fn margin(hall: Hall) -> F64 { 4.0 * sign_scale(hall) }
 
 pub const band_meters = 5
 
@@ -39,15 +40,6 @@ pub fn area_path(squares: [Square]) -> Text {
 // Pins and labels grow with the hall, so that they stay legible.
 pub fn label_scale(hall: Hall) -> F64 {
   max(max(F64(hall.width) / 55.0, F64(hall.depth) / 40.0), 0.5)
-}
-
-// The middle of an exit, moved out of the hall by some meters.
-pub fn beside_exit(hall: Hall, exit: Exit, outward: F64) -> (F64, F64) {
-  doorway = hall.doorway(exit)
-  (
-    F64(doorway.x) + F64(doorway.width) / 2.0 + F64(exit.wall.out_x) * (outward + 0.5),
-    F64(doorway.y) + F64(doorway.depth) / 2.0 + F64(exit.wall.out_y) * (outward + 0.5),
-  )
 }
 
 // Door leaves as an architect draws them, centered on the origin and swinging north in pairs.
