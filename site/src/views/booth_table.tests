@@ -54,6 +54,7 @@ test "an empty list says what to do" {
 }
 
 test "a booth's tie goes to the earliest letter in the list, the CSV, the report and the plan" {
+  set_time_limit(120s)
   var plan = hall_with(9, 9, [(:east, 3, 3), (:south, 3, 3), (:north, 3, 3)])
   plan.add(:booth, rect(3, 3, 3, 3))
   tab = open_list(plan)

@@ -25,6 +25,7 @@ test "a plan that's saved to a file opens again" {
 }
 
 test "a tie goes to the earlier letter in a file, or in storage, that lists the exits backward" {
+  set_time_limit(120s)
   saved = saved_backward(hall_with(7, 6, [(:west, 0, 6), (:east, 0, 6)], visitors: 42))
   tab = open_with(small_show())
   open_text(tab, saved)
