@@ -111,3 +111,14 @@ test "a booth behind a partition is cut off when its side's exit is closed" {
   expect problems(plan, closed: :a).has(:booths_cut_off(1))
   expect not problems(plan, closed: :b).has(:booths_cut_off(1))
 }
+
+test "each exit's check has its own letter, though some letters aren't in use" {
+  var plan = hall_with(8, 6, [(:north, 0, 1), (:east, 0, 6), (:south, 0, 1), (:west, 1, 4)], 48)
+  plan.remove_exit(:a)
+  plan.remove_exit(:c)
+  review = Review(plan)
+  expect review.checks.map(check => check.closed) == [none, :b, :d]
+  expect review.with_closed(:b).outcome.loads.by_exit == [0, 48]
+  expect review.with_closed(:d).outcome.loads.by_exit == [48, 0]
+  expect review.with_closed(:c) == review.checks[0]
+}
