@@ -1,4 +1,8 @@
+import ./drawn { drawn_plan }
 import ./gaps { find_gaps }
+import ./model { closures, flood, in_reading_order, open_doors, open_floor }
+import ./model_ropes { model_dead_ends }
+import ./review { Review }
 import ./sketches { at, floor_of, rect }
 
 // The doors are in the west and east walls, in the top row.
@@ -91,4 +95,34 @@ test "the short cut finds the same floor as trying one rope at a time" (
   expected = floor.open_squares().filter(square => at_all.at(square) and not directly.at(square))
   found = find_dead_ends(floor, gaps, doors).flat_map(dead_end => dead_end.squares)
   expect found.sorted_by(square => (square.y, square.x)) == expected
+}
+
+test "every check's dead ends have the model's squares and lengths" (seed: u32) {
+  set_time_limit(120s)
+  plan = drawn_plan(seed)
+  review = Review(plan)
+  for closed in closures(plan) {
+    outcome = review.with_closed(closed).outcome
+    expected = model_dead_ends(plan, closed)
+    expect outcome.dead_ends.map(it => (in_reading_order(it.squares), it.length)) == expected
+    expect outcome.longest_dead_end() == expected.map(it => it.1).max()
+  }
+}
+
+// This knows nothing of ropes. The way across one square can be 1.41 m wide, between two corners.
+test "floor that one blocked square of an aisle would trap is in a dead end" (seed: u32) {
+  set_time_limit(120s)
+  var plan = drawn_plan(seed)
+  plan.limits.widest_mouth = max(plan.limits.widest_mouth, 2)
+  (review, floor) = (Review(plan), open_floor(plan))
+  for closed in closures(plan) {
+    doors = open_doors(plan, closed)
+    dead = review.with_closed(closed).outcome.dead_ends.flat_map(dead_end => dead_end.squares)
+    before = flood(floor, doors)
+    for blocked in floor.filter(square => not doors.has(square)) {
+      left = floor.filter(square => square != blocked)
+      after = flood(left, doors)
+      expect left.filter(it => before.has(it) and not after.has(it) and not dead.has(it)) == []
+    }
+  }
 }

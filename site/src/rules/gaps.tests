@@ -1,3 +1,5 @@
+import ./drawn { drawn_plan }
+import ./model_ropes { ropes_in }
 import ./sketches { at, floor_of }
 
 test "a gap runs from a booth to the wall, along each of its sides" {
@@ -12,4 +14,17 @@ test "corners that face each other leave a slanting gap, whichever way it leans"
     ["....###", "....###", "....###", ".......", "###....", "###....", "###...."],
   )
   expect find_gaps(floor_of(sketch), 3).map(gap => gap.width()) == [141]
+}
+
+test "the gaps are just the ropes that the model can tie, and bar the same steps" (seed: u32) {
+  set_time_limit(120s)
+  plan = drawn_plan(seed)
+  gaps = find_gaps(plan.floor(), plan.limits.widest_mouth)
+    .sorted_by(gap => (gap.from.y, gap.from.x, gap.to.y, gap.to.x))
+  ropes = ropes_in(plan, plan.limits.widest_mouth)
+  expect gaps.map(gap => (at(gap.from.x, gap.from.y), at(gap.to.x, gap.to.y), gap.width()))
+    == ropes.map(rope => (rope.from, rope.to, rope.centimeters))
+  for i, gap in gaps {
+    expect Set.of(gap.crossings().flat_map(((a, b)) => [(a, b), (b, a)])) == Set.of(ropes[i].barred)
+  }
 }

@@ -97,3 +97,32 @@ pub fn model_walk(model: Model, closed: Letter?, starts: [Square]) -> (Int, Lett
 
   choices.min_by(((length, letter)) => (length, letter.capital()))
 }
+
+pub fn in_reading_order(squares: [Square]) -> List<Square> { squares.sorted_by(it => (it.y, it.x)) }
+
+// The squares of `floor` that can be reached from `starts`, without taking any of the `barred` steps.
+pub fn flood(floor: [Square], starts: [Square], barred: [(Square, Square)] = []) -> Set<Square> {
+  open = Set.of(floor)
+  var reached = Set<Square>(), pending = starts.filter(start => open.has(start))
+  while pending.pop() is some(square) {
+    if not reached.add(square) { continue }
+    for (dx, dy) in [(0, 1), (1, 0), (0, -1), (-1, 0)] {
+      next = at(square.x + dx, square.y + dy)
+      if open.has(next) and not barred.has((square, next)) { pending.push(next) }
+    }
+  }
+
+  reached
+}
+
+// Groups squares that are side by side. The groups and their squares are in reading order.
+pub fn spots_in(squares: [Square]) -> List<List<Square>> {
+  var spots = List<List<Square>>(), left = in_reading_order(squares)
+  while not left.is_empty() {
+    spot = flood(left, [left[0]])
+    spots.push(left.filter(square => spot.has(square)))
+    left.retain(square => not spot.has(square))
+  }
+
+  spots
+}

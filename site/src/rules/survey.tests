@@ -2,7 +2,8 @@
 import json
 import ./hall { Exit, Hall, Letter, Wall }
 import ./model {
-  Model, closures, lengths_over, model_of, model_walk, open_doors, open_floor, sides_of, whole_hall,
+  Model, closures, in_reading_order, lengths_over, model_of, model_walk, open_doors, open_floor,
+  sides_of, whole_hall,
 }
 import ./plan { Visitors }
 import ./review { Review }
@@ -42,8 +43,7 @@ test "every square's and booth's walk and exit match the model, whichever exit i
   if is_saved_backward { plan = json.decode<Plan>(saved_backward(plan)) }
   (review, model) = (Review(plan), model_of(plan))
   expect review.checks.map(check => check.closed) == closures(plan)
-  expect review.survey.crowd.map(group => group.square).sorted_by(it => (it.y, it.x))
-    == open_floor(plan)
+  expect in_reading_order(review.survey.crowd.map(group => group.square)) == open_floor(plan)
   for check in review.checks {
     lengths = lengths_over(open_floor(plan), open_doors(plan, check.closed))
     expect check.outcome.longest_walk?.length == lengths.values().max()

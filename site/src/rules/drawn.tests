@@ -1,0 +1,38 @@
+// Plans drawn at random, with limits that are low enough to be met and broken.
+import random { Rng }
+import ./hall { Exit, Hall, Letter, Wall }
+import ./limits { Limits }
+import ./plan { Kind, Plan }
+import ./rect { Rect }
+
+// Generated numbers lean toward 0, which would pile the booths in one corner, so this takes a seed.
+// Whatever doesn't fit is left out, as it is on the page.
+pub fn drawn_plan(seed: u32) -> Plan {
+  var rng = random.new(seed)
+  var plan = Plan(Hall { width: 6 + rng.below(7), depth: 6 + rng.below(5) })
+  plan.visitors = rng.below(150)
+  plan.limits = Limits {
+    walk: 1 + rng.below(16),
+    dead_end: 1 + rng.below(5),
+    people_per_door: 1 + rng.below(40),
+    narrowest_aisle: 1 + rng.below(4),
+    widest_mouth: 1 + rng.below(6),
+  }
+
+  for _ in 0..rng.below(7) {
+    (letter, wall) = (Letter.all[rng.below(12)], Wall.all[rng.below(4)])
+    plan.place_exit(Exit { letter, wall, start: rng.below(9), doors: 1 + rng.below(3) }) catch _ {}
+  }
+
+  for _ in 0..rng.below(30) {
+    kind: Kind = if rng.below(4) == 0 { :obstacle } else { :booth }
+    plan.add(kind, drawn_area(edit rng, plan.hall)) catch _ {}
+  }
+
+  plan
+}
+
+pub fn drawn_area(edit rng: Rng, hall: Hall) -> Rect {
+  (width, depth) = (1 + rng.below(3), 1 + rng.below(3))
+  Rect { x: rng.below(hall.width - width + 1), y: rng.below(hall.depth - depth + 1), width, depth }
+}

@@ -1,0 +1,106 @@
+// A slow model of gaps and dead ends, which tries a rope between every two corners of the grid. It
+// must never call the code that it checks.
+import ./grid { Square }
+import ./hall { Letter }
+import ./model { are_side_by_side, flood, lengths_over, open_doors, open_floor, spots_in }
+import ./plan { Plan }
+import ./sketches { at }
+
+// Each end is the north-west corner of that square. `barred` has each step over it, both ways.
+pub data Rope { from: Square, to: Square, centimeters: Int, barred: List<(Square, Square)> }
+
+// Every rope of up to `longest` meters that can be tied across an aisle.
+pub fn ropes_in(plan: Plan, longest: Int) -> List<Rope> {
+  floor = open_floor(plan)
+  open = Set.of(floor)
+  row = plan.hall.width + 1
+  corners = List.filled_by(row * (plan.hall.depth + 1), i => at(i % row, i / row))
+  var ropes = List<Rope>()
+  for i, from in corners {
+    for to in corners[i + 1..] {
+      squared = (to.x - from.x).pow(2) + (to.y - from.y).pow(2)
+      if squared > longest * longest or not can_tie(open, from, to) { continue }
+      var centimeters = 0
+      while (centimeters + 1).pow(2) <= squared * 100 * 100 { centimeters += 1 }
+      ropes.push(Rope { from, to, centimeters, barred: steps_over(floor, from, to) })
+    }
+  }
+
+  ropes
+}
+
+// A rope along a grid line has floor on both sides, and something solid beyond each end. One that
+// slants joins two corners that face each other, with only floor in and beside the box between them.
+fn can_tie(open: Set<Square>, from: Square, to: Square) -> Bool {
+  (west, east) = (min(from.x, to.x) - 1, max(from.x, to.x))
+  (north, south) = (from.y - 1, to.y)
+  is_clear_between = if from.x == to.x {
+    is_clear(open, west, north + 1, east, south - 1)
+  } else if from.y == to.y {
+    is_clear(open, west + 1, north, east - 1, south)
+  } else {
+    is_clear(open, west, north + 1, east, south - 1)
+      and is_clear(open, west + 1, north, east - 1, south)
+  }
+
+  is_clear_between and is_tied(open, from, to) and is_tied(open, to, from)
+}
+
+fn is_clear(open: Set<Square>, west: Int, north: Int, east: Int, south: Int) -> Bool {
+  for y in north..=south {
+    for x in west..=east {
+      if not open.has(at(x, y)) { return false }
+    }
+  }
+
+  true
+}
+
+// Whether something solid touches `end`, on the side that's away from the rope.
+fn is_tied(open: Set<Square>, end: Square, other: Square) -> Bool {
+  (west, east) =
+    (end.x - if other.x < end.x { 0 } else { 1 }, end.x - if other.x > end.x { 1 } else { 0 })
+  (north, south) =
+    (end.y - if other.y < end.y { 0 } else { 1 }, end.y - if other.y > end.y { 1 } else { 0 })
+  not is_clear(open, west, north, east, south)
+}
+
+fn steps_over(floor: [Square], from: Square, to: Square) -> List<(Square, Square)> {
+  (start, end) = (at(from.x * 100, from.y * 100), at(to.x * 100, to.y * 100))
+  var steps = List<(Square, Square)>()
+  for square in floor {
+    for next in [at(square.x + 1, square.y), at(square.x, square.y + 1)] {
+      (a, b) = (stand_on(square), stand_on(next))
+      if turn(start, end, a) * turn(start, end, b) < 0 and turn(a, b, start) * turn(a, b, end) < 0 {
+        steps.extend([(square, next), (next, square)])
+      }
+    }
+  }
+
+  steps
+}
+
+// People stand a centimeter north of a square's middle, so that nobody is right on a rope.
+fn stand_on(square: Square) -> Square { at(square.x * 100 + 50, square.y * 100 + 49) }
+
+// Its sign says which side of the line from a to b the point is on.
+fn turn(a: Square, b: Square, point: Square) -> Int {
+  (b.x - a.x) * (point.y - a.y) - (b.y - a.y) * (point.x - a.x)
+}
+
+// Each dead end's squares and length, in reading order.
+pub fn model_dead_ends(plan: Plan, closed: Letter?) -> List<(List<Square>, Int)> {
+  (floor, doors) = (open_floor(plan), open_doors(plan, closed))
+  var never_shut_off = copy floor
+  for rope in ropes_in(plan, plan.limits.widest_mouth) {
+    reached = flood(floor, doors, barred: rope.barred)
+    never_shut_off.retain(square => reached.has(square))
+  }
+
+  (at_all, directly) = (flood(floor, doors), flood(never_shut_off, doors))
+  through = floor.filter(square => directly.has(square))
+  spots_in(floor.filter(square => at_all.has(square) and not directly.has(square))).map(spot => {
+    mouth = spot.filter(square => through.any(other => are_side_by_side(square, other)))
+    (spot, lengths_over(spot, mouth).values().max() else panic("a dead end has a mouth"))
+  })
+}
