@@ -43,7 +43,7 @@ fn row_for(review: Review, booth: Piece) -> BoothRow {
     walk: walk?.length,
     next_exit: exit_letter(review, fallback),
     next_walk: fallback?.length,
-    verdict: verdict(review, walk, fallback),
+    verdict: verdict(review, booth, walk, fallback),
   }
 }
 
@@ -52,16 +52,25 @@ fn exit_letter(review: Review, walk: Walk?) -> Text {
 }
 
 // The gravest thing that's wrong with a booth's way out.
-fn verdict(review: Review, usual: Walk?, fallback: Walk?) -> Text {
+fn verdict(review: Review, booth: Piece, usual: Walk?, fallback: Walk?) -> Text {
   limits = review.survey.plan.limits
   walk = usual else return "No way out"
   if limits.is_long_walk(walk.length) { return "Too far" }
-  if review.checks[0].trouble.any(it => it.problem is :dead_end(_) and it.squares.has(walk.from)) {
-    return "On a long dead end"
-  }
-
+  if is_on_long_dead_end(review, booth, walk) { return "On a long dead end" }
   next = fallback else return "No second exit"
   if limits.is_long_walk(next.length) { "Second exit too far" } else { all_clear }
+}
+
+// Every side that's as good as the walk's counts, or the answer would depend on how the hall is
+// turned.
+fn is_on_long_dead_end(review: Review, booth: Piece, walk: Walk) -> Bool {
+  usual = review.checks[0].outcome
+  best_sides = booth.area.border()
+    .filter(side => usual.walks.has(side) and usual.walks.at(side)?.length == walk.length)
+  usual.dead_ends.any(
+    it => review.survey.plan.limits.is_long_dead_end(it.length)
+      and best_sides.any(side => it.squares.has(side))
+  )
 }
 
 pub fn as_csv(rows: [BoothRow]) -> Text {
