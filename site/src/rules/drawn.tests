@@ -32,7 +32,24 @@ pub fn drawn_plan(seed: u32) -> Plan {
   plan
 }
 
-pub fn drawn_area(edit rng: Rng, hall: Hall) -> Rect {
+// A drawn plan seldom has room for one more booth. Here most of its limits are lifted, so that there's
+// often room, or else just one reason why there isn't.
+pub fn lenient_plan(seed: u32) -> Plan {
+  var plan = drawn_plan(seed), rng = random.stream(seed, 2)
+  if rng.below(4) > 0 { plan.limits.walk = 999 }
+  if rng.below(4) > 0 { plan.limits.dead_end = 999 }
+  if rng.below(4) > 0 { plan.limits.people_per_door = 9999 }
+  if rng.below(4) > 0 { plan.limits.narrowest_aisle = 1 }
+  plan
+}
+
+// Places for one more booth, some of which are taken.
+pub fn drawn_areas(seed: u32, hall: Hall) -> List<Rect> {
+  var rng = random.stream(seed, 1)
+  List.filled_by(8, _ => drawn_area(edit rng, hall))
+}
+
+fn drawn_area(edit rng: Rng, hall: Hall) -> Rect {
   (width, depth) = (1 + rng.below(3), 1 + rng.below(3))
   Rect { x: rng.below(hall.width - width + 1), y: rng.below(hall.depth - depth + 1), width, depth }
 }

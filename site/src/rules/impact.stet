@@ -31,7 +31,8 @@ fn is_no_worse(now: Trouble, known: Trouble) -> Bool {
   match (now.problem, known.problem) {
     (:overload(exit, people), :overload(old_exit, old_people)) =>
       exit.letter == old_exit.letter and people * old_exit.doors <= old_people * exit.doors
-    (:cut_off(_), :cut_off(_)) | (:booths_cut_off(_), :booths_cut_off(_)) => lies_within(now, known)
+    (:cut_off(count), :cut_off(old_count)) | (:booths_cut_off(count), :booths_cut_off(old_count)) =>
+      count <= old_count and lies_within(now, known)
     (:dead_end(length), :dead_end(old_length)) | (:long_walk(length), :long_walk(old_length)) =>
       length <= old_length and lies_within(now, known)
     (:narrow_aisle(width), :narrow_aisle(old_width)) =>
@@ -41,7 +42,8 @@ fn is_no_worse(now: Trouble, known: Trouble) -> Bool {
 }
 
 fn lies_within(inner: Trouble, outer: Trouble) -> Bool {
-  if not outer.squares.has(inner.pin) { return false }
+  // Most spots are far apart, and one square shows that.
+  if inner.squares.first() is some(square) and not outer.squares.has(square) { return false }
   covered = Set.of(outer.squares)
   inner.squares.all(square => covered.has(square))
 }

@@ -104,3 +104,14 @@ pub fn model_dead_ends(plan: Plan, closed: Letter?) -> List<(List<Square>, Int)>
     (spot, lengths_over(spot, mouth).values().max() else panic("a dead end has a mouth"))
   })
 }
+
+// For each square beside a rope that's too short for an aisle, the shortest such rope.
+pub fn narrow_widths(plan: Plan) -> Map<Square, Int> {
+  var widths = Map<Square, Int>()
+  for rope in ropes_in(plan, plan.limits.narrowest_aisle).sorted_by(rope => -rope.centimeters) {
+    if rope.centimeters == plan.limits.narrowest_aisle * 100 { continue }
+    for (square, _) in rope.barred { widths[square] = rope.centimeters }
+  }
+
+  widths
+}

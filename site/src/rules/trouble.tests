@@ -5,7 +5,7 @@ import ./model {
   closures, covers, doors_of, flood, in_reading_order, lengths_over, open_doors, open_floor,
   sides_of, spots_in, whole_hall,
 }
-import ./model_ropes { model_dead_ends, ropes_in }
+import ./model_ropes { model_dead_ends, narrow_widths }
 import ./plan { Plan }
 import ./review { Review }
 import ./sketches { at }
@@ -55,17 +55,6 @@ fn model_trouble(plan: Plan, review: Review, closed: Letter?) -> List<Spot> {
   }
 
   spots
-}
-
-// For each square beside a rope that's too short for an aisle, the shortest such rope.
-fn narrow_widths(plan: Plan) -> Map<Square, Int> {
-  var widths = Map<Square, Int>()
-  for rope in ropes_in(plan, plan.limits.narrowest_aisle).sorted_by(rope => -rope.centimeters) {
-    if rope.centimeters == plan.limits.narrowest_aisle * 100 { continue }
-    for (square, _) in rope.barred { widths[square] = rope.centimeters }
-  }
-
-  widths
 }
 
 test "every broken limit has a trouble spot with the right figure, and nothing else has one" (

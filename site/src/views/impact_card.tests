@@ -43,3 +43,14 @@ test "with an exit closed, a change is compared with that same check" {
   expect tab.texts(css(".impact li"))
     == ["No new or worse trouble in any check", "No dead end changes in length"]
 }
+
+test "a change that only cuts more people off isn't called harmless" {
+  var plan = small_show()
+  plan.limits.people_per_door = 999
+  tab = open_with(plan)
+  tab.click("Hall and limits")
+  tab.type("Visitors at once", "330")
+  tab.click("Results")
+  expect tab.texts(css(".impact li"))
+    == ["Breaks a limit: Floor with no way out", "No dead end changes in length"]
+}

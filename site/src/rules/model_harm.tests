@@ -1,0 +1,58 @@
+// What an organizer would call worse, put without a word about trouble spots.
+import ./grid { Square }
+import ./hall { Letter }
+import ./model { closures, covers, lengths_over, open_doors, open_floor, sides_of, whole_hall }
+import ./model_ropes { model_dead_ends, narrow_widths }
+import ./plan { Plan }
+import ./review { Review }
+
+// Each harm that `after` does in some check. The plans have the same exits and limits. Only the
+// loads are taken from their reviews, and survey.tests checks those.
+pub fn harms(before: Plan, after: Plan) -> List<Text> {
+  (old_review, new_review) = (Review(before), Review(after))
+  var found = List<Text>()
+  for closed in closures(before) {
+    (was, now) = (old_review.with_closed(closed).outcome.loads, new_review.with_closed(closed).outcome.loads)
+    if now.cut_off > was.cut_off { found.push("more people are cut off") }
+    for position, exit in before.exits {
+      if now.by_exit[position] > max(was.by_exit[position], exit.doors * before.limits.people_per_door) {
+        found.push("more people are over an exit's limit")
+      }
+    }
+
+    known = breaches(before, closed)
+    for name, excess in breaches(after, closed) {
+      if excess.keys().any(square => not known[name].has(square)) { found.push("{name} spreads") }
+      if (excess.values().max() else 0) > (known[name].values().max() else 0) {
+        found.push("the worst {name} is worse")
+      }
+    }
+  }
+
+  found
+}
+
+// For each kind of breach, the squares that suffer it, and how far they are past the limit.
+fn breaches(plan: Plan, closed: Letter?) -> Map<Text, Map<Square, Int>> {
+  limits = plan.limits
+  lengths = lengths_over(open_floor(plan), open_doors(plan, closed))
+  stranded = plan.booths().filter(booth => not sides_of(plan, booth.area).any(it => lengths.has(it)))
+  var dead = Map<Square, Int>()
+  for (squares, length) in model_dead_ends(plan, closed) {
+    for square in squares { dead[square] = length - limits.dead_end * 100 }
+  }
+
+  narrow = if closed is none { narrow_widths(plan) } else { Map<Square, Int>() }
+  var all = Map<Text, Map<Square, Int>>()
+  all["sealed floor"] = past_limit(open_floor(plan), it => if lengths.has(it) { 0 } else { 1 })
+  all["stranded booth"] = past_limit(whole_hall(plan), it => stranded.count(booth => covers(booth.area, it)))
+  all["long walk"] = past_limit(lengths.keys(), it => lengths[it] - limits.walk * 100)
+  all["dead end"] = past_limit(dead.keys(), it => dead[it])
+  all["narrow aisle"] =
+    past_limit(narrow.keys().filter(it => lengths.has(it)), it => limits.narrowest_aisle * 100 - narrow[it])
+  all
+}
+
+fn past_limit(squares: [Square], excess: fn(Square) -> Int) -> Map<Square, Int> {
+  Map.of(squares.filter(square => excess(square) > 0), square => (square, excess(square)))
+}
