@@ -1,6 +1,7 @@
 import ./changes { Change, changed }
 import ./drawn { drawn_areas, drawn_plan, lenient_plan }
 import ./grid { Square }
+import ./hall { Exit }
 import ./model { closures }
 import ./model_harm { harms }
 import ./model_ropes { model_dead_ends }
@@ -69,16 +70,128 @@ test "a hall with no floor left is no worse for a new title" {
   expect setbacks(Review(plan), Review(changed(plan, :set_title("Another")))) == []
 }
 
-// The plans that one more booth would make.
-fn with_a_booth(seed: u32, plan: Plan) -> List<Plan> {
-  drawn_areas(seed, plan.hall)
-    .filter_map(area => some(changed(plan, :lay_booths([area]))) catch _ { none })
+// Whichever of these changes can be made, each by itself.
+fn outcomes_of(plan: Plan, changes: [Change]) -> List<Plan> {
+  changes.filter_map(change => some(changed(plan, change)) catch _ { none })
 }
 
 test "the preview never calls a booth harmless if it does harm in some check" (seed: u32) {
   set_time_limit(120s)
   plan = lenient_plan(seed)
-  for next in with_a_booth(seed, plan) {
+  for next in outcomes_of(plan, drawn_areas(seed, plan.hall).map(area => :lay_booths([area]))) {
     if setbacks(Review(plan), Review(next)).is_empty() { expect harms(plan, next) == [] }
+  }
+}
+
+// New booths, and a change of each other kind that could ease trouble or move an exit in the list.
+fn drawn_changes(seed: u32, plan: Plan) -> List<Change> {
+  var changes: List<Change> = [:add_exit(:south, 1, 2), :set_visitors(75)]
+  for area in drawn_areas(seed, plan.hall)[..4] { changes.push(:lay_booths([area])) }
+  if plan.pieces.first() is some(piece) {
+    changes.extend([:remove([piece.tag]), :move([piece.tag], 1, 0)])
+  }
+
+  if plan.exits.first() is some(exit) {
+    changes.extend([
+      :remove_exit(exit.letter),
+      :replace_exit(Exit { ..exit, doors: exit.doors % 3 + 1 }),
+    ])
+  }
+
+  changes
+}
+
+// An exit that's new is compared with the check that has every exit open.
+fn check_before(before: Review, closed: Letter?) -> Check {
+  before.checks.first_where(check => check.closed == closed) else before.checks[0]
+}
+
+// What a problem is about, and a figure that's larger when it's worse. An exit has up to 3 doors.
+fn gravity(problem: Problem) -> (Text, Int) {
+  match problem {
+    :cut_off(people) => ("floor", people)
+    :booths_cut_off(count) => ("booths", count)
+    :overload(exit, people) => (exit.title(), people * 6 / exit.doors)
+    :dead_end(length) => ("dead end", length)
+    :long_walk(length) => ("walk", length)
+    :narrow_aisle(width) => ("aisle", -width)
+  }
+}
+
+fn was_as_bad(known: Trouble, now: Trouble) -> Bool {
+  ((old_subject, old_figure), (subject, figure)) = (gravity(known.problem), gravity(now.problem))
+  is_same_place = now.problem is :overload(_, _) or now.squares.all(it => known.squares.has(it))
+  subject == old_subject and figure <= old_figure and is_same_place
+}
+
+test "the setbacks are just the spots that are new, larger or graver, once each" (seed: u32) {
+  set_time_limit(120s)
+  before = Review(drawn_plan(seed))
+  for next in outcomes_of(before.survey.plan, drawn_changes(seed, before.survey.plan)) {
+    review = Review(next)
+    var first_seen = Map<Trouble, Letter?>()
+    for check in review.checks {
+      known = check_before(before, check.closed).trouble
+      for spot in check.trouble.filter(spot => not known.any(it => was_as_bad(it, spot))) {
+        _ = first_seen.get_or_insert(spot, check.closed)
+      }
+    }
+
+    expect setbacks(before, review)
+      == first_seen.map((spot, closed) => Setback { closed, problem: spot.problem })
+  }
+}
+
+fn loads_by_letter(plan: Plan, check: Check) -> Map<Letter, Int> {
+  var loads = Map<Letter, Int>()
+  for position, exit in plan.exits { loads[exit.letter] = check.outcome.loads.by_exit[position] }
+  loads
+}
+
+test "an exit's change of load is its new load less its old, in the same check" (seed: u32) {
+  set_time_limit(120s)
+  plan = drawn_plan(seed)
+  before = Review(plan)
+  for next in outcomes_of(plan, drawn_changes(seed, plan)) {
+    review = Review(next)
+    for check in review.checks {
+      was = loads_by_letter(plan, check_before(before, check.closed))
+      for letter, load in loads_by_letter(next, check) {
+        expect load_change(before, review, check.closed, letter) == load - (was.get(letter) else 0)
+      }
+    }
+  }
+}
+
+// The length of the dead end that each square is in.
+fn dead_floor(plan: Plan, closed: Letter?) -> Map<Square, Int> {
+  Map.of(
+    model_dead_ends(plan, closed).flat_map(((squares, length)) => squares.map(it => (it, length))),
+    it => it,
+  )
+}
+
+test "a booth's changes to dead ends are those between the model's before and after" (seed: u32) {
+  set_time_limit(120s)
+  plan = drawn_plan(seed)
+  closed = closures(plan)[Int(seed) % closures(plan).size]
+  was = dead_floor(plan, closed)
+  for next in outcomes_of(plan, drawn_areas(seed, plan.hall).map(area => :lay_booths([area]))) {
+    var expected = List<DeadEndChange>()
+    for (squares, length) in model_dead_ends(next, closed) {
+      old_length = squares.filter_map(square => was.get(square)).max()
+      if old_length is none { expected.push(:made(length)) }
+      if old_length is some(from) and from != length { expected.push(:resized(from, length)) }
+    }
+
+    now = dead_floor(next, closed)
+    for (squares, length) in model_dead_ends(plan, closed) {
+      if not squares.any(square => now.has(square)) { expected.push(:removed(length)) }
+    }
+
+    expect dead_end_changes(
+      Review(plan).with_closed(closed).outcome.dead_ends,
+      Review(next).with_closed(closed).outcome.dead_ends,
+    ) == expected
   }
 }
