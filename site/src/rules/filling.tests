@@ -1,3 +1,7 @@
+import ./drawn { drawn_areas, lenient_plan }
+import ./impact { setbacks }
+import ./model { covers, open_floor, spots_in }
+import ./model_harm { harms }
 import ./sample { sample_plan }
 import ./sketches { rect }
 
@@ -16,4 +20,59 @@ test "a booth is refused for trouble that only shows with an exit closed" {
   expect with_harmless_booth(Review(plan), by_main_exit) is none
   plan.limits.walk = 60
   expect with_harmless_booth(Review(plan), by_main_exit) is not none
+}
+
+test "a booth that's fitted does no harm in any check, and parts no floor from the rest" (
+  seed: u32,
+) {
+  set_time_limit(120s)
+  plan = lenient_plan(seed)
+  review = Review(plan)
+  for area in drawn_areas(seed, plan.hall) {
+    fuller = with_harmless_booth(review, area) else continue
+    expect harms(plan, fuller) == []
+    expect spots_in(open_floor(fuller)).size <= spots_in(open_floor(plan)).size
+  }
+}
+
+// Someone who walks round the booth, right beside it, can't get to all the open floor there.
+fn plugs_an_aisle(plan: Plan, area: Rect) -> Bool {
+  around = rect(area.x - 1, area.y - 1, area.width + 2, area.depth + 2)
+  spots_in(open_floor(plan).filter(it => covers(around, it) and not covers(area, it))).size > 1
+}
+
+test "a booth is refused only if it doesn't fit, plugs an aisle, or has a setback in the preview" (
+  seed: u32,
+) {
+  set_time_limit(120s)
+  plan = lenient_plan(seed)
+  review = Review(plan)
+  for area in drawn_areas(seed, plan.hall) {
+    var fuller = plan
+    fuller.add(:booth, area) catch _ {
+      expect with_harmless_booth(review, area) is none
+      continue
+    }
+
+    is_harmless = not plugs_an_aisle(plan, area) and setbacks(review, Review(fuller)).is_empty()
+    expect with_harmless_booth(review, area) == if is_harmless { some(fuller) } else { none }
+  }
+}
+
+// Without this, a change to `lenient_plan` could leave the tests above with no booth to judge.
+test "some drawn plans have room for a booth, though they have trouble already" {
+  var fitted = 0
+  for seed in u32(0)..200 {
+    review = Review(lenient_plan(seed))
+    if review.checks[0].trouble.is_empty() { continue }
+    fitted += drawn_areas(seed, review.survey.plan.hall)
+      .count(area => with_harmless_booth(review, area) is not none)
+  }
+
+  expect fitted >= 15
+}
+
+test "the places beside a block are flush with each of its sides, at both ends" {
+  expect places_beside(rect(10, 10, 6, 6), :shallow).map(place => (place.x, place.y))
+    == [(7, 10), (16, 10), (7, 14), (16, 14), (10, 8), (10, 16), (13, 8), (13, 16)]
 }

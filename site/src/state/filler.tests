@@ -1,5 +1,9 @@
 import test_tabs { BrowserTab, becomes_true, css, wait }
-import ../pages { empty_show, open_with, saved_areas }
+import ../pages { empty_show, open_with, saved_areas, saved_plan }
+import ../rules/drawn { lenient_plan }
+import ../rules/model_harm { harms }
+import ../rules/plan { Plan }
+import ../rules/review { Review }
 import ../rules/sketches { rect }
 
 with test_tabs
@@ -34,4 +38,30 @@ test "Stop keeps what has been added, and Undo ends the filling too" {
   tab.click(button)
   wait(1s)
   expect saved_areas(tab).size == left
+}
+
+fn has_trouble_and_room(plan: Plan) -> Bool {
+  review = Review(plan)
+  places = plan.booths().flat_map(booth => places_beside(booth.area, :kiosk))
+  not review.checks[0].trouble.is_empty()
+    and not plan.exits.is_empty()
+    and places.any(place => with_harmless_booth(review, place) is not none)
+}
+
+test "all the booths that are fitted, taken together, do no harm in any check" {
+  set_time_limit(120s)
+  plans = List.filled_by(80, seed => lenient_plan(u32(seed))).filter(has_trouble_and_room)
+  expect plans.size >= 5
+  for plan in plans {
+    tab = open_with(plan)
+    tab.type("Booth size", "2 × 2 m")
+    tab.click("Fit more booths")
+    expect becomes_true(10s, () => tab.is_visible("Fit more booths"))
+    filled = saved_plan(tab)
+    expect filled.pieces.size > plan.pieces.size
+      and filled.pieces[..plan.pieces.size] == plan.pieces
+    expect harms(plan, filled) == []
+    expect tab.texts(css(".impact li"))[0] == "No new or worse trouble in any check"
+    tab.close()
+  }
 }
