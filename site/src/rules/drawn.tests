@@ -32,8 +32,8 @@ pub fn drawn_plan(seed: u32) -> Plan {
   plan
 }
 
-// A drawn plan seldom has room for one more booth. Here most of its limits are lifted, so that there's
-// often room, or else just one reason why there isn't.
+// A drawn plan seldom has room for one more booth. Here most of its limits are lifted, so that
+// there's often room, or else just one reason why there isn't.
 pub fn lenient_plan(seed: u32) -> Plan {
   var plan = drawn_plan(seed), rng = random.stream(seed, 2)
   if rng.below(4) > 0 { plan.limits.walk = 999 }

@@ -100,7 +100,8 @@ pub fn model_walk(model: Model, closed: Letter?, starts: [Square]) -> (Int, Lett
 
 pub fn in_reading_order(squares: [Square]) -> List<Square> { squares.sorted_by(it => (it.y, it.x)) }
 
-// The squares of `floor` that can be reached from `starts`, without taking any of the `barred` steps.
+// The squares of `floor` that can be reached from `starts`, without taking any of the `barred`
+// steps.
 pub fn flood(floor: [Square], starts: [Square], barred: [(Square, Square)] = []) -> Set<Square> {
   open = Set.of(floor)
   var reached = Set<Square>(), pending = starts.filter(start => open.has(start))

@@ -12,10 +12,12 @@ pub fn harms(before: Plan, after: Plan) -> List<Text> {
   (old_review, new_review) = (Review(before), Review(after))
   var found = List<Text>()
   for closed in closures(before) {
-    (was, now) = (old_review.with_closed(closed).outcome.loads, new_review.with_closed(closed).outcome.loads)
+    (was, now) =
+      (old_review.with_closed(closed).outcome.loads, new_review.with_closed(closed).outcome.loads)
     if now.cut_off > was.cut_off { found.push("more people are cut off") }
     for position, exit in before.exits {
-      if now.by_exit[position] > max(was.by_exit[position], exit.doors * before.limits.people_per_door) {
+      if now.by_exit[position]
+          > max(was.by_exit[position], exit.doors * before.limits.people_per_door) {
         found.push("more people are over an exit's limit")
       }
     }
@@ -36,7 +38,8 @@ pub fn harms(before: Plan, after: Plan) -> List<Text> {
 fn breaches(plan: Plan, closed: Letter?) -> Map<Text, Map<Square, Int>> {
   limits = plan.limits
   lengths = lengths_over(open_floor(plan), open_doors(plan, closed))
-  stranded = plan.booths().filter(booth => not sides_of(plan, booth.area).any(it => lengths.has(it)))
+  stranded =
+    plan.booths().filter(booth => not sides_of(plan, booth.area).any(it => lengths.has(it)))
   var dead = Map<Square, Int>()
   for (squares, length) in model_dead_ends(plan, closed) {
     for square in squares { dead[square] = length - limits.dead_end * 100 }
@@ -45,11 +48,14 @@ fn breaches(plan: Plan, closed: Letter?) -> Map<Text, Map<Square, Int>> {
   narrow = if closed is none { narrow_widths(plan) } else { Map<Square, Int>() }
   var all = Map<Text, Map<Square, Int>>()
   all["sealed floor"] = past_limit(open_floor(plan), it => if lengths.has(it) { 0 } else { 1 })
-  all["stranded booth"] = past_limit(whole_hall(plan), it => stranded.count(booth => covers(booth.area, it)))
+  all["stranded booth"] =
+    past_limit(whole_hall(plan), it => stranded.count(booth => covers(booth.area, it)))
   all["long walk"] = past_limit(lengths.keys(), it => lengths[it] - limits.walk * 100)
   all["dead end"] = past_limit(dead.keys(), it => dead[it])
-  all["narrow aisle"] =
-    past_limit(narrow.keys().filter(it => lengths.has(it)), it => limits.narrowest_aisle * 100 - narrow[it])
+  all["narrow aisle"] = past_limit(
+    narrow.keys().filter(it => lengths.has(it)),
+    it => limits.narrowest_aisle * 100 - narrow[it],
+  )
   all
 }
 

@@ -30,7 +30,8 @@ pub fn ropes_in(plan: Plan, longest: Int) -> List<Rope> {
 }
 
 // A rope along a grid line has floor on both sides, and something solid beyond each end. One that
-// slants joins two corners that face each other, with only floor in and beside the box between them.
+// slants joins two corners that face each other, with only floor in and beside the box between
+// them.
 fn can_tie(open: Set<Square>, from: Square, to: Square) -> Bool {
   (west, east) = (min(from.x, to.x) - 1, max(from.x, to.x))
   (north, south) = (from.y - 1, to.y)
