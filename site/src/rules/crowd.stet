@@ -176,7 +176,7 @@ spec fn sent_to(groups: [Group], exits: [Routes], closed: Size?, exit: Size?) ->
   })
 }
 
-spec fn groups_on(groups: [Group], square: Square) -> Int {
+pub spec fn groups_on(groups: [Group], square: Square) -> Int {
   groups.map(group => group.square).count_of(square)
 }
 

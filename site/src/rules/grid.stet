@@ -42,9 +42,22 @@ pub fn Grid.set(edit self, square: Square, take value: T) {
 
 // The squares whose values pass a test, in reading order.
 pub fn Grid.squares_where(self, is_wanted: fn(T) -> Bool) -> List<Square> {
+  claim every square: Square {
+    result.has(square) == (@has(square) and is_wanted(@at(square)))
+  }
+
   var found = List<Square>()
   for y, row in @rows {
+    invariant every square: Square {
+      found.has(square) == (@has(square) and square.y < y and is_wanted(@at(square)))
+    }
+
     for x, value in row {
+      invariant every square: Square {
+        found.has(square)
+          == (@has(square) and (square.y, square.x) < (y, x) and is_wanted(@at(square)))
+      }
+
       if is_wanted(value) { found.push(Square { x, y }) }
     }
   }

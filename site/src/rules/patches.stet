@@ -6,15 +6,45 @@ pub type Joining = by_sides | by_corners_too
 
 // The patches of the squares that are true.
 pub fn patches_of(take wanted: Grid<Bool>, joining: Joining = :by_sides) -> List<List<Square>> {
+  // Each of those squares is in one patch, once, and no other square is in any.
+  claim every square: Square {
+    result.flat_map(patch => patch).count_of(square) == times_in(old wanted, square)
+  }
+
+  claim every patch in result { patch.size > 0 }
+
   var found = List<List<Square>>()
-  for start in wanted.squares_where(is_wanted => is_wanted) {
+  starts = wanted.squares_where(is_wanted => is_wanted)
+  for i, start in starts {
+    invariant wanted.width == (old wanted).width and wanted.depth == (old wanted).depth
+    invariant every square: Square {
+      found.flat_map(patch => patch).count_of(square) + times_in(wanted, square)
+        == times_in(old wanted, square)
+    }
+
+    invariant every square in starts[..i] { times_in(wanted, square) == 0 }
+    invariant every patch in found { patch.size > 0 }
+
     if wanted.at(start) { found.push(take_patch(edit wanted, start, joining)) }
   }
 
   found
 }
 
+pub spec fn times_in(marked: Grid<Bool>, square: Square) -> Int {
+  if marked.has(square) and marked.at(square) { 1 } else { 0 }
+}
+
+// Moves squares out of `left` and into the patch, so that none is lost or taken twice.
 fn take_patch(edit left: Grid<Bool>, start: Square, joining: Joining) -> List<Square> {
+  proved require left.has(start) and left.at(start)
+  claim left.width == old left.width and left.depth == old left.depth
+  claim every square: Square {
+    result.count_of(square) + times_in(left, square) == times_in(old left, square)
+  }
+
+  claim result.size > 0 and not left.at(start)
+
   var patch: List<Square> = [start]
   var done = 0
   left.set(start, false)

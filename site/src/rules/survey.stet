@@ -1,5 +1,7 @@
 // Measures a plan: first what doesn't depend on which exits are open, and then each case.
-import ./crowd { Group, Loads, count_out, is_even, is_near_share, others_keep_their_people, spread }
+import ./crowd {
+  Group, Loads, count_out, groups_on, is_even, is_near_share, others_keep_their_people, spread,
+}
 import ./dead_ends { DeadEnd, find_dead_ends }
 import ./floor { Floor, route_length }
 import ./gaps { Gap, find_gaps }
@@ -24,6 +26,10 @@ pub type Survey {
     identical(routes.floor, @floor) and every square: Square {
       routes.goals.has(square) == @plan.hall.doorway(@plan.exits[i]).has(square)
     }
+  }
+  // The crowd stands on just the open squares, once each.
+  claim every square: Square {
+    groups_on(@crowd, square) == if @plan.is_free(square) { 1 } else { 0 }
   }
   claim @crowd.is_empty() or @crowd.sum(group => group.people) == @plan.visitors
   claim is_even(@crowd, @plan.visitors, @exits)
@@ -138,8 +144,39 @@ pub fn Survey.outcome(self, closed: Size?) -> Outcome {
     @has_earliest_letter(closed, group.square, result.walks.at(group.square))
   }
 
+  // Every open square has its walk, and no other has one.
+  claim result.walks.width == @plan.hall.width and result.walks.depth == @plan.hall.depth
+  claim every square: Square {
+    if result.walks.has(square) {
+      result.walks.at(square)
+        == if @plan.is_free(square) { walk_from(@exits, closed, square) } else { none }
+    }
+  }
+
+  // The longest walk is somebody's, and nobody's is longer.
+  claim if result.longest_walk is some(longest) {
+    @plan.is_free(longest.from) and result.walks.at(longest.from) == longest
+  }
+
+  claim every square: Square {
+    if result.walks.has(square) and result.walks.at(square) is some(walk) {
+      result.longest_walk is some(longest) and walk.length <= longest.length
+    }
+  }
+
   var walks: Grid<Walk?> = Grid.new(@plan.hall.width, @plan.hall.depth, none)
-  for group in @crowd {
+  for i, group in @crowd {
+    invariant every square: Square {
+      if walks.has(square) {
+        walks.at(square)
+          == if groups_on(@crowd[..i], square) > 0 {
+            walk_from(@exits, closed, square)
+          } else {
+            none
+          }
+      }
+    }
+
     walks.set(group.square, walk_from(@exits, closed, group.square))
   }
 
