@@ -65,8 +65,7 @@ fn verdict(review: Review, booth: Piece, usual: Walk?, fallback: Walk?) -> Text 
 // turned.
 fn is_on_long_dead_end(review: Review, booth: Piece, walk: Walk) -> Bool {
   usual = review.checks[0].outcome
-  best_sides = booth.area.border()
-    .filter(side => usual.walks.has(side) and usual.walks.at(side)?.length == walk.length)
+  best_sides = booth.area.border().filter(side => usual.walk_at(side)?.length == walk.length)
   usual.dead_ends.any(
     it => review.survey.plan.limits.is_long_dead_end(it.length)
       and best_sides.any(side => it.squares.has(side))

@@ -168,7 +168,7 @@ pub fn count_out(groups: [Group], exits: [Routes], closed: Size?) -> Loads {
   Loads { by_exit, cut_off }
 }
 
-spec fn sent_to(groups: [Group], exits: [Routes], closed: Size?, exit: Size?) -> Int {
+pub spec fn sent_to(groups: [Group], exits: [Routes], closed: Size?, exit: Size?) -> Int {
   groups.sum(group => if walk_from(exits, closed, group.square)?.exit == exit {
     group.people
   } else {

@@ -1,4 +1,5 @@
 // The whole check of a plan: with every exit open, and again with each one closed.
+import ./grid { Square }
 import ./hall { Letter }
 import ./plan { Plan }
 import ./survey { Outcome, Survey }
@@ -6,10 +7,18 @@ import ./trouble { Trouble, find_trouble }
 
 pub data Check { closed: Letter?, outcome: Outcome, trouble: List<Trouble> }
 
-// The first check has every exit open. Then there's one for each exit.
-pub data Review { survey: Survey, checks: List<Check> }
+pub type Review { pub readonly survey: Survey, pub readonly checks: List<Check> }
+  // The first check has every exit open. Then each exit has one, with its letter on it.
+  claim @checks.size == @survey.plan.exits.size + 1
+  claim @checks[0].closed is none and @checks[0].outcome.closed is none
+  claim every position, exit in @survey.plan.exits {
+    @checks[position + 1].closed == exit.letter and @checks[position + 1].outcome.closed == position
+  }
+  claim every check in @checks { @survey.has_measured(check.outcome) }
 
 pub fn Review.new(plan: Plan) -> Review {
+  claim identical(result.survey.plan, plan)
+
   survey = Survey(plan)
   var checks: List<Check> = [Check(survey, none)]
   for closed in 0..plan.exits.size { checks.push(Check(survey, closed)) }
@@ -24,5 +33,27 @@ pub fn Check.new(survey: Survey, closed: Size?) -> Check {
 
 // For an exit that isn't on the plan, this is the check with every exit open.
 pub fn Review.with_closed(self, closed: Letter?) -> read Check {
+  claim @checks.has(result)
+  claim result.closed
+    == if @survey.plan.exits.any(exit => exit.letter == closed) { closed } else { none }
+
   @checks[@checks.find_where(check => check.closed == closed) else 0]
+}
+
+// The spec's rules, said of the figures that the page shows.
+pub proof fn every_check_keeps_the_rules(review: Review, position: Size, square: Square) {
+  require position < review.checks.size
+
+  spec usual = review.checks[0].outcome
+  spec outcome = review.checks[position].outcome
+  claim outcome.loads.by_exit.sum() + outcome.loads.cut_off == review.survey.plan.visitors
+  claim every exit, load in outcome.loads.by_exit {
+    if review.checks[position].closed == review.survey.plan.exits[exit].letter { load == 0 }
+  }
+
+  claim if outcome.walk_at(square) is some(walk) {
+    review.checks[position].closed != review.survey.plan.exits[walk.exit].letter
+      and usual.walk_at(square) is some(before)
+      and before.length <= walk.length
+  }
 }

@@ -1,6 +1,7 @@
 // Measures a plan: first what doesn't depend on which exits are open, and then each case.
 import ./crowd {
-  Group, Loads, count_out, groups_on, is_even, is_near_share, others_keep_their_people, spread,
+  Group, Loads, count_out, groups_on, is_even, is_near_share, others_keep_their_people, sent_to,
+  spread,
 }
 import ./dead_ends { DeadEnd, find_dead_ends }
 import ./floor { Floor, route_length }
@@ -135,7 +136,7 @@ pub fn Survey.route(self, walk: Walk) -> List<Square> {
 }
 
 pub fn Survey.outcome(self, closed: Size?) -> Outcome {
-  claim result.loads == @loads(closed)
+  claim result.closed == closed and result.loads == @loads(closed)
   claim every group in @crowd {
     result.walks.at(group.square) == walk_from(@exits, closed, group.square)
   }
@@ -144,25 +145,7 @@ pub fn Survey.outcome(self, closed: Size?) -> Outcome {
     @has_earliest_letter(closed, group.square, result.walks.at(group.square))
   }
 
-  // Every open square has its walk, and no other has one.
-  claim result.walks.width == @plan.hall.width and result.walks.depth == @plan.hall.depth
-  claim every square: Square {
-    if result.walks.has(square) {
-      result.walks.at(square)
-        == if @plan.is_free(square) { walk_from(@exits, closed, square) } else { none }
-    }
-  }
-
-  // The longest walk is somebody's, and nobody's is longer.
-  claim if result.longest_walk is some(longest) {
-    @plan.is_free(longest.from) and result.walks.at(longest.from) == longest
-  }
-
-  claim every square: Square {
-    if result.walks.has(square) and result.walks.at(square) is some(walk) {
-      result.longest_walk is some(longest) and walk.length <= longest.length
-    }
-  }
+  claim @has_measured(result)
 
   var walks: Grid<Walk?> = Grid.new(@plan.hall.width, @plan.hall.depth, none)
   for i, group in @crowd {
@@ -180,15 +163,53 @@ pub fn Survey.outcome(self, closed: Size?) -> Outcome {
     walks.set(group.square, walk_from(@exits, closed, group.square))
   }
 
+  prove every square: Square { walk_in(walks, square) == walk_from(@exits, closed, square) }
+  longest_walk = longest_in(walks)
   Outcome {
     closed,
     walks,
-    longest_walk: @floor.open_squares()
-      .filter_map(square => walks.at(square))
-      .max_by(walk => walk.length),
+    longest_walk,
     loads: @loads(closed),
     dead_ends: find_dead_ends(@floor, @mouths, open_thresholds(@plan, closed)),
   }
+}
+
+// The figures are those of this plan, with the outcome's own exit closed.
+pub spec fn Survey.has_measured(self, outcome: Outcome) -> Bool {
+  (every square: Square {
+    outcome.walk_at(square) == walk_from(@exits, outcome.closed, square)
+  })
+    and is_longest(outcome.walks, outcome.longest_walk)
+    and outcome.loads.by_exit.size == @plan.exits.size
+    and outcome.loads.by_exit.sum() + outcome.loads.cut_off == @plan.visitors
+    and every exit, load in outcome.loads.by_exit {
+      load == sent_to(@crowd, @exits, outcome.closed, exit)
+        and if outcome.closed == exit { load == 0 }
+    }
+}
+
+// Of equally long walks, it's the first in reading order.
+fn longest_in(walks: Grid<Walk?>) -> Walk? {
+  claim is_longest(walks, result)
+
+  walks
+    .squares_where(walk => walk is not none)
+    .filter_map(square => walks.at(square))
+    .max_by(walk => walk.length)
+}
+
+// The longest walk is somebody's, and nobody's is longer.
+spec fn is_longest(walks: Grid<Walk?>, found: Walk?) -> Bool {
+  (found is none or any square: Square { walk_in(walks, square) == found })
+    and every square: Square {
+      if walk_in(walks, square) is some(walk) {
+        found is some(longest) and walk.length <= longest.length
+      }
+    }
+}
+
+fn walk_in(walks: Grid<Walk?>, square: Square) -> Walk? {
+  if walks.has(square) { walks.at(square) } else { none }
 }
 
 // No open exit that's just as near to `from` has an earlier letter than the walk's.
@@ -210,4 +231,15 @@ fn open_thresholds(plan: Plan, closed: Size?) -> List<Square> {
   squares
 }
 
-pub fn Outcome.longest_dead_end(self) -> Int? { @dead_ends.map(dead_end => dead_end.length).max() }
+// It's none outside the hall too.
+pub fn Outcome.walk_at(self, square: Square) -> Walk? { walk_in(@walks, square) }
+
+pub fn Outcome.longest_dead_end(self) -> Int? {
+  claim if result is some(length) {
+    any dead_end in @dead_ends { dead_end.length == length }
+  }
+
+  claim every dead_end in @dead_ends { result is some(length) and dead_end.length <= length }
+
+  @dead_ends.map(dead_end => dead_end.length).max()
+}
