@@ -25,6 +25,12 @@ pub fn Floor.can_step(self, from: Square, to: Square) -> Bool {
 }
 
 pub fn step_length(from: Square, to: Square) -> Int {
+  // A step's length is the true one, rounded up to a whole centimeter.
+  spec squared = ((to.x - from.x) * (to.x - from.x) + (to.y - from.y) * (to.y - from.y)) * 100 * 100
+  claim if from != to and -1 <= to.x - from.x <= 1 and -1 <= to.y - from.y <= 1 {
+    (result - 1) * (result - 1) < squared <= result * result
+  }
+
   if from.x == to.x or from.y == to.y { meter } else { diagonal }
 }
 

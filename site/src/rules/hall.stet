@@ -1,5 +1,6 @@
 // The hall's four walls, and the exits in them.
 import json { Json }
+import ./grid { Square }
 import ./rect { Extent, Position, Rect }
 
 // Every check runs again at each change, which takes about half a second at the largest size.
@@ -24,8 +25,19 @@ pub data Exit is Json { key letter: Letter, wall: Wall, start: Position, doors: 
 
 pub fn Exit.title(self) -> Text { "Exit {@letter.capital()}" }
 
+spec fn Hall.has(self, x: Int, y: Int) -> Bool { 0 <= x < @width and 0 <= y < @depth }
+
 // The squares just inside an exit's doors.
 pub fn Hall.doorway(self, exit: Exit) -> Rect {
+  // They're in a row along the wall, one for each door, and a step out of any leaves the hall.
+  claim result.width * result.depth == exit.doors
+  claim exit.start == if exit.wall.out_x == 0 { result.x } else { result.y }
+  claim every square: Square {
+    if result.has(square) and @has(square.x, square.y) {
+      not @has(square.x + exit.wall.out_x, square.y + exit.wall.out_y)
+    }
+  }
+
   match exit.wall {
     :north => Rect { x: exit.start, y: 0, width: exit.doors, depth: 1 }
     :south => Rect { x: exit.start, y: @depth - 1, width: exit.doors, depth: 1 }

@@ -62,14 +62,31 @@ pub fn Rect.squares(self) -> List<Square> {
 
 // The squares just outside its four sides.
 pub fn Rect.border(self) -> List<Square> {
+  claim every square: Square { result.has(square) == @is_beside(square) }
+
   var squares = List<Square>()
   for x in @x..@x + @width {
+    invariant every square: Square {
+      squares.has(square) == (@is_beside(square) and @x <= square.x < x)
+    }
+
     squares.extend([Square { x, y: @y - 1 }, Square { x, y: @y + @depth }])
   }
 
   for y in @y..@y + @depth {
+    invariant every square: Square {
+      squares.has(square) == (@is_beside(square) and (@x <= square.x < @x + @width or square.y < y))
+    }
+
     squares.extend([Square { x: @x - 1, y }, Square { x: @x + @width, y }])
   }
 
   squares
+}
+
+// It's one straight step away, so a square that touches only a corner doesn't count.
+pub spec fn Rect.is_beside(self, square: Square) -> Bool {
+  across = max(0, max(@x - square.x, square.x - (@x + @width - 1)))
+  down = max(0, max(@y - square.y, square.y - (@y + @depth - 1)))
+  across + down == 1
 }

@@ -96,9 +96,15 @@ pub proof fn closing_an_exit_lightens_no_other(survey: Survey, closed: Size) {
 
 // A booth's walk starts at its edge, on whichever side gives the shortest way out.
 pub fn Survey.booth_walk(self, booth: Piece, closed: Size?) -> Walk? {
-  claim every side in booth.area.border() {
-    if walk_from(@exits, closed, side) is some(other) {
-      result is some(walk) and walk.length <= other.length
+  // It's a real walk, from a square that shares a side with the booth, and no such square has a
+  // better one.
+  claim if result is some(walk) {
+    booth.area.is_beside(walk.from) and walk_from(@exits, closed, walk.from) == walk
+  }
+
+  claim every side: Square {
+    if booth.area.is_beside(side) and walk_from(@exits, closed, side) is some(other) {
+      result is some(walk) and (walk.length, walk.exit) <= (other.length, other.exit)
     }
   }
 
