@@ -1,8 +1,10 @@
 // The booth list: each booth with its walk, and the worst that closing one exit does to that.
 import csv
 import fields
+import ./grid { Square }
 import ./plan { Piece }
 import ./review { Review }
+import ./survey { Outcome }
 import ./walks { Walk }
 import ./wording { in_meters }
 
@@ -25,6 +27,16 @@ pub BoothRow is fields.Fields
 pub const all_clear = "OK"
 
 pub fn booth_rows(review: Review) -> List<BoothRow> {
+  // Each booth has a row, in the order of their numbers, and there are no others.
+  claim result.size == review.survey.plan.pieces.count(piece => piece.tag.kind == :booth)
+  claim every piece in review.survey.plan.pieces {
+    if piece.tag.kind == :booth {
+      any row in result { is_row_for(review, piece, row) }
+    }
+  }
+
+  claim every i in 1..result.size { result[i - 1].number <= result[i].number }
+
   review.survey.plan.booths()
     .sorted_by(booth => booth.tag.number)
     .map(booth => row_for(review, booth))
@@ -32,6 +44,22 @@ pub fn booth_rows(review: Review) -> List<BoothRow> {
 
 // Only closing a booth's own exit can lengthen its walk, so that's its worst case.
 fn row_for(review: Review, booth: Piece) -> BoothRow {
+  claim is_row_for(review, booth, result)
+
+  // The second walk is no shorter than the first, and no closed exit makes it longer still.
+  claim if result.next_walk is some(worst) {
+    result.walk is some(usual)
+      and usual <= worst
+      and every check in review.checks { can_leave_within(check.outcome, booth, worst) }
+  }
+
+  // A booth is never passed if some check leaves it with no way out, or with too long a walk.
+  claim if result.verdict == all_clear {
+    every check in review.checks {
+      can_leave_within(check.outcome, booth, review.survey.plan.limits.walk * 100)
+    }
+  }
+
   walk = review.survey.booth_walk(booth, none)
   fallback = review.survey.booth_walk(booth, walk?.exit)
   BoothRow {
@@ -64,12 +92,94 @@ fn verdict(review: Review, booth: Piece, usual: Walk?, fallback: Walk?) -> Text 
 // Every side that's as good as the walk's counts, or the answer would depend on how the hall is
 // turned.
 fn is_on_long_dead_end(review: Review, booth: Piece, walk: Walk) -> Bool {
+  claim result == starts_on_long_dead_end(review, booth, walk.length)
+
   usual = review.checks[0].outcome
   best_sides = booth.area.border().filter(side => usual.walk_at(side)?.length == walk.length)
   usual.dead_ends.any(
     it => review.survey.plan.limits.is_long_dead_end(it.length)
       and best_sides.any(side => it.squares.has(side))
   )
+}
+
+spec fn is_row_for(review: Review, booth: Piece, row: BoothRow) -> Bool {
+  usual = review.checks[0].outcome
+  row.number == booth.tag.number
+    and row.exhibitor == booth.name
+    and row.area == booth.area.width * booth.area.depth
+    and is_way_out(review, usual, booth, row.exit, row.walk)
+    and (if row.walk is none { row.next_exit == "" and row.next_walk is none })
+    and (every side: Square {
+      if is_best_side(usual, booth, side) and usual.walk_at(side) is some(walk) {
+        is_way_out(
+          review,
+          review.checks[walk.exit + 1].outcome,
+          booth,
+          row.next_exit,
+          row.next_walk,
+        )
+      }
+    })
+    and has_right_verdict(review, booth, row)
+}
+
+spec fn is_way_out(
+  review: Review,
+  outcome: Outcome,
+  booth: Piece,
+  exit: Str,
+  length: Int?,
+) -> Bool {
+  if length is none {
+    return exit == "" and every side: Square {
+      if booth.area.is_beside(side) { outcome.walk_at(side) is none }
+    }
+  }
+
+  any side: Square {
+    is_best_side(outcome, booth, side)
+      and outcome.walk_at(side) is some(walk)
+      and length == walk.length
+      and exit == review.survey.plan.exits[walk.exit].letter.capital()
+  }
+}
+
+// No other side has a shorter walk, or an equal one to an earlier exit.
+spec fn is_best_side(outcome: Outcome, booth: Piece, side: Square) -> Bool {
+  best = outcome.walk_at(side) else return false
+  booth.area.is_beside(side) and every other: Square {
+    if booth.area.is_beside(other) and outcome.walk_at(other) is some(walk) {
+      (best.length, best.exit) <= (walk.length, walk.exit)
+    }
+  }
+}
+
+spec fn has_right_verdict(review: Review, booth: Piece, row: BoothRow) -> Bool {
+  longest = review.survey.plan.limits.walk * 100
+  match (row.walk, row.next_walk) {
+    (none, _) => row.verdict == "No way out"
+    (some(first), _) if first > longest => row.verdict == "Too far"
+    (some(first), _) if starts_on_long_dead_end(review, booth, first) =>
+      row.verdict == "On a long dead end"
+    (_, none) => row.verdict == "No second exit"
+    (_, some(second)) if second > longest => row.verdict == "Second exit too far"
+    else => row.verdict == "OK"
+  }
+}
+
+spec fn starts_on_long_dead_end(review: Review, booth: Piece, length: Int) -> Bool {
+  usual = review.checks[0].outcome
+  any dead_end in usual.dead_ends {
+    dead_end.length > review.survey.plan.limits.dead_end * 100 and any side in dead_end.squares {
+      booth.area.is_beside(side) and usual.walk_at(side)?.length == length
+    }
+  }
+}
+
+spec fn can_leave_within(outcome: Outcome, booth: Piece, limit: Int) -> Bool {
+  any side: Square {
+    booth.area.is_beside(side) and outcome.walk_at(side) is some(walk) and walk.length <= limit
+  }
 }
 
 pub fn as_csv(rows: [BoothRow]) -> Text {
