@@ -11,7 +11,15 @@ pub fn patches_of(take wanted: Grid<Bool>, joining: Joining = :by_sides) -> List
     result.flat_map(patch => patch).count_of(square) == times_in(old wanted, square)
   }
 
-  claim every patch in result { patch.size > 0 }
+  claim every patch in result {
+    patch.size > 0 and every square in patch { times_in(old wanted, square) == 1 }
+  }
+
+  claim every square: Square {
+    if times_in(old wanted, square) == 1 {
+      any patch in result { patch.has(square) }
+    }
+  }
 
   var found = List<List<Square>>()
   starts = wanted.squares_where(is_wanted => is_wanted)
@@ -23,7 +31,15 @@ pub fn patches_of(take wanted: Grid<Bool>, joining: Joining = :by_sides) -> List
     }
 
     invariant every square in starts[..i] { times_in(wanted, square) == 0 }
-    invariant every patch in found { patch.size > 0 }
+    invariant every patch in found {
+      patch.size > 0 and every square in patch { times_in(old wanted, square) == 1 }
+    }
+
+    invariant every square: Square {
+      if times_in(wanted, square) < times_in(old wanted, square) {
+        any patch in found { patch.has(square) }
+      }
+    }
 
     if wanted.at(start) { found.push(take_patch(edit wanted, start, joining)) }
   }

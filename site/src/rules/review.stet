@@ -3,7 +3,7 @@ import ./grid { Square }
 import ./hall { Letter }
 import ./plan { Plan }
 import ./survey { Outcome, Survey }
-import ./trouble { Trouble, find_trouble }
+import ./trouble { Trouble, find_trouble, is_all_the_trouble }
 
 pub data Check { closed: Letter?, outcome: Outcome, trouble: List<Trouble> }
 
@@ -15,6 +15,7 @@ pub type Review { pub readonly survey: Survey, pub readonly checks: List<Check> 
     @checks[position + 1].closed == exit.letter and @checks[position + 1].outcome.closed == position
   }
   claim every check in @checks { @survey.has_measured(check.outcome) }
+  claim every check in @checks { is_all_the_trouble(@survey, check.outcome, check.trouble) }
 
 pub fn Review.new(plan: Plan) -> Review {
   claim identical(result.survey.plan, plan)

@@ -3,7 +3,8 @@ import ./floor { meter }
 import ./gaps { find_gaps }
 import ./grid { Grid, Square }
 import ./hall { Exit }
-import ./patches { middle_of, patches_of }
+import ./patches { middle_of, patches_of, times_in }
+import ./plan { Piece }
 import ./survey { Outcome, Survey }
 
 // Lengths and widths are in centimeters.
@@ -20,6 +21,9 @@ pub data Trouble { problem: Problem, pin: Square, squares: List<Square> }
 
 // A figure that's exactly at its limit is allowed. The gravest kinds of trouble come first.
 pub fn find_trouble(survey: Survey, outcome: Outcome) -> List<Trouble> {
+  proved require survey.has_measured(outcome)
+  claim is_all_the_trouble(survey, outcome, result)
+
   var found = cut_off_floor(survey, outcome)
   found.append(cut_off_booths(survey, outcome))
   found.append(overloads(survey, outcome))
@@ -32,6 +36,10 @@ pub fn find_trouble(survey: Survey, outcome: Outcome) -> List<Trouble> {
 }
 
 fn cut_off_floor(survey: Survey, outcome: Outcome) -> List<Trouble> {
+  proved require survey.has_measured(outcome)
+  claim every spot in result { is_true_spot(survey, outcome, spot) }
+  claim marks_cut_off_floor(survey, outcome, result)
+
   if survey.crowd.is_empty() {
     return [
       Trouble { problem: :cut_off(outcome.loads.cut_off), pin: Square { x: 0, y: 0 }, squares: [] },
@@ -40,6 +48,21 @@ fn cut_off_floor(survey: Survey, outcome: Outcome) -> List<Trouble> {
 
   stranded = survey.crowd.filter(group => outcome.walks.at(group.square) is none)
   people = Map.of(stranded, group => (group.square, group.people))
+  prove every square: Square {
+    survey.crowd.any(group => group.square == square) == survey.plan.is_free(square)
+  } by {
+    count_of_positive(survey.crowd.map(group => group.square), square)
+  }
+
+  prove every group in survey.crowd {
+    stranded.has(group) == is_cut_off(survey, outcome, group.square)
+  }
+
+  prove every square: Square { people.has(square) == is_cut_off(survey, outcome, square) }
+  prove every square: Square {
+    people.keys().has(square) == is_cut_off(survey, outcome, square)
+  }
+
   places(survey, people.keys()).map(squares => Trouble {
     problem: :cut_off(squares.sum(square => people[square])),
     pin: middle_of(squares),
@@ -49,9 +72,24 @@ fn cut_off_floor(survey: Survey, outcome: Outcome) -> List<Trouble> {
 
 // Booths that touch are reported together.
 fn cut_off_booths(survey: Survey, outcome: Outcome) -> List<Trouble> {
+  proved require survey.has_measured(outcome)
+  claim every spot in result { is_true_spot(survey, outcome, spot) }
+  claim marks_cut_off_booths(survey, outcome, result)
+
   stranded = survey.plan.booths().filter(booth => survey.booth_walk(booth, outcome.closed) is none)
+  prove every piece in survey.plan.pieces { stranded.has(piece) == is_stranded(outcome, piece) }
+  prove every piece in stranded { survey.plan.pieces.has(piece) }
   corners = Set.of(stranded.map(booth => Square { x: booth.area.x, y: booth.area.y }))
-  places(survey, stranded.flat_map(booth => booth.area.squares())).map(squares => Trouble {
+  var covered = List<Square>()
+  for i, booth in stranded {
+    invariant every square: Square {
+      covered.has(square) == stranded[..i].any(it => it.area.has(square))
+    }
+
+    covered.append(booth.area.squares())
+  }
+
+  places(survey, covered).map(squares => Trouble {
     problem: :booths_cut_off(squares.count(square => corners.has(square))),
     pin: middle_of(squares),
     squares,
@@ -59,6 +97,10 @@ fn cut_off_booths(survey: Survey, outcome: Outcome) -> List<Trouble> {
 }
 
 fn overloads(survey: Survey, outcome: Outcome) -> List<Trouble> {
+  proved require survey.has_measured(outcome)
+  claim every spot in result { is_true_spot(survey, outcome, spot) }
+  claim marks_overloads(survey, outcome, result)
+
   var found = List<Trouble>()
   for position, exit in survey.plan.exits {
     people = outcome.loads.by_exit[position]
@@ -71,6 +113,9 @@ fn overloads(survey: Survey, outcome: Outcome) -> List<Trouble> {
 }
 
 fn long_dead_ends(survey: Survey, outcome: Outcome) -> List<Trouble> {
+  claim every spot in result { is_true_spot(survey, outcome, spot) }
+  claim marks_dead_ends(survey, outcome, result)
+
   outcome.dead_ends.filter(it => survey.plan.limits.is_long_dead_end(it.length)).map(it => Trouble {
     problem: :dead_end(it.length),
     pin: middle_of(it.squares),
@@ -79,21 +124,44 @@ fn long_dead_ends(survey: Survey, outcome: Outcome) -> List<Trouble> {
 }
 
 fn long_walks(survey: Survey, outcome: Outcome) -> List<Trouble> {
+  proved require survey.has_measured(outcome)
+  claim every spot in result { is_true_spot(survey, outcome, spot) }
+  claim marks_long_walks(survey, outcome, result)
+
   too_far = outcome.walks.squares_where(
     it => it is some(walk) and survey.plan.limits.is_long_walk(walk.length)
   )
-  places(survey, too_far).filter_map(squares => {
-    longest = try squares.filter_map(square => outcome.walks.at(square)).max_by(walk => walk.length)
-    Trouble { problem: :long_walk(longest.length), pin: longest.from, squares }
-  })
+  places(survey, too_far).map(squares => long_walk_over(survey, outcome, squares))
+}
+
+fn long_walk_over(survey: Survey, outcome: Outcome, squares: [Square]) -> Trouble {
+  proved require survey.has_measured(outcome) and squares.size > 0
+  proved require every square in squares {
+    outcome.walk_at(square) is some(walk) and walk.length > survey.plan.limits.walk * 100
+  }
+
+  claim result.problem is :long_walk(_)
+    and result.squares == squares
+    and is_true_spot(survey, outcome, result)
+
+  longest = squares.filter_map(square => outcome.walks.at(square)).max_by(walk => walk.length)
+    else panic("each of these squares has a walk")
+  Trouble { problem: :long_walk(longest.length), pin: longest.from, squares }
 }
 
 fn narrow_aisles(survey: Survey, outcome: Outcome) -> List<Trouble> {
+  proved require outcome.closed is none
+  claim every spot in result { is_true_spot(survey, outcome, spot) }
+
   narrowest = survey.plan.limits.narrowest_aisle
   var widths = Map<Square, Int>()
   for gap in find_gaps(survey.floor, narrowest) {
+    invariant every _, width in widths { width < narrowest * 100 }
+
     if gap.width() >= narrowest * meter { continue }
     for square in gap.crossings().flat_map(((first, second)) => [first, second]) {
+      invariant every _, width in widths { width < narrowest * 100 }
+
       if outcome.walks.at(square) is none { continue }
       widths[square] = min(widths.get(square) else gap.width(), gap.width())
     }
@@ -107,8 +175,116 @@ fn narrow_aisles(survey: Survey, outcome: Outcome) -> List<Trouble> {
 }
 
 fn places(survey: Survey, squares: [Square]) -> List<List<Square>> {
+  claim every place in result {
+    place.size > 0 and every square in place { squares.has(square) }
+  }
+
+  claim every square in squares {
+    any place in result { place.has(square) }
+  }
+
   if squares.is_empty() { return [] }
   var marked = Grid.new(survey.plan.hall.width, survey.plan.hall.depth, false)
-  for square in squares { marked.set(square, true) }
+  for i, square in squares {
+    invariant every other: Square { (times_in(marked, other) == 1) == squares[..i].has(other) }
+
+    marked.set(square, true)
+  }
+
   patches_of(marked)
+}
+
+// Every spot shows a broken limit, and every broken limit has a spot. That each narrow aisle has
+// one is only tested.
+pub spec fn is_all_the_trouble(survey: Survey, outcome: Outcome, spots: [Trouble]) -> Bool {
+  (every spot in spots { is_true_spot(survey, outcome, spot) })
+    and marks_cut_off_floor(survey, outcome, spots)
+    and marks_cut_off_booths(survey, outcome, spots)
+    and marks_overloads(survey, outcome, spots)
+    and marks_dead_ends(survey, outcome, spots)
+    and marks_long_walks(survey, outcome, spots)
+}
+
+// The limits are spelled out here, so that a slip in limits.stet can't pass.
+spec fn is_true_spot(survey: Survey, outcome: Outcome, spot: Trouble) -> Bool {
+  limits = survey.plan.limits
+  match spot.problem {
+    :cut_off(_) => (spot.squares.size > 0 or survey.crowd.is_empty())
+      and every square in spot.squares { is_cut_off(survey, outcome, square) }
+    :booths_cut_off(_) => spot.squares.size > 0 and every square in spot.squares {
+      any piece in survey.plan.pieces { is_stranded(outcome, piece) and piece.area.has(square) }
+    }
+    :overload(exit, people) => people > exit.doors * limits.people_per_door
+      and any position, it in survey.plan.exits {
+        it == exit and outcome.loads.by_exit.get(position) == people
+      }
+    :dead_end(length) => length > limits.dead_end * 100
+      and any it in outcome.dead_ends { it.length == length and it.squares == spot.squares }
+    :long_walk(length) => spot.squares.has(spot.pin)
+      and outcome.walk_at(spot.pin)?.length == length
+      and every square in spot.squares {
+        outcome.walk_at(square) is some(walk) and limits.walk * 100 < walk.length <= length
+      }
+    :narrow_aisle(width) => outcome.closed is none and width < limits.narrowest_aisle * 100
+  }
+}
+
+pub spec fn is_cut_off(survey: Survey, outcome: Outcome, square: Square) -> Bool {
+  survey.plan.is_free(square) and outcome.walk_at(square) is none
+}
+
+spec fn is_stranded(outcome: Outcome, piece: Piece) -> Bool {
+  piece.tag.kind == :booth and every side: Square {
+    if piece.area.is_beside(side) { outcome.walk_at(side) is none }
+  }
+}
+
+spec fn marks_cut_off_floor(survey: Survey, outcome: Outcome, spots: [Trouble]) -> Bool {
+  (if survey.crowd.is_empty() {
+    any spot in spots { spot.problem is :cut_off(_) }
+  })
+    and every square: Square {
+      if is_cut_off(survey, outcome, square) {
+        any spot in spots { spot.problem is :cut_off(_) and spot.squares.has(square) }
+      }
+    }
+}
+
+spec fn marks_cut_off_booths(survey: Survey, outcome: Outcome, spots: [Trouble]) -> Bool {
+  every piece in survey.plan.pieces {
+    every square: Square {
+      if is_stranded(outcome, piece) and piece.area.has(square) {
+        any spot in spots {
+          spot.problem is :booths_cut_off(_) and spot.squares.has(square)
+        }
+      }
+    }
+  }
+}
+
+spec fn marks_overloads(survey: Survey, outcome: Outcome, spots: [Trouble]) -> Bool {
+  every position, exit in survey.plan.exits {
+    if outcome.loads.by_exit.get(position) is some(people)
+        and people > exit.doors * survey.plan.limits.people_per_door {
+      any spot in spots { spot.problem == :overload(exit, people) }
+    }
+  }
+}
+
+spec fn marks_dead_ends(survey: Survey, outcome: Outcome, spots: [Trouble]) -> Bool {
+  every it in outcome.dead_ends {
+    if it.length > survey.plan.limits.dead_end * 100 {
+      any spot in spots {
+        spot.problem == :dead_end(it.length) and spot.squares == it.squares
+      }
+    }
+  }
+}
+
+spec fn marks_long_walks(survey: Survey, outcome: Outcome, spots: [Trouble]) -> Bool {
+  every square: Square {
+    if outcome.walk_at(square) is some(walk) and walk.length > survey.plan.limits.walk * 100 {
+      any spot in spots { spot.problem is :long_walk(_) and spot.squares.has(square) }
+    }
+  }
 }
