@@ -3,7 +3,7 @@ import ./blocks { BoothSize }
 import ./changes { changed }
 import ./floor { Floor }
 import ./grid { Grid }
-import ./impact { new_trouble }
+import ./impact { has_nothing_new, new_trouble }
 import ./patches { patches_of }
 import ./plan { Plan }
 import ./rect { Rect }
@@ -28,13 +28,41 @@ pub fn places_beside(area: Rect, size: BoothSize) -> List<Rect> {
 // The plan with one more booth, unless that wouldn't fit, would close an aisle, or would add
 // trouble to any check.
 pub fn with_harmless_booth(review: Review, area: Rect) -> Plan? {
+  claim if result is some(plan) { has_one_more_booth(review.survey.plan, plan, area) }
+  claim if result is some(plan) and Review(plan) returns after { has_nothing_new(review, after) }
+
   plan = changed(review.survey.plan, :lay_booths([area])) catch _ { return none }
   if closes_an_aisle(review.survey.floor, area) { return none }
   survey = Survey(plan)
   is_harmless = review.checks.all(
     before => new_trouble(before, Check(survey, before.outcome.closed)).is_empty()
   )
+  prove plan.exits == review.survey.plan.exits
+  prove if is_harmless and Review(plan) returns after {
+    every i, check in after.checks {
+      check.closed == review.checks[i].closed
+        and check.outcome.closed == review.checks[i].outcome.closed
+    }
+  }
+
+  prove if is_harmless and Review(plan) returns after {
+    every i, check in after.checks {
+      identical(review.with_closed(check.closed), review.checks[i])
+        and identical(check, Check(survey, review.checks[i].outcome.closed))
+    }
+  }
+
   if is_harmless { plan } else { none }
+}
+
+// Nothing else has changed.
+spec fn has_one_more_booth(before: Plan, after: Plan, area: Rect) -> Bool {
+  booth = after.pieces.last() else return false
+  booth.tag.kind == :booth
+    and booth.area == area
+    and after.pieces == before.pieces + [booth]
+    and (after.hall, after.exits, after.limits, after.visitors)
+      == (before.hall, before.exits, before.limits, before.visitors)
 }
 
 // A booth that plugs an aisle leaves the open squares round it in more than one piece.

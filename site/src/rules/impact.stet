@@ -1,8 +1,9 @@
 // What a change does, found by comparing the reviews from before and after it.
 import ./dead_ends { DeadEnd }
+import ./grid { Square }
 import ./hall { Letter }
 import ./review { Check, Review }
-import ./trouble { Problem, Trouble }
+import ./trouble { Problem, Trouble, is_all_the_trouble, is_cut_off }
 
 // Trouble that's new or has grown, and the check in which it shows.
 pub data Setback { closed: Letter?, problem: Problem }
@@ -11,9 +12,21 @@ pub type DeadEndChange = made(length: Int) | resized(from: Int, to: Int) | remov
 
 // A setback that's the same in several checks is listed for the first.
 pub fn setbacks(before: Review, after: Review) -> List<Setback> {
+  claim result.is_empty() == has_nothing_new(before, after)
+  claim every setback in result { is_real(before, after, setback) }
+
   var found = List<Setback>(), listed = List<Trouble>()
-  for check in after.checks {
-    for trouble in new_trouble(before.with_closed(check.closed), check) {
+  for i, check in after.checks {
+    invariant found.size == listed.size
+      and every setback in found { is_real(before, after, setback) }
+    invariant found.is_empty() == every done in after.checks[..i] { is_no_setback(before, done) }
+
+    spec count_before = found.size
+    for j, trouble in new_trouble(before.with_closed(check.closed), check) {
+      invariant found.size == listed.size
+        and every setback in found { is_real(before, after, setback) }
+      invariant found.is_empty() == (count_before == 0 and j == 0)
+
       if listed.has(trouble) { continue }
       found.push(Setback { closed: check.closed, problem: trouble.problem })
       listed.push(trouble)
@@ -24,10 +37,17 @@ pub fn setbacks(before: Review, after: Review) -> List<Setback> {
 }
 
 pub fn new_trouble(before: Check, after: Check) -> List<Trouble> {
+  claim every spot in result { after.trouble.has(spot) and is_new(before, spot) }
+  claim every spot in after.trouble {
+    if is_new(before, spot) { result.has(spot) }
+  }
+
   after.trouble.filter(trouble => not before.trouble.any(known => is_no_worse(trouble, known)))
 }
 
 fn is_no_worse(now: Trouble, known: Trouble) -> Bool {
+  claim result == was_as_bad(known, now)
+
   match (now.problem, known.problem) {
     (:overload(exit, people), :overload(old_exit, old_people)) =>
       exit.letter == old_exit.letter and people * old_exit.doors <= old_people * exit.doors
@@ -42,10 +62,100 @@ fn is_no_worse(now: Trouble, known: Trouble) -> Bool {
 }
 
 fn lies_within(inner: Trouble, outer: Trouble) -> Bool {
+  claim result == every square in inner.squares { outer.squares.has(square) }
+
   // Most spots are far apart, and one square shows that.
   if inner.squares.first() is some(square) and not outer.squares.has(square) { return false }
   covered = Set.of(outer.squares)
   inner.squares.all(square => covered.has(square))
+}
+
+spec fn is_new(before: Check, spot: Trouble) -> Bool {
+  every known in before.trouble { not was_as_bad(known, spot) }
+}
+
+// It's the same kind of trouble, it hasn't spread, and its figure is no worse.
+spec fn was_as_bad(known: Trouble, now: Trouble) -> Bool {
+  is_inside = every square in now.squares { known.squares.has(square) }
+  match now.problem {
+    :cut_off(people) => is_inside and known.problem is :cut_off(was) and people <= was
+    :booths_cut_off(count) => is_inside and known.problem is :booths_cut_off(was) and count <= was
+    :dead_end(length) => is_inside and known.problem is :dead_end(was) and length <= was
+    :long_walk(length) => is_inside and known.problem is :long_walk(was) and length <= was
+    :narrow_aisle(width) => is_inside and known.problem is :narrow_aisle(was) and width >= was
+    :overload(exit, people) => known.problem is :overload(same, was)
+      and same.letter == exit.letter
+      and people * same.doors <= was * exit.doors
+  }
+}
+
+spec fn is_real(before: Review, after: Review, setback: Setback) -> Bool {
+  any check in after.checks {
+    check.closed == setback.closed and any spot in check.trouble {
+      spot.problem == setback.problem and is_new(before.with_closed(check.closed), spot)
+    }
+  }
+}
+
+spec fn is_no_setback(before: Review, check: Check) -> Bool {
+  every spot in check.trouble { not is_new(before.with_closed(check.closed), spot) }
+}
+
+pub spec fn has_nothing_new(before: Review, after: Review) -> Bool {
+  every check in after.checks { is_no_setback(before, check) }
+}
+
+// What "no new or worse trouble" means for the people in the hall, in any one check.
+pub proof fn nothing_new_does_no_harm(
+  before: Review,
+  after: Review,
+  position: Size,
+  square: Square,
+) {
+  require has_nothing_new(before, after) and position < after.checks.size
+
+  spec now = after.checks[position].outcome
+  spec was = before.with_closed(after.checks[position].closed).outcome
+  spec limits = after.survey.plan.limits
+
+  // No more floor is cut off.
+  claim if is_cut_off(after.survey, now, square) { is_cut_off(before.survey, was, square) }
+
+  // A walk that's too long was too long already, and is no longer than the longest was.
+  claim if now.walk_at(square) is some(walk) and walk.length > limits.walk * 100 {
+    was.walk_at(square) is some(usual)
+      and usual.length > before.survey.plan.limits.walk * 100
+      and was.longest_walk is some(longest)
+      and walk.length <= longest.length
+  }
+
+  // A dead end that's too long lies in one that was at least as long.
+  claim every dead_end in now.dead_ends {
+    if dead_end.length > limits.dead_end * 100 {
+      any known in was.dead_ends {
+        known.length >= dead_end.length and every it in dead_end.squares { known.squares.has(it) }
+      }
+    }
+  }
+
+  // An exit that's overloaded has no more people to a door than it had.
+  claim every i, exit in after.survey.plan.exits {
+    if now.loads.by_exit[i] > exit.doors * limits.people_per_door {
+      any j, known in before.survey.plan.exits {
+        known.letter == exit.letter
+          and now.loads.by_exit[i] * known.doors <= was.loads.by_exit[j] * exit.doors
+      }
+    }
+  }
+
+  spec check = after.checks[position]
+  spec old_check = before.with_closed(check.closed)
+  prove is_all_the_trouble(before.survey, was, old_check.trouble)
+    and before.survey.has_measured(was)
+  prove is_all_the_trouble(after.survey, now, check.trouble) and after.survey.has_measured(now)
+  prove every spot in check.trouble {
+    any known in old_check.trouble { was_as_bad(known, spot) }
+  }
 }
 
 // A dead end is taken to be the same one if it has any of the same floor.

@@ -19,6 +19,10 @@ pub type Review { pub readonly survey: Survey, pub readonly checks: List<Check> 
 
 pub fn Review.new(plan: Plan) -> Review {
   claim identical(result.survey.plan, plan)
+  claim identical(result.survey, Survey(plan))
+  claim every check in result.checks {
+    identical(check, Check(result.survey, check.outcome.closed))
+  }
 
   survey = Survey(plan)
   var checks: List<Check> = [Check(survey, none)]
@@ -35,6 +39,10 @@ pub fn Check.new(survey: Survey, closed: Size?) -> Check {
 // For an exit that isn't on the plan, this is the check with every exit open.
 pub fn Review.with_closed(self, closed: Letter?) -> read Check {
   claim @checks.has(result)
+  claim every check in @checks {
+    if check.closed == closed { identical(result, check) }
+  }
+
   claim result.closed
     == if @survey.plan.exits.any(exit => exit.letter == closed) { closed } else { none }
 
