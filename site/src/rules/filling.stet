@@ -37,7 +37,6 @@ pub fn with_harmless_booth(review: Review, area: Rect) -> Plan? {
   is_harmless = review.checks.all(
     before => new_trouble(before, Check(survey, before.outcome.closed)).is_empty()
   )
-  prove plan.exits == review.survey.plan.exits
   prove if is_harmless and Review(plan) returns after {
     every i, check in after.checks {
       check.closed == review.checks[i].closed

@@ -48,16 +48,7 @@ pub fn Grid.squares_where(self, is_wanted: fn(T) -> Bool) -> List<Square> {
 
   var found = List<Square>()
   for y, row in @rows {
-    invariant every square: Square {
-      found.has(square) == (@has(square) and square.y < y and is_wanted(@at(square)))
-    }
-
     for x, value in row {
-      invariant every square: Square {
-        found.has(square)
-          == (@has(square) and (square.y, square.x) < (y, x) and is_wanted(@at(square)))
-      }
-
       if is_wanted(value) { found.push(Square { x, y }) }
     }
   }

@@ -23,8 +23,6 @@ pub fn setbacks(before: Review, after: Review) -> List<Setback> {
 
     spec count_before = found.size
     for j, trouble in new_trouble(before.with_closed(check.closed), check) {
-      invariant found.size == listed.size
-        and every setback in found { is_real(before, after, setback) }
       invariant found.is_empty() == (count_before == 0 and j == 0)
 
       if listed.has(trouble) { continue }

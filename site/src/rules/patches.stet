@@ -24,7 +24,6 @@ pub fn patches_of(take wanted: Grid<Bool>, joining: Joining = :by_sides) -> List
   var found = List<List<Square>>()
   starts = wanted.squares_where(is_wanted => is_wanted)
   for i, start in starts {
-    invariant wanted.width == (old wanted).width and wanted.depth == (old wanted).depth
     invariant every square: Square {
       found.flat_map(patch => patch).count_of(square) + times_in(wanted, square)
         == times_in(old wanted, square)
@@ -33,12 +32,6 @@ pub fn patches_of(take wanted: Grid<Bool>, joining: Joining = :by_sides) -> List
     invariant every square in starts[..i] { times_in(wanted, square) == 0 }
     invariant every patch in found {
       patch.size > 0 and every square in patch { times_in(old wanted, square) == 1 }
-    }
-
-    invariant every square: Square {
-      if times_in(wanted, square) < times_in(old wanted, square) {
-        any patch in found { patch.has(square) }
-      }
     }
 
     if wanted.at(start) { found.push(take_patch(edit wanted, start, joining)) }

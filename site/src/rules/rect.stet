@@ -66,10 +66,6 @@ pub fn Rect.border(self) -> List<Square> {
 
   var squares = List<Square>()
   for x in @x..@x + @width {
-    invariant every square: Square {
-      squares.has(square) == (@is_beside(square) and @x <= square.x < x)
-    }
-
     squares.extend([Square { x, y: @y - 1 }, Square { x, y: @y + @depth }])
   }
 

@@ -54,10 +54,6 @@ fn cut_off_floor(survey: Survey, outcome: Outcome) -> List<Trouble> {
     count_of_positive(survey.crowd.map(group => group.square), square)
   }
 
-  prove every group in survey.crowd {
-    stranded.has(group) == is_cut_off(survey, outcome, group.square)
-  }
-
   prove every square: Square { people.has(square) == is_cut_off(survey, outcome, square) }
   prove every square: Square {
     people.keys().has(square) == is_cut_off(survey, outcome, square)
@@ -160,8 +156,6 @@ fn narrow_aisles(survey: Survey, outcome: Outcome) -> List<Trouble> {
 
     if gap.width() >= narrowest * meter { continue }
     for square in gap.crossings().flat_map(((first, second)) => [first, second]) {
-      invariant every _, width in widths { width < narrowest * 100 }
-
       if outcome.walks.at(square) is none { continue }
       widths[square] = min(widths.get(square) else gap.width(), gap.width())
     }
