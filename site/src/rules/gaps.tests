@@ -1,6 +1,7 @@
 import ./drawn { drawn_plan }
 import ./model_ropes { ropes_in }
-import ./sketches { at, floor_of }
+import ./plan { Plan }
+import ./sketches { at, facing_corners, floor_of }
 
 test "a gap runs from a booth to the wall, along each of its sides" {
   gaps = find_gaps(floor_of(["...", "...", "...", "#..", "...", "...", "..."]), 2)
@@ -16,9 +17,7 @@ test "corners that face each other leave a slanting gap, whichever way it leans"
   expect find_gaps(floor_of(sketch), 3).map(gap => gap.width()) == [141]
 }
 
-test "the gaps are just the ropes that the model can tie, and bar the same steps" (seed: u32) {
-  set_time_limit(120s)
-  plan = drawn_plan(seed)
+fn expect_the_models_ropes(plan: Plan) {
   gaps = find_gaps(plan.floor(), plan.limits.widest_mouth)
     .sorted_by(gap => (gap.from.y, gap.from.x, gap.to.y, gap.to.x))
   ropes = ropes_in(plan, plan.limits.widest_mouth)
@@ -27,4 +26,17 @@ test "the gaps are just the ropes that the model can tie, and bar the same steps
   for i, gap in gaps {
     expect Set.of(gap.crossings().flat_map(((a, b)) => [(a, b), (b, a)])) == Set.of(ropes[i].barred)
   }
+}
+
+test "the gaps are just the ropes that the model can tie, and bar the same steps" (seed: u32) {
+  set_time_limit(120s)
+  expect_the_models_ropes(drawn_plan(seed))
+}
+
+// Drawn plans seldom have a long slanting gap, such as one of exactly 5 m.
+test "so are the gaps between facing corners, at every distance and limit" {
+  set_time_limit(120s)
+  expect_the_models_ropes(
+    facing_corners(each(1..=6), each(1..=6), each(false, true), limit: each(1..=6))
+  )
 }

@@ -102,3 +102,15 @@ pub fn large_show() -> Plan {
   exits = Wall.all.flat_map(wall => [15, 57, 99].map(start => (wall, start, 6)))
   hall_with(120, 120, exits, visitors: 12_000)
 }
+
+// Two booths in opposite corners of the hall, whose own corners are that far apart. `limit` is both
+// the narrowest aisle and the widest mouth.
+pub fn facing_corners(across: Int, down: Int, is_mirrored: Bool, limit: Int) -> Plan {
+  (first, second) = if is_mirrored { (across + 6, 0) } else { (0, across + 6) }
+  var plan = hall_with(across + 12, down + 12, [(:north, second, 6)])
+  plan.limits.narrowest_aisle = limit
+  plan.limits.widest_mouth = limit
+  plan.add(:booth, rect(first, 0, 6, 6))
+  plan.add(:booth, rect(second, down + 6, 6, 6))
+  plan
+}

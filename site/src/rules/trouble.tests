@@ -8,7 +8,7 @@ import ./model {
 import ./model_ropes { model_dead_ends, narrow_widths }
 import ./plan { Plan }
 import ./review { Review }
-import ./sketches { at }
+import ./sketches { at, facing_corners }
 
 type Spot = (Problem, List<Square>)
 
@@ -85,6 +85,13 @@ test "a pin stands on its spot, where the walk is longest or the aisle is narrow
       if spot.problem is :narrow_aisle(width) { expect narrow_widths(plan)[spot.pin] == width }
     }
   }
+}
+
+test "the way between facing corners is marked just if it's narrower than the limit" {
+  (across, down, limit) = (each(1..=5), each(1..=5), each(1..=6))
+  plan = facing_corners(across, down, each(false, true), limit)
+  expect Review(plan).checks[0].trouble.count(spot => spot.problem is :narrow_aisle(_))
+    == if across * across + down * down < limit * limit { 1 } else { 0 }
 }
 
 // How many open squares lie in a straight line through a square.
