@@ -29,25 +29,35 @@ Help lists the keys, and every change can be undone.
 - With all exits open, each share is rounded down, and the people left over go to the largest fractions. Between equal fractions the earlier letter comes first, and those cut off come last. Closing an exit moves only that exit's people.
 - Exits' signs grow with the hall, and stay clear of the numbered pins. Where exits are close together, their signs move apart along the walls, in the same order.
 - There's a fourth limit, the narrowest aisle. A narrower gap is marked as trouble, but people still walk through it.
+- A booth's second exit is its nearest when the first is closed. Its verdict is the first of these that applies: no way out, too far, on a long dead end, no second exit, second exit too far. It's on a long dead end if, with all exits open, any side that gives its shortest walk is in one.
+- **Trouble is worse** if a spot is new, has spread, or has a worse figure, in any check. More people on floor that was already cut off is worse, and so is more people to a door at an overloaded exit. So **Fit more booths** may find little room until such trouble is mended.
 
 ## The rules, and what's proved
 
-These are proved for every plan, whenever the code returns an answer.
+These are proved for every plan, whenever the code returns an answer. That it always does isn't proved: its indexes and sums are checked at run time where the compiler can't rule a mistake out.
 
-- **Distances follow the open aisles, and never cut through a booth.** Each distance to an exit is the length of a real route to its doors, which enters no booth or obstacle and crosses no corner of one. No route over the squares is shorter, and a square has no distance only if it has no route. (`routes.stet`, `survey.stet`)
-- **Every visitor is assigned to exactly one exit, or reported as cut off.** Each exit's load is the people for whom it's the nearest open one, a closed exit has none, and the loads and those cut off add up to the crowd. (`crowd.stet`, `survey.stet`)
-- **Each exit's load, and the number cut off, is less than one person from its share,** or less than two with an exit closed. Closing an exit takes nobody from another. (`crowd.stet`, `survey.stet`)
-- **Closing an exit never shortens anyone's walk,** from a square or from a booth, and never gives a way out to someone who had none. (`walks.stet`)
+- **Distances follow the open aisles, and never cut through a booth.** Each distance to an exit is the length of a real route to its doors, which enters no booth or obstacle and crosses no corner of one. No route over the squares is shorter, and a square has no distance only if it has no route. (`floor.stet`, `hall.stet`, `routes.stet`, `survey.stet`)
+- **A review has one check with all exits open, and one for each exit,** with that exit closed and its letter on it. In each, every open square has its shortest walk to an open exit, if there is one, and the longest walk is the longest of those. (`review.stet`, `survey.stet`)
+- **Every visitor is assigned to exactly one exit, or reported as cut off.** The crowd stands on just the open squares, each counted once. Each exit's load is the people for whom it's the nearest open one, a closed exit has none, and the loads and those cut off add up to the crowd. (`crowd.stet`, `survey.stet`, `review.stet`)
+- **Each exit's load, and the number cut off, is less than one person from its share,** or less than two with an exit closed. Closing an exit takes nobody from another. Which shares are rounded up is only tested: the rounding itself is proved, but not that the loads are its answer. (`shares.stet`, `crowd.stet`, `survey.stet`)
+- **Closing an exit never shortens anyone's walk,** from a square or from a booth, and never gives a way out to someone who had none. (`walks.stet`, `review.stet`)
 - **Of equally near open exits, a visitor or a booth gets the one with the earliest letter,** in whatever order a saved plan lists them. (`plan.stet`, `survey.stet`)
+- **The booth list has one row for each booth,** with the shortest walk from any square that shares a side with it, its second exit and walk, and its verdict. A booth that's OK has a walk within the limit whichever exit is closed. The verdict takes the dead ends as they were found. (`rect.stet`, `booth_list.stet`)
+- **Every broken limit has a trouble spot, and nothing else has one.** That's proved for long walks, overloaded exits, floor and booths with no way out, and the dead ends that were found. Finding dead ends and narrow aisles is only tested. So are how squares are grouped into spots, and how many people or booths a spot with no way out has. (`trouble.stet`, `review.stet`)
+- **The preview finds no setback just when no spot is new, has spread or has a worse figure,** and each setback that it lists is one of those. With none, no more floor is cut off, no more squares are too far out, and no exit is overloaded by more people to a door. A walk or a dead end that's too long is then no longer than the longest was. (`impact.stet`)
+- **A booth that's fitted has no setback.** Each one is checked for that before it's added, and what's proved is that this covers every check of the new plan, and that the other pieces, the exits and the limits stay as they were. That a harmless booth is accepted, and that no aisle is closed, is only tested. (`filling.stet`)
 - Booths and obstacles stay inside the hall, off each other and out of doorways, and no two booths share a number. A saved plan is checked for this as it's read. (`plan.stet`)
 
-The rest is only tested:
+## What's tested
 
-- What those proofs start from: the length of a step, which squares are an exit's doorway or a booth's sides, and the list of squares that the crowd stands on. Each square's and booth's walk and exit, the longest walk and the loads are compared with a slow model on generated plans.
-- Which shares are rounded up. The rounding itself is proved (`shares.stet`), but not that the loads are its answer. Also that the people on the spots with no way out add up to the number cut off.
-- Finding dead ends, which is compared with trying one rope at a time.
-- Narrow aisles, trouble spots, the effect of a change, fitting more booths, and the booth list.
-- All that the page draws and does.
+On plans drawn at random, of up to 12 × 10 m, these are compared with slow models (`rules/model*.tests`). The models find their own sides, doors, walks and ropes.
+
+- Every square's and booth's walk and exit, the loads, and each row of the booth list.
+- Gaps, and each dead end's floor and length. The model tries a rope between every two corners of the grid, but shares the code's idea of where one may be tied. So two tests do without ropes: floor that one blocked square would trap is in a dead end, and an aisle that a tape measure finds too narrow is marked.
+- Every check's trouble spots, with their squares, figures and pins.
+- The preview's setbacks, and its changes to dead ends and loads. A booth that the preview calls harmless, or that's fitted, is also held up against a separate list of harms.
+
+All that the page draws and does, its wording and the CSV are tested on plans made by hand, apart from one test of **Fit more booths** on drawn plans.
 
 ## The code
 
