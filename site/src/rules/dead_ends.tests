@@ -3,7 +3,7 @@ import ./gaps { find_gaps }
 import ./model { closures, flood, in_reading_order, open_doors, open_floor }
 import ./model_ropes { model_dead_ends }
 import ./review { Review }
-import ./sketches { at, floor_of, rect }
+import ./sketches { at, floor_of, hall_with, rect }
 
 // The doors are in the west and east walls, in the top row.
 fn lengths(sketch: [Str], widest: Int = 3) -> List<Int> {
@@ -125,4 +125,15 @@ test "floor that one blocked square of an aisle would trap is in a dead end" (se
       expect left.filter(it => before.has(it) and not after.has(it) and not dead.has(it)) == []
     }
   }
+}
+
+// The room is entered between two corners, 5.7 m apart. The pillar is well to one side of that.
+test "a pillar outside a room's mouth doesn't hide its dead end" {
+  var plan = hall_with(24, 24, [(:north, 19, 2), (:east, 3, 2)])
+  plan.add(:obstacle, rect(0, 0, 10, 10))
+  plan.add(:obstacle, rect(14, 14, 10, 10))
+  room = Review(plan).checks[0].outcome.dead_ends
+  expect room.size == 1
+  plan.add(:obstacle, rect(14, 10, 1, 1))
+  expect Review(plan).checks[0].outcome.dead_ends == room
 }
