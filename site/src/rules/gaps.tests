@@ -1,7 +1,7 @@
 import ./drawn { drawn_plan }
 import ./model_ropes { ropes_in }
 import ./plan { Plan }
-import ./sketches { at, facing_corners, floor_of }
+import ./sketches { at, facing_corners, floor_of, rect }
 
 test "a gap runs from a booth to the wall, along each of its sides" {
   gaps = find_gaps(floor_of(["...", "...", "...", "#..", "...", "...", "..."]), 2)
@@ -39,4 +39,12 @@ test "so are the gaps between facing corners, at every distance and limit" {
   expect_the_models_ropes(
     facing_corners(each(1..=6), each(1..=6), each(false, true), limit: each(1..=6))
   )
+}
+
+test "and so they are with a pillar anywhere between the corners" {
+  set_time_limit(120s)
+  (across, down) = each((1, 1), (4, 4), (5, 3), (2, 4))
+  var plan = facing_corners(across, down, each(false, true), limit: 6)
+  plan.add(:obstacle, rect(each(5..=across + 6), each(5..=down + 6), 1, 1)) catch _ { return }
+  expect_the_models_ropes(plan)
 }

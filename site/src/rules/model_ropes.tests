@@ -29,45 +29,38 @@ pub fn ropes_in(plan: Plan, longest: Int) -> List<Rope> {
   ropes
 }
 
-// A rope along a grid line has floor on both sides, and something solid beyond each end. One that
-// slants joins two corners that face each other, with only floor in and beside the box between
-// them.
+// A rope has something solid behind each end, and passes over half a meter from anything else. One
+// across a single square only has to miss the rest.
 fn can_tie(open: Set<Square>, from: Square, to: Square) -> Bool {
-  (west, east) = (min(from.x, to.x) - 1, max(from.x, to.x))
-  (north, south) = (from.y - 1, to.y)
-  is_clear_between = if from.x == to.x {
-    is_clear(open, west, north + 1, east, south - 1)
-  } else if from.y == to.y {
-    is_clear(open, west + 1, north, east - 1, south)
-  } else {
-    is_clear(open, west, north + 1, east, south - 1)
-      and is_clear(open, west + 1, north, east - 1, south)
-  }
-
-  is_clear_between and is_tied(open, from, to) and is_tied(open, to, from)
-}
-
-fn is_clear(open: Set<Square>, west: Int, north: Int, east: Int, south: Int) -> Bool {
-  for y in north..=south {
-    for x in west..=east {
-      if not open.has(at(x, y)) { return false }
+  posts = [behind(from, to), behind(to, from)]
+  if posts.any(squares => squares.all(square => open.has(square))) { return false }
+  margin = if (to.x - from.x).abs() == 1 and to.y - from.y == 1 { 0 } else { 50 }
+  for y in from.y - 1..=to.y {
+    for x in min(from.x, to.x) - 1..=max(from.x, to.x) {
+      if open.has(at(x, y)) or posts.any(squares => squares.has(at(x, y))) { continue }
+      sides = [-margin, 100 + margin].flat_map(
+        dx => [-margin, 100 + margin].map(
+          dy => turn(in_centimeters(from), in_centimeters(to), at(x * 100 + dx, y * 100 + dy))
+        )
+      )
+      if sides.any(side => side <= 0) and sides.any(side => side >= 0) { return false }
     }
   }
 
   true
 }
 
-// Whether something solid touches `end`, on the side that's away from the rope.
-fn is_tied(open: Set<Square>, end: Square, other: Square) -> Bool {
-  (west, east) =
-    (end.x - if other.x < end.x { 0 } else { 1 }, end.x - if other.x > end.x { 1 } else { 0 })
-  (north, south) =
-    (end.y - if other.y < end.y { 0 } else { 1 }, end.y - if other.y > end.y { 1 } else { 0 })
-  not is_clear(open, west, north, east, south)
+fn in_centimeters(corner: Square) -> Square { at(corner.x * 100, corner.y * 100) }
+
+// The squares that touch `end`, on the side that's away from the rope.
+fn behind(end: Square, other: Square) -> List<Square> {
+  [(-1, -1), (1, -1), (-1, 1), (1, 1)]
+    .filter(((dx, dy)) => dx * (other.x - end.x) <= 0 and dy * (other.y - end.y) <= 0)
+    .map(((dx, dy)) => at(end.x + min(dx, 0), end.y + min(dy, 0)))
 }
 
 fn steps_over(floor: [Square], from: Square, to: Square) -> List<(Square, Square)> {
-  (start, end) = (at(from.x * 100, from.y * 100), at(to.x * 100, to.y * 100))
+  (start, end) = (in_centimeters(from), in_centimeters(to))
   var steps = List<(Square, Square)>()
   for square in floor {
     for next in [at(square.x + 1, square.y), at(square.x, square.y + 1)] {
