@@ -87,17 +87,22 @@ fn slanting_gaps(floor: Floor, from: Corner, widest: Int) -> List<Gap> {
     for across in 1..widest {
       facing = solid.plus((across + 1) * direction, down + 1)
       if floor.is_open(facing) or across * across + down * down > widest * widest { continue }
-      between = Rect.between(solid.plus(direction, 1), facing.plus(-direction, -1))
-      if is_clear_around(floor, between) {
-        gaps.push(Gap { from, to: Corner { x: from.x + across * direction, y: from.y + down } })
-      }
+      gap = Gap { from, to: Corner { x: from.x + across * direction, y: from.y + down } }
+      if open_around(floor, gap.to) == 3 and is_clear_along(floor, gap) { gaps.push(gap) }
     }
   }
 
   gaps
 }
 
-fn is_clear_around(floor: Floor, area: Rect) -> Bool {
-  area.border().all(square => floor.is_open(square))
-    and area.squares().all(square => floor.is_open(square))
+// Whatever stands in or beside the box between a slanting gap's ends is over half a meter from its
+// line.
+fn is_clear_along(floor: Floor, gap: Gap) -> Bool {
+  (dx, dy) = (gap.to.x - gap.from.x, gap.to.y - gap.from.y)
+  between = Rect { x: min(gap.from.x, gap.to.x), y: gap.from.y, width: dx.abs(), depth: dy }
+  (between.border() + between.squares()).all(square => {
+    // These give the square's middle, in half meters from the start of the line.
+    (x, y) = (2 * (square.x - gap.from.x) + 1, 2 * (square.y - gap.from.y) + 1)
+    floor.is_open(square) or (x * dy - y * dx).abs() > 2 * (dx.abs() + dy)
+  })
 }
