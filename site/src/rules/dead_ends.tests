@@ -1,5 +1,6 @@
 import ./drawn { drawn_plan }
 import ./gaps { find_gaps }
+import ./hall { Wall }
 import ./model { closures, flood, in_reading_order, open_doors, open_floor }
 import ./model_ropes { model_dead_ends }
 import ./review { Review }
@@ -136,4 +137,16 @@ test "a pillar outside a room's mouth doesn't hide its dead end" {
   expect room.size == 1
   plan.add(:obstacle, rect(14, 10, 1, 1))
   expect Review(plan).checks[0].outcome.dead_ends == room
+}
+
+// The hall looks the same when it's turned half round, so only the exits have to move.
+test "a room behind a slanting mouth is as long a dead end in a hall that's turned round" {
+  var plan = hall_with(
+    24,
+    24,
+    each([(Wall.north, 19, 2), (Wall.east, 3, 2)], [(Wall.south, 3, 2), (Wall.west, 19, 2)]),
+  )
+  plan.add(:obstacle, rect(0, 0, 10, 10))
+  plan.add(:obstacle, rect(14, 14, 10, 10))
+  expect Review(plan).checks[0].outcome.longest_dead_end() == 1762
 }
