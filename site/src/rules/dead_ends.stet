@@ -5,7 +5,7 @@
 // that touch as one island, with the walls broken at each open exit. A rope shuts something off
 // just when both its ends are on the same island, since only then does it close a ring.
 import ./floor { Floor }
-import ./gaps { Corner, Gap }
+import ./gaps { Corner, Crossing, Gap }
 import ./grid { Grid, Square }
 import ./patches { patches_of }
 import ./routes { Routes }
@@ -20,7 +20,8 @@ data Ropes { north: Bool = false, west: Bool = false }
 pub fn find_dead_ends(floor: Floor, gaps: [Gap], thresholds: [Square]) -> List<DeadEnd> {
   islands = number_islands(floor, thresholds)
   mouths = gaps.filter(gap => closes_a_ring(islands, gap))
-  through = Floor { squares: reach(floor, tie_ropes(floor, mouths), thresholds) }
+  ropes = tie_ropes(floor, mouths.flat_map(mouth => mouth.crossings()))
+  through = Floor { squares: reach(floor, ropes, thresholds) }
 
   var pockets = copy floor
   for square in through.open_squares() { pockets.squares.set(square, false) }
@@ -61,9 +62,9 @@ fn island_at(islands: Grid<Int?>, corner: Corner) -> Int? {
   none
 }
 
-fn tie_ropes(floor: Floor, mouths: [Gap]) -> Grid<Ropes> {
+fn tie_ropes(floor: Floor, barred: [Crossing]) -> Grid<Ropes> {
   var ropes = Grid.new(floor.squares.width, floor.squares.depth, Ropes {})
-  for (first, second) in mouths.flat_map(mouth => mouth.crossings()) {
+  for (first, second) in barred {
     var tied = ropes.at(second)
     if first.x == second.x { tied.north = true } else { tied.west = true }
     ropes.set(second, tied)

@@ -84,8 +84,8 @@ test "the short cut finds the same floor as trying one rope at a time" (
   gaps = find_gaps(floor, 4)
 
   var outside_dead_ends = copy floor
-  for gap in gaps {
-    reached = reach(floor, tie_ropes(floor, [gap]), doors)
+  for barred in gaps.flat_map(gap => [gap.staircase(:north), gap.staircase(:south)]) {
+    reached = reach(floor, tie_ropes(floor, barred), doors)
     for square in reached.squares_where(it => not it) {
       outside_dead_ends.squares.set(square, false)
     }

@@ -24,13 +24,24 @@ pub fn Gap.width(self) -> Int {
   ((dx * dx + dy * dy).sqrt() * F64(meter)).floor().to_int() else panic("a gap is inside the hall")
 }
 
-// The steps that a rope across the gap would bar. A slanting gap is followed as a staircase.
+// Which way a rope goes round a square whose middle is right on its line.
+pub type Lean = north | south
+
+// The steps that a rope across the gap would bar, whichever way it leans. Going by one lean alone
+// would make the answers depend on how the hall is turned.
 pub fn Gap.crossings(self) -> List<Crossing> {
+  northern = @staircase(:north)
+  if @from.x == @to.x or @from.y == @to.y { northern } else { northern + @staircase(:south) }
+}
+
+// A slanting gap is followed along the sides of the squares.
+pub fn Gap.staircase(self, lean: Lean) -> List<Crossing> {
   (across, down) = ((@to.x - @from.x).abs(), @to.y - @from.y)
   direction = if @to.x < @from.x { -1 } else { 1 }
   var crossings = List<Crossing>(), x = @from.x, y = @from.y
   while x != @to.x or y != @to.y {
-    if (2 * (x - @from.x).abs() + 1) * down < (2 * (y - @from.y) + 1) * across {
+    behind = (2 * (y - @from.y) + 1) * across - (2 * (x - @from.x).abs() + 1) * down
+    if behind > 0 or (behind == 0 and lean == :north) {
       below = Square { x: min(x, x + direction), y }
       crossings.push((below.plus(0, -1), below))
       x += direction

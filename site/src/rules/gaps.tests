@@ -24,7 +24,8 @@ fn expect_the_models_ropes(plan: Plan) {
   expect gaps.map(gap => (at(gap.from.x, gap.from.y), at(gap.to.x, gap.to.y), gap.width()))
     == ropes.map(rope => (rope.from, rope.to, rope.centimeters))
   for i, gap in gaps {
-    expect Set.of(gap.crossings().flat_map(((a, b)) => [(a, b), (b, a)])) == Set.of(ropes[i].barred)
+    expect Set.of(gap.crossings().flat_map(((a, b)) => [(a, b), (b, a)]))
+      == Set.of(ropes[i].all_barred())
   }
 }
 

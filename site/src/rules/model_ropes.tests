@@ -6,8 +6,14 @@ import ./model { are_side_by_side, flood, lengths_over, open_doors, open_floor, 
 import ./plan { Plan }
 import ./sketches { at }
 
-// Each end is the north-west corner of that square. `barred` has each step over it, both ways.
-pub data Rope { from: Square, to: Square, centimeters: Int, barred: List<(Square, Square)> }
+type Steps = List<(Square, Square)>
+
+// Each end is the north-west corner of that square. So that nobody is right on the rope, people
+// stand a centimeter north of their squares' middles, and then a centimeter south. `barred` has
+// each step over it, both ways, for each of those.
+pub data Rope { from: Square, to: Square, centimeters: Int, barred: [Steps; 2] }
+
+pub fn Rope.all_barred(self) -> Steps { @barred[0] + @barred[1] }
 
 // Every rope of up to `longest` meters that can be tied across an aisle.
 pub fn ropes_in(plan: Plan, longest: Int) -> List<Rope> {
@@ -22,7 +28,8 @@ pub fn ropes_in(plan: Plan, longest: Int) -> List<Rope> {
       if squared > longest * longest or not can_tie(open, from, to) { continue }
       var centimeters = 0
       while (centimeters + 1).pow(2) <= squared * 100 * 100 { centimeters += 1 }
-      ropes.push(Rope { from, to, centimeters, barred: steps_over(floor, from, to) })
+      barred = [steps_over(floor, from, to, -1), steps_over(floor, from, to, 1)]
+      ropes.push(Rope { from, to, centimeters, barred })
     }
   }
 
@@ -59,12 +66,12 @@ fn behind(end: Square, other: Square) -> List<Square> {
     .map(((dx, dy)) => at(end.x + min(dx, 0), end.y + min(dy, 0)))
 }
 
-fn steps_over(floor: [Square], from: Square, to: Square) -> List<(Square, Square)> {
+fn steps_over(floor: [Square], from: Square, to: Square, shift: Int) -> Steps {
   (start, end) = (in_centimeters(from), in_centimeters(to))
-  var steps = List<(Square, Square)>()
+  var steps: Steps = []
   for square in floor {
     for next in [at(square.x + 1, square.y), at(square.x, square.y + 1)] {
-      (a, b) = (stand_on(square), stand_on(next))
+      (a, b) = (stand_on(square, shift), stand_on(next, shift))
       if turn(start, end, a) * turn(start, end, b) < 0 and turn(a, b, start) * turn(a, b, end) < 0 {
         steps.extend([(square, next), (next, square)])
       }
@@ -74,8 +81,9 @@ fn steps_over(floor: [Square], from: Square, to: Square) -> List<(Square, Square
   steps
 }
 
-// People stand a centimeter north of a square's middle, so that nobody is right on a rope.
-fn stand_on(square: Square) -> Square { at(square.x * 100 + 50, square.y * 100 + 49) }
+fn stand_on(square: Square, shift: Int) -> Square {
+  at(square.x * 100 + 50, square.y * 100 + 50 + shift)
+}
 
 // Its sign says which side of the line from a to b the point is on.
 fn turn(a: Square, b: Square, point: Square) -> Int {
@@ -86,8 +94,9 @@ fn turn(a: Square, b: Square, point: Square) -> Int {
 pub fn model_dead_ends(plan: Plan, closed: Letter?) -> List<(List<Square>, Int)> {
   (floor, doors) = (open_floor(plan), open_doors(plan, closed))
   var never_shut_off = copy floor
-  for rope in ropes_in(plan, plan.limits.widest_mouth) {
-    reached = flood(floor, doors, barred: rope.barred)
+  all_barred = ropes_in(plan, plan.limits.widest_mouth).flat_map(rope => rope.barred)
+  for steps in Set.of(all_barred) {
+    reached = flood(floor, doors, barred: steps)
     never_shut_off.retain(square => reached.has(square))
   }
 
@@ -104,7 +113,7 @@ pub fn narrow_widths(plan: Plan) -> Map<Square, Int> {
   var widths = Map<Square, Int>()
   for rope in ropes_in(plan, plan.limits.narrowest_aisle).sorted_by(rope => -rope.centimeters) {
     if rope.centimeters == plan.limits.narrowest_aisle * 100 { continue }
-    for (square, _) in rope.barred { widths[square] = rope.centimeters }
+    for (square, _) in rope.all_barred() { widths[square] = rope.centimeters }
   }
 
   widths
