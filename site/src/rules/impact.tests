@@ -70,6 +70,25 @@ test "a hall with no floor left is no worse for a new title" {
   expect setbacks(Review(plan), Review(changed(plan, :set_title("Another")))) == []
 }
 
+// People behind the partition have to go round it. The hall's far end is no further than it was.
+test "a walk that's too long and gets longer is a setback, though it isn't the longest" {
+  var plan = hall_with(30, 10, [(:west, 0, 2)])
+  (plan.limits.walk, plan.limits.dead_end) = (5, 999)
+  (before, parted) = (Review(plan), Review(changed(plan, :add_obstacle(rect(10, 3, 1, 7)))))
+  expect before.checks[0].outcome.walk_at(at(11, 9))?.length == 1536
+  expect parted.checks[0].outcome.walk_at(at(11, 9))?.length == 1942
+  expect setbacks(before, parted) == [Setback { closed: none, problem: :long_walk(3336) }]
+}
+
+test "a second pinch in a narrow aisle is a setback, though it's no tighter than the first" {
+  var plan = hall_with(20, 6, [(:west, 0, 2), (:east, 0, 2)])
+  plan.limits.dead_end = 999
+  plan.add(:obstacle, rect(0, 2, 20, 4))
+  plan.add(:obstacle, rect(5, 1, 1, 1))
+  expect setbacks(Review(plan), Review(changed(plan, :add_obstacle(rect(12, 1, 1, 1)))))
+    == [Setback { closed: none, problem: :narrow_aisle(100) }]
+}
+
 // Whichever of these changes can be made, each by itself.
 fn outcomes_of(plan: Plan, changes: [Change]) -> List<Plan> {
   changes.filter_map(change => some(changed(plan, change)) catch _ { none })
