@@ -119,12 +119,11 @@ pub proof fn nothing_new_does_no_harm(
   // No more floor is cut off.
   claim if is_cut_off(after.survey, now, square) { is_cut_off(before.survey, was, square) }
 
-  // A walk that's too long was too long already, and is no longer than the longest was.
+  // A walk that's too long was too long already, and has grown no longer.
   claim if now.walk_at(square) is some(walk) and walk.length > limits.walk * 100 {
     was.walk_at(square) is some(usual)
       and usual.length > before.survey.plan.limits.walk * 100
-      and was.longest_walk is some(longest)
-      and walk.length <= longest.length
+      and walk.length <= usual.length
   }
 
   // A dead end that's too long lies in one that was at least as long.

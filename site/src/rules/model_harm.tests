@@ -24,9 +24,8 @@ pub fn harms(before: Plan, after: Plan) -> List<Text> {
 
     known = breaches(before, closed)
     for name, excess in breaches(after, closed) {
-      if excess.keys().any(square => not known[name].has(square)) { found.push("{name} spreads") }
-      if (excess.values().max() else 0) > (known[name].values().max() else 0) {
-        found.push("the worst {name} is worse")
+      if excess.any((square, amount) => amount > (known[name].get(square) else 0)) {
+        found.push("{name} is new or worse on some square")
       }
     }
   }
