@@ -71,6 +71,21 @@ pub fn find_gaps(floor: Floor, widest: Int) -> List<Gap> {
   gaps
 }
 
+// For each square beside a gap of under `narrowest` meters, the width of the narrowest such gap.
+pub fn narrow_widths(floor: Floor, narrowest: Int) -> Map<Square, Int> {
+  claim every _, width in result { width < narrowest * 100 }
+
+  var widths = Map<Square, Int>()
+  for gap in find_gaps(floor, narrowest) {
+    if gap.width() >= narrowest * meter { continue }
+    for square in gap.crossings().flat_map(((first, second)) => [first, second]) {
+      widths[square] = min(widths.get(square) else gap.width(), gap.width())
+    }
+  }
+
+  widths
+}
+
 fn open_around(floor: Floor, corner: Corner) -> Int {
   corner.squares().count(square => floor.is_open(square))
 }

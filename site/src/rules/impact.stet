@@ -3,6 +3,7 @@ import ./dead_ends { DeadEnd }
 import ./grid { Square }
 import ./hall { Letter }
 import ./review { Check, Review }
+import ./survey { Outcome }
 import ./trouble { Problem, Trouble, is_all_the_trouble, is_cut_off }
 
 // Trouble that's new or has grown, and the check in which it shows.
@@ -35,12 +36,27 @@ pub fn setbacks(before: Review, after: Review) -> List<Setback> {
 }
 
 pub fn new_trouble(before: Check, after: Check) -> List<Trouble> {
-  claim every spot in result { after.trouble.has(spot) and is_new(before, spot) }
+  claim every spot in result { after.trouble.has(spot) and is_new(before, after, spot) }
   claim every spot in after.trouble {
-    if is_new(before, spot) { result.has(spot) }
+    if is_new(before, after, spot) { result.has(spot) }
   }
 
-  after.trouble.filter(trouble => not before.trouble.any(known => is_no_worse(trouble, known)))
+  after.trouble.filter(
+    spot => not before.trouble.any(known => is_no_worse(spot, known))
+      or has_worse_square(before.outcome, after.outcome, spot)
+  )
+}
+
+// A spot's figure is only that of its worst square, so each of the others is compared too.
+fn has_worse_square(was: Outcome, now: Outcome, spot: Trouble) -> Bool {
+  match spot.problem {
+    :long_walk(_) =>
+      spot.squares.any(it => (now.walk_at(it)?.length else 0) > (was.walk_at(it)?.length else 0))
+    :narrow_aisle(_) => spot.squares.any(
+      it => (now.narrow_widths.get(it) else 0) < (was.narrow_widths.get(it) else 0)
+    )
+    else => false
+  }
 }
 
 fn is_no_worse(now: Trouble, known: Trouble) -> Bool {
@@ -68,8 +84,9 @@ fn lies_within(inner: Trouble, outer: Trouble) -> Bool {
   inner.squares.all(square => covered.has(square))
 }
 
-spec fn is_new(before: Check, spot: Trouble) -> Bool {
-  every known in before.trouble { not was_as_bad(known, spot) }
+spec fn is_new(before: Check, after: Check, spot: Trouble) -> Bool {
+  has_worse_square(before.outcome, after.outcome, spot)
+    or every known in before.trouble { not was_as_bad(known, spot) }
 }
 
 // It's the same kind of trouble, it hasn't spread, and its figure is no worse.
@@ -90,13 +107,13 @@ spec fn was_as_bad(known: Trouble, now: Trouble) -> Bool {
 spec fn is_real(before: Review, after: Review, setback: Setback) -> Bool {
   any check in after.checks {
     check.closed == setback.closed and any spot in check.trouble {
-      spot.problem == setback.problem and is_new(before.with_closed(check.closed), spot)
+      spot.problem == setback.problem and is_new(before.with_closed(check.closed), check, spot)
     }
   }
 }
 
 spec fn is_no_setback(before: Review, check: Check) -> Bool {
-  every spot in check.trouble { not is_new(before.with_closed(check.closed), spot) }
+  every spot in check.trouble { not is_new(before.with_closed(check.closed), check, spot) }
 }
 
 pub spec fn has_nothing_new(before: Review, after: Review) -> Bool {

@@ -2,9 +2,9 @@ import ./changes { Change, changed }
 import ./drawn { drawn_areas, drawn_plan, lenient_plan }
 import ./grid { Square }
 import ./hall { Exit }
-import ./model { closures }
+import ./model { closures, lengths_over, open_doors, open_floor }
 import ./model_harm { harms }
-import ./model_ropes { model_dead_ends }
+import ./model_ropes { model_dead_ends, narrow_widths }
 import ./plan { Plan }
 import ./sketches { at, hall_with, rect, small_show }
 
@@ -143,6 +143,20 @@ fn was_as_bad(known: Trouble, now: Trouble) -> Bool {
   subject == old_subject and figure <= old_figure and is_same_place
 }
 
+// How bad a kind of trouble is on each square, for the kinds in which that varies.
+fn grades(plan: Plan, closed: Letter?, problem: Problem) -> Map<Square, Int> {
+  match problem {
+    :long_walk(_) => lengths_over(open_floor(plan), open_doors(plan, closed))
+    :narrow_aisle(_) => Map.of(narrow_widths(plan).map((it, width) => (it, -width)), it => it)
+    else => Map()
+  }
+}
+
+fn is_worse_somewhere(before: Plan, after: Plan, closed: Letter?, spot: Trouble) -> Bool {
+  (was, now) = (grades(before, closed, spot.problem), grades(after, closed, spot.problem))
+  spot.squares.any(it => now.get(it) is some(grade) and grade > was[it])
+}
+
 test "the setbacks are just the spots that are new, larger or graver, once each" (seed: u32) {
   set_time_limit(120s)
   before = Review(drawn_plan(seed))
@@ -151,7 +165,12 @@ test "the setbacks are just the spots that are new, larger or graver, once each"
     var first_seen = Map<Trouble, Letter?>()
     for check in review.checks {
       known = check_before(before, check.closed).trouble
-      for spot in check.trouble.filter(spot => not known.any(it => was_as_bad(it, spot))) {
+      for spot in check.trouble {
+        if known.any(it => was_as_bad(it, spot))
+            and not is_worse_somewhere(before.survey.plan, next, check.closed, spot) {
+          continue
+        }
+
         _ = first_seen.get_or_insert(spot, check.closed)
       }
     }

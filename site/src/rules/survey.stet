@@ -5,7 +5,7 @@ import ./crowd {
 }
 import ./dead_ends { DeadEnd, find_dead_ends }
 import ./floor { Floor, route_length }
-import ./gaps { Gap, find_gaps }
+import ./gaps { Gap, find_gaps, narrow_widths }
 import ./grid { Grid, Square }
 import ./patches { patches_of }
 import ./plan { Piece, Plan }
@@ -42,6 +42,8 @@ pub data Outcome {
   longest_walk: Walk?,
   loads: Loads,
   dead_ends: List<DeadEnd>,
+  // Closing an exit doesn't change an aisle's width, so these are given only with every exit open.
+  narrow_widths: Map<Square, Int>,
 }
 
 pub fn Survey.new(plan: Plan) -> Survey {
@@ -177,6 +179,11 @@ pub fn Survey.outcome(self, closed: Size?) -> Outcome {
     longest_walk,
     loads: @loads(closed),
     dead_ends: find_dead_ends(@floor, @mouths, open_thresholds(@plan, closed)),
+    narrow_widths: if closed is none {
+      narrow_widths(@floor, @plan.limits.narrowest_aisle)
+    } else {
+      Map()
+    },
   }
 }
 
@@ -186,6 +193,9 @@ pub spec fn Survey.has_measured(self, outcome: Outcome) -> Bool {
     outcome.walk_at(square) == walk_from(@exits, outcome.closed, square)
   })
     and is_longest(outcome.walks, outcome.longest_walk)
+    and (every _, width in outcome.narrow_widths {
+      outcome.closed is none and width < @plan.limits.narrowest_aisle * 100
+    })
     and outcome.loads.by_exit.size == @plan.exits.size
     and outcome.loads.by_exit.sum() + outcome.loads.cut_off == @plan.visitors
     and every exit, load in outcome.loads.by_exit {

@@ -1,6 +1,4 @@
 // Holds what was measured up against the venue's limits.
-import ./floor { meter }
-import ./gaps { find_gaps }
 import ./grid { Grid, Square }
 import ./hall { Exit }
 import ./patches { middle_of, patches_of, times_in }
@@ -29,9 +27,7 @@ pub fn find_trouble(survey: Survey, outcome: Outcome) -> List<Trouble> {
   found.append(overloads(survey, outcome))
   found.append(long_dead_ends(survey, outcome))
   found.append(long_walks(survey, outcome))
-
-  // Closing an exit doesn't change an aisle's width, so that's reported just once.
-  if outcome.closed is none { found.append(narrow_aisles(survey, outcome)) }
+  found.append(narrow_aisles(survey, outcome))
   found
 }
 
@@ -146,22 +142,12 @@ fn long_walk_over(survey: Survey, outcome: Outcome, squares: [Square]) -> Troubl
 }
 
 fn narrow_aisles(survey: Survey, outcome: Outcome) -> List<Trouble> {
-  proved require outcome.closed is none
+  proved require survey.has_measured(outcome)
   claim every spot in result { is_true_spot(survey, outcome, spot) }
 
-  narrowest = survey.plan.limits.narrowest_aisle
-  var widths = Map<Square, Int>()
-  for gap in find_gaps(survey.floor, narrowest) {
-    invariant every _, width in widths { width < narrowest * 100 }
-
-    if gap.width() >= narrowest * meter { continue }
-    for square in gap.crossings().flat_map(((first, second)) => [first, second]) {
-      if outcome.walks.at(square) is none { continue }
-      widths[square] = min(widths.get(square) else gap.width(), gap.width())
-    }
-  }
-
-  places(survey, widths.keys()).filter_map(squares => {
+  widths = outcome.narrow_widths
+  in_reach = widths.keys().filter(square => outcome.walks.at(square) is not none)
+  places(survey, in_reach).filter_map(squares => {
     width = try squares.map(square => widths[square]).min()
     tightest = squares.filter(square => widths[square] == width)
     Trouble { problem: :narrow_aisle(width), pin: middle_of(tightest), squares }
