@@ -1,9 +1,10 @@
+import ./booth_list { booth_rows }
 import ./drawn { drawn_areas, lenient_plan }
 import ./impact { setbacks }
 import ./model { covers, open_floor, spots_in }
 import ./model_harm { harms }
 import ./sample { sample_plan }
-import ./sketches { rect }
+import ./sketches { hall_with, rect }
 
 test "a booth may finish a row, but may not plug an aisle or leave a narrow one" {
   var plan = sample_plan()
@@ -20,6 +21,28 @@ test "a booth is refused for trouble that only shows with an exit closed" {
   expect with_harmless_booth(Review(plan), by_main_exit) is none
   plan.limits.walk = 60
   expect with_harmless_booth(Review(plan), by_main_exit) is not none
+}
+
+// Both exits are at the west end, so the east end is too far out already.
+fn long_hall() -> Plan {
+  var plan = hall_with(20, 6, [(:west, 0, 3), (:west, 3, 3)])
+  (plan.limits.walk, plan.limits.dead_end) = (10, 999)
+  plan
+}
+
+fn verdicts(plan: Plan) -> List<Text> { booth_rows(Review(plan)).map(row => row.verdict) }
+
+test "a booth isn't fitted where the booth list would flag it" {
+  area = rect(17, 0, 3, 3)
+  expect verdicts(changed(long_hall(), :lay_booths([area]))) == ["Too far"]
+  expect with_harmless_booth(Review(long_hall()), area) is none
+}
+
+test "a booth isn't fitted against the only side from which another is near enough" {
+  (plan, area) = (changed(long_hall(), :lay_booths([rect(9, 0, 3, 3)])), rect(6, 0, 3, 3))
+  expect verdicts(plan) == ["OK"]
+  expect verdicts(changed(plan, :lay_booths([area]))) == ["Second exit too far", "OK"]
+  expect with_harmless_booth(Review(plan), area) is none
 }
 
 test "a booth that's fitted does no harm in any check, and parts no floor from the rest" (

@@ -1,6 +1,6 @@
 import test_tabs { css }
 import ../pages { click_square, empty_show, open_with, point }
-import ../rules/sketches { small_show }
+import ../rules/sketches { hall_with, rect, small_show }
 
 with test_tabs
 
@@ -53,4 +53,15 @@ test "a change that only cuts more people off isn't called harmless" {
   tab.click("Results")
   expect tab.texts(css(".impact li"))
     == ["Breaks a limit: Floor with no way out", "No dead end changes in length"]
+}
+
+test "a booth that leaves its neighbor too far out isn't called harmless" {
+  var plan = hall_with(20, 6, [(:west, 0, 3), (:west, 3, 3)])
+  (plan.limits.walk, plan.limits.dead_end) = (10, 999)
+  plan.add(:booth, rect(9, 0, 3, 3))
+  tab = open_with(plan)
+  tab.click("Booths")
+  point(tab, 6, 0)
+  expect tab.texts(css(".impact li"))
+    == ["Booth 1: Second exit too far", "No dead end changes in length"]
 }
