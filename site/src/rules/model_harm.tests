@@ -24,7 +24,7 @@ pub fn harms(before: Plan, after: Plan) -> List<Text> {
 
     known = breaches(before, closed)
     for name, excess in breaches(after, closed) {
-      if excess.any((square, amount) => amount > (known[name].get(square) else 0)) {
+      if excess.any((square, amount) => amount > (known.get(name)?.get(square) else 0)) {
         found.push("{name} is new or worse on some square")
       }
     }
@@ -55,6 +55,16 @@ fn breaches(plan: Plan, closed: Letter?) -> Map<Text, Map<Square, Int>> {
     narrow.keys().filter(it => lengths.has(it)),
     it => limits.narrowest_aisle * 100 - narrow[it],
   )
+  for booth in plan.booths() {
+    (sides, name) = (sides_of(plan, booth.area), booth.tag.title())
+    walk = sides.filter_map(side => lengths.get(side)).min() else continue
+    is_in_dead_end = sides.any(side => lengths.get(side) == walk and (dead.get(side) else 0) > 0)
+    all["{name}'s long walk"] = past_limit(booth.area.squares(), _ => walk - limits.walk * 100)
+    if closed is none and is_in_dead_end {
+      all["{name}'s dead end"] = past_limit(booth.area.squares(), _ => 1)
+    }
+  }
+
   all
 }
 
