@@ -1,8 +1,9 @@
 // The booth list: each booth with its walk, and the worst that closing one exit does to that.
 import csv
 import fields
+import ./floor { meter }
 import ./grid { Square }
-import ./plan { Piece }
+import ./plan { Piece, Tag }
 import ./review { Review }
 import ./survey { Outcome }
 import ./walks { Walk }
@@ -100,6 +101,70 @@ fn is_on_long_dead_end(review: Review, booth: Piece, walk: Walk) -> Bool {
     it => review.survey.plan.limits.is_long_dead_end(it.length)
       and best_sides.any(side => it.squares.has(side))
   )
+}
+
+// The rows of the booths that a change flags, or leaves worse off than they were. Trouble spots
+// don't show that, since the floor beside such a booth may have been marked already.
+pub fn worse_booths(before: Review, after: Review) -> List<BoothRow> {
+  claim if result.is_empty() { flags_no_other_booth(before, after) }
+  claim every row in result { row.verdict != all_clear }
+
+  after.survey.plan.booths()
+    .filter(booth => is_worse_off(before, after, booth))
+    .sorted_by(booth => booth.tag.number)
+    .map(booth => row_for(after, booth))
+}
+
+// A booth that's flagged was on the plan before, and was flagged then.
+pub spec fn flags_no_other_booth(before: Review, after: Review) -> Bool {
+  every piece in after.survey.plan.pieces {
+    if piece.tag.kind == :booth and row_for(after, piece).verdict != all_clear {
+      was_flagged(before, piece.tag)
+    }
+  }
+}
+
+spec fn was_flagged(review: Review, tag: Tag) -> Bool {
+  any piece in review.survey.plan.pieces {
+    piece.tag == tag and row_for(review, piece).verdict != all_clear
+  }
+}
+
+fn is_worse_off(before: Review, after: Review, booth: Piece) -> Bool {
+  claim if row_for(after, booth).verdict == all_clear {
+    not result
+  } else {
+    result or was_flagged(before, booth.tag)
+  }
+
+  now = faults(after, booth)
+  if now == Faults {} { return false }
+  known = before.survey.plan.pieces.first_where(piece => piece.tag == booth.tag) else return true
+  was = faults(before, known)
+  now.walk_over > was.walk_over
+    or now.next_walk_over > was.next_walk_over
+    or (now.is_on_dead_end and not was.is_on_dead_end)
+}
+
+// All that's wrong with a booth's way out, and not just the gravest. Having no way out is worse on
+// every count than having one.
+data Faults { walk_over: Int = 0, next_walk_over: Int = 0, is_on_dead_end: Bool = false }
+
+fn faults(review: Review, booth: Piece) -> Faults {
+  claim (result == Faults {}) == (row_for(review, booth).verdict == all_clear)
+  claim result.walk_over >= 0 and result.next_walk_over >= 0
+
+  walk = review.survey.booth_walk(booth, none)
+  Faults {
+    walk_over: over_the_limit(review, walk),
+    next_walk_over: over_the_limit(review, review.survey.booth_walk(booth, walk?.exit)),
+    is_on_dead_end: walk.map(it => is_on_long_dead_end(review, booth, it)) else true,
+  }
+}
+
+fn over_the_limit(review: Review, found: Walk?) -> Int {
+  walk = found else return Int.max_value()
+  max(walk.length - review.survey.plan.limits.walk * meter, 0)
 }
 
 spec fn is_row_for(review: Review, booth: Piece, row: BoothRow) -> Bool {

@@ -1,3 +1,4 @@
+import ./changes { changed }
 import ./drawn { drawn_plan }
 import ./model { Model, closures, model_of, model_walk, sides_of }
 import ./model_ropes { model_dead_ends }
@@ -86,4 +87,13 @@ test "a booth that's OK has a walk within the limit, whichever exit is closed" (
         and length <= plan.limits.walk * 100
     }
   }
+}
+
+test "a flagged booth is worse off if it's moved further out, and not if it's moved nearer" {
+  var plan = hall_with(20, 6, [(:west, 0, 3), (:west, 3, 3)])
+  (plan.limits.walk, plan.limits.dead_end) = (10, 999)
+  plan.add(:booth, rect(12, 0, 3, 3))
+  (dx, expected) = each((1, 1), (0, 0), (-1, 0), (-2, 0), (-3, 0))
+  moved = changed(plan, :move([plan.pieces[0].tag], dx, 0))
+  expect worse_booths(Review(plan), Review(moved)).size == expected
 }

@@ -1,5 +1,6 @@
 // Looks for room for more booths, by growing the blocks that are there.
 import ./blocks { BoothSize }
+import ./booth_list { flags_no_other_booth, worse_booths }
 import ./changes { changed }
 import ./floor { Floor }
 import ./grid { Grid }
@@ -25,11 +26,14 @@ pub fn places_beside(area: Rect, size: BoothSize) -> List<Rect> {
   places
 }
 
-// The plan with one more booth, unless that wouldn't fit, would close an aisle, or would add
-// trouble to any check.
+// The plan with one more booth, unless that wouldn't fit, would close an aisle, would add
+// trouble to any check, or would make the booth list worse.
 pub fn with_harmless_booth(review: Review, area: Rect) -> Plan? {
   claim if result is some(plan) { has_one_more_booth(review.survey.plan, plan, area) }
   claim if result is some(plan) and Review(plan) returns after { has_nothing_new(review, after) }
+  claim if result is some(plan) and Review(plan) returns after {
+    flags_no_other_booth(review, after)
+  }
 
   plan = changed(review.survey.plan, :lay_booths([area])) catch _ { return none }
   if closes_an_aisle(review.survey.floor, area) { return none }
@@ -51,7 +55,7 @@ pub fn with_harmless_booth(review: Review, area: Rect) -> Plan? {
     }
   }
 
-  if is_harmless { plan } else { none }
+  if is_harmless and worse_booths(review, Review(plan)).is_empty() { plan } else { none }
 }
 
 // Nothing else has changed.

@@ -77,7 +77,10 @@ test "a booth is refused only if it doesn't fit, plugs an aisle, or has a setbac
       continue
     }
 
-    is_harmless = not plugs_an_aisle(plan, area) and setbacks(review, Review(fuller)).is_empty()
+    after = Review(fuller)
+    is_harmless = not plugs_an_aisle(plan, area)
+      and setbacks(review, after).is_empty()
+      and worse_booths(review, after).is_empty()
     expect with_harmless_booth(review, area) == if is_harmless { some(fuller) } else { none }
   }
 }

@@ -1,3 +1,4 @@
+import ./booth_list { worse_booths }
 import ./changes { Change, changed }
 import ./drawn { drawn_areas, drawn_plan, lenient_plan }
 import ./grid { Square }
@@ -94,11 +95,13 @@ fn outcomes_of(plan: Plan, changes: [Change]) -> List<Plan> {
   changes.filter_map(change => some(changed(plan, change)) catch _ { none })
 }
 
-test "the preview never calls a booth harmless if it does harm in some check" (seed: u32) {
+test "with no spot worse, the preview calls a booth harmless just if it does no harm" (seed: u32) {
   set_time_limit(120s)
   plan = lenient_plan(seed)
   for next in outcomes_of(plan, drawn_areas(seed, plan.hall).map(area => :lay_booths([area]))) {
-    if setbacks(Review(plan), Review(next)).is_empty() { expect harms(plan, next) == [] }
+    (before, review) = (Review(plan), Review(next))
+    if not setbacks(before, review).is_empty() { continue }
+    expect worse_booths(before, review).is_empty() == harms(plan, next).is_empty()
   }
 }
 

@@ -1,4 +1,5 @@
 // What the change under the pointer would do, or else what the last one did.
+import ../rules/booth_list { worse_booths }
 import ../rules/impact { DeadEndChange, Setback, dead_end_changes, setbacks }
 import ../rules/review { Review }
 import ../rules/survey { Outcome }
@@ -21,6 +22,7 @@ pub view ImpactCard() {
 view Comparison(before: Frozen<Review>, after: Frozen<Review>) {
   live more_booths = after.survey.plan.booths().size - before.survey.plan.booths().size
   live worse = setbacks(before, after).map(describe_setback)
+    + worse_booths(before, after).map(row => "Booth {row.number}: {row.verdict}")
 
   <h2>
     if shown.is_preview { "If you do this" } else { "Your last change" }
