@@ -52,7 +52,7 @@ test "a change that only cuts more people off isn't called harmless" {
   tab.type("Visitors at once", "330")
   tab.click("Results")
   expect tab.texts(css(".impact li"))
-    == ["Breaks a limit: Floor with no way out", "No dead end changes in length"]
+    == ["Breaks a limit: Floor with no way out, for 132 visitors", "No dead end changes in length"]
 }
 
 test "a booth that leaves its neighbor too far out isn't called harmless" {
