@@ -1,6 +1,7 @@
 import test_tabs { css }
 import ../pages { click_square, empty_show, open_with, point }
 import ../rules/sketches { hall_with, rect, small_show }
+import ../rules/trouble { Problem }
 
 with test_tabs
 
@@ -64,4 +65,23 @@ test "a booth that leaves its neighbor too far out isn't called harmless" {
   point(tab, 6, 0)
   expect tab.texts(css(".impact li"))
     == ["Booth 1: Second exit too far", "No dead end changes in length"]
+}
+
+type Figure = Int where 2 <= it <= 999
+
+// The match has to cover every kind of problem. Lengths are given in whole meters.
+fn with_figure(problem: Problem, figure: Figure) -> Problem {
+  match problem {
+    :cut_off(_) => :cut_off(figure)
+    :booths_cut_off(_) => :booths_cut_off(figure)
+    :overload(exit, _) => :overload(exit, figure)
+    :dead_end(_) => :dead_end(figure * 100)
+    :long_walk(_) => :long_walk(figure * 100)
+    :narrow_aisle(_) => :narrow_aisle(figure * 100)
+  }
+}
+
+test "every kind of setback gives its figure" (setback: Setback, figure: Figure) {
+  line = describe_setback(Setback { ..setback, problem: with_figure(setback.problem, figure) })
+  expect line.contains(" {figure} ")
 }
