@@ -45,6 +45,15 @@ pub fn headline(problem: Problem) -> Text {
   }
 }
 
+// For a line that stands alone, with no detail under it.
+pub fn headline_with_figure(problem: Problem) -> Text {
+  match problem {
+    :cut_off(people) => "{headline(problem)}, for {people.with_noun("visitor", "visitors")}"
+    :overload(_, people) => "{headline(problem)}, with {people.with_commas()} people"
+    else => headline(problem)
+  }
+}
+
 pub fn detail(problem: Problem, limits: Limits) -> Text {
   match problem {
     :cut_off(people) => "{people.with_noun("visitor is", "visitors are")} cut off here."

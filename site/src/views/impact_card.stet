@@ -3,7 +3,7 @@ import ../rules/booth_list { worse_booths }
 import ../rules/impact { DeadEndChange, Setback, dead_end_changes, setbacks }
 import ../rules/review { Review }
 import ../rules/survey { Outcome }
-import ../rules/wording { headline, meters, meters_or_none, signed }
+import ../rules/wording { headline_with_figure, meters, meters_or_none, signed }
 import ../state/shown
 
 const most_listed = 3
@@ -63,8 +63,9 @@ fn differences(before: Outcome, after: Outcome) -> List<Text> {
 }
 
 fn describe_setback(setback: Setback) -> Text {
-  letter = setback.closed else return "Breaks a limit: {headline(setback.problem)}"
-  "With Exit {letter.capital()} closed: {headline(setback.problem)}"
+  problem = headline_with_figure(setback.problem)
+  letter = setback.closed else return "Breaks a limit: {problem}"
+  "With Exit {letter.capital()} closed: {problem}"
 }
 
 fn describe_dead_end(change: DeadEndChange) -> Text {
