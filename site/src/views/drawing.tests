@@ -2,7 +2,7 @@ import test_tabs { BrowserTab, css }
 import ../pages { open_with }
 import ../rules/hall { Wall }
 import ../rules/plan { Plan }
-import ../rules/sketches { hall_with, large_show, small_show }
+import ../rules/sketches { hall_with, large_show, rect, small_show }
 
 with test_tabs
 
@@ -55,4 +55,23 @@ test "signs can be read in a hall of any shape, even with its exits crowded at o
   (width, depth) = each((6, 6), (120, 6), (6, 120), (54, 36))
   exits = [Wall.north, Wall.west].flat_map(wall => [1, 2, 3].map(start => (wall, start, 1)))
   expect_legible_everywhere(hall_with(width, depth, exits, visitors: 12_000))
+}
+
+// No pin's circle reaches into another's.
+fn expect_clear_pins(tab: BrowserTab) {
+  circles = tab.bounding_boxes(css(".pin circle"))
+  expect circles.size == tab.count(css(".trouble li"))
+  for i, circle in circles {
+    for other in circles[..i] {
+      expect (circle.x - other.x).hypot(circle.y - other.y) >= circle.width
+    }
+  }
+}
+
+test "an aisle that's both a dead end and too narrow shows both its numbers" {
+  var plan = hall_with(12, 11, [(:west, 0, 3), (:east, 0, 3)])
+  for x in [0, 7] { plan.add(:obstacle, rect(x, 3, 5, 8)) }
+  tab = open_with(plan)
+  expect tab.texts(css(".trouble b")) == ["Dead end of 8 m", "Aisle of only 2 m"]
+  expect_clear_pins(tab)
 }
