@@ -1,6 +1,8 @@
+import json
 import test_tabs { BrowserTab, css }
 import ../pages { open_with }
-import ../rules/hall { Wall }
+import ../rules/drawn { drawn_plan }
+import ../rules/hall { Hall, Wall }
 import ../rules/plan { Plan }
 import ../rules/sketches { hall_with, large_show, rect, small_show }
 
@@ -74,4 +76,17 @@ test "an aisle that's both a dead end and too narrow shows both its numbers" {
   tab = open_with(plan)
   expect tab.texts(css(".trouble b")) == ["Dead end of 8 m", "Aisle of only 2 m"]
   expect_clear_pins(tab)
+}
+
+// Pins grow with the hall, so a wider one crowds them.
+test "no pin covers another on drawn plans, in a hall of any width" {
+  set_time_limit(120s)
+  tab = open_with(small_show())
+  for seed in u32(0)..12 {
+    plan = drawn_plan(seed)
+    for width in [plan.hall.width, 60, 120] {
+      tab.store(:local, "plan", json.encode(plan.resized(Hall { ..plan.hall, width })))
+      expect_clear_pins(tab)
+    }
+  }
 }
