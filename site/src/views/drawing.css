@@ -14,6 +14,7 @@ text { text-anchor: middle; transform: translateY(0.35em); text-rendering: geome
 #hatching rect { fill: var(--ink); opacity: 0.45; }
 .trouble-area { fill: var(--trouble); fill-opacity: 0.5; shape-rendering: crispEdges; }
 .no-exits .trouble-area { fill-opacity: 0.08; }
+.leaders { stroke: var(--trouble); stroke-linecap: round; }
 .pin circle { fill: var(--trouble); stroke: white; stroke-width: 0.18; }
 .pin text { fill: white; }
 

@@ -4,6 +4,8 @@ import ../rules/plan { Piece }
 import ../rules/review { Check }
 import ../rules/signs { Sign, beside_exit, sign_height, sign_scale, sign_width, signs_of }
 import ../rules/survey { Survey }
+import ../rules/trouble { Trouble }
+import ./pins { pin_places }
 import ./shapes { area_path, bands, door_swings, label_scale, margin }
 
 pub view Drawing(survey: Survey, check: Check, children: view(), ...svg) {
@@ -39,7 +41,7 @@ pub view Drawing(survey: Survey, check: Check, children: view(), ...svg) {
       <ExitShape hall={@hall} sign={sign} load={load} is_closed={check.closed == sign.exit.letter}/>
     }
     children()
-    <Pins check={check} hall={@hall}/>
+    <Pins trouble={check.trouble} hall={@hall}/>
   </svg>
 }
 
@@ -132,13 +134,22 @@ view ExitShape(hall: Hall, sign: Sign, load: Int, is_closed: Bool) {
 }
 
 // The numbers match the list of trouble spots.
-view Pins(check: Check, hall: Hall) {
-  scale = label_scale(hall)
+view Pins(trouble: [Trouble], hall: Hall) {
+  live places = pin_places(trouble, hall)
 
-  for i, trouble in check.trouble key i {
+  // A pin that had to leave its spot is tied to it.
+  <g class="leaders" transform="translate(0.5 0.5)" stroke-width={0.2 * label_scale(hall)}>
+    for i, spot in trouble key i {
+      place = @places[i]
+      if place != spot.pin and not spot.squares.has(place) {
+        <line x1={spot.pin.x} y1={spot.pin.y} x2={place.x} y2={place.y}/>
+      }
+    }
+  </g>
+  for i, place in @places key i {
     <g
       class="pin"
-      transform="translate({F64(trouble.pin.x) + 0.5} {F64(trouble.pin.y) + 0.5}) scale({scale})"
+      transform="translate({F64(place.x) + 0.5} {F64(place.y) + 0.5}) scale({label_scale(hall)})"
     >
       <circle r="0.95"/>
       <text>"{i + 1}"</text>

@@ -61,8 +61,9 @@ test "signs can be read in a hall of any shape, even with its exits crowded at o
 
 // No pin's circle reaches into another's.
 fn expect_clear_pins(tab: BrowserTab) {
+  expect tab.count(css(".pin")) == tab.count(css(".trouble li"))
+  if tab.count(css(".pin")) == 0 { return }
   circles = tab.bounding_boxes(css(".pin circle"))
-  expect circles.size == tab.count(css(".trouble li"))
   for i, circle in circles {
     for other in circles[..i] {
       expect (circle.x - other.x).hypot(circle.y - other.y) >= circle.width
@@ -75,6 +76,14 @@ test "an aisle that's both a dead end and too narrow shows both its numbers" {
   for x in [0, 7] { plan.add(:obstacle, rect(x, 3, 5, 8)) }
   tab = open_with(plan)
   expect tab.texts(css(".trouble b")) == ["Dead end of 8 m", "Aisle of only 2 m"]
+  expect_clear_pins(tab)
+}
+
+test "a pin that has no room on its own spot is tied to it by a line" {
+  tab = open_with(hall_with(60, 8, [(:north, 30, 1), (:north, 31, 1)], visitors: 1000))
+  expect tab.texts(css(".trouble b")) == ["Exit A is overloaded", "Exit B is overloaded"]
+  expect ["x1", "y1", "x2", "y2"].map(name => tab.attribute(css(".leaders line"), name) else "")
+    == ["31", "0", "32", "1"]
   expect_clear_pins(tab)
 }
 
