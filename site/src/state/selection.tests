@@ -61,6 +61,17 @@ test "a block can be laid with the keyboard alone" {
   expect saved_areas(tab) == [rect(3, 2, 3, 3), rect(6, 2, 3, 3)]
 }
 
+test "Shift adds a second booth to the selection with the keyboard alone" {
+  tab = open_with_two_booths()
+  tab.focus(css("#plan"))
+  for key in ["enter", "enter", "shift+left", "shift+left", "shift+enter", "enter"] {
+    tab.press(key)
+  }
+
+  expect tab.count(css(".selected rect")) == 2
+  expect saved_areas(tab) == [rect(2, 2, 3, 2), rect(5, 2, 3, 2)] and tab.count(css(".toast")) == 0
+}
+
 test "the Pan tool moves the view, and not the booths" {
   tab = open_with_two_booths()
   tab.set_reduced_motion(true)
