@@ -72,6 +72,36 @@ test "Shift adds a second booth to the selection with the keyboard alone" {
   expect saved_areas(tab) == [rect(2, 2, 3, 2), rect(5, 2, 3, 2)] and tab.count(css(".toast")) == 0
 }
 
+type Place = Int where 0 <= it < 4
+
+// The cursor starts in the middle of the hall, on the third of four booths in a row.
+test "the keyboard can pick any booths in or out, in any order, and moves none of them" (
+  picks: [Place; 4],
+) {
+  set_time_limit(120s)
+  var plan = empty_show()
+  for place in 0..4 { plan.add(:booth, rect(2 + 2 * place, 3, 1, 1)) }
+  tab = open_with(plan)
+  tab.focus(css("#plan"))
+  var cursor = 2, picked = List.filled(4, false)
+  for place in picks {
+    for _ in 0..2 * (place - cursor).abs() {
+      tab.press(if place < cursor { "shift+left" } else { "shift+right" })
+    }
+
+    tab.press("shift+enter")
+    (cursor, picked[place]) = (place, not picked[place])
+
+    // Picking a booth also takes hold of it, until Enter lets go.
+    if picked[place] { tab.press("enter") }
+    for other, is_picked in picked {
+      expect (tab.count(css(".selected rect[x='{2 + 2 * other}']")) == 1) == is_picked
+    }
+  }
+
+  expect saved_plan(tab) == plan
+}
+
 test "the Pan tool moves the view, and not the booths" {
   tab = open_with_two_booths()
   tab.set_reduced_motion(true)
