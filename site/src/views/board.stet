@@ -61,13 +61,14 @@ view Surface() {
     editor.cancel()
   }
 
-  // The arrows move the selection, or else a cursor for which Enter is the mouse's button.
+  // The arrows move the selection. With Shift, or with nothing selected, they move a cursor for
+  // which Enter is the mouse's button.
   fn hear_key(event: KeyEvent) {
     if event.ctrl or event.alt or event.meta { return }
     hall = document.plan.hall
     cursor = @last_square else Square { x: hall.width / 2, y: hall.depth / 2 }
     if arrow(event.key) is some((dx, dy)) {
-      if selection.is_empty or editor.is_holding {
+      if selection.is_empty or editor.is_holding or event.shift {
         move_to(nearest_inside(hall, cursor.plus(dx, dy)))
       } else {
         selection.nudge(dx, dy)

@@ -16,8 +16,8 @@ pub view Help() {
       <Method/>
       <h3>"Keys"</h3>
       <p>
-        "On the plan, the arrows move the selection, or else a cursor. "
-        "Enter starts a drag at the cursor, and Enter again ends it. Shift adds to the selection."
+        "On the plan, the arrows move the selection, or else a cursor. With Shift they always move the cursor. "
+        "Enter starts a drag at the cursor, and Enter again ends it. Shift and Enter add to the selection."
       </p>
       <shortcuts.Sheet commands={commands.all}/>
       <footer><button on.click={@is_open = false}>"Close"</button></footer>
