@@ -102,6 +102,15 @@ test "the keyboard can pick any booths in or out, in any order, and moves none o
   expect saved_plan(tab) == plan
 }
 
+test "turning a square booth changes nothing, so there's still a step to redo" {
+  var plan = empty_show()
+  for x in [2, 5] { plan.add(:booth, rect(x, 2, 2, 2)) }
+  tab = open_with(plan)
+  click_square(tab, 2, 2)
+  for key in ["down", "ctrl+z", "r"] { tab.press(key) }
+  expect tab.is_enabled("Redo") and tab.is_disabled("Undo")
+}
+
 test "the Pan tool moves the view, and not the booths" {
   tab = open_with_two_booths()
   tab.set_reduced_motion(true)

@@ -39,6 +39,28 @@ test "a name goes to the booth that it was typed for, and is undone in one step"
   expect saved_plan(tab) == small_show()
 }
 
+test "a name that's typed over on a later visit comes back with Undo" {
+  tab = open_with(small_show())
+  click_square(tab, 1, 2)
+  tab.type("Exhibitor", "Eve")
+  click_square(tab, 7, 2)
+  click_square(tab, 1, 2)
+  tab.type("Exhibitor", "x")
+  tab.click("Undo")
+  expect saved_plan(tab).pieces[0].name == "Eve"
+}
+
+test "a name that's retyped from its first letter comes back with Undo" {
+  var plan = small_show()
+  plan.rename(plan.pieces[0].tag, "E")
+  tab = open_with(plan)
+  click_square(tab, 1, 2)
+  for name in ["E", "Eve"] { tab.type("Exhibitor", name) }
+  expect tab.is_enabled("Undo")
+  tab.click("Undo")
+  expect saved_plan(tab) == plan
+}
+
 test "more doors let an exit take more people, but only as many as fit in its wall" {
   tab = open_with(empty_show())
   click_square(tab, -3, 0)
