@@ -60,6 +60,9 @@ fn lay_booths(edit plan: Plan, areas: [Rect]) {
 // All the pieces are lifted before any is put down, so that they don't get in each other's way.
 fn rearrange(edit plan: Plan, tags: [Tag], new_area: fn(Rect) -> Rect) {
   lifted = plan.pieces.filter(piece => tags.has(piece.tag))
+
+  // Putting them back would change their order, which would count as a change to undo.
+  if lifted.all(piece => new_area(piece.area) == piece.area) { return }
   plan.remove(tags)
   for piece in lifted { plan.place(Piece { ..piece, area: new_area(piece.area) }) }
 }

@@ -30,10 +30,14 @@ pub fn make(change: Change) {
     return
   }
 
+  if next == @plan { return }
   named: Tag? = if change is :rename(tag, _) { tag } else { none }
   if named is not none and named == @naming { amend(next) } else { replace_with(next) }
   @naming = named
 }
+
+// Each visit to a name's field is a step of its own.
+pub fn start_naming() { @naming = none }
 
 // There's no sense in comparing this plan with the one that it replaces.
 pub fn open(other: Plan) {

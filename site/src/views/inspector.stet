@@ -52,7 +52,11 @@ view PieceDetails(piece: Piece) {
   />
   <label class="inline">
     if @is_booth { "Exhibitor" } else { "Name" }
-    <input value={piece.name} on.input={document.make(:rename(piece.tag, value))}/>
+    <input
+      value={piece.name}
+      on.focus={document.start_naming()}
+      on.input={document.make(:rename(piece.tag, value))}
+    />
   </label>
   if @is_booth {
     <p>{way_out(shown.review.survey.plan, shown.selected_walk)}</p>
