@@ -8,6 +8,12 @@ It runs in the browser, with no server, and keeps the plan there. It's written i
     stet test           # the tests that use the pointer need Chromium
     stet prove
 
+## Open questions for the owner
+
+- **Should two ways out that are side by side count as two?** They do now. Two exits that touch are closed one at a time, and a room isn't a dead end if a pillar splits its only opening, though each half has to be wide enough for an aisle. The alternative is a limit on how close together they may be.
+- **Should replacing the plan ask first?** **New empty hall**, **Open the sample** and **Open a file** replace the only saved plan at once. Undo brings it back, but not after a reload. The alternatives are to ask, or to keep the last plan that was replaced.
+- **Should a save outlast a crash?** A browser that's killed can lose the last minute of changes. Stet's `:unsent` storage wouldn't, but plans that are already saved would have to be moved to it.
+
 ## Using it
 
 1. Under **Hall and limits**, enter the hall's size, the crowd and the venue's limits. The page opens with a sample, and **File** has an empty hall.
@@ -16,21 +22,21 @@ It runs in the browser, with no server, and keeps the plan there. It's written i
 4. The buttons under the plan show each check, with its trouble spots numbered. With **Select**, point at a booth to see its way out. **Run a drill** shows the crowd leaving.
 5. Download the **Booth list** as CSV, and print the **Report** for the venue.
 
-Help lists the keys, and every change can be undone.
+Help lists the keys. The last 200 changes can be undone, until the page is reloaded or another tab changes the plan.
 
 ## Choices where the brief is silent
 
 - A hall is a rectangle of 1 m squares, up to 120 m a side, with up to 12 exits. At that size a change takes about half a second, so in a large hall the preview waits for the pointer to rest.
 - **A door is 1 m wide,** so an exit of 4 m may take four times the limit for people per door.
-- **The same limits apply with an exit closed.** A figure that's exactly at its limit passes.
+- **The same limits apply with an exit closed,** though narrow aisles are marked only with all exits open. A figure that's exactly at its limit passes.
 - Walks go straight or diagonally between squares, so across open floor they can be up to about 9% longer than a straight line. A booth's walk starts at its edge, on its best side. A tie between exits goes to the earlier letter.
-- A dead end is floor that one rope across one aisle would shut off from every open exit. An opening of over 6 m isn't taken for an aisle, and you can change that.
+- A dead end is floor that one rope across one aisle would shut off from every open exit. An opening of over 6 m isn't taken for an aisle, and you can change that. A rope runs along the grid, or between two corners that face each other if it passes over half a meter from anything else. A square that's right on a rope is part of the dead end.
 - An exit's *share* is the visitors, times the open squares for which it's the nearest open exit, divided by all the open squares. Sealed-off floor has a share too, and those visitors are reported as cut off.
 - With all exits open, each share is rounded down, and the people left over go to the largest fractions. Between equal fractions the earlier letter comes first, and those cut off come last. Closing an exit moves only that exit's people.
-- Exits' signs grow with the hall, and stay clear of the numbered pins. Where exits are close together, their signs move apart along the walls, in the same order.
+- Exits' signs grow with the hall, and stay clear of the numbered pins. Where exits are close together, their signs move apart along the walls, in the same order. A pin that would cover another moves aside, if there's room nearby.
 - There's a fourth limit, the narrowest aisle. A narrower gap is marked as trouble, but people still walk through it.
 - A booth's second exit is its nearest when the first is closed. Its verdict is the first of these that applies: no way out, too far, on a long dead end, no second exit, second exit too far. It's on a long dead end if, with all exits open, any side that gives its shortest walk is in one.
-- **Trouble is worse** if a spot is new, has spread, or has a worse figure, in any check. More people on floor that was already cut off is worse, and so is more people to a door at an overloaded exit. So **Fit more booths** may find little room until such trouble is mended.
+- **Trouble is worse** if a spot is new, has spread, or has a worse figure, in any check. That includes a longer walk from any square that's too far out, a narrow aisle that's tighter at any point, more people on floor that was already cut off, and more people to a door at an overloaded exit. A booth counts against a change too if it's newly flagged in the list, is further over the walking limit, or is newly on a long dead end. So **Fit more booths** may find little room until such trouble is mended.
 
 ## The rules, and what's proved
 
@@ -44,8 +50,9 @@ These are proved for every plan, whenever the code returns an answer. That it al
 - **Of equally near open exits, a visitor or a booth gets the one with the earliest letter,** in whatever order a saved plan lists them. (`plan.stet`, `survey.stet`)
 - **The booth list has one row for each booth,** with the shortest walk from any square that shares a side with it, its second exit and walk, and its verdict. A booth that's OK has a walk within the limit whichever exit is closed. The verdict takes the dead ends as they were found. (`rect.stet`, `booth_list.stet`)
 - **Every broken limit has a trouble spot, and nothing else has one.** That's proved for long walks, overloaded exits, floor and booths with no way out, and the dead ends that were found. Finding dead ends and narrow aisles is only tested. So are how squares are grouped into spots, and how many people or booths a spot with no way out has. (`trouble.stet`, `review.stet`)
-- **The preview finds no setback just when no spot is new, has spread or has a worse figure,** and each setback that it lists is one of those. With none, no more floor is cut off, no more squares are too far out, and no exit is overloaded by more people to a door. A walk or a dead end that's too long is then no longer than the longest was. (`impact.stet`)
-- **A booth that's fitted has no setback.** Each one is checked for that before it's added, and what's proved is that this covers every check of the new plan, and that the other pieces, the exits and the limits stay as they were. That a harmless booth is accepted, and that no aisle is closed, is only tested. (`filling.stet`)
+- **The preview finds no setback just when no spot is new, has spread or has a worse figure,** and each setback that it lists is one of those. With none, no more floor is cut off, no more squares are too far out, and no exit is overloaded by more people to a door. No walk that's too long has then grown, and a dead end that's too long lies in one that was as long. That no aisle has got tighter rests on the widths that were found, which are only tested. (`impact.stet`)
+- **If the preview lists no booth, every booth that's flagged was there and flagged before.** Which of those it lists as worse off is only tested. (`booth_list.stet`)
+- **A booth that's fitted has no setback, and leaves no booth newly flagged.** Each one is checked for that before it's added, and what's proved is that this covers every check and every booth of the new plan, and that the other pieces, the exits and the limits stay as they were. That a harmless booth is accepted, and that no aisle is closed, is only tested. (`filling.stet`)
 - Booths and obstacles stay inside the hall, off each other and out of doorways, and no two booths share a number. A saved plan is checked for this as it's read. (`plan.stet`)
 
 ## What's tested
@@ -53,11 +60,13 @@ These are proved for every plan, whenever the code returns an answer. That it al
 On plans drawn at random, of up to 12 × 10 m, these are compared with slow models (`rules/model*.tests`). The models find their own sides, doors, walks and ropes.
 
 - Every square's and booth's walk and exit, the loads, and each row of the booth list.
-- Gaps, and each dead end's floor and length. The model tries a rope between every two corners of the grid, but shares the code's idea of where one may be tied. So two tests do without ropes: floor that one blocked square would trap is in a dead end, and an aisle that a tape measure finds too narrow is marked.
+- Gaps, and each dead end's floor and length. The model tries a rope between every two corners of the grid, by the rule given above. Two tests do without ropes: floor that one blocked square would trap is in a dead end, and an aisle that a tape measure finds too narrow is marked.
 - Every check's trouble spots, with their squares, figures and pins.
 - The preview's setbacks, and its changes to dead ends and loads. A booth that the preview calls harmless, or that's fitted, is also held up against a separate list of harms.
 
-All that the page draws and does, its wording and the CSV are tested on plans made by hand, apart from one test of **Fit more booths** on drawn plans.
+A drawn plan that's turned or mirrored is tested to have the same dead ends, trouble and booth list, leaving the crowd aside.
+
+All that the page draws and does, its wording and the CSV are tested on plans made by hand. **Fit more booths** and the pins are also tested on drawn plans, and Undo, Redo and selecting by keyboard on drawn runs of steps.
 
 ## The code
 

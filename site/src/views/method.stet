@@ -16,7 +16,11 @@ pub view Method() {
       "is floor that one rope across one aisle would shut off from every open exit. "
       "Its length is the walk from its far end back to its mouth."
     </li>
-    <li><b>"With an exit closed, "</b>"the same limits are checked again."</li>
+    <li>
+      <b>"With an exit closed, "</b>
+      "the limits on walks, dead ends and doors are checked again. "
+      "Narrow aisles don't change, so they're marked only with all exits open."
+    </li>
   </ul>
   <p class="muted">
     "This is a planning aid. It doesn't model queues or smoke, and it isn't the venue's approval."
