@@ -50,7 +50,7 @@ These are proved for every plan, whenever the code returns an answer. That it al
 - **Of equally near open exits, a visitor or a booth gets the one with the earliest letter,** in whatever order a saved plan lists them. (`plan.stet`, `survey.stet`)
 - **The booth list has one row for each booth,** with the shortest walk from any square that shares a side with it, its second exit and walk, and its verdict. A booth that's OK has a walk within the limit whichever exit is closed. The verdict takes the dead ends as they were found. (`rect.stet`, `booth_list.stet`)
 - **Every broken limit has a trouble spot, and nothing else has one.** That's proved for long walks, overloaded exits, floor and booths with no way out, and the dead ends that were found. Finding dead ends and narrow aisles is only tested. So are how squares are grouped into spots, and how many people or booths a spot with no way out has. (`trouble.stet`, `review.stet`)
-- **The preview finds no setback just when no spot is new, has spread or has a worse figure,** and each setback that it lists is one of those. With none, no more floor is cut off, no more squares are too far out, and no exit is overloaded by more people to a door. No walk that's too long has then grown, and a dead end that's too long lies in one that was as long. That no aisle has got tighter rests on the widths that were found, which are only tested. (`impact.stet`)
+- **The preview finds no setback just when no spot is new, has spread or has a worse figure on any square,** and each setback that it lists is one of those. With none, no more floor is cut off, no more squares are too far out, and no exit is overloaded by more people to a door. No walk that's too long has then grown, and a dead end that's too long lies in one that was as long. That no aisle has got tighter rests on the widths that were found, which are only tested. (`impact.stet`)
 - **If the preview lists no booth, every booth that's flagged was there and flagged before.** Which of those it lists as worse off is only tested. (`booth_list.stet`)
 - **A booth that's fitted has no setback, and leaves no booth newly flagged.** Each one is checked for that before it's added, and what's proved is that this covers every check and every booth of the new plan, and that the other pieces, the exits and the limits stay as they were. That a harmless booth is accepted, and that no aisle is closed, is only tested. (`filling.stet`)
 - Booths and obstacles stay inside the hall, off each other and out of doorways, and no two booths share a number. A saved plan is checked for this as it's read. (`plan.stet`)
