@@ -36,26 +36,27 @@ pub fn with_harmless_booth(review: Review, area: Rect) -> Plan? {
   }
 
   plan = changed(review.survey.plan, :lay_booths([area])) catch _ { return none }
+  prove has_one_more_booth(review.survey.plan, plan, area)
   if closes_an_aisle(review.survey.floor, area) { return none }
   survey = Survey(plan)
   is_harmless = review.checks.all(
     before => new_trouble(before, Check(survey, before.outcome.closed)).is_empty()
   )
-  prove if is_harmless and Review(plan) returns after {
-    every i, check in after.checks {
-      check.closed == review.checks[i].closed
-        and check.outcome.closed == review.checks[i].outcome.closed
-    }
+  if not is_harmless { return none }
+
+  fuller = Review(plan)
+  prove every i, check in fuller.checks {
+    check.closed == review.checks[i].closed
+      and check.outcome.closed == review.checks[i].outcome.closed
   }
 
-  prove if is_harmless and Review(plan) returns after {
-    every i, check in after.checks {
-      identical(review.with_closed(check.closed), review.checks[i])
-        and identical(check, Check(survey, review.checks[i].outcome.closed))
-    }
+  prove every i, check in fuller.checks {
+    identical(review.with_closed(check.closed), review.checks[i])
+      and identical(check, Check(survey, review.checks[i].outcome.closed))
   }
 
-  if is_harmless and worse_booths(review, Review(plan)).is_empty() { plan } else { none }
+  prove has_nothing_new(review, fuller)
+  if worse_booths(review, fuller).is_empty() { plan } else { none }
 }
 
 // Nothing else has changed.
