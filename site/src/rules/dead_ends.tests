@@ -1,10 +1,13 @@
+import ./changes { changed }
 import ./drawn { drawn_plan }
 import ./gaps { find_gaps }
 import ./hall { Wall }
 import ./model { closures, flood, in_reading_order, open_doors, open_floor }
 import ./model_ropes { model_dead_ends }
+import ./plan { Plan }
 import ./review { Review }
-import ./sketches { at, floor_of, hall_with, rect }
+import ./sketches { at, floor_of, hall_with, rect, room_with_opening }
+import ./wording { headline }
 
 // The doors are in the west and east walls, in the top row.
 fn lengths(sketch: [Str], widest: Int = 3) -> List<Int> {
@@ -149,4 +152,50 @@ test "a room behind a slanting mouth is as long a dead end in a hall that's turn
   plan.add(:obstacle, rect(0, 0, 10, 10))
   plan.add(:obstacle, rect(14, 14, 10, 10))
   expect Review(plan).checks[0].outcome.longest_dead_end() == 1762
+}
+
+fn trouble_in_each_check(plan: Plan) -> List<Text> {
+  Review(plan).checks.map(check => check.trouble.map(spot => headline(spot.problem)).join(", "))
+}
+
+fn longest_in_each_check(plan: Plan) -> List<Int?> {
+  Review(plan).checks.map(check => check.outcome.longest_dead_end())
+}
+
+test "a pillar in a room's only opening doesn't hide its dead end" {
+  var plan = room_with_opening(5)
+  dead_end = "Dead end of 15.4 m"
+  expect trouble_in_each_check(plan) == [dead_end, dead_end, dead_end]
+  plan.add(:obstacle, rect(12, 9, 1, 1))
+  expect trouble_in_each_check(plan) == [dead_end, dead_end, dead_end]
+  expect Review(plan).checks[0].outcome.loads.by_exit == [52, 48]
+  plan.limits.narrowest_aisle = 3
+  expect trouble_in_each_check(plan)
+    == ["{dead_end}, Aisle of only 2 m, Aisle of only 2 m", dead_end, dead_end]
+}
+
+test "a pillar just inside or outside an aisle's mouth lengthens its dead end by the walk round it" {
+  var plan = hall_with(25, 20, [(:west, 14, 3), (:east, 14, 3)], visitors: 100)
+  plan.limits.narrowest_aisle = 2
+  for x in [0, 15] { plan.add(:obstacle, rect(x, 0, 10, 7)) }
+  expect longest_in_each_check(plan) == [700, 700, 700]
+  plan.add(:obstacle, rect(12, each(6, 7), 1, 1))
+  expect longest_in_each_check(plan) == [742, 742, 742]
+  expect trouble_in_each_check(plan) == List.filled<Text>(3, "Dead end of 7.5 m")
+}
+
+test "anything but a pillar still makes two ways out of an opening" {
+  var plan = room_with_opening(5)
+  match each("too long", "a booth", "touching at a corner") {
+    "too long" => plan.add(:obstacle, rect(12, 8, 1, 3))
+    "a booth" => plan.add(:booth, rect(12, 9, 1, 1))
+    else => for area in [rect(12, 9, 1, 1), rect(13, 10, 1, 1)] { plan.add(:obstacle, area) }
+  }
+
+  expect longest_in_each_check(plan) == [none, none, none]
+}
+
+test "an opening is measured across the pillar in it, and may be too wide for an aisle" {
+  plan = changed(room_with_opening(7), :add_obstacle(rect(13, 9, 1, 1)))
+  expect longest_in_each_check(plan) == [none, none, none]
 }

@@ -114,3 +114,11 @@ pub fn facing_corners(across: Int, down: Int, is_mirrored: Bool, limit: Int) -> 
   plan.add(:booth, rect(second, down + 6, 6, 6))
   plan
 }
+
+// A wall runs across the hall, with one opening in its middle. Both exits are south of it.
+pub fn room_with_opening(opening: Int) -> Plan {
+  var plan = hall_with(20 + opening, 20, [(:west, 14, 3), (:east, 14, 3)], visitors: 100)
+  plan.limits.narrowest_aisle = 2
+  for x in [0, 10 + opening] { plan.add(:obstacle, rect(x, 9, 10, 1)) }
+  plan
+}
