@@ -1,9 +1,9 @@
 import ./changes { changed }
-import ./drawn { drawn_plan }
+import ./drawn { drawn_plan, pillared_plan, with_each_pillar }
 import ./gaps { find_gaps }
 import ./hall { Wall }
-import ./model { closures, flood, in_reading_order, open_doors, open_floor }
-import ./model_ropes { model_dead_ends }
+import ./model { closures, covers, flood, in_reading_order, open_doors, open_floor }
+import ./model_ropes { is_pillar, model_dead_ends }
 import ./plan { Plan }
 import ./review { Review }
 import ./sketches { at, floor_of, hall_with, rect, room_with_opening }
@@ -103,7 +103,7 @@ test "the short cut finds the same floor as trying one rope at a time" (
 
 test "every check's dead ends have the model's squares and lengths" (seed: u32) {
   set_time_limit(120s)
-  plan = drawn_plan(seed)
+  plan = if each(false, true) { pillared_plan(seed) } else { drawn_plan(seed) }
   review = Review(plan)
   for closed in closures(plan) {
     outcome = review.with_closed(closed).outcome
@@ -198,4 +198,38 @@ test "anything but a pillar still makes two ways out of an opening" {
 test "an opening is measured across the pillar in it, and may be too wide for an aisle" {
   plan = changed(room_with_opening(7), :add_obstacle(rect(13, 9, 1, 1)))
   expect longest_in_each_check(plan) == [none, none, none]
+}
+
+fn dead_floor_in_each_check(plan: Plan) -> List<List<Square>> {
+  Review(plan).checks
+    .map(check => in_reading_order(check.outcome.dead_ends.flat_map(dead_end => dead_end.squares)))
+}
+
+// This knows nothing of ropes.
+test "a new pillar, wherever it stands, moves no other square into or out of a dead end" (
+  seed: u32,
+) {
+  set_time_limit(120s)
+  plan = if each(false, true) { pillared_plan(seed) } else { drawn_plan(seed) }
+  before = dead_floor_in_each_check(plan)
+  for next in with_each_pillar(plan) {
+    pillar = next.pieces[plan.pieces.size].area
+    expect dead_floor_in_each_check(next)
+      == before.map(squares => squares.filter(square => not covers(pillar, square)))
+  }
+}
+
+// Without this, a change to `pillared_plan` could leave the tests above with nothing to find.
+test "some drawn plans have a pillar at the mouth of a dead end" {
+  var at_mouths = 0
+  for seed in u32(0)..200 {
+    plan = pillared_plan(seed)
+    dead = model_dead_ends(plan, none).flat_map(((squares, _)) => squares)
+    for pillar in plan.pieces.filter(piece => is_pillar(plan, piece)) {
+      sides = pillar.area.border()
+      if 0 < sides.count(side => dead.has(side)) < sides.size { at_mouths += 1 }
+    }
+  }
+
+  expect at_mouths >= 15
 }

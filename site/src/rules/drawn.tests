@@ -1,7 +1,10 @@
 // Plans drawn at random, with limits that are low enough to be met and broken.
 import random { Rng }
+import ./grid { Square }
 import ./hall { Exit, Hall, Letter, Wall }
 import ./limits { Limits }
+import ./model { whole_hall }
+import ./model_ropes { is_pillar }
 import ./plan { Kind, Plan }
 import ./rect { Rect }
 
@@ -40,6 +43,31 @@ pub fn lenient_plan(seed: u32) -> Plan {
   if rng.below(4) > 0 { plan.limits.dead_end = 999 }
   if rng.below(4) > 0 { plan.limits.people_per_door = 9999 }
   if rng.below(4) > 0 { plan.limits.narrowest_aisle = 1 }
+  plan
+}
+
+// The plan with one more pillar, for each size of pillar and each place where it could stand.
+pub fn with_each_pillar(plan: Plan) -> List<Plan> {
+  var found = List<Plan>()
+  for Square { x, y } in whole_hall(plan) {
+    for (width, depth) in [(1, 1), (1, 2), (2, 1), (2, 2)] {
+      var next = plan
+      next.add(:obstacle, Rect { x, y, width, depth }) catch _ { continue }
+      if is_pillar(next, next.pieces[plan.pieces.size]) { found.push(next) }
+    }
+  }
+
+  found
+}
+
+// A drawn plan seldom has a pillar. This one has up to three more, wherever there's room.
+pub fn pillared_plan(seed: u32) -> Plan {
+  var plan = drawn_plan(seed), rng = random.stream(seed, 3)
+  for _ in 0..=rng.below(3) {
+    choices = with_each_pillar(plan)
+    if not choices.is_empty() { plan = choices[rng.below(choices.size)] }
+  }
+
   plan
 }
 

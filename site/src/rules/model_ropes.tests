@@ -3,7 +3,8 @@
 import ./grid { Square }
 import ./hall { Letter }
 import ./model { are_side_by_side, flood, lengths_over, open_doors, open_floor, spots_in }
-import ./plan { Plan }
+import ./plan { Piece, Plan }
+import ./rect { Rect }
 import ./sketches { at }
 
 type Steps = List<(Square, Square)>
@@ -90,19 +91,39 @@ fn turn(a: Square, b: Square, point: Square) -> Int {
   (b.x - a.x) * (point.y - a.y) - (b.y - a.y) * (point.x - a.x)
 }
 
-// Each dead end's squares and length, in reading order.
+// An obstacle of at most 2 m each way that touches no wall or other piece, even at a corner.
+pub fn is_pillar(plan: Plan, piece: Piece) -> Bool {
+  Rect { x, y, width, depth } = piece.area
+  piece.tag.kind == :obstacle
+    and max(width, depth) <= 2
+    and min(x, y) > 0
+    and x + width < plan.hall.width
+    and y + depth < plan.hall.depth
+    and plan.pieces.all(other => other == piece or not do_touch(piece.area, other.area))
+}
+
+fn do_touch(a: Rect, b: Rect) -> Bool {
+  max(a.x, b.x) <= min(a.x + a.width, b.x + b.width)
+    and max(a.y, b.y) <= min(a.y + a.depth, b.y + b.depth)
+}
+
+// Each dead end's squares and length, in reading order. The ropes are tied in the hall without its
+// pillars, and the lengths are walked in the real one.
 pub fn model_dead_ends(plan: Plan, closed: Letter?) -> List<(List<Square>, Int)> {
-  (floor, doors) = (open_floor(plan), open_doors(plan, closed))
+  var cleared = plan
+  cleared.remove(plan.pieces.filter(piece => is_pillar(plan, piece)).map(piece => piece.tag))
+  (floor, doors) = (open_floor(cleared), open_doors(plan, closed))
   var never_shut_off = copy floor
-  all_barred = ropes_in(plan, plan.limits.widest_mouth).flat_map(rope => rope.barred)
+  all_barred = ropes_in(cleared, plan.limits.widest_mouth).flat_map(rope => rope.barred)
   for steps in Set.of(all_barred) {
     reached = flood(floor, doors, barred: steps)
     never_shut_off.retain(square => reached.has(square))
   }
 
   (at_all, directly) = (flood(floor, doors), flood(never_shut_off, doors))
-  through = floor.filter(square => directly.has(square))
-  spots_in(floor.filter(square => at_all.has(square) and not directly.has(square))).map(spot => {
+  real = open_floor(plan)
+  through = real.filter(square => directly.has(square))
+  spots_in(real.filter(square => at_all.has(square) and not directly.has(square))).map(spot => {
     mouth = spot.filter(square => through.any(other => are_side_by_side(square, other)))
     (spot, lengths_over(spot, mouth).values().max() else panic("a dead end has a mouth"))
   })
