@@ -10,7 +10,7 @@ It runs in the browser, with no server, and keeps the plan there. It's written i
 
 ## Open questions for the owner
 
-- **Should two ways out that are side by side count as two?** They do now. Two exits that touch are closed one at a time, and a room isn't a dead end if a pillar splits its only opening, though each half has to be wide enough for an aisle. The alternative is a limit on how close together they may be.
+- **Should two exits that are side by side count as two?** They do now, and are closed one at a time. The alternative is a limit on how close together they may be.
 - **Should replacing the plan ask first?** **New empty hall**, **Open the sample** and **Open a file** replace the only saved plan at once. Undo brings it back, but not after a reload. The alternatives are to ask, or to keep the last plan that was replaced.
 - **Should a save outlast a crash?** A browser that's killed can lose the last minute of changes. Stet's `:unsent` storage wouldn't, but plans that are already saved would have to be moved to it.
 
@@ -31,6 +31,8 @@ Help lists the keys. The last 200 changes can be undone, until the page is reloa
 - **The same limits apply with an exit closed,** though narrow aisles are marked only with all exits open. A figure that's exactly at its limit passes.
 - Walks go straight or diagonally between squares, so across open floor they can be up to about 9% longer than a straight line. A booth's walk starts at its edge, on its best side. A tie between exits goes to the earlier letter.
 - A dead end is floor that one rope across one aisle would shut off from every open exit. An opening of over 6 m isn't taken for an aisle, and you can change that. A rope runs along the grid, or between two corners that face each other if it passes over half a meter from anything else. A square that's right on a rope is part of the dead end.
+- **A pillar hides no dead end.** A *pillar* is an obstacle of at most 2 m each way that touches no wall, booth or other obstacle, even at a corner. Dead-end floor is what it would be with no pillars, less their own squares, so an opening is measured across any pillar in it. A dead end's length is the real walk, which goes round them.
+- **Anything else that splits an opening makes two ways out of it,** however close together they are. That includes a booth, a longer obstacle, and a small one that touches something.
 - An exit's *share* is the visitors, times the open squares for which it's the nearest open exit, divided by all the open squares. Sealed-off floor has a share too, and those visitors are reported as cut off.
 - With all exits open, each share is rounded down, and the people left over go to the largest fractions. Between equal fractions the earlier letter comes first, and those cut off come last. Closing an exit moves only that exit's people.
 - Exits' signs grow with the hall, and stay clear of the numbered pins. Where exits are close together, their signs move apart along the walls, in the same order. A pin that would cover another moves aside, if there's room nearby.
@@ -60,7 +62,7 @@ These are proved for every plan, whenever the code returns an answer. That it al
 On plans drawn at random, of up to 12 × 10 m, these are compared with slow models (`rules/model*.tests`). The models find their own sides, doors, walks and ropes.
 
 - Every square's and booth's walk and exit, the loads, and each row of the booth list.
-- Gaps, and each dead end's floor and length. The model tries a rope between every two corners of the grid, by the rule given above. Two tests do without ropes: floor that one blocked square would trap is in a dead end, and an aisle that a tape measure finds too narrow is marked.
+- Gaps, and each dead end's floor and length. The model tries a rope between every two corners of the grid, by the rule given above. Three tests do without ropes: floor that one blocked square would trap is in a dead end, a new pillar moves no other square into or out of one, wherever it stands, and an aisle that a tape measure finds too narrow is marked.
 - Every check's trouble spots, with their squares, figures and pins.
 - The preview's setbacks, and its changes to dead ends and loads. A booth that the preview calls harmless, or that's fitted, is also held up against a separate list of harms.
 

@@ -1,5 +1,6 @@
 // A dead end is floor that one rope, tied across one gap, would shut off from every open exit.
-// Floor that can only be left through a dead end is part of it.
+// Floor that can only be left through a dead end is part of it. The ropes are tied as if the hall
+// had no pillars, but a dead end's length is the real walk, which goes round them.
 //
 // Trying each gap in turn would be slow, but there's a short cut. Think of the booths and walls
 // that touch as one island, with the walls broken at each open exit. A rope shuts something off
@@ -16,16 +17,23 @@ pub data DeadEnd { squares: List<Square>, length: Int }
 // Whether a rope runs along a square's north side, and along its west side.
 data Ropes { north: Bool = false, west: Bool = false }
 
-// `thresholds` are the squares just outside the open doors.
-pub fn find_dead_ends(floor: Floor, gaps: [Gap], thresholds: [Square]) -> List<DeadEnd> {
-  islands = number_islands(floor, thresholds)
+// `cleared` is the floor without its pillars, and `gaps` are the gaps in that. `thresholds` are the
+// squares just outside the open doors.
+pub fn find_dead_ends(
+  floor: Floor,
+  cleared: Floor,
+  gaps: [Gap],
+  thresholds: [Square],
+) -> List<DeadEnd> {
+  islands = number_islands(cleared, thresholds)
   mouths = gaps.filter(gap => closes_a_ring(islands, gap))
-  ropes = tie_ropes(floor, mouths.flat_map(mouth => mouth.crossings()))
-  through = Floor { squares: reach(floor, ropes, thresholds) }
+  ropes = tie_ropes(cleared, mouths.flat_map(mouth => mouth.crossings()))
+  through = Floor { squares: reach(cleared, ropes, thresholds) }
 
   var pockets = copy floor
   for square in through.open_squares() { pockets.squares.set(square, false) }
-  entrances = pockets.open_squares().filter(it => it.sides().any(side => through.is_open(side)))
+  entrances = pockets.open_squares()
+    .filter(it => it.sides().any(side => through.is_open(side) and floor.is_open(side)))
   ways_back = Routes(pockets, entrances)
   patches_of(pockets.squares).filter_map(squares => measure(squares, ways_back))
 }

@@ -9,11 +9,12 @@ import ./review { Review }
 import ./sketches { at, floor_of, hall_with, rect, room_with_opening }
 import ./wording { headline }
 
-// The doors are in the west and east walls, in the top row.
+// The doors are in the west and east walls, in the top row. A sketch has only booths, so there are
+// no pillars to clear.
 fn lengths(sketch: [Str], widest: Int = 3) -> List<Int> {
   floor = floor_of(sketch)
   doors = [at(-1, 0), at(sketch[0].size, 0)]
-  find_dead_ends(floor, find_gaps(floor, widest), doors).map(dead_end => dead_end.length)
+  find_dead_ends(floor, floor, find_gaps(floor, widest), doors).map(dead_end => dead_end.length)
 }
 
 test "an empty hall has no dead ends, even in its corners" {
@@ -28,7 +29,7 @@ test "an aisle that's open at both ends isn't a dead end" {
   expect lengths([".......", "#.###.#", "#.....#"]) == []
 }
 
-test "a dead end is measured round its bends, and past a pillar" {
+test "a dead end is measured round its bends, and past a booth that stands alone" {
   expect lengths([".......", "#.#####", "#....##"]) == [500]
   expect lengths([".......", "#...###", "#.#.###", "#...###"]) == [400]
 }
@@ -58,8 +59,8 @@ test "floor that's sealed off isn't a dead end" {
 test "closing an exit makes a dead end of the aisle that led to it" {
   floor = floor_of(["........", "....####", "....####", "....####"])
   gaps = find_gaps(floor, 3)
-  expect find_dead_ends(floor, gaps, [at(-1, 0), at(8, 0)]) == []
-  expect find_dead_ends(floor, gaps, [at(-1, 0)]).map(it => (it.squares, it.length))
+  expect find_dead_ends(floor, floor, gaps, [at(-1, 0), at(8, 0)]) == []
+  expect find_dead_ends(floor, floor, gaps, [at(-1, 0)]).map(it => (it.squares, it.length))
     == [(rect(4, 0, 4, 1).squares(), 400)]
 }
 
@@ -67,7 +68,7 @@ test "a square that's hemmed in between two dead ends joins them" {
   floor = floor_of([
     "#...#...", ".#.....#", "..#.#.##", "........", "........", "........", "........", "........",
   ])
-  found = find_dead_ends(floor, find_gaps(floor, 4), [at(-1, 7), at(6, 8)])
+  found = find_dead_ends(floor, floor, find_gaps(floor, 4), [at(-1, 7), at(6, 8)])
   expect found.map(it => it.squares.size) == [11, 3]  // The second is the nook by the west wall.
   expect found[0].squares.has(at(4, 1))
 }
@@ -97,7 +98,7 @@ test "the short cut finds the same floor as trying one rope at a time" (
   no_ropes = tie_ropes(floor, [])
   (at_all, directly) = (reach(floor, no_ropes, doors), reach(outside_dead_ends, no_ropes, doors))
   expected = floor.open_squares().filter(square => at_all.at(square) and not directly.at(square))
-  found = find_dead_ends(floor, gaps, doors).flat_map(dead_end => dead_end.squares)
+  found = find_dead_ends(floor, floor, gaps, doors).flat_map(dead_end => dead_end.squares)
   expect found.sorted_by(square => (square.y, square.x)) == expected
 }
 

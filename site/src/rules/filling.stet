@@ -71,7 +71,7 @@ spec fn has_one_more_booth(before: Plan, after: Plan, area: Rect) -> Bool {
 
 // A booth that plugs an aisle leaves the open squares round it in more than one piece.
 fn closes_an_aisle(floor: Floor, area: Rect) -> Bool {
-  around = Rect { x: area.x - 1, y: area.y - 1, width: area.width + 2, depth: area.depth + 2 }
+  around = area.grown()
   var ring = Grid.new(around.width, around.depth, false)
   for square in around.squares() {
     ring.set(square.plus(-around.x, -around.y), floor.is_open(square) and not area.has(square))

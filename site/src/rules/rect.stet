@@ -41,6 +41,11 @@ pub fn Rect.fits_in(self, width: Size, depth: Size) -> Bool {
 
 pub fn Rect.moved(self, dx: Int, dy: Int) -> Rect { Rect { ..self, x: @x + dx, y: @y + dy } }
 
+// With one more square on every side.
+pub fn Rect.grown(self) -> Rect {
+  Rect { x: @x - 1, y: @y - 1, width: @width + 2, depth: @depth + 2 }
+}
+
 pub fn Rect.turned(self) -> Rect { Rect { ..self, width: @depth, depth: @width } }
 
 pub fn Rect.squares(self) -> List<Square> {

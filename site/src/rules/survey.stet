@@ -8,17 +8,19 @@ import ./floor { Floor, route_length }
 import ./gaps { Gap, find_gaps, narrow_widths }
 import ./grid { Grid, Square }
 import ./patches { patches_of }
+import ./pillars { without_pillars }
 import ./plan { Piece, Plan }
 import ./routes { Routes }
 import ./walks { Walk, walk_from, walk_from_any }
 
-// `exits` has the routes to each of the plan's exits. `mouths` are the gaps where a dead end could
-// begin.
+// `exits` has the routes to each of the plan's exits. `cleared` is the floor without its pillars,
+// and `mouths` are the gaps in that where a dead end could begin.
 pub type Survey {
   pub readonly plan: Plan,
   pub readonly floor: Floor,
   pub readonly crowd: List<Group>,
   exits: List<Routes>,
+  cleared: Floor,
   mouths: List<Gap>,
 }
   claim every square: Square { @floor.is_open(square) == @plan.is_free(square) }
@@ -54,12 +56,14 @@ pub fn Survey.new(plan: Plan) -> Survey {
 
   // Taking the floor patch by patch gives each sealed spot its own share.
   squares = patches_of(floor.squares).flat_map(patch => patch)
+  cleared = without_pillars(plan, floor)
   Survey {
     plan,
     floor,
     crowd: spread(plan.visitors, squares, exits),
     exits,
-    mouths: find_gaps(floor, plan.limits.widest_mouth),
+    cleared,
+    mouths: find_gaps(cleared, plan.limits.widest_mouth),
   }
 }
 
@@ -178,7 +182,7 @@ pub fn Survey.outcome(self, closed: Size?) -> Outcome {
     walks,
     longest_walk,
     loads: @loads(closed),
-    dead_ends: find_dead_ends(@floor, @mouths, open_thresholds(@plan, closed)),
+    dead_ends: find_dead_ends(@floor, @cleared, @mouths, open_thresholds(@plan, closed)),
     narrow_widths: if closed is none {
       narrow_widths(@floor, @plan.limits.narrowest_aisle)
     } else {

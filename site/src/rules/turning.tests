@@ -1,6 +1,6 @@
 // What's found in a hall doesn't depend on which way round it's drawn.
 import ./booth_list { BoothRow, booth_rows }
-import ./drawn { drawn_plan }
+import ./drawn { drawn_plan, pillared_plan }
 import ./grid { Square }
 import ./hall { Exit, Hall, Wall }
 import ./model { in_reading_order }
@@ -85,7 +85,9 @@ fn expect_the_same_when_flipped(take plan: Plan) {
 
 test "a hall that's turned or mirrored has the same dead ends, trouble and booth list" (seed: u32) {
   set_time_limit(120s)
-  expect_the_same_when_flipped(drawn_plan(seed))
+  expect_the_same_when_flipped(
+    if each(false, true) { pillared_plan(seed) } else { drawn_plan(seed) }
+  )
 }
 
 test "so does one with a room behind facing corners, at every distance" {

@@ -14,7 +14,13 @@ pub view Method() {
     <li>
       <b>"A dead end "</b>
       "is floor that one rope across one aisle would shut off from every open exit. "
-      "Its length is the walk from its far end back to its mouth."
+      "Its length is the walk from its far end back to its mouth, round any pillars."
+    </li>
+    <li>
+      <b>"A pillar "</b>
+      "is an obstacle of at most 2 m each way that touches no wall, booth or other obstacle, even at a corner. "
+      "Dead ends are found as if there were no pillars, so an opening is measured across any pillar in it. "
+      "Anything else that splits an opening makes two ways out of it, however close together they are."
     </li>
     <li>
       <b>"With an exit closed, "</b>

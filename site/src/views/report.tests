@@ -1,6 +1,6 @@
 import test_tabs { css }
 import ../pages { click_square, open_with, saved_plan }
-import ../rules/sketches { small_show }
+import ../rules/sketches { rect, room_with_opening, small_show }
 
 with test_tabs
 
@@ -18,6 +18,16 @@ test "the report has the limits, every check with its trouble, and the booths" {
   expect tab.count(css(".pin")) == 13 and tab.count(css(".trouble li")) == 13
   tab.set_printing(true)
   expect tab.texts(css(".booth-table td b")) == ["1", "2", "3", "4", "5"]
+}
+
+test "the report has a dead end with a pillar in its mouth, and says what would hide one" {
+  var plan = room_with_opening(5)
+  plan.add(:obstacle, rect(12, 9, 1, 1))
+  tab = open_with(plan)
+  tab.click("Report")
+  expect tab.texts(css(".check-table td")).chunks(6).map(row => (row[2], row[5]))
+    == List.filled<(Text, Text)>(3, ("15.4 m", "1"))
+  expect tab.has_text(css(".report"), "Anything else that splits an opening makes two ways out")
 }
 
 test "keys don't change the plan while the report is open" {
