@@ -1,6 +1,6 @@
-import test_tabs { BrowserTab, css, open_blank_tab }
-import ../pages { open_with, saved_plan }
-import ../rules/sketches { hall_with, saved_backward, small_show }
+import test_tabs { BrowserTab, css, open_blank_tab, open_tab }
+import ../pages { click_square, open_with, saved_plan }
+import ../rules/sketches { hall_with, room_with_opening, saved_backward, small_show }
 
 with test_tabs
 
@@ -14,6 +14,10 @@ fn open_text(tab: BrowserTab, text: Str) {
   tab.add_file("plan.json", "application/json", text.bytes)
   tab.drop_files(css(".drop-zone"), ["plan.json"])
 }
+
+fn is_asking(tab: BrowserTab) -> Bool { tab.is_visible("Replace") }
+
+fn booths_shown(tab: BrowserTab) -> Int { tab.count(css(".piece[data-kind=booth]")) }
 
 test "a plan that's saved to a file opens again" {
   tab = open_with(small_show())
@@ -57,4 +61,47 @@ test "a saved plan that can't be read is reported" {
   tab.store(:local, "plan", "scribbles")
   tab.visit("/")
   expect tab.is_visible("The plan that was saved here couldn't be read, so this is the sample.")
+}
+
+test "a changed sample can be saved or kept, and is emptied only on Replace" {
+  set_time_limit(120s)
+  tab = open_tab("/")
+  click_square(tab, 7, 1)
+  tab.press("delete")
+  mine = saved_plan(tab)
+  choose(tab, "New empty hall")
+  expect booths_shown(tab) == 69
+  expect tab.texts(css("dialog b")) == ["Spring Makers Fair", "69 booths"]
+  expect tab.texts(css("dialog button")) == ["Save to a file", "Replace", "Cancel"]
+  tab.click("Save to a file")
+  expect tab.downloads().map(file => json.try_decode<Plan>(file.text())) == [mine]
+  expect is_asking(tab)
+  tab.click("Cancel")
+  tab.reload()
+  expect booths_shown(tab) == 69
+  choose(tab, "New empty hall")
+  tab.click("Replace")
+  expect booths_shown(tab) == 0 and not is_asking(tab)
+  tab.click("Undo")
+  expect booths_shown(tab) == 69 and saved_plan(tab) == mine
+}
+
+test "the unchanged sample and an empty hall are replaced with no question" {
+  tab = open_tab("/")
+  choose(tab, "New empty hall")
+  expect booths_shown(tab) == 0 and not is_asking(tab)
+  choose(tab, "Open the sample")
+  expect booths_shown(tab) == 70 and not is_asking(tab)
+}
+
+test "a good file asks first, and a damaged one is only refused" {
+  tab = open_with(room_with_opening(5))
+  open_text(tab, "scribbles")
+  expect tab.has_text(css(".toast"), "isn't a floor plan") and not is_asking(tab)
+  tab.click("Cancel")
+  open_text(tab, json.encode(small_show()))
+  expect saved_plan(tab) == room_with_opening(5)
+  expect tab.texts(css("dialog b")) == ["Untitled show", "0 booths"]
+  tab.click("Replace")
+  expect saved_plan(tab) == small_show() and tab.count(css("dialog")) == 0
 }
