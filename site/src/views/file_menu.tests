@@ -1,6 +1,8 @@
 import test_tabs { BrowserTab, css, open_blank_tab, open_tab }
 import ../pages { click_square, open_with, saved_plan }
-import ../rules/sketches { hall_with, room_with_opening, saved_backward, small_show }
+import ../rules/changes { Change, changed }
+import ../rules/plan { Tag }
+import ../rules/sketches { hall_with, rect, room_with_opening, saved_backward, small_show }
 
 with test_tabs
 
@@ -104,4 +106,64 @@ test "a good file asks first, and a damaged one is only refused" {
   expect tab.texts(css("dialog b")) == ["Untitled show", "0 booths"]
   tab.click("Replace")
   expect saved_plan(tab) == small_show() and tab.count(css("dialog")) == 0
+}
+
+type Item = new_hall | sample | file
+
+fn ask_for(tab: BrowserTab, item: Item) {
+  match item {
+    :new_hall => choose(tab, "New empty hall")
+    :sample => choose(tab, "Open the sample")
+    :file => open_text(tab, json.encode(small_show()))
+  }
+}
+
+fn expect_opened(tab: BrowserTab, item: Item, old_plan: Plan) {
+  var empty = Plan(old_plan.hall)
+  empty.limits = old_plan.limits
+  expect tab.count(css("dialog")) == 0
+  expect saved_plan(tab) == match item {
+    :new_hall => empty
+    :sample => sample_plan()
+    :file => small_show()
+  }
+}
+
+// The least that makes a plan her own: one thing in a bare hall, or one change to the sample.
+fn laid_out_plans() -> List<Plan> {
+  area = rect(3, 3, 1, 1)
+  additions: List<Change> = [:add_exit(:north, 0, 1), :lay_booths([area]), :add_obstacle(area)]
+  edits: List<Change> = [
+    :set_title("Mine"),
+    :set_visitors(1501),
+    :rename(Tag { kind: :booth, number: 1 }, "Eve"),
+  ]
+  additions.map(it => changed(hall_with(8, 6, []), it))
+    + edits.map(it => changed(sample_plan(), it))
+}
+
+test "no item replaces a plan that's been laid out until she agrees, and then Undo brings it back" {
+  set_time_limit(120s)
+  (mine, item) = (laid_out_plans()[each(0..6)], each(Item.new_hall, Item.sample, Item.file))
+  tab = open_with(mine)
+  for is_escaped in [false, true] {
+    ask_for(tab, item)
+    expect saved_plan(tab) == mine and is_asking(tab)
+    if is_escaped { tab.press("escape") } else { tab.click("Cancel") }
+    expect saved_plan(tab) == mine and tab.count(css("dialog")) == 0 and tab.is_disabled("Undo")
+  }
+
+  ask_for(tab, item)
+  tab.click("Replace")
+  expect_opened(tab, item, mine)
+  tab.click("Undo")
+  expect saved_plan(tab) == mine
+}
+
+test "no item asks about the unchanged sample, or a hall with nothing in it" {
+  set_time_limit(120s)
+  plan = each(sample_plan(), changed(hall_with(8, 6, [], visitors: 9), :set_title("Mine")))
+  (tab, item) = (open_with(plan), each(Item.new_hall, Item.sample, Item.file))
+  ask_for(tab, item)
+  expect_opened(tab, item, plan)
 }
