@@ -11,7 +11,6 @@ It runs in the browser, with no server, and keeps the plan there. It's written i
 ## Open questions for the owner
 
 - **Should two exits that are side by side count as two?** They do now, and are closed one at a time. The alternative is a limit on how close together they may be.
-- **Should replacing the plan ask first?** **New empty hall**, **Open the sample** and **Open a file** replace the only saved plan at once. Undo brings it back, but not after a reload. The alternatives are to ask, or to keep the last plan that was replaced.
 - **Should a save outlast a crash?** A browser that's killed can lose the last minute of changes. Stet's `:unsent` storage wouldn't, but plans that are already saved would have to be moved to it.
 
 ## Using it
@@ -23,6 +22,8 @@ It runs in the browser, with no server, and keeps the plan there. It's written i
 5. Download the **Booth list** as CSV, and print the **Report** for the venue.
 
 Help lists the keys. The last 200 changes can be undone, until the page is reloaded or another tab changes the plan.
+
+The browser keeps one plan. **New empty hall**, **Open the sample** and **Open a file** ask before they replace it, and offer to save it to a file, unless it has no exits, booths or obstacles, or is the sample unchanged. Undo brings a replaced plan back.
 
 ## Choices where the brief is silent
 
@@ -55,6 +56,7 @@ These are proved for every plan, whenever the code returns an answer. That it al
 - **The preview finds no setback just when no spot is new, has spread or has a worse figure on any square,** and each setback that it lists is one of those. With none, no more floor is cut off, no more squares are too far out, and no exit is overloaded by more people to a door. No walk that's too long has then grown, and a dead end that's too long lies in one that was as long. That no aisle has got tighter rests on the widths that were found, which are only tested. (`impact.stet`)
 - **If the preview lists no booth, every booth that's flagged was there and flagged before.** Which of those it lists as worse off is only tested. (`booth_list.stet`)
 - **A booth that's fitted has no setback, and leaves no booth newly flagged.** Each one is checked for that before it's added, and what's proved is that this covers every check and every booth of the new plan, and that the other pieces, the exits and the limits stay as they were. That a harmless booth is accepted, and that no aisle is closed, is only tested. (`filling.stet`)
+- **The File menu replaces a plan only after finding that it isn't laid out, or getting a yes.** Which plans count as laid out, and that only **Replace** gives a yes, is only tested. (`state/replacing.stet`, `app.stet`)
 - Booths and obstacles stay inside the hall, off each other and out of doorways, and no two booths share a number. A saved plan is checked for this as it's read. (`plan.stet`)
 
 ## What's tested

@@ -6,11 +6,16 @@ import widgets/toasts
 import widgets/tooltips
 import ./state/commands
 import ./state/document
+import ./state/filler
+import ./state/replacing
 import ./views/booth_table { BoothTable }
 import ./views/file_menu { FileMenu }
 import ./views/help { Help }
 import ./views/planner { Planner }
 import ./views/report { Report }
+
+// Whatever replaces the whole plan has to go by way of the File menu's question.
+claim never uses document.replace_with except [replacing.replace_plan, document.make, filler.fill]
 
 table Screen | label: Str {
   plan       | "Plan"

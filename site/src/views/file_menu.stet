@@ -7,19 +7,17 @@ import widgets/dialog
 import widgets/menus
 import widgets/toasts
 import ../rules/plan { Plan }
-import ../rules/sample { sample_plan }
-import ../state/commands
 import ../state/document
+import ../state/replacing { Replacement }
 
 pub view FileMenu(on.open) {
   var is_choosing = false
 
-  fn open(plan: Plan) {
+  action open(replacement: Replacement) {
+    restart if running
+
     @is_choosing = false
-    commands.run(:cancel)
-    commands.run(:pick(if plan.exits.is_empty() { :exit } else { :select }))
-    document.open(plan)
-    on.open()
+    if await replacing.replace_plan(replacement) { await on.open() }
   }
 
   action open_file(file: File) {
@@ -27,7 +25,7 @@ pub view FileMenu(on.open) {
 
     text = await Files.read_text(file)
     if json.try_decode<Plan>(text else "") is some(plan) {
-      open(plan)
+      open(:file(plan))
     } else {
       toasts.show("That file isn't a floor plan, or it's damaged.", kind: :error)
     }
@@ -35,14 +33,10 @@ pub view FileMenu(on.open) {
 
   <menus.Menu class="ghost">
     view label() { "File" <Icon name={icons.chevron_down}/> }
-    <menus.MenuItem on.click={open(emptied(document.plan))}>"New empty hall"</menus.MenuItem>
-    <menus.MenuItem on.click={open(sample_plan())}>"Open the sample"</menus.MenuItem>
+    <menus.MenuItem on.click={open(:empty_hall)}>"New empty hall"</menus.MenuItem>
+    <menus.MenuItem on.click={open(:sample)}>"Open the sample"</menus.MenuItem>
     <menus.MenuItem on.click={@is_choosing = true}>"Open a file…"</menus.MenuItem>
-    <menus.MenuItem
-      on.click={Files.download(File([json.encode(document.plan)], "floor-plan.json"))}
-    >
-      "Save to a file"
-    </menus.MenuItem>
+    <menus.MenuItem on.click={save_to_file()}>"Save to a file"</menus.MenuItem>
   </menus.Menu>
   if @is_choosing {
     <dialog.Dialog aria-label="Open a file" on.close={@is_choosing = false}>
@@ -60,11 +54,29 @@ pub view FileMenu(on.open) {
       <footer><button on.click={@is_choosing = false}>"Cancel"</button></footer>
     </dialog.Dialog>
   }
+  if replacing.is_asking { <ReplaceQuestion/> }
 }
 
-// The venue's limits are likely to be the same for the next show.
-fn emptied(plan: Plan) -> Plan {
-  var empty = Plan(plan.hall)
-  empty.limits = plan.limits
-  empty
+// It follows the plan, which another tab may change while the question is open.
+view ReplaceQuestion() {
+  <dialog.AlertDialog aria-label="Replace this plan?" on.close={replacing.answer(false)}>
+    <h2>"Replace this plan?"</h2>
+    <p style.overflow-wrap="anywhere">
+      <b>
+        {if document.plan.title.is_blank() { "This plan" } else { document.plan.title }}
+      </b>
+      " has "
+      <b>{document.plan.booths().size.with_noun("booth", "booths")}</b>
+      ". Undo can bring it back, but not after the page is reloaded."
+    </p>
+    <footer>
+      <button on.click={save_to_file()}>"Save to a file"</button>
+      <button class="danger" on.click={replacing.answer(true)}>"Replace"</button>
+      <button autofocus on.click={replacing.answer(false)}>"Cancel"</button>
+    </footer>
+  </dialog.AlertDialog>
+}
+
+fn save_to_file() {
+  Files.download(File([json.encode(document.plan)], "floor-plan.json"))
 }

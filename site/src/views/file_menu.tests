@@ -2,6 +2,7 @@ import test_tabs { BrowserTab, css, open_blank_tab, open_tab }
 import ../pages { click_square, open_with, saved_plan }
 import ../rules/changes { Change, changed }
 import ../rules/plan { Tag }
+import ../rules/sample { sample_plan }
 import ../rules/sketches { hall_with, rect, room_with_opening, saved_backward, small_show }
 
 with test_tabs
@@ -25,6 +26,7 @@ test "a plan that's saved to a file opens again" {
   tab = open_with(small_show())
   choose(tab, "Save to a file")
   choose(tab, "Open the sample")
+  tab.click("Replace")
   expect saved_plan(tab) == sample_plan()
   open_text(tab, tab.downloads()[0].text())
   expect saved_plan(tab) == small_show()
@@ -35,6 +37,7 @@ test "a tie goes to the earlier letter in a file, or in storage, that lists the 
   saved = saved_backward(hall_with(7, 6, [(:west, 0, 6), (:east, 0, 6)], visitors: 42))
   tab = open_with(small_show())
   open_text(tab, saved)
+  tab.click("Replace")
   expect tab.texts(css("[data-exit=a] .load")) == ["24"]
   expect tab.texts(css("[data-exit=b] .load")) == ["18"]
   tab.store(:local, "plan", saved)
@@ -53,6 +56,7 @@ test "a new hall starts with the Exit tool, and can be undone" {
   tab = open_with(small_show())
   tab.click("Booth list")
   choose(tab, "New empty hall")
+  tab.click("Replace")
   expect tab.count(css(".piece")) == 0 and tab.attribute("Exit", "aria-pressed") == "true"
   tab.click("Undo")
   expect saved_plan(tab) == small_show()
@@ -166,4 +170,46 @@ test "no item asks about the unchanged sample, or a hall with nothing in it" {
   (tab, item) = (open_with(plan), each(Item.new_hall, Item.sample, Item.file))
   ask_for(tab, item)
   expect_opened(tab, item, plan)
+}
+
+test "the question keeps keys from the plan, and leaves Undo, Redo and the selection as they were" {
+  set_time_limit(120s)
+  tab = open_with(small_show())
+  for (x, y) in [(1, 2), (8, 2)] {
+    click_square(tab, x, y)
+    tab.press("delete")
+  }
+
+  tab.click("Undo")
+  click_square(tab, 1, 4)
+  mine = saved_plan(tab)
+  ask_for(tab, each(Item.new_hall, Item.sample, Item.file))
+  expect tab.is_focused("Cancel")
+  for key in ["delete", "ctrl+z"] { tab.press(key) }
+  if each(false, true) { tab.press("escape") } else { tab.click("Cancel") }
+  expect saved_plan(tab) == mine and tab.is_visible("Exhibitor")
+  tab.click("Redo")
+  expect booths_shown(tab) == 3
+  for _ in 0..2 { tab.click("Undo") }
+  expect saved_plan(tab) == small_show() and tab.is_disabled("Undo")
+}
+
+test "the question follows a change from another tab, and that's the plan that's replaced" {
+  tab = open_with(small_show())
+  choose(tab, "New empty hall")
+  expect tab.texts(css("dialog b")) == ["Untitled show", "5 booths"]
+  newer = changed(changed(room_with_opening(5), :set_title("")), :lay_booths([rect(0, 0, 3, 3)]))
+  tab.store(:local, "plan", json.encode(newer))
+  expect tab.texts(css("dialog b")) == ["This plan", "1 booth"]
+  tab.click("Replace")
+  expect_opened(tab, :new_hall, newer)
+  tab.click("Undo")
+  expect saved_plan(tab) == newer
+}
+
+test "the question fits a phone, however long the title" {
+  tab = open_with(changed(small_show(), :set_title("Fair".repeat(30))))
+  tab.resize(360, 740)
+  choose(tab, "Open the sample")
+  expect is_asking(tab) and not tab.overflows_horizontally(css("dialog"))
 }
