@@ -1,6 +1,7 @@
 // Floors for tests, drawn as text. A # is a booth, and any other character is open floor.
 import json
 import ./blocks { block }
+import ./changes { changed }
 import ./floor { Floor }
 import ./grid { Grid, Square }
 import ./hall { Exit, Hall, Wall }
@@ -120,5 +121,22 @@ pub fn room_with_opening(opening: Int) -> Plan {
   var plan = hall_with(20 + opening, 20, [(:west, 14, 3), (:east, 14, 3)], visitors: 100)
   plan.limits.narrowest_aisle = 2
   for x in [0, 10 + opening] { plan.add(:obstacle, rect(x, 9, 10, 1)) }
+  plan
+}
+
+// Booths line the walls, except at the exits and in the corners, which they seal off. One block
+// stands on the open floor.
+pub fn lined_hall() -> Plan {
+  exits: List<(Wall, Int, Int)> = [(:west, 15, 6), (:east, 15, 6), (:north, 24, 6), (:south, 24, 6)]
+  var plan = hall_with(54, 36, exits, visitors: 1500)
+  plan.limits.walk = 75
+  rows = [
+    (at(3, 0), at(50, 0)), (at(3, 33), at(50, 33)), (at(0, 3), at(0, 32)), (at(51, 3), at(51, 32)),
+    (at(6, 6), at(17, 11)),
+  ]
+  for (from, to) in rows {
+    plan = changed(plan, :lay_booths(block(plan.hall, :standard, from, to)))
+  }
+
   plan
 }

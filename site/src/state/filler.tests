@@ -4,7 +4,8 @@ import ../rules/drawn { lenient_plan }
 import ../rules/model_harm { harms }
 import ../rules/plan { Plan }
 import ../rules/review { Review }
-import ../rules/sketches { rect }
+import ../rules/sample { sample_plan }
+import ../rules/sketches { lined_hall, rect }
 
 with test_tabs
 
@@ -64,4 +65,33 @@ test "all the booths that are fitted, taken together, do no harm in any check" {
     expect tab.texts(css(".impact li"))[0] == "No new or worse trouble in any check"
     tab.close()
   }
+}
+
+// A toast ends with its button.
+fn message(tab: BrowserTab) -> Text { tab.texts(css(".toast"))[0].cut_text(" ×").0 }
+
+// The booths that are added, and the message at the end.
+fn fit_into(plan: Plan) -> (List<Rect>, Text) {
+  tab = open_with(plan)
+  tab.click("Fit more booths")
+  expect becomes_true(60s, () => tab.is_visible("Fit more booths"))
+  found = (saved_areas(tab)[plan.pieces.size..].list(), message(tab))
+  tab.close()
+  found
+}
+
+test "sealed corners take no more room from new booths than obstacles there would" {
+  set_time_limit(120s)
+  var plan = lined_hall()
+  expect plan.booths().size == 52 and Review(plan).checks[0].outcome.loads.cut_off == 37
+  (added, said) = fit_into(plan)
+  expect added.size == 38
+  expect said == "Added 38 booths. The number of visitors cut off rose from 37 to 47."
+  for (x, y) in [(0, 0), (51, 0), (0, 33), (51, 33)] { plan.add(:obstacle, rect(x, y, 3, 3)) }
+  expect fit_into(plan) == (added, "Added 38 booths, with no new trouble.")
+}
+
+test "the sample has room for ten more booths" {
+  set_time_limit(120s)
+  expect fit_into(sample_plan()).1 == "Added 10 booths, with no new trouble."
 }
