@@ -46,6 +46,19 @@ pub fn lenient_plan(seed: u32) -> Plan {
   plan
 }
 
+// A lenient plan with two corners sealed off, if there's room, and with so many visitors that any
+// new booth leaves more of them there.
+pub fn sealed_plan(seed: u32) -> Plan {
+  var plan = lenient_plan(seed)
+  plan.visitors = 5000
+  (east, south) = (plan.hall.width - 1, plan.hall.depth - 1)
+  for (x, y) in [(1, 0), (0, 1), (east - 1, south), (east, south - 1)] {
+    plan.add(:obstacle, Rect { x, y, width: 1, depth: 1 }) catch _ {}
+  }
+
+  plan
+}
+
 // The plan with one more pillar, for each size of pillar and each place where it could stand.
 pub fn with_each_pillar(plan: Plan) -> List<Plan> {
   var found = List<Plan>()

@@ -1,8 +1,8 @@
 import ./booth_list { booth_rows }
-import ./drawn { drawn_areas, lenient_plan }
+import ./drawn { drawn_areas, lenient_plan, sealed_plan }
 import ./impact { setbacks }
-import ./model { covers, open_floor, spots_in }
-import ./model_harm { harms }
+import ./model { closures, covers, flood, open_doors, open_floor, spots_in }
+import ./model_harm { harms_that_bar_a_booth }
 import ./sample { sample_plan }
 import ./sketches { hall_with, rect }
 
@@ -49,11 +49,11 @@ test "a booth that's fitted does no harm in any check, and parts no floor from t
   seed: u32,
 ) {
   set_time_limit(120s)
-  plan = lenient_plan(seed)
+  plan = if each(false, true) { sealed_plan(seed) } else { lenient_plan(seed) }
   review = Review(plan)
   for area in drawn_areas(seed, plan.hall) {
     fuller = with_harmless_booth(review, area) else continue
-    expect harms(plan, fuller) == []
+    expect harms_that_bar_a_booth(plan, fuller) == []
     expect spots_in(open_floor(fuller)).size <= spots_in(open_floor(plan)).size
   }
 }
@@ -64,11 +64,19 @@ fn plugs_an_aisle(plan: Plan, area: Rect) -> Bool {
   spots_in(open_floor(plan).filter(it => covers(around, it) and not covers(area, it))).size > 1
 }
 
-test "a booth is refused only if it doesn't fit, plugs an aisle, or has a setback in the preview" (
+fn cuts_off_more_floor(before: Plan, after: Plan) -> Bool {
+  closures(before).any(closed => {
+    doors = open_doors(before, closed)
+    (was, now) = (flood(open_floor(before), doors), flood(open_floor(after), doors))
+    open_floor(after).any(square => was.has(square) and not now.has(square))
+  })
+}
+
+test "a booth is refused only if it doesn't fit, plugs an aisle, or does more than add to those cut off" (
   seed: u32,
 ) {
   set_time_limit(120s)
-  plan = lenient_plan(seed)
+  plan = if each(false, true) { sealed_plan(seed) } else { lenient_plan(seed) }
   review = Review(plan)
   for area in drawn_areas(seed, plan.hall) {
     var fuller = plan
@@ -79,7 +87,8 @@ test "a booth is refused only if it doesn't fit, plugs an aisle, or has a setbac
 
     after = Review(fuller)
     is_harmless = not plugs_an_aisle(plan, area)
-      and setbacks(review, after).is_empty()
+      and not cuts_off_more_floor(plan, fuller)
+      and setbacks(review, after).all(setback => setback.problem is :cut_off(_))
       and worse_booths(review, after).is_empty()
     expect with_harmless_booth(review, area) == if is_harmless { some(fuller) } else { none }
   }
@@ -93,6 +102,18 @@ test "some drawn plans have room for a booth, though they have trouble already" 
     if review.checks[0].trouble.is_empty() { continue }
     fitted += drawn_areas(seed, review.survey.plan.hall)
       .count(area => with_harmless_booth(review, area) is not none)
+  }
+
+  expect fitted >= 15
+}
+
+test "some have room for a booth that leaves more people cut off, which the preview warns of" {
+  var fitted = 0
+  for seed in u32(0)..200 {
+    review = Review(sealed_plan(seed))
+    fitted += drawn_areas(seed, review.survey.plan.hall)
+      .filter_map(area => with_harmless_booth(review, area))
+      .count(fuller => not setbacks(review, Review(fuller)).is_empty())
   }
 
   expect fitted >= 15

@@ -6,6 +6,8 @@ import ./model_ropes { model_dead_ends, narrow_widths }
 import ./plan { Plan }
 import ./review { Review }
 
+const more_people_cut_off = "more people are cut off"
+
 // Each harm that `after` does in some check. The plans have the same exits and limits. Only the
 // loads are taken from their reviews, and survey.tests checks those.
 pub fn harms(before: Plan, after: Plan) -> List<Text> {
@@ -14,7 +16,7 @@ pub fn harms(before: Plan, after: Plan) -> List<Text> {
   for closed in closures(before) {
     (was, now) =
       (old_review.with_closed(closed).outcome.loads, new_review.with_closed(closed).outcome.loads)
-    if now.cut_off > was.cut_off { found.push("more people are cut off") }
+    if now.cut_off > was.cut_off { found.push(more_people_cut_off) }
     for position, exit in before.exits {
       if now.by_exit[position]
           > max(was.by_exit[position], exit.doors * before.limits.people_per_door) {
@@ -31,6 +33,11 @@ pub fn harms(before: Plan, after: Plan) -> List<Text> {
   }
 
   found
+}
+
+// A fitted booth may leave more people cut off. If it cuts off more floor, that's a harm of its own.
+pub fn harms_that_bar_a_booth(before: Plan, after: Plan) -> List<Text> {
+  harms(before, after).filter(harm => harm != more_people_cut_off)
 }
 
 // For each kind of breach, the squares that suffer it, and how far they are past the limit.

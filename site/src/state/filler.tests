@@ -1,7 +1,7 @@
 import test_tabs { BrowserTab, becomes_true, css, wait }
 import ../pages { empty_show, open_with, saved_areas, saved_plan }
-import ../rules/drawn { lenient_plan }
-import ../rules/model_harm { harms }
+import ../rules/drawn { lenient_plan, sealed_plan }
+import ../rules/model_harm { harms, harms_that_bar_a_booth }
 import ../rules/plan { Plan }
 import ../rules/review { Review }
 import ../rules/sample { sample_plan }
@@ -41,6 +41,8 @@ test "Stop keeps what has been added, and Undo ends the filling too" {
   expect saved_areas(tab).size == left
 }
 
+fn cut_off(plan: Plan) -> Int { Review(plan).checks[0].outcome.loads.cut_off }
+
 fn has_trouble_and_room(plan: Plan) -> Bool {
   review = Review(plan)
   places = plan.booths().flat_map(booth => places_beside(booth.area, :kiosk))
@@ -49,9 +51,12 @@ fn has_trouble_and_room(plan: Plan) -> Bool {
     and places.any(place => with_harmless_booth(review, place) is not none)
 }
 
-test "all the booths that are fitted, taken together, do no harm in any check" {
+test "all the booths that are fitted, taken together, do no harm but to add to those cut off" {
   set_time_limit(120s)
-  plans = List.filled_by(80, seed => lenient_plan(u32(seed))).filter(has_trouble_and_room)
+  is_sealed = each(false, true)
+  plans = List
+    .filled_by(80, i => if is_sealed { sealed_plan(u32(i)) } else { lenient_plan(u32(i)) })
+    .filter(has_trouble_and_room)
   expect plans.size >= 5
   for plan in plans {
     tab = open_with(plan)
@@ -61,8 +66,23 @@ test "all the booths that are fitted, taken together, do no harm in any check" {
     filled = saved_plan(tab)
     expect filled.pieces.size > plan.pieces.size
       and filled.pieces[..plan.pieces.size] == plan.pieces
-    expect harms(plan, filled) == []
-    expect tab.texts(css(".impact li"))[0] == "No new or worse trouble in any check"
+    expect harms_that_bar_a_booth(plan, filled) == []
+    (was, now) = (cut_off(plan), cut_off(filled))
+    added = "Added {(filled.pieces.size - plan.pieces.size).with_noun("booth", "booths")}"
+    expect message(tab)
+      == if now > was {
+        "{added}. The number of visitors cut off rose from {was} to {now}."
+      } else {
+        "{added}, with no new trouble."
+      }
+
+    verdict = tab.texts(css(".impact li"))[0]
+    if harms(plan, filled).is_empty() {
+      expect verdict == "No new or worse trouble in any check"
+    } else {
+      expect verdict.contains("Floor with no way out, for")
+    }
+
     tab.close()
   }
 }
@@ -83,7 +103,7 @@ fn fit_into(plan: Plan) -> (List<Rect>, Text) {
 test "sealed corners take no more room from new booths than obstacles there would" {
   set_time_limit(120s)
   var plan = lined_hall()
-  expect plan.booths().size == 52 and Review(plan).checks[0].outcome.loads.cut_off == 37
+  expect plan.booths().size == 52 and cut_off(plan) == 37
   (added, said) = fit_into(plan)
   expect added.size == 38
   expect said == "Added 38 booths. The number of visitors cut off rose from 37 to 47."
