@@ -17,7 +17,7 @@ It runs in the browser, with no server, and keeps the plan there. It's written i
 
 1. Under **Hall and limits**, enter the hall's size, the crowd and the venue's limits. The page opens with a sample, and **File** has an empty hall.
 2. With **Exit**, drag along a wall. With **Obstacle**, mark stages and pillars.
-3. With **Booths**, click for one or drag out a block. **Fit more booths** grows your blocks wherever that adds no trouble and closes no aisle. It takes the first places that work, so it may not find the most.
+3. With **Booths**, click for one or drag out a block. **Fit more booths** grows your blocks wherever that adds no trouble and closes no aisle, though it may leave more people on floor that was already cut off. It takes the first places that work, so it may not find the most.
 4. The buttons under the plan show each check, with its trouble spots numbered. With **Select**, point at a booth to see its way out. **Run a drill** shows the crowd leaving.
 5. Download the **Booth list** as CSV, and print the **Report** for the venue.
 
@@ -39,7 +39,8 @@ The browser keeps one plan. **New empty hall**, **Open the sample** and **Open a
 - Exits' signs grow with the hall, and stay clear of the numbered pins. Where exits are close together, their signs move apart along the walls, in the same order. A pin that would cover another moves aside, if there's room nearby.
 - There's a fourth limit, the narrowest aisle. A narrower gap is marked as trouble, but people still walk through it.
 - A booth's second exit is its nearest when the first is closed. Its verdict is the first of these that applies: no way out, too far, on a long dead end, no second exit, second exit too far. It's on a long dead end if, with all exits open, any side that gives its shortest walk is in one.
-- **Trouble is worse** if a spot is new, has spread, or has a worse figure, in any check. That includes a longer walk from any square that's too far out, a narrow aisle that's tighter at any point, more people on floor that was already cut off, and more people to a door at an overloaded exit. A booth counts against a change too if it's newly flagged in the list, is further over the walking limit, or is newly on a long dead end. So **Fit more booths** may find little room until such trouble is mended.
+- **Trouble is worse** if a spot is new, has spread, or has a worse figure, in any check. That includes a longer walk from any square that's too far out, a narrow aisle that's tighter at any point, more people on floor that was already cut off, and more people to a door at an overloaded exit. A booth counts against a change too if it's newly flagged in the list, is further over the walking limit, or is newly on a long dead end.
+- **Fit more booths** refuses a booth for any of that, except more people on floor that was already cut off. So it may find little room until other trouble is mended. If the number cut off with all exits open has risen, its message gives that before and after. A rise that shows only with an exit closed is told only by the preview.
 
 ## The rules, and what's proved
 
@@ -55,7 +56,7 @@ These are proved for every plan, whenever the code returns an answer. That it al
 - **Every broken limit has a trouble spot, and nothing else has one.** That's proved for long walks, overloaded exits, floor and booths with no way out, and the dead ends that were found. Finding dead ends and narrow aisles is only tested. So are how squares are grouped into spots, and how many people or booths a spot with no way out has. (`trouble.stet`, `review.stet`)
 - **The preview finds no setback just when no spot is new, has spread or has a worse figure on any square,** and each setback that it lists is one of those. With none, no more floor is cut off, no more squares are too far out, and no exit is overloaded by more people to a door. No walk that's too long has then grown, and a dead end that's too long lies in one that was as long. That no aisle has got tighter rests on the widths that were found, which are only tested. (`impact.stet`)
 - **If the preview lists no booth, every booth that's flagged was there and flagged before.** Which of those it lists as worse off is only tested. (`booth_list.stet`)
-- **A booth that's fitted has no setback, and leaves no booth newly flagged.** Each one is checked for that before it's added, and what's proved is that this covers every check and every booth of the new plan, and that the other pieces, the exits and the limits stay as they were. That a harmless booth is accepted, and that no aisle is closed, is only tested. (`filling.stet`)
+- **A booth that's fitted cuts off no more floor, leaves no booth newly flagged, and has no setback but more people on floor that was already cut off.** Each one is checked for that before it's added, and what's proved is that this covers every check and every booth of the new plan, and that the other pieces, the exits and the limits stay as they were. That a harmless booth is accepted, and that no aisle is closed, is only tested. (`filling.stet`)
 - **The File menu replaces a plan only after finding that it isn't laid out, or getting a yes.** Which plans count as laid out, and that only **Replace** gives a yes, is only tested. (`state/replacing.stet`, `app.stet`)
 - Booths and obstacles stay inside the hall, off each other and out of doorways, and no two booths share a number. A saved plan is checked for this as it's read. (`plan.stet`)
 

@@ -4,7 +4,7 @@ import ./booth_list { flags_no_other_booth, worse_booths }
 import ./changes { changed }
 import ./floor { Floor }
 import ./grid { Grid }
-import ./impact { has_nothing_new, new_trouble }
+import ./impact { has_nothing_new_but_people_cut_off, is_tolerable }
 import ./patches { patches_of }
 import ./plan { Plan }
 import ./rect { Rect }
@@ -27,10 +27,11 @@ pub fn places_beside(area: Rect, size: BoothSize) -> List<Rect> {
 }
 
 // The plan with one more booth, unless that wouldn't fit, would close an aisle, would add
-// trouble to any check, or would make the booth list worse.
+// trouble to any check, or would make the booth list worse. Any booth leaves a little more of the
+// crowd on floor that's cut off already, so that alone doesn't count.
 pub fn with_harmless_booth(review: Review, area: Rect) -> Plan? {
   claim if result is some(plan) { has_one_more_booth(review.survey.plan, plan, area) }
-  claim if result is some(plan) and Review(plan) returns after { has_nothing_new(review, after) }
+  claim if result is some(plan) and Review(plan) returns after { has_nothing_new_but_people_cut_off(review, after) }
   claim if result is some(plan) and Review(plan) returns after {
     flags_no_other_booth(review, after)
   }
@@ -40,7 +41,7 @@ pub fn with_harmless_booth(review: Review, area: Rect) -> Plan? {
   if closes_an_aisle(review.survey.floor, area) { return none }
   survey = Survey(plan)
   is_harmless = review.checks.all(
-    before => new_trouble(before, Check(survey, before.outcome.closed)).is_empty()
+    before => is_tolerable(before, Check(survey, before.outcome.closed))
   )
   if not is_harmless { return none }
 
@@ -55,7 +56,7 @@ pub fn with_harmless_booth(review: Review, area: Rect) -> Plan? {
       and identical(check, Check(survey, review.checks[i].outcome.closed))
   }
 
-  prove has_nothing_new(review, fuller)
+  prove has_nothing_new_but_people_cut_off(review, fuller)
   if worse_booths(review, fuller).is_empty() { plan } else { none }
 }
 

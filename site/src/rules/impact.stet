@@ -47,6 +47,18 @@ pub fn new_trouble(before: Check, after: Check) -> List<Trouble> {
   )
 }
 
+// Whether nothing is worse, but for the number of people on floor that was already cut off.
+pub fn is_tolerable(before: Check, after: Check) -> Bool {
+  claim result == adds_only_people(before, after)
+
+  new_trouble(before, after).all(spot => was_cut_off(before, spot))
+}
+
+fn was_cut_off(before: Check, spot: Trouble) -> Bool {
+  spot.problem is :cut_off(_)
+    and before.trouble.any(known => known.problem is :cut_off(_) and lies_within(spot, known))
+}
+
 // A spot's figure is only that of its worst square, so each of the others is compared too.
 fn has_worse_square(was: Outcome, now: Outcome, spot: Trouble) -> Bool {
   match spot.problem {
@@ -120,14 +132,34 @@ pub spec fn has_nothing_new(before: Review, after: Review) -> Bool {
   every check in after.checks { is_no_setback(before, check) }
 }
 
-// What "no new or worse trouble" means for the people in the hall, in any one check.
+spec fn adds_only_people(before: Check, after: Check) -> Bool {
+  every spot in after.trouble {
+    if is_new(before, after, spot) {
+      any known in before.trouble { is_on_sealed_floor(known, spot) }
+    }
+  }
+}
+
+spec fn is_on_sealed_floor(known: Trouble, now: Trouble) -> Bool {
+  now.problem is :cut_off(_)
+    and known.problem is :cut_off(_)
+    and every square in now.squares { known.squares.has(square) }
+}
+
+pub spec fn has_nothing_new_but_people_cut_off(before: Review, after: Review) -> Bool {
+  every check in after.checks { adds_only_people(before.with_closed(check.closed), check) }
+}
+
+// What "no new or worse trouble" means for the people in the hall, in any one check. It all holds
+// too if there are only more people on floor that was already cut off.
 pub proof fn nothing_new_does_no_harm(
   before: Review,
   after: Review,
   position: Size,
   square: Square,
 ) {
-  require has_nothing_new(before, after) and position < after.checks.size
+  require has_nothing_new(before, after) or has_nothing_new_but_people_cut_off(before, after)
+  require position < after.checks.size
 
   spec now = after.checks[position].outcome
   spec was = before.with_closed(after.checks[position].closed).outcome
@@ -168,7 +200,7 @@ pub proof fn nothing_new_does_no_harm(
     and before.survey.has_measured(was)
   prove is_all_the_trouble(after.survey, now, check.trouble) and after.survey.has_measured(now)
   prove every spot in check.trouble {
-    any known in old_check.trouble { was_as_bad(known, spot) }
+    any known in old_check.trouble { was_as_bad(known, spot) or is_on_sealed_floor(known, spot) }
   }
 }
 

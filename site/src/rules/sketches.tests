@@ -125,14 +125,14 @@ pub fn room_with_opening(opening: Int) -> Plan {
 }
 
 // Booths line the walls, except at the exits and in the corners, which they seal off. One block
-// stands on the open floor.
+// stands on the open floor. It's laid first, and the order decides where more booths are fitted.
 pub fn lined_hall() -> Plan {
   exits: List<(Wall, Int, Int)> = [(:west, 15, 6), (:east, 15, 6), (:north, 24, 6), (:south, 24, 6)]
   var plan = hall_with(54, 36, exits, visitors: 1500)
   plan.limits.walk = 75
   rows = [
-    (at(3, 0), at(50, 0)), (at(3, 33), at(50, 33)), (at(0, 3), at(0, 32)), (at(51, 3), at(51, 32)),
     (at(6, 6), at(17, 11)),
+    (at(3, 0), at(50, 0)), (at(3, 33), at(50, 33)), (at(0, 3), at(0, 32)), (at(51, 3), at(51, 32)),
   ]
   for (from, to) in rows {
     plan = changed(plan, :lay_booths(block(plan.hall, :standard, from, to)))

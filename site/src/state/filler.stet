@@ -9,6 +9,7 @@ pub action fill() {
   skip if running
 
   size = editor.booth_size
+  cut_off_before = people_cut_off()
   var plan = document.plan, added = 0
   var tried = Set<Rect>()
   var places = plan.booths().flat_map(booth => places_beside(booth.area, size))
@@ -25,11 +26,16 @@ pub action fill() {
     places.append(places_beside(place, size))
   }
 
+  (booths, cut_off) = (added.with_noun("booth", "booths"), people_cut_off())
   toasts.show(
     if added == 0 {
       "No block has room for another booth of {size.label()} without more trouble."
+    } else if cut_off > cut_off_before {
+      "Added {booths}. The number of visitors cut off rose from {cut_off_before.with_commas()} to {cut_off.with_commas()}."
     } else {
-      "Added {added.with_noun("booth", "booths")}, with no new trouble."
+      "Added {booths}, with no new trouble."
     }
   )
 }
+
+fn people_cut_off() -> Int { document.review.with_closed(none).outcome.loads.cut_off }

@@ -5,7 +5,7 @@ import ../rules/model_harm { harms, harms_that_bar_a_booth }
 import ../rules/plan { Plan }
 import ../rules/review { Review }
 import ../rules/sample { sample_plan }
-import ../rules/sketches { lined_hall, rect }
+import ../rules/sketches { hall_with, lined_hall, rect }
 
 with test_tabs
 
@@ -71,7 +71,7 @@ test "all the booths that are fitted, taken together, do no harm but to add to t
     added = "Added {(filled.pieces.size - plan.pieces.size).with_noun("booth", "booths")}"
     expect message(tab)
       == if now > was {
-        "{added}. The number of visitors cut off rose from {was} to {now}."
+        "{added}. The number of visitors cut off rose from {was.with_commas()} to {now.with_commas()}."
       } else {
         "{added}, with no new trouble."
       }
@@ -109,6 +109,20 @@ test "sealed corners take no more room from new booths than obstacles there woul
   expect said == "Added 38 booths. The number of visitors cut off rose from 37 to 47."
   for (x, y) in [(0, 0), (51, 0), (0, 33), (51, 33)] { plan.add(:obstacle, rect(x, y, 3, 3)) }
   expect fit_into(plan) == (added, "Added 38 booths, with no new trouble.")
+}
+
+// A wall parts the hall. Its west part has only Exit A, and 36 of the 90 squares that are left
+// open.
+test "more people cut off with an exit closed don't stop a booth, and only the preview tells of them" {
+  var plan = hall_with(19, 6, [(:west, 0, 2), (:east, 0, 2), (:east, 4, 2)], visitors: 100)
+  plan.limits.dead_end = 20
+  plan.add(:obstacle, rect(6, 0, 1, 6))
+  plan.add(:booth, rect(7, 3, 3, 3))
+  tab = open_with(plan)
+  tab.click("Fit more booths")
+  expect becomes_true(10s, () => tab.is_visible("Added 1 booth, with no new trouble."))
+  expect tab.texts(css(".impact .danger"))
+    == ["With Exit A closed: Floor with no way out, for 40 visitors"]
 }
 
 test "the sample has room for ten more booths" {
