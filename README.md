@@ -8,11 +8,6 @@ It runs in the browser, with no server, and keeps the plan there. It's written i
     stet test           # the tests that use the pointer need Chromium
     stet prove
 
-## Open questions for the owner
-
-- **Should two exits that are side by side count as two?** They do now, and are closed one at a time. The alternative is a limit on how close together they may be.
-- **Should a save outlast a crash?** A browser that's killed can lose the last minute of changes. Stet's `:unsent` storage wouldn't, but plans that are already saved would have to be moved to it.
-
 ## Using it
 
 1. Under **Hall and limits**, enter the hall's size, the crowd and the venue's limits. The page opens with a sample, and **File** has an empty hall.
@@ -23,13 +18,14 @@ It runs in the browser, with no server, and keeps the plan there. It's written i
 
 Help lists the keys. The last 200 changes can be undone, until the page is reloaded or another tab changes the plan.
 
-The browser keeps one plan. **New empty hall**, **Open the sample** and **Open a file** ask before they replace it, and offer to save it to a file, unless it has no exits, booths or obstacles, or is the sample unchanged. Undo brings a replaced plan back.
+The browser keeps one plan. **New empty hall**, **Open the sample** and **Open a file** ask before they replace it, and offer to save it to a file, unless it has no exits, booths or obstacles, or is the sample unchanged. Undo brings a replaced plan back. A browser that's killed can lose the last minute of changes.
 
 ## Choices where the brief is silent
 
 - A hall is a rectangle of 1 m squares, up to 120 m a side, with up to 12 exits. At that size a change takes about half a second, so in a large hall the preview waits for the pointer to rest.
 - **A door is 1 m wide,** so an exit of 4 m may take four times the limit for people per door.
 - **The same limits apply with an exit closed,** though narrow aisles are marked only with all exits open. A figure that's exactly at its limit passes.
+- **The page doesn't check how far apart exits are.** Two that touch are two exits, and are closed one at a time.
 - Walks go straight or diagonally between squares, so across open floor they can be up to about 9% longer than a straight line. A booth's walk starts at its edge, on its best side. A tie between exits goes to the earlier letter.
 - A dead end is floor that one rope across one aisle would shut off from every open exit. An opening of over 6 m isn't taken for an aisle, and you can change that. A rope runs along the grid, or between two corners that face each other if it passes over half a meter from anything else. A square that's right on a rope is part of the dead end.
 - **A pillar hides no dead end.** A *pillar* is an obstacle of at most 2 m each way that touches no wall, booth or other obstacle, even at a corner. Dead-end floor is what it would be with no pillars, less their own squares, so an opening is measured across any pillar in it. A dead end's length is the real walk, which goes round them.

@@ -27,6 +27,10 @@ pub view Method() {
       "the limits on walks, dead ends and doors are checked again. "
       "Narrow aisles don't change, so they're marked only with all exits open."
     </li>
+    <li>
+      <b>"Exits "</b>
+      "are closed one at a time, even if they touch. The page doesn't check how far apart exits are."
+    </li>
   </ul>
   <p class="muted">
     "This is a planning aid. It doesn't model queues or smoke, and it isn't the venue's approval."

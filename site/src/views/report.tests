@@ -1,6 +1,6 @@
 import test_tabs { css }
 import ../pages { click_square, open_with, saved_plan }
-import ../rules/sketches { rect, room_with_opening, small_show }
+import ../rules/sketches { hall_with, rect, room_with_opening, small_show }
 
 with test_tabs
 
@@ -28,6 +28,14 @@ test "the report has a dead end with a pillar in its mouth, and says what would 
   expect tab.texts(css(".check-table td")).chunks(6).map(row => (row[2], row[5]))
     == List.filled<(Text, Text)>(3, ("15.4 m", "1"))
   expect tab.has_text(css(".report"), "Anything else that splits an opening makes two ways out")
+}
+
+test "exits that touch are closed one at a time, and the report says that spacing isn't checked" {
+  tab = open_with(hall_with(8, 6, [(:west, 0, 3), (:west, 3, 3)], visitors: 48))
+  tab.click("Report")
+  expect tab.texts(css(".check-table td")).chunks(6).map(row => row[3])
+    == ["A 24 · B 24", "B 48", "A 48"]
+  expect tab.has_text(css(".report"), "The page doesn't check how far apart exits are.")
 }
 
 test "keys don't change the plan while the report is open" {
