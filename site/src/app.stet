@@ -16,6 +16,7 @@ import ./views/report { Report }
 
 // Whatever replaces the whole plan has to go by way of the File menu's question.
 claim never uses document.replace_with except [replacing.replace_plan, document.make, filler.fill]
+claim never uses document.amend except [document.make, filler.fill]
 
 table Screen | label: Str {
   plan       | "Plan"

@@ -31,7 +31,10 @@ pub fn places_beside(area: Rect, size: BoothSize) -> List<Rect> {
 // crowd on floor that's cut off already, so that alone doesn't count.
 pub fn with_harmless_booth(review: Review, area: Rect) -> Plan? {
   claim if result is some(plan) { has_one_more_booth(review.survey.plan, plan, area) }
-  claim if result is some(plan) and Review(plan) returns after { has_nothing_new_but_people_cut_off(review, after) }
+  claim if result is some(plan) and Review(plan) returns after {
+    has_nothing_new_but_people_cut_off(review, after)
+  }
+
   claim if result is some(plan) and Review(plan) returns after {
     flags_no_other_booth(review, after)
   }
@@ -40,9 +43,8 @@ pub fn with_harmless_booth(review: Review, area: Rect) -> Plan? {
   prove has_one_more_booth(review.survey.plan, plan, area)
   if closes_an_aisle(review.survey.floor, area) { return none }
   survey = Survey(plan)
-  is_harmless = review.checks.all(
-    before => is_tolerable(before, Check(survey, before.outcome.closed))
-  )
+  is_harmless =
+    review.checks.all(before => is_tolerable(before, Check(survey, before.outcome.closed)))
   if not is_harmless { return none }
 
   fuller = Review(plan)

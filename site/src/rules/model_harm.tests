@@ -35,7 +35,8 @@ pub fn harms(before: Plan, after: Plan) -> List<Text> {
   found
 }
 
-// A fitted booth may leave more people cut off. If it cuts off more floor, that's a harm of its own.
+// A fitted booth may leave more people cut off. If it cuts off more floor, that's a harm of its
+// own.
 pub fn harms_that_bar_a_booth(before: Plan, after: Plan) -> List<Text> {
   harms(before, after).filter(harm => harm != more_people_cut_off)
 }
