@@ -11,14 +11,24 @@ It runs in the browser, with no server, and keeps the plan there. It's written i
 ## Using it
 
 1. Under **Hall and limits**, enter the hall's size, the crowd and the venue's limits. The page opens with a sample, and **File** has an empty hall.
-2. With **Exit**, drag along a wall. With **Obstacle**, mark stages and pillars.
-3. With **Booths**, click for one or drag out a block. **Fit more booths** grows your blocks wherever that adds no trouble and closes no aisle, though it may leave more people on floor that was already cut off. It takes the first places that work, so it may not find the most.
+2. With **Exit**, drag along a wall. With **Obstacle**, mark stages and pillars. With **Aisle** and **Keep clear**, drag out floor where no booth may stand.
+3. With **Booths**, click for one or drag out a block. **Fit more booths** lines your aisles, or grows your blocks if you've drawn none, wherever that adds no trouble and closes no aisle, though it may leave more people on floor that was already cut off. It takes the first places that work, so it may not find the most.
 4. The buttons under the plan show each check, with its trouble spots numbered. With **Select**, point at a booth to see its way out. **Run a drill** shows the crowd leaving.
 5. Download the **Booth list** as CSV, and print the **Report** for the venue.
 
 Help lists the keys. The last 200 changes can be undone, until the page is reloaded or another tab changes the plan.
 
-The browser keeps one plan. **New empty hall**, **Open the sample** and **Open a file** ask before they replace it, and offer to save it to a file, unless it has no exits, booths or obstacles, or is the sample unchanged. Undo brings a replaced plan back. A browser that's killed can lose the last minute of changes.
+The browser keeps one plan. **New empty hall**, **Open the sample** and **Open a file** ask before they replace it, and offer to save it to a file, unless it has no exits, booths, obstacles or zones, or is the sample unchanged. Undo brings a replaced plan back. A browser that's killed can lose the last minute of changes.
+
+## Zones, and clear floor at exits
+
+- A *zone* is a rectangle that's an aisle, or is kept clear. It's ordinary floor in every check. It stays inside the hall, and may overlap zones, doorways and obstacles, but never a booth. A file with a booth on a zone is damaged.
+- With **Select**, a click on a zone's open floor selects it, the newest where several overlap. It can then be named, moved or deleted, which makes it no newer. A drag from any other floor selects a block, which takes no zones, and a click with Shift leaves a block selected.
+- A click in a doorway selects the exit, even on a zone, since the keyboard has no other way to reach an exit. So to select a zone that's all under doorways, obstacles or newer zones, move one of those first.
+- An exit's *approach* is the floor in front of it, as wide as its doors, and as deep as **Clear in front of exits** says, up to the far wall. That's 0 to 20 m. It's 3 on the sample, and 0 in a plan that was saved before there was such a limit.
+- A booth may stand on an approach, but each such exit has one trouble spot, with all exits open. Obstacles don't count. A booth on two approaches counts at both.
+- If there's an aisle zone, **Fit more booths** tries each place where every square along one side is open floor in some aisle zone. It goes row by row from the north, and west to east, and round again until a round adds none. It never puts a booth on a zone or an approach.
+- In the report's table of checks, a ▲ marks each walk, dead end and load that's over its limit.
 
 ## Choices where the brief is silent
 
@@ -34,8 +44,8 @@ The browser keeps one plan. **New empty hall**, **Open the sample** and **Open a
 - With all exits open, each share is rounded down, and the people left over go to the largest fractions. Between equal fractions the earlier letter comes first, and those cut off come last. Closing an exit moves only that exit's people.
 - Exits' signs grow with the hall, and stay clear of the numbered pins. Where exits are close together, their signs move apart along the walls, in the same order. A pin that would cover another moves aside, if there's room nearby.
 - There's a fourth limit, the narrowest aisle. A narrower gap is marked as trouble, but people still walk through it.
-- A booth's second exit is its nearest when the first is closed. Its verdict is the first of these that applies: no way out, too far, on a long dead end, no second exit, second exit too far. It's on a long dead end if, with all exits open, any side that gives its shortest walk is in one.
-- **Trouble is worse** if a spot is new, has spread, or has a worse figure, in any check. That includes a longer walk from any square that's too far out, a narrow aisle that's tighter at any point, more people on floor that was already cut off, and more people to a door at an overloaded exit. A booth counts against a change too if it's newly flagged in the list, is further over the walking limit, or is newly on a long dead end.
+- A booth's second exit is its nearest when the first is closed. Its verdict is the first of these that applies: no way out, in front of an exit, too far, on a long dead end, no second exit, second exit too far. It's on a long dead end if, with all exits open, any side that gives its shortest walk is in one.
+- **Trouble is worse** if a spot is new, has spread, or has a worse figure, in any check. That includes a longer walk from any square that's too far out, a narrow aisle that's tighter at any point, more people on floor that was already cut off, more people to a door at an overloaded exit, and more booths in front of an exit. A booth counts against a change too if it's newly flagged in the list, is further over the walking limit, is newly on a long dead end, or is on an approach that it wasn't on.
 - **Fit more booths** refuses a booth for any of that, except more people on floor that was already cut off. So it may find little room until other trouble is mended. If the number cut off with all exits open has risen, its message gives that before and after. A rise that shows only with an exit closed is told only by the preview.
 
 ## The rules, and what's proved
