@@ -2,7 +2,7 @@
 // during a drag is the very one that's made at its end.
 import ./hall { Exit, Hall, Letter, Wall }
 import ./limits { Limits }
-import ./plan { Piece, Plan, Refusal, Tag, Visitors }
+import ./plan { Piece, Plan, Refusal, Tag, Visitors, ZoneKind }
 import ./rect { Extent, Position, Rect }
 
 pub type Change =
@@ -15,6 +15,10 @@ pub type Change =
   | add_exit(wall: Wall, start: Position, doors: Extent)
   | replace_exit(Exit)
   | remove_exit(Letter)
+  | add_zone(kind: ZoneKind, area: Rect)
+  | move_zone(id: Int, dx: Int, dy: Int)
+  | rename_zone(id: Int, name: Text)
+  | remove_zone(id: Int)
   | resize(Hall)
   | set_limits(Limits)
   | set_visitors(Visitors)
@@ -36,6 +40,10 @@ pub fn changed(take plan: Plan, change: Change) -> Plan {
       plan.place_exit(exit)
     }
     :remove_exit(letter) => plan.remove_exit(letter)
+    :add_zone(kind, area) => plan.add_zone(kind, area)
+    :move_zone(id, dx, dy) => plan.move_zone(id, dx, dy)
+    :rename_zone(id, name) => plan.rename_zone(id, name)
+    :remove_zone(id) => plan.remove_zone(id)
     :resize(hall) => return plan.resized(hall)
     :set_limits(limits) => plan.limits = limits
     :set_visitors(visitors) => plan.visitors = visitors

@@ -5,7 +5,7 @@ import ./hall { Exit, Hall, Letter, Wall }
 import ./limits { Limits }
 import ./model { whole_hall }
 import ./model_ropes { is_pillar }
-import ./plan { Kind, Plan }
+import ./plan { Kind, Plan, ZoneKind }
 import ./rect { Rect }
 
 // Generated numbers lean toward 0, which would pile the booths in one corner, so this takes a seed.
@@ -79,6 +79,16 @@ pub fn pillared_plan(seed: u32) -> Plan {
   for _ in 0..=rng.below(3) {
     choices = with_each_pillar(plan)
     if not choices.is_empty() { plan = choices[rng.below(choices.size)] }
+  }
+
+  plan
+}
+
+// The plan with up to eight zones, of either kind.
+pub fn with_drawn_zones(take plan: Plan, seed: u32) -> Plan {
+  var rng = random.stream(seed, 4)
+  for _ in 0..=rng.below(8) {
+    plan.add_zone(ZoneKind.all[rng.below(2)], drawn_area(edit rng, plan.hall)) catch _ {}
   }
 
   plan

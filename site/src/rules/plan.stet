@@ -1,4 +1,4 @@
-// A floor plan: the hall, its exits, and what stands in it.
+// A floor plan: the hall, its exits, what stands in it, and the floor where no booth may.
 import json { Json }
 import ./floor { Floor }
 import ./grid { Grid, Square }
@@ -21,6 +21,14 @@ pub fn Tag.title(self) -> Text { "{@kind.label} {@number}" }
 // `name` is a booth's exhibitor, or what an obstacle is.
 pub data Piece { tag: Tag, area: Rect, name: Text = "" }
 
+pub table ZoneKind | label: Str {
+  aisle            | "Aisle"
+  keep_clear       | "Keep clear"
+}
+
+// Floor where no booth may stand. The checks take no notice of it.
+pub data Zone { key id: Int, kind: ZoneKind, area: Rect, name: Text = "" }
+
 pub table Refusal | reason: Str {
   outside         | "That doesn't fit in the hall."
   occupied        | "Something already stands there."
@@ -28,6 +36,8 @@ pub table Refusal | reason: Str {
   exits_overlap   | "There's already an exit there."
   too_many_exits  | "A hall can have 12 exits at most."
   duplicate       | "That's already on the plan."
+  kept_clear      | "That floor is kept clear."
+  booth_there     | "A booth stands there."
 }
 
 pub type Plan {
@@ -37,10 +47,23 @@ pub type Plan {
   pub readonly hall: Hall,
   pub readonly exits: List<Exit> = [],
   pub readonly pieces: List<Piece> = [],
+  // The newest is last.
+  pub readonly zones: List<Zone> = [],
 }
   // Everything is inside the hall.
   claim every piece in @pieces { piece.area.fits_in(@hall.width, @hall.depth) }
   claim every exit in @exits { @hall.doorway(exit).fits_in(@hall.width, @hall.depth) }
+  claim every zone in @zones { zone.area.fits_in(@hall.width, @hall.depth) }
+  // No booth stands on a zone.
+  claim every zone in @zones {
+    every piece in @pieces {
+      piece.tag.kind != :booth or not piece.area.overlaps(zone.area)
+    }
+  }
+  // No two zones share an id.
+  claim every i, a in @zones {
+    every j, b in @zones { i == j or a.id != b.id }
+  }
   // No floor is sold twice, and no number is given twice.
   claim every i, a in @pieces {
     every j, b in @pieces { i == j or (a.tag != b.tag and not a.area.overlaps(b.area)) }
@@ -65,12 +88,13 @@ pub data SavedPlan is Json {
   hall: Hall,
   exits: List<Exit> = [],
   pieces: List<Piece> = [],
+  zones: List<Zone> = [],
 }
 
 pub Plan is StandIn {
   fn stand_in(self) -> SavedPlan {
-    Plan { title, visitors, limits, hall, exits, pieces } = self
-    SavedPlan { title, visitors, limits, hall, exits, pieces }
+    Plan { title, visitors, limits, hall, exits, pieces, zones } = self
+    SavedPlan { title, visitors, limits, hall, exits, pieces, zones }
   }
 
   fn from_stand_in(take saved: SavedPlan) -> Plan? {
@@ -82,6 +106,7 @@ fn SavedPlan.laid_out(self) -> Plan {
   var plan = Plan { title: @title, visitors: @visitors, limits: @limits, hall: @hall }
   for piece in @pieces { plan.place(piece) }
   for exit in @exits { plan.place_exit(exit) }
+  for zone in @zones { plan.place_zone(zone) }
   plan
 }
 
@@ -93,6 +118,7 @@ pub fn Plan.place(edit self, take piece: Piece) {
   claim if fails { identical(self, old self) } else { @pieces == old @pieces + [old piece] }
 
   if not piece.area.fits_in(@hall.width, @hall.depth) { fail Refusal.outside }
+  if piece.tag.kind == :booth and @is_zoned(piece.area) { fail Refusal.kept_clear }
   if @pieces.any(other => other.area.overlaps(piece.area)) { fail Refusal.occupied }
   if @exits.any(exit => piece.area.overlaps(@hall.doorway(exit))) { fail Refusal.blocks_doors }
   if @pieces.any(other => other.tag == piece.tag) { fail Refusal.duplicate }
@@ -136,6 +162,44 @@ pub fn Plan.place_exit(edit self, exit: Exit) {
 }
 
 pub fn Plan.remove_exit(edit self, letter: Letter) { @exits.retain(exit => exit.letter != letter) }
+
+// Whether any of an area is in a zone.
+pub fn Plan.is_zoned(self, area: Rect) -> Bool { @zones.any(zone => area.overlaps(zone.area)) }
+
+fn Plan.check_room_for_zone(self, area: Rect) {
+  if not area.fits_in(@hall.width, @hall.depth) { fail Refusal.outside }
+  if @pieces.any(piece => piece.tag.kind == :booth and piece.area.overlaps(area)) {
+    fail Refusal.booth_there
+  }
+}
+
+fn Plan.place_zone(edit self, take zone: Zone) {
+  @check_room_for_zone(zone.area)
+  if @zones.any(other => other.id == zone.id) { fail Refusal.duplicate }
+  @zones.push(zone)
+}
+
+pub fn Plan.add_zone(edit self, kind: ZoneKind, area: Rect, name: Str = "") {
+  taken = Set.of(@zones.map(zone => zone.id))
+  var id = 1
+  while taken.has(id) { id += 1 }
+  @place_zone(Zone { id, kind, area, name })
+}
+
+// It keeps its place in the list, since moving a zone makes it no newer.
+pub fn Plan.move_zone(edit self, id: Int, dx: Int, dy: Int) {
+  position = @zones.find_where(zone => zone.id == id) else return
+  area = @zones[position].area.moved(dx, dy)
+  @check_room_for_zone(area)
+  @zones[position].area = area
+}
+
+pub fn Plan.rename_zone(edit self, id: Int, name: Str) {
+  position = @zones.find_where(zone => zone.id == id) else return
+  @zones[position].name = name
+}
+
+pub fn Plan.remove_zone(edit self, id: Int) { @zones.retain(zone => zone.id != id) }
 
 // The same plan in a hall of another size. It fails if anything no longer fits.
 pub fn Plan.resized(self, hall: Hall) -> Plan { SavedPlan { ..@stand_in(), hall }.laid_out() }

@@ -1,4 +1,4 @@
-import ./sketches { floor_of, rect }
+import ./sketches { floor_of, rect, small_show }
 
 fn small_plan() -> Plan {
   var plan = Plan(Hall { width: 8, depth: 6 })
@@ -75,4 +75,33 @@ test "a file may list its exits in any order, but may not give a letter twice" {
   plan.place_exit(Exit { letter: :e, wall: :east, start: 0, doors: 6 })
   expect json.try_decode<Plan>(saved) == plan
   expect json.try_decode<Plan>(saved.replace(`"e"`, `"a"`)) is none
+}
+
+test "a file is damaged if a zone is on a booth, is outside the hall or has another's id" {
+  var plan = small_plan()
+  plan.add_zone(:aisle, rect(0, 3, 8, 2), name: "Main")
+  plan.add_zone(:keep_clear, rect(0, 0, 2, 6))
+  saved = json.encode(plan)
+  expect json.try_decode<Plan>(saved) == plan
+  (sound, broken) =
+    each((`"x":0,"y":3`, `"x":0,"y":2`), (`"x":0,"y":3`, `"x":1,"y":3`), (`"id":2`, `"id":1`))
+  expect json.try_decode<Plan>(saved.replace(sound, broken)) is none
+}
+
+test "a plan that was saved before there were zones opens as it was" {
+  saved = """
+    \{"title":"Untitled show","visitors":300,
+    "limits":\{"walk":9,"dead_end":3,"people_per_door":120,"narrowest_aisle":1,"widest_mouth":2},
+    "hall":\{"width":12,"depth":6},
+    "exits":[\{"letter":"a","wall":"west","start":0,"doors":1},
+    \{"letter":"b","wall":"east","start":0,"doors":1}],
+    "pieces":[
+    \{"tag":\{"kind":"booth","number":1},"area":\{"x":0,"y":1,"width":4,"depth":3},"name":""},
+    \{"tag":\{"kind":"booth","number":2},"area":\{"x":6,"y":1,"width":6,"depth":3},"name":""},
+    \{"tag":\{"kind":"booth","number":3},"area":\{"x":0,"y":4,"width":6,"depth":1},"name":""},
+    \{"tag":\{"kind":"booth","number":4},"area":\{"x":6,"y":4,"width":4,"depth":1},"name":""},
+    \{"tag":\{"kind":"booth","number":5},"area":\{"x":10,"y":4,"width":2,"depth":1},"name":""}]}
+    """
+  plan = json.decode<Plan>(saved)
+  expect plan == small_show() and plan.zones == []
 }

@@ -140,3 +140,24 @@ pub fn lined_hall() -> Plan {
 
   plan
 }
+
+// An empty hall with a wide exit in the middle of each wall.
+pub fn open_hall() -> Plan {
+  exits: List<(Wall, Int, Int)> = [(:west, 12, 6), (:east, 12, 6), (:north, 21, 6), (:south, 21, 6)]
+  var plan = hall_with(48, 30, exits, visitors: 1000)
+  plan.limits.walk = 75
+  plan
+}
+
+// Three aisles run each way, round four islands of floor.
+pub fn hall_with_aisles() -> Plan {
+  var plan = open_hall()
+  for area in [
+    rect(0, 3, 48, 3), rect(0, 12, 48, 6), rect(0, 24, 48, 3),
+    rect(0, 3, 3, 24), rect(21, 0, 6, 30), rect(45, 3, 3, 24),
+  ] {
+    plan.add_zone(:aisle, area)
+  }
+
+  plan
+}

@@ -35,7 +35,8 @@ fn agrees() -> Bool {
 }
 
 fn is_laid_out(plan: Plan) -> Bool {
-  not (plan.exits.is_empty() and plan.pieces.is_empty()) and plan != sample_plan()
+  is_bare = plan.exits.is_empty() and plan.pieces.is_empty() and plan.zones.is_empty()
+  not is_bare and plan != sample_plan()
 }
 
 // The venue's limits are likely to be the same for the next show.

@@ -3,7 +3,9 @@ import ../pages { click_square, open_with, saved_plan }
 import ../rules/changes { Change, changed }
 import ../rules/plan { Tag }
 import ../rules/sample { sample_plan }
-import ../rules/sketches { hall_with, rect, room_with_opening, saved_backward, small_show }
+import ../rules/sketches {
+  hall_with, hall_with_aisles, rect, room_with_opening, saved_backward, small_show,
+}
 
 with test_tabs
 
@@ -30,6 +32,24 @@ test "a plan that's saved to a file opens again" {
   expect saved_plan(tab) == sample_plan()
   open_text(tab, tab.downloads()[0].text())
   expect saved_plan(tab) == small_show()
+}
+
+test "zones come back from a file with their kinds and names, unless a booth was put on one" {
+  set_time_limit(120s)
+  var plan = hall_with_aisles()
+  plan.rename_zone(2, "Main aisle")
+  plan.add_zone(:keep_clear, rect(3, 6, 6, 6), name: "Café seats")
+  plan.add(:booth, rect(9, 6, 3, 3))
+  tab = open_with(plan)
+  choose(tab, "Save to a file")
+  saved = tab.downloads()[0].text()
+  choose(tab, "New empty hall")
+  tab.click("Replace")
+  open_text(tab, saved.replace(`"x":9,"y":6`, `"x":3,"y":6`))
+  expect tab.has_text(css(".toast"), "it's damaged") and saved_plan(tab).zones == []
+  tab.click("Cancel")
+  open_text(tab, saved)
+  expect saved_plan(tab) == plan and plan.zones.size == 7
 }
 
 test "a tie goes to the earlier letter in a file, or in storage, that lists the exits backward" {
@@ -136,7 +156,12 @@ fn expect_opened(tab: BrowserTab, item: Item, old_plan: Plan) {
 // The least that makes a plan her own: one thing in a bare hall, or one change to the sample.
 fn laid_out_plans() -> List<Plan> {
   area = rect(3, 3, 1, 1)
-  additions: List<Change> = [:add_exit(:north, 0, 1), :lay_booths([area]), :add_obstacle(area)]
+  additions: List<Change> = [
+    :add_exit(:north, 0, 1),
+    :lay_booths([area]),
+    :add_obstacle(area),
+    :add_zone(:keep_clear, area),
+  ]
   edits: List<Change> = [
     :set_title("Mine"),
     :set_visitors(1501),
@@ -148,7 +173,7 @@ fn laid_out_plans() -> List<Plan> {
 
 test "no item replaces a plan that's been laid out until she agrees, and then Undo brings it back" {
   set_time_limit(120s)
-  (mine, item) = (laid_out_plans()[each(0..6)], each(Item.new_hall, Item.sample, Item.file))
+  (mine, item) = (laid_out_plans()[each(0..7)], each(Item.new_hall, Item.sample, Item.file))
   tab = open_with(mine)
   for is_escaped in [false, true] {
     ask_for(tab, item)
