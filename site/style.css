@@ -9,6 +9,7 @@
   --floor: light-dark(#f7f5f0, #17191d);
   --booth: light-dark(#fffefb, #30343b);
   --obstacle: #646b76;
+  --zone: light-dark(#3d4a63, #aab7d1);
   --trouble: #d92d20;
 }
 

@@ -33,3 +33,11 @@ test "every screen fits a phone" {
 
   expect not tab.bounding_box("Zoom in").overlaps(tab.bounding_box(css("#plan")))
 }
+
+test "every tool is beside the side panel, and not under it, in the narrowest window that has one" {
+  tab = open_with(small_show())
+  tab.resize(900, 700)
+  expect not tab.overflows_horizontally(css(".toolbar"))
+  expect not tab.overflows_horizontally(css(".segmented"))
+  expect not tab.bounding_box("Pan").overlaps(tab.bounding_box(css("aside")))
+}

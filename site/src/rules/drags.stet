@@ -3,7 +3,7 @@ import ./blocks { BoothSize, block }
 import ./changes { Change }
 import ./grid { Square }
 import ./hall { Exit, Hall, Wall }
-import ./plan { Piece, Plan, Tag }
+import ./plan { Piece, Plan, Tag, ZoneKind }
 import ./rect { Rect }
 import ./signs { signs_of }
 
@@ -11,6 +11,7 @@ import ./signs { signs_of }
 pub type Grip =
   | new_booths(BoothSize)
   | new_obstacle
+  | new_zone(ZoneKind)
   | new_exit
   | pieces(List<Tag>)
   | exit(Exit)
@@ -24,6 +25,7 @@ pub fn Drag.change(self, hall: Hall) -> Change? {
   match @grip {
     :new_booths(size) => :lay_booths(block(hall, size, from, to))
     :new_obstacle => :add_obstacle(Rect.between(from, to))
+    :new_zone(kind) => :add_zone(kind, Rect.between(from, to))
     :new_exit => {
       wall = nearest_wall(hall, @from)
       (first, last) = (along(wall, from), along(wall, to))
@@ -41,7 +43,7 @@ pub fn Drag.outlines(self, plan: Plan) -> List<Rect> {
   change = @change(plan.hall) else return []
   match change {
     :lay_booths(areas) => areas
-    :add_obstacle(area) => [area]
+    :add_obstacle(area) | :add_zone(_, area) => [area]
     :move(tags, dx, dy) =>
       plan.pieces.filter(it => tags.has(it.tag)).map(it => it.area.moved(dx, dy))
     :add_exit(wall, start, doors) => [plan.hall.doorway(Exit { letter: :a, wall, start, doors })]

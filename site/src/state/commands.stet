@@ -11,6 +11,8 @@ pub const all: List<Command<Action>> = [
   Command { id: Action.pick(:booths), label: "Lay booths", keys: "b" },
   Command { id: Action.pick(:exit), label: "Draw an exit", keys: "e" },
   Command { id: Action.pick(:obstacle), label: "Draw an obstacle", keys: "o" },
+  Command { id: Action.pick(:aisle), label: "Draw an aisle", keys: "a" },
+  Command { id: Action.pick(:keep_clear), label: "Draw floor to keep clear", keys: "k" },
   Command { id: Action.pick(:pan), label: "Pan", keys: "h" },
   Command { id: Action.turn, label: "Turn the selected booth", keys: "r" },
   Command { id: Action.delete, label: "Delete the selection", keys: "delete" },

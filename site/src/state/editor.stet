@@ -11,6 +11,8 @@ pub table Tool | label: Str | hint: Str {
   booths       | "Booths"   | "Click to place a booth, or drag out a block."
   exit         | "Exit"     | "Drag along a wall. Each meter is one door."
   obstacle     | "Obstacle" | "Drag out a stage, a pillar or a room."
+  aisle        | "Aisle"    | "Drag out an aisle. Booths stay off it, and are fitted along it."
+  keep_clear   | "Keep clear" | "Drag out floor where no booth may stand."
   pan          | "Pan"      | "Zoom in, and then drag to look around."
 }
 
@@ -37,6 +39,8 @@ fn drawing_grip(chosen: Tool, size: BoothSize) -> Grip? {
     :booths => :new_booths(size)
     :exit => :new_exit
     :obstacle => :new_obstacle
+    :aisle => :new_zone(:aisle)
+    :keep_clear => :new_zone(:keep_clear)
     :select | :pan => none
   }
 }

@@ -46,6 +46,37 @@ test "exits, obstacles and other sizes of booth are drawn, undone and redone" {
   expect saved_plan(tab).exits.size == 3
 }
 
+test "zones are drawn by pointer or keyboard, saved, undone and redone" {
+  tab = open_with(empty_show())
+  tab.click("Aisle")
+  start_drag(tab, (9, 1), (-2, 0))
+  expect tab.count(css(".proposed rect[width='10'][height='2']")) == 1
+  tab.pointer_up()
+  tab.press("k")
+  tab.focus(css("#plan"))
+  for key in ["down", "enter", "right", "down", "enter"] { tab.press(key) }
+  zones = saved_plan(tab).zones
+  expect zones.map(zone => (zone.kind, zone.area))
+    == [(:aisle, rect(0, 0, 10, 2)), (:keep_clear, rect(0, 1, 2, 2))]
+  for _ in 0..2 { tab.click("Undo") }
+  expect saved_plan(tab) == empty_show() and tab.count(css(".zone")) == 0
+  for _ in 0..2 { tab.click("Redo") }
+  tab.reload()
+  expect saved_plan(tab).zones == zones and tab.count(css(".zone")) == 2
+}
+
+test "a booth on a zone, or a zone on a booth, is refused with the reason" {
+  var plan = empty_show()
+  plan.add(:booth, rect(2, 3, 3, 3))
+  plan.add_zone(:keep_clear, rect(8, 3, 1, 1))
+  (tool, x, reason) =
+    each(("Booths", 6, "That floor is kept clear."), ("Aisle", 4, "A booth stands there."))
+  tab = open_with(plan)
+  tab.click(tool)
+  click_square(tab, x, 3)
+  expect tab.has_text(css(".toast"), reason) and saved_plan(tab) == plan
+}
+
 test "a booth in a doorway is refused, with the reason" {
   tab = open_to_lay_booths()
   click_square(tab, 0, 0)

@@ -10,6 +10,13 @@ text { text-anchor: middle; transform: translateY(0.35em); text-rendering: geome
 #ruling path { fill: none; stroke: var(--ink); stroke-width: 0.06; opacity: 0.16; }
 .walls { fill: none; stroke: var(--ink); stroke-width: 0.4; }
 
+/* A zone has no wash of color, which would change the bands' shades. */
+.zone rect { fill: none; stroke: var(--zone); stroke-width: 0.12; }
+.zone[data-kind="aisle"] rect { stroke-dasharray: 0.7 0.35; }
+.zone[data-kind="keep_clear"] rect { fill: url(#stipple); }
+#stipple circle { fill: var(--zone); opacity: 0.55; }
+.zone-name text { fill: var(--ink); stroke: var(--floor); stroke-width: 0.16; stroke-linejoin: round; paint-order: stroke; font-size: 1px; font-style: italic; font-weight: 500; }
+
 .dead-end { fill: url(#hatching); }
 #hatching rect { fill: var(--ink); opacity: 0.45; }
 .trouble-area { fill: var(--trouble); fill-opacity: 0.5; shape-rendering: crispEdges; }

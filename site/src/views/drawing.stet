@@ -1,12 +1,13 @@
 // The plan as a drawing, with what one check found.
 import ../rules/hall { Hall, Wall }
-import ../rules/plan { Piece }
+import ../rules/plan { Piece, Zone }
 import ../rules/review { Check }
 import ../rules/signs { Sign, beside_exit, sign_height, sign_scale, sign_width, signs_of }
 import ../rules/survey { Survey }
 import ../rules/trouble { Trouble }
 import ./pins { pin_places }
 import ./shapes { area_path, bands, door_swings, label_scale, margin }
+import ./zone_names { zone_names }
 
 pub view Drawing(survey: Survey, check: Check, children: view(), ...svg) {
   live hall = survey.plan.hall
@@ -22,10 +23,12 @@ pub view Drawing(survey: Survey, check: Check, children: view(), ...svg) {
     <rect class="floor" width={@hall.width} height={@hall.depth}/>
     <Catchments survey={survey} check={check}/>
     <rect class="ruling" width={@hall.width} height={@hall.depth}/>
+    for zone in survey.plan.zones { <ZoneShape zone={zone}/> }
     for i, dead_end in check.outcome.dead_ends key i {
       <path class="dead-end" d={area_path(dead_end.squares)}/>
     }
     for piece in survey.plan.pieces key piece.tag.title() { <PieceShape piece={piece}/> }
+    <ZoneNames survey={survey}/>
     for i, trouble in check.trouble key i {
       <path class="trouble-area" d={area_path(trouble.squares)}/>
     }
@@ -59,6 +62,9 @@ view Patterns() {
     >
       <rect width="0.16" height="0.7"/>
     </pattern>
+    <pattern id="stipple" width="1" height="1" patternUnits="userSpaceOnUse">
+      <circle cx="0.5" cy="0.5" r="0.1"/>
+    </pattern>
   </defs>
 }
 
@@ -71,6 +77,28 @@ view Catchments(survey: Survey, check: Check) {
       fill-opacity={max(0.52 - 0.08 * F64(band.step), 0.1)}
       d={band.path}
     />
+  }
+}
+
+// The outline is drawn a little inside, so that a wall or a booth beside it doesn't cover it.
+view ZoneShape(zone: Zone) {
+  area = zone.area
+
+  <g class="zone" data-kind={zone.kind} transform="translate({area.x} {area.y})">
+    <rect x="0.2" y="0.2" width={F64(area.width) - 0.4} height={F64(area.depth) - 0.4}/>
+  </g>
+}
+
+view ZoneNames(survey: Survey) {
+  for i, name in zone_names(survey) key i {
+    place = name.place
+    (x, y) = (F64(place.x) + F64(place.width) / 2.0, F64(place.y) + F64(place.depth) / 2.0)
+    <g
+      class="zone-name"
+      transform="translate({x} {y}) rotate({if name.is_turned { -90 } else { 0 }}) scale({name.size})"
+    >
+      <text>{name.text}</text>
+    </g>
   }
 }
 

@@ -4,7 +4,7 @@ import ../pages { open_with }
 import ../rules/drawn { drawn_plan }
 import ../rules/hall { Hall, Wall }
 import ../rules/plan { Plan }
-import ../rules/sketches { hall_with, large_show, rect, small_show }
+import ../rules/sketches { hall_with, hall_with_aisles, large_show, rect, small_show }
 
 with test_tabs
 
@@ -18,6 +18,44 @@ test "the drawing shows who goes where, the dead end and the sealed floor" {
   expect tab.count(css(".trouble-area[d='M0 5h12v1h-12z']")) == 1
   expect tab.attribute(css(".pin", text: "1"), "transform") == "translate(5.5 5.5) scale(0.5)"
   expect tab.attribute(css("[data-exit=b] .sign"), "transform") == "translate(14.5 0.5)"
+}
+
+test "the plan and every map show both kinds of zone, with their names, under the findings" {
+  var plan = small_show()
+  plan.add_zone(:aisle, rect(0, 0, 12, 1), name: "Main")
+  plan.add_zone(:keep_clear, rect(4, 1, 2, 3), name: "Queue")
+  tab = open_with(plan)
+  expect tab.attribute(css(".zone[data-kind=keep_clear]"), "transform") == "translate(4 1)"
+  expect tab.count(css(".zone[data-kind=aisle] rect[width='11.6'][height='0.6']")) == 1
+  for finding in [".dead-end", ".trouble-area", ".route", ".pin"] {
+    expect tab.count(css(".zone ~ {finding}")) > 0 and tab.count(css("{finding} ~ .zone")) == 0
+  }
+
+  for (screen, maps) in [("Plan", 1), ("Report", 3)] {
+    tab.click(screen)
+    expect tab.count(css(".zone")) == 2 * maps
+    expect tab.texts(css(".zone-name")).join(" ") == List.filled(maps, "Main Queue").join(" ")
+    expect ["Aisle", "Keep clear"].all(it => tab.texts(css(".legend li")).has(it))
+  }
+}
+
+test "names keep off each other and off an obstacle, where aisles cross or lie on one another" {
+  var plan = hall_with_aisles()
+  plan.add_zone(:keep_clear, rect(0, 12, 48, 6))
+  plan.add(:obstacle, rect(22, 3, 4, 3))
+  for zone in copy plan.zones { plan.rename_zone(zone.id, "Avenue {zone.id}") }
+  tab = open_with(plan)
+  tab.resize(1400, 900)
+  boxes = tab.bounding_boxes(css(".zone-name, .piece rect"))
+  expect boxes.size == 8
+  for i, box in boxes { expect not boxes[..i].any(other => other.overlaps(box)) }
+}
+
+test "a name is shown however long it is, and however small its zone" {
+  var plan = hall_with(each(6, 120), 6, [])
+  name = each("A", "Keep free ".repeat(40).trim())
+  for _ in 0..2 { plan.add_zone(:keep_clear, rect(5, 5, 1, 1), name: name) }
+  expect open_with(plan).texts(css(".zone-name")) == [name, name]
 }
 
 // Every sign is whole, is at least 20 pixels tall, and has no pin or other sign on it.

@@ -23,6 +23,10 @@ pub view Method() {
       "Anything else that splits an opening makes two ways out of it, however close together they are."
     </li>
     <li>
+      <b>"Aisles and floor to keep clear "</b>
+      "are drawn by the organizer, and no booth may stand on them. Every check takes them for ordinary floor."
+    </li>
+    <li>
       <b>"With an exit closed, "</b>
       "the limits on walks, dead ends and doors are checked again. "
       "Narrow aisles don't change, so they're marked only with all exits open."

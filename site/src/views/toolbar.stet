@@ -69,6 +69,8 @@ view ToolIcon(tool: Tool) {
     :booths => <Icon name={icons.layout_grid}/>
     :exit => <Icon name={icons.door_open}/>
     :obstacle => <Icon name={icons.brick_wall}/>
+    :aisle => <Icon name={icons.route}/>
+    :keep_clear => <Icon name={icons.ban}/>
     :pan => <Icon name={icons.hand}/>
   }
 }
