@@ -3,7 +3,7 @@ import ./blocks { BoothSize, block }
 import ./changes { Change }
 import ./grid { Square }
 import ./hall { Exit, Hall, Wall }
-import ./plan { Piece, Plan, Tag, ZoneKind }
+import ./plan { Piece, Plan, Tag, Zone, ZoneKind }
 import ./rect { Rect }
 import ./signs { signs_of }
 
@@ -14,6 +14,7 @@ pub type Grip =
   | new_zone(ZoneKind)
   | new_exit
   | pieces(List<Tag>)
+  | zone(id: Int)
   | exit(Exit)
   | lasso
 
@@ -32,6 +33,7 @@ pub fn Drag.change(self, hall: Hall) -> Change? {
       :add_exit(wall, min(first, last), (last - first).abs() + 1)
     }
     :pieces(tags) if from != to => :move(tags, to.x - from.x, to.y - from.y)
+    :zone(id) if from != to => :move_zone(id, to.x - from.x, to.y - from.y)
     :exit(exit) if @from != @to => :replace_exit(carried(hall, exit, @from, @to))
     else => none
   }
@@ -46,6 +48,7 @@ pub fn Drag.outlines(self, plan: Plan) -> List<Rect> {
     :add_obstacle(area) | :add_zone(_, area) => [area]
     :move(tags, dx, dy) =>
       plan.pieces.filter(it => tags.has(it.tag)).map(it => it.area.moved(dx, dy))
+    :move_zone(id, dx, dy) => plan.zones.filter(it => it.id == id).map(it => it.area.moved(dx, dy))
     :add_exit(wall, start, doors) => [plan.hall.doorway(Exit { letter: :a, wall, start, doors })]
     :replace_exit(exit) => [plan.hall.doorway(exit)]
     else => []
@@ -84,6 +87,11 @@ pub fn along(wall: Wall, square: Square) -> Int {
 
 pub fn piece_at(plan: Plan, square: Square) -> Piece? {
   plan.pieces.first_where(it => it.area.has(square))
+}
+
+// Where zones overlap, it's the newest.
+pub fn zone_at(plan: Plan, square: Square) -> Zone? {
+  plan.zones.last_where(it => it.area.has(square))
 }
 
 // An exit is picked up by its doorway, or by its doors and its sign outside the wall.

@@ -9,8 +9,10 @@ import ../rules/sample { sample_plan }
 
 var history = History<Plan>.new(max_steps: 200)
 
-// The piece whose name is being typed. All those keys are undone as one step.
-var naming: Tag? = none
+type Named = piece(Tag) | zone(id: Int)
+
+// The piece or zone whose name is being typed. All those keys are undone as one step.
+var naming: Named? = none
 
 // The review from before the last change, to show what that did.
 pub var previous: Frozen<Review>? = none
@@ -31,7 +33,12 @@ pub fn make(change: Change) {
   }
 
   if next == @plan { return }
-  named: Tag? = if change is :rename(tag, _) { tag } else { none }
+  named: Named? = match change {
+    :rename(tag, _) => :piece(tag)
+    :rename_zone(id, _) => :zone(id)
+    else => none
+  }
+
   if named is not none and named == @naming { amend(next) } else { replace_with(next) }
   @naming = named
 }

@@ -7,7 +7,7 @@ import ./document
 import ./selection
 
 pub table Tool | label: Str | hint: Str {
-  select       | "Select"   | "Drag a booth or an exit to move it. Drag across the floor to select a block."
+  select       | "Select"   | "Drag a booth, an exit or a selected zone to move it. Drag across the floor to select a block."
   booths       | "Booths"   | "Click to place a booth, or drag out a block."
   exit         | "Exit"     | "Drag along a wall. Each meter is one door."
   obstacle     | "Obstacle" | "Drag out a stage, a pillar or a room."
@@ -76,7 +76,9 @@ pub fn release() {
   // Without a pointer there's no preview, so what was just done stays in view until it next moves.
   cancel()
   if finished.change(document.plan.hall) is some(change) { document.make(change) }
-  if finished.grip == :lasso {
+  if finished.grip is :lasso | :zone(_) and finished.from == finished.to {
+    selection.click_floor(finished.to)
+  } else if finished.grip == :lasso {
     selection.add_within(Rect.between(finished.from, finished.to))
   }
 }

@@ -1,5 +1,6 @@
 import test_tabs { BrowserTab, css }
 import ../pages { click_square, drag, empty_show, open_with, saved_areas, saved_plan, start_drag }
+import ../rules/sample { sample_plan }
 import ../rules/sketches { rect }
 
 with test_tabs
@@ -119,4 +120,90 @@ test "the Pan tool moves the view, and not the booths" {
   left = tab.bounding_box(css("#plan")).x
   drag(tab, (6, 2), (7, 2))
   expect tab.bounding_box(css("#plan")).x > left and tab.is_disabled("Undo")
+}
+
+fn heading(tab: BrowserTab) -> List<Text> { tab.texts(css(".inspector h2")) }
+
+fn zone_areas(tab: BrowserTab) -> List<Rect> { saved_plan(tab).zones.map(zone => zone.area) }
+
+test "a drag from a zone selects a block without it, and a click selects the zone alone" {
+  set_time_limit(120s)
+  var plan = sample_plan()
+  for area in [rect(0, 24, 15, 6), rect(42, 27, 3, 9)] { plan.add_zone(:keep_clear, area) }
+  tab = open_with(plan)
+  drag(tab, (7, 26), (16, 26))
+  expect heading(tab) == ["Booth 57 3 × 3 m"] and tab.count(css(".selected rect")) == 1
+  click_square(tab, 7, 26)
+  expect heading(tab) == ["Keep clear 15 × 6 m"] and tab.count(css(".selected rect")) == 1
+  expect saved_plan(tab) == plan
+}
+
+// An aisle runs along the north wall, over both doorways. A newer zone crosses it, round a pillar.
+fn open_with_zones() -> BrowserTab {
+  var plan = empty_show()
+  plan.add(:booth, rect(0, 4, 2, 2))
+  plan.add(:obstacle, rect(6, 2, 1, 1))
+  plan.add_zone(:aisle, rect(0, 0, 12, 2))
+  plan.add_zone(:keep_clear, rect(5, 0, 3, 4))
+  open_with(plan)
+}
+
+test "a click selects the newest zone, even over one that's selected or has been moved since" {
+  tab = open_with_zones()
+  click_square(tab, 2, 1)
+  drag(tab, (6, 0), (6, 1))
+  expect heading(tab) == ["Aisle 12 × 2 m"]
+  expect zone_areas(tab) == [rect(0, 1, 12, 2), rect(5, 0, 3, 4)]
+  click_square(tab, 6, 1)
+  expect heading(tab) == ["Keep clear 3 × 4 m"]
+}
+
+test "a click on an obstacle, a doorway or bare floor lets go of a zone" {
+  tab = open_with_zones()
+  picks: List<(Int, Int, List<Text>)> = [
+    (6, 2, ["Obstacle 1 1 × 1 m"]),
+    (0, 0, ["Exit A west wall"]),
+    (10, 4, []),
+  ]
+  for (x, y, expected) in picks {
+    click_square(tab, 6, 1)
+    click_square(tab, x, y)
+    expect heading(tab) == expected and tab.count(css(".selected rect")) == expected.size
+  }
+}
+
+test "Shift never puts a zone and a booth in one selection" {
+  tab = open_with_zones()
+  click_square(tab, 6, 1)
+  tab.key_down("shift")
+  for (x, y) in [(0, 4), (6, 1)] {
+    click_square(tab, x, y)
+    expect heading(tab) == ["Booth 1 2 × 2 m"] and tab.count(css(".selected rect")) == 1
+  }
+}
+
+test "the keyboard selects a zone, moves it as far as a booth, and deletes it" {
+  tab = open_with_zones()
+  tab.focus(css("#plan"))
+  for key in ["enter", "enter", "down", "left", "left", "left", "left"] { tab.press(key) }
+  expect zone_areas(tab)[1] == rect(2, 1, 3, 4)
+  expect tab.has_text(css(".toast"), "A booth stands there.")
+  tab.press("delete")
+  expect zone_areas(tab) == [rect(0, 0, 12, 2)] and saved_areas(tab).size == 2
+  tab.click("Undo")
+  expect zone_areas(tab)[1] == rect(2, 1, 3, 4)
+}
+
+test "a zone's name goes to that zone, and is undone in one step" {
+  tab = open_with_zones()
+  click_square(tab, 2, 1)
+  for key in ["a", "k", "backspace", "b"] { tab.press_in("Name", key) }
+  click_square(tab, 6, 1)
+  expect tab.value("Name") == ""
+  for name in ["Q", "Queue"] { tab.type("Name", name) }
+  expect tab.texts(css(".zone-name")) == ["ab", "Queue"]
+  tab.click("Undo")
+  expect saved_plan(tab).zones.map(zone => zone.name) == ["ab", ""]
+  tab.click("Undo")
+  expect tab.count(css(".zone-name")) == 0 and tab.is_disabled("Undo")
 }

@@ -17,7 +17,8 @@ pub view Help() {
       <h3>"Keys"</h3>
       <p>
         "On the plan, the arrows move the selection, or else a cursor. With Shift they always move the cursor. "
-        "Enter starts a drag at the cursor, and Enter again ends it. Shift and Enter add to the selection."
+        "Enter starts a drag at the cursor, and Enter again ends it. Shift and Enter add to the selection. "
+        "With Select, Enter twice on a zone selects it."
       </p>
       <shortcuts.Sheet commands={commands.all}/>
       <footer><button on.click={@is_open = false}>"Close"</button></footer>

@@ -1,7 +1,7 @@
 // The details of what's selected.
 import icons { Icon }
 import ../rules/hall { Exit }
-import ../rules/plan { Piece, Plan }
+import ../rules/plan { Piece, Plan, Zone }
 import ../rules/walks { Walk }
 import ../rules/wording { meters }
 import ../state/commands
@@ -16,6 +16,8 @@ pub view Inspector() {
   <section class="inspector" aria-label="Selection">
     if selection.exit is some(exit) {
       <ExitDetails exit={exit} key={exit.letter}/>
+    } else if selection.zone is some(zone) {
+      <ZoneDetails zone={zone} key={zone.id}/>
     } else if selection.pieces is [piece] {
       <PieceDetails piece={piece} key={piece.tag.title()}/>
     } else {
@@ -66,6 +68,18 @@ view PieceDetails(piece: Piece) {
 fn way_out(plan: Plan, found: Walk?) -> Text {
   walk = found else return "It has no way out."
   "Its walk is {meters(walk.length)}, to {plan.exits[walk.exit].title()}."
+}
+
+view ZoneDetails(zone: Zone) {
+  <Heading title={zone.kind.label} size="{zone.area.width} × {zone.area.depth} m"/>
+  <label class="inline">
+    "Name"
+    <input
+      value={zone.name}
+      on.focus={document.start_naming()}
+      on.input={document.make(:rename_zone(zone.id, value))}
+    />
+  </label>
 }
 
 view ExitDetails(exit: Exit) {

@@ -11,6 +11,7 @@ import ./shapes { label_scale }
 pub view Overlays() {
   <g class="selected">
     for piece in selection.pieces key piece.tag.title() { <Outline area={piece.area}/> }
+    if selection.zone is some(zone) { <Outline area={zone.area}/> }
     if selection.exit is some(exit) { <Outline area={document.plan.hall.doorway(exit)}/> }
   </g>
   if editor.drag is some(drag) {
