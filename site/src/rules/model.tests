@@ -43,6 +43,16 @@ pub fn doors_of(plan: Plan, exit: Exit) -> List<Square> {
   })
 }
 
+// The squares that someone passes who walks straight in at a door, for as far as is kept clear.
+pub fn approach_of(plan: Plan, exit: Exit) -> List<Square> {
+  doors = doors_of(plan, exit)
+  whole_hall(plan).filter(square => doors.any(door => {
+    is_in_line = if exit.wall is :north | :south { square.x == door.x } else { square.y == door.y }
+    is_in_line
+      and (square.x - door.x).abs() + (square.y - door.y).abs() < plan.limits.clear_at_exits
+  }))
+}
+
 pub fn open_doors(plan: Plan, closed: Letter?) -> List<Square> {
   plan.exits.filter(exit => exit.letter != closed).flat_map(exit => doors_of(plan, exit))
 }

@@ -204,6 +204,40 @@ pub fn Plan.remove_zone(edit self, id: Int) { @zones.retain(zone => zone.id != i
 // The same plan in a hall of another size. It fails if anything no longer fits.
 pub fn Plan.resized(self, hall: Hall) -> Plan { SavedPlan { ..@stand_in(), hall }.laid_out() }
 
+// The floor in front of an exit that booths should stay off. It ends at the far wall.
+pub fn Plan.approach(self, exit: Exit) -> Rect? {
+  proved require @exits.has(exit)
+  claim every square: Square {
+    (result is some(area) and area.has(square)) == @is_in_front_of(exit, square)
+  }
+
+  meters = @limits.clear_at_exits
+  if meters == 0 { return none }
+  doorway = @hall.doorway(exit)
+  (width, depth) = (min(meters, @hall.width), min(meters, @hall.depth))
+  match exit.wall {
+    :north => Rect { ..doorway, depth }
+    :south => Rect { ..doorway, y: @hall.depth - depth, depth }
+    :west => Rect { ..doorway, width }
+    :east => Rect { ..doorway, x: @hall.width - width, width }
+  }
+}
+
+// It's in the hall, in line with one of the doors, and within the limit of their wall.
+pub spec fn Plan.is_in_front_of(self, exit: Exit, square: Square) -> Bool {
+  (along, inward) = match exit.wall {
+    :north => (square.x, square.y)
+    :south => (square.x, @hall.depth - 1 - square.y)
+    :west => (square.y, square.x)
+    :east => (square.y, @hall.width - 1 - square.x)
+  }
+
+  0 <= square.x < @hall.width
+    and 0 <= square.y < @hall.depth
+    and exit.start <= along < exit.start + exit.doors
+    and inward < @limits.clear_at_exits
+}
+
 pub fn Plan.floor(self) -> Floor {
   claim every square: Square { result.is_open(square) == @is_free(square) }
 

@@ -1,4 +1,5 @@
-import ./sketches { floor_of, rect, small_show }
+import ./model { approach_of }
+import ./sketches { floor_of, hall_with, rect, small_show }
 
 fn small_plan() -> Plan {
   var plan = Plan(Hall { width: 8, depth: 6 })
@@ -103,5 +104,13 @@ test "a plan that was saved before there were zones opens as it was" {
     \{"tag":\{"kind":"booth","number":5},"area":\{"x":10,"y":4,"width":2,"depth":1},"name":""}]}
     """
   plan = json.decode<Plan>(saved)
-  expect plan == small_show() and plan.zones == []
+  expect plan == small_show() and plan.zones == [] and plan.limits.clear_at_exits == 0
+}
+
+test "an approach is as wide as its doors and as deep as the limit, up to the far wall" {
+  var plan = hall_with(9, 7, [(:north, 1, 2), (:east, 2, 3), (:south, 5, 1), (:west, 3, 4)])
+  plan.limits.clear_at_exits = each(0, 1, 3, 7, 8, 9, 20)
+  for exit in plan.exits {
+    expect (plan.approach(exit)?.squares() else []) == approach_of(plan, exit)
+  }
 }

@@ -42,6 +42,7 @@ fn build() -> Plan {
   plan.title = "Spring Makers Fair"
   plan.visitors = 1500
   plan.limits.walk = 36
+  plan.limits.clear_at_exits = 3
   for exit in exits { plan.place_exit(exit) }
   for (size, x, y, columns, rows) in layout {
     from = Square { x, y }

@@ -146,6 +146,7 @@ pub fn open_hall() -> Plan {
   exits: List<(Wall, Int, Int)> = [(:west, 12, 6), (:east, 12, 6), (:north, 21, 6), (:south, 21, 6)]
   var plan = hall_with(48, 30, exits, visitors: 1000)
   plan.limits.walk = 75
+  plan.limits.clear_at_exits = 3
   plan
 }
 

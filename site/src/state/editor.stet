@@ -6,14 +6,14 @@ import ../rules/rect { Rect }
 import ./document
 import ./selection
 
-pub table Tool | label: Str | hint: Str {
-  select       | "Select"   | "Drag a booth, an exit or a selected zone to move it. Drag across the floor to select a block."
-  booths       | "Booths"   | "Click to place a booth, or drag out a block."
-  exit         | "Exit"     | "Drag along a wall. Each meter is one door."
-  obstacle     | "Obstacle" | "Drag out a stage, a pillar or a room."
-  aisle        | "Aisle"    | "Drag out an aisle. Booths stay off it, and are fitted along it."
+pub table Tool | label: Str   | hint: Str {
+  select       | "Select"     | "Drag a booth, an exit or a selected zone to move it. Drag across the floor to select a block."
+  booths       | "Booths"     | "Click to place a booth, or drag out a block."
+  exit         | "Exit"       | "Drag along a wall. Each meter is one door."
+  obstacle     | "Obstacle"   | "Drag out a stage, a pillar or a room."
+  aisle        | "Aisle"      | "Drag out an aisle. Booths stay off it, and are fitted along it."
   keep_clear   | "Keep clear" | "Drag out floor where no booth may stand."
-  pan          | "Pan"      | "Zoom in, and then drag to look around."
+  pan          | "Pan"        | "Zoom in, and then drag to look around."
 }
 
 pub var tool = Tool.select

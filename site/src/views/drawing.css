@@ -31,6 +31,7 @@ text { text-anchor: middle; transform: translateY(0.35em); text-rendering: geome
 .piece[data-kind="obstacle"] rect { fill: var(--obstacle); }
 .piece[data-kind="obstacle"] text { fill: white; font-size: 1px; }
 
+.approach { fill: none; stroke: var(--exit); stroke-width: 0.2; }
 .opening { fill: var(--floor); }
 .doors { fill: var(--exit); fill-opacity: 0.35; stroke: var(--exit); stroke-width: 0.1; }
 .sign rect { fill: var(--exit); }

@@ -28,6 +28,17 @@ pub view Drawing(survey: Survey, check: Check, children: view(), ...svg) {
       <path class="dead-end" d={area_path(dead_end.squares)}/>
     }
     for piece in survey.plan.pieces key piece.tag.title() { <PieceShape piece={piece}/> }
+    for exit in survey.plan.exits {
+      area = survey.plan.approach(exit) else continue
+      <rect
+        class="approach"
+        data-exit={exit.letter}
+        x={area.x}
+        y={area.y}
+        width={area.width}
+        height={area.depth}
+      />
+    }
     <ZoneNames survey={survey}/>
     for i, trouble in check.trouble key i {
       <path class="trouble-area" d={area_path(trouble.squares)}/>

@@ -64,6 +64,7 @@ view Facts(plan: Plan) {
     <Fact label="Longest dead end allowed" value="{limits.dead_end} m"/>
     <Fact label="Narrowest aisle allowed" value="{limits.narrowest_aisle} m"/>
     <Fact label="Widest dead end counted" value="{limits.widest_mouth} m"/>
+    <Fact label="Clear in front of exits" value="{limits.clear_at_exits} m"/>
   </dl>
 }
 

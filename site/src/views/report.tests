@@ -8,7 +8,7 @@ test "the report has the limits, every check with its trouble, and the booths" {
   tab = open_with(small_show())
   tab.click("Report")
   expect tab.texts(css(".facts dd"))
-    == ["12 × 6 m", "300", "120", "A 120 · B 120", "9 m", "3 m", "1 m", "2 m"]
+    == ["12 × 6 m", "300", "120", "A 120 · B 120", "9 m", "3 m", "1 m", "2 m", "0 m"]
   expect tab.texts(css(".check-table td")).chunks(6).map(row => row.join("|")) == [
     "All exits open|8.5 m|3 m|A 120 · B 60|120|2",
     "Exit A closed|12 m|11 m|B 180|120|6",

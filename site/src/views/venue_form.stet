@@ -75,6 +75,14 @@ view LimitFields() {
       />
     </label>
     <label class="inline">
+      "Clear in front of exits (m)"
+      <input
+        type="number"
+        value={@limits.clear_at_exits}
+        on.change={set(Limits { ..@limits, clear_at_exits: value })}
+      />
+    </label>
+    <label class="inline">
       "Widest dead end (m)"
       <input
         type="number"

@@ -45,3 +45,18 @@ test "the hall can grow, but can't shrink past its booths" {
   enter(tab, "Hall depth (m)", "9")
   expect saved_plan(tab).hall == Hall { width: 14, depth: 9 }
 }
+
+test "the floor that's clear in front of exits is 0 to 20 m, and is outlined and reported" {
+  tab = open_with(small_show())
+  tab.click("Hall and limits")
+  for text in ["20", "21", "-1"] { enter(tab, "Clear in front of exits (m)", text) }
+  expect saved_plan(tab).limits.clear_at_exits == 20
+  enter(tab, "Clear in front of exits (m)", "0")
+  expect tab.count(css("rect.approach")) == 0
+  enter(tab, "Clear in front of exits (m)", "4")
+  outline = css("rect.approach[data-exit=b]")
+  expect ["x", "y", "width", "height"].map(it => tab.attribute(outline, it) else "")
+    == ["8", "0", "4", "1"]
+  tab.click("Report")
+  expect tab.texts(css(".facts dd")).last() == "4 m"
+}
