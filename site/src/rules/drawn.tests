@@ -32,6 +32,7 @@ pub fn drawn_plan(seed: u32) -> Plan {
     plan.add(kind, drawn_area(edit rng, plan.hall)) catch _ {}
   }
 
+  if rng.below(2) == 0 { plan.limits.clear_at_exits = 1 + rng.below(8) }
   plan
 }
 
@@ -43,6 +44,7 @@ pub fn lenient_plan(seed: u32) -> Plan {
   if rng.below(4) > 0 { plan.limits.dead_end = 999 }
   if rng.below(4) > 0 { plan.limits.people_per_door = 9999 }
   if rng.below(4) > 0 { plan.limits.narrowest_aisle = 1 }
+  if rng.below(2) > 0 { plan.limits.clear_at_exits = 0 }
   plan
 }
 

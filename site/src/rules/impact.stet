@@ -4,7 +4,7 @@ import ./grid { Square }
 import ./hall { Letter }
 import ./review { Check, Review }
 import ./survey { Outcome }
-import ./trouble { Problem, Trouble, is_all_the_trouble, is_cut_off }
+import ./trouble { Problem, Trouble, has_booth_in_front, is_all_the_trouble, is_cut_off }
 
 // Trouble that's new or has grown, and the check in which it shows.
 pub data Setback { closed: Letter?, problem: Problem }
@@ -77,6 +77,8 @@ fn is_no_worse(now: Trouble, known: Trouble) -> Bool {
   match (now.problem, known.problem) {
     (:overload(exit, people), :overload(old_exit, old_people)) =>
       exit.letter == old_exit.letter and people * old_exit.doors <= old_people * exit.doors
+    (:booths_in_front(exit, count), :booths_in_front(old_exit, old_count)) =>
+      exit.letter == old_exit.letter and count <= old_count and lies_within(now, known)
     (:cut_off(count), :cut_off(old_count)) | (:booths_cut_off(count), :booths_cut_off(old_count)) =>
       count <= old_count and lies_within(now, known)
     (:dead_end(length), :dead_end(old_length)) | (:long_walk(length), :long_walk(old_length)) =>
@@ -110,6 +112,10 @@ spec fn was_as_bad(known: Trouble, now: Trouble) -> Bool {
     :dead_end(length) => is_inside and known.problem is :dead_end(was) and length <= was
     :long_walk(length) => is_inside and known.problem is :long_walk(was) and length <= was
     :narrow_aisle(width) => is_inside and known.problem is :narrow_aisle(was) and width >= was
+    :booths_in_front(exit, count) => is_inside
+      and known.problem is :booths_in_front(same, was)
+      and same.letter == exit.letter
+      and count <= was
     :overload(exit, people) => known.problem is :overload(same, was)
       and same.letter == exit.letter
       and people * same.doors <= was * exit.doors
@@ -190,6 +196,15 @@ pub proof fn nothing_new_does_no_harm(
       any j, known in before.survey.plan.exits {
         known.letter == exit.letter
           and now.loads.by_exit[i] * known.doors <= was.loads.by_exit[j] * exit.doors
+      }
+    }
+  }
+
+  // No more of an exit's approach is built on.
+  claim every exit in after.survey.plan.exits {
+    if now.closed is none and has_booth_in_front(after.survey.plan, exit, square) {
+      any known in before.survey.plan.exits {
+        known.letter == exit.letter and has_booth_in_front(before.survey.plan, known, square)
       }
     }
   }

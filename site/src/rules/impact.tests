@@ -2,12 +2,12 @@ import ./booth_list { worse_booths }
 import ./changes { Change, changed }
 import ./drawn { drawn_areas, drawn_plan, lenient_plan }
 import ./grid { Square }
-import ./hall { Exit }
+import ./hall { Exit, Letter }
 import ./model { closures, lengths_over, open_doors, open_floor }
 import ./model_harm { harms }
 import ./model_ropes { model_dead_ends, narrow_widths }
 import ./plan { Plan }
-import ./sketches { at, hall_with, rect, small_show }
+import ./sketches { at, crowded_exit, hall_with, rect, small_show }
 
 fn after(change: Change) -> Review { Review(changed(small_show(), change)) }
 
@@ -90,6 +90,33 @@ test "a second pinch in a narrow aisle is a setback, though it's no tighter than
     == [Setback { closed: none, problem: :narrow_aisle(100) }]
 }
 
+// How many booths each setback has in front of an exit.
+fn newly_in_front(before: Plan, after: Plan) -> List<(Letter, Int)> {
+  setbacks(Review(before), Review(after))
+    .filter_map(it => if it.problem is :booths_in_front(exit, count) {
+      some((exit.letter, count))
+    } else {
+      none
+    })
+}
+
+test "booths in front of an exit are a setback if they're new, have spread or are more" {
+  plan = crowded_exit(5)
+  expect newly_in_front(crowded_exit(4), plan) == [(:b, 2)]
+  expect newly_in_front(plan, crowded_exit(6)) == [(:b, 2)]
+  expect newly_in_front(crowded_exit(6), plan) == []
+
+  // Two booths take the same squares as one did.
+  halves = changed(plan, :remove([plan.pieces[1].tag]))
+  split = changed(halves, :lay_booths([rect(17, 7, 3, 1), rect(17, 8, 3, 2)]))
+  expect newly_in_front(plan, split) == [(:b, 3)] and newly_in_front(split, plan) == []
+}
+
+test "a second exit behind the same squares is a setback of its own" {
+  plan = changed(crowded_exit(9), :remove([crowded_exit(9).pieces[0].tag]))
+  expect newly_in_front(plan, changed(plan, :add_exit(:north, 17, 3))) == [(:c, 1)]
+}
+
 // Whichever of these changes can be made, each by itself.
 fn outcomes_of(plan: Plan, changes: [Change]) -> List<Plan> {
   changes.filter_map(change => some(changed(plan, change)) catch _ { none })
@@ -134,6 +161,7 @@ fn gravity(problem: Problem) -> (Text, Int) {
     :cut_off(people) => ("floor", people)
     :booths_cut_off(count) => ("booths", count)
     :overload(exit, people) => (exit.title(), people * 6 / exit.doors)
+    :booths_in_front(exit, count) => ("in front of {exit.title()}", count)
     :dead_end(length) => ("dead end", length)
     :long_walk(length) => ("walk", length)
     :narrow_aisle(width) => ("aisle", -width)

@@ -1,7 +1,7 @@
 // What an organizer would call worse, put without a word about trouble spots.
 import ./grid { Square }
 import ./hall { Letter }
-import ./model { closures, covers, lengths_over, open_doors, open_floor, sides_of, whole_hall }
+import ./model { approach_of, closures, covers, lengths_over, open_doors, open_floor, sides_of, whole_hall }
 import ./model_ropes { model_dead_ends, narrow_widths }
 import ./plan { Plan }
 import ./review { Review }
@@ -63,6 +63,12 @@ fn breaches(plan: Plan, closed: Letter?) -> Map<Text, Map<Square, Int>> {
     narrow.keys().filter(it => lengths.has(it)),
     it => limits.narrowest_aisle * 100 - narrow[it],
   )
+  for exit in plan.exits {
+    approach = approach_of(plan, exit)
+    all["built-on approach to {exit.title()}"] =
+      past_limit(approach, it => plan.booths().count(booth => covers(booth.area, it)))
+  }
+
   for booth in plan.booths() {
     (sides, name) = (sides_of(plan, booth.area), booth.tag.title())
     walk = sides.filter_map(side => lengths.get(side)).min() else continue

@@ -1,7 +1,7 @@
 import ./crowd { Loads }
 import ./hall { Hall }
 import ./sample { sample_plan }
-import ./sketches { at, full_show, hall_with, rect, small_show }
+import ./sketches { at, crowded_exit, full_show, hall_with, rect, small_show }
 import ./trouble { Problem }
 
 fn problems(plan: Plan, closed: Letter? = none) -> List<Problem> {
@@ -121,4 +121,26 @@ test "each exit's check has its own letter, though some letters aren't in use" {
   expect review.with_closed(:b).outcome.loads.by_exit == [0, 48]
   expect review.with_closed(:d).outcome.loads.by_exit == [48, 0]
   expect review.with_closed(:c) == review.checks[0]
+}
+
+test "booths on an approach make one spot, of just their squares within it" {
+  expect Review(crowded_exit(4)).checks.all(check => check.trouble.is_empty())
+  plan = crowded_exit(5)
+  expect Review(plan).checks.flat_map(check => check.trouble).map(it => (it.problem, it.squares))
+    == [(:booths_in_front(plan.exits[1], 2), [at(19, 6), at(19, 7), at(19, 8)])]
+}
+
+test "an obstacle on an approach isn't trouble" {
+  var plan = crowded_exit(4)
+  plan.add(:obstacle, rect(3, 7, 1, 1))
+  expect problems(plan) == []
+}
+
+test "the sample has a booth in front of an exit only if more floor is to be clear" {
+  var plan = sample_plan()
+  expect plan.limits.clear_at_exits == 3 and problems(plan) == [:dead_end(1200)]
+  plan.limits.clear_at_exits = 4
+  expect problems(plan) == [:booths_in_front(plan.exits[1], 1), :dead_end(1200)]
+  expect Review(plan).checks[0].trouble[0].squares == [at(50, 11)]
+  expect Review(plan).checks[1..] == Review(sample_plan()).checks[1..]
 }

@@ -5,7 +5,7 @@ import ./changes { changed }
 import ./floor { Floor }
 import ./grid { Grid, Square }
 import ./hall { Exit, Hall, Wall }
-import ./limits { Limits }
+import ./limits { Clearance, Limits }
 import ./plan { Plan }
 import ./rect { Rect }
 import ./routes { Routes }
@@ -160,5 +160,13 @@ pub fn hall_with_aisles() -> Plan {
     plan.add_zone(:aisle, area)
   }
 
+  plan
+}
+
+// Two booths stand 4 m from Exit B, and between them face all three of its doors.
+pub fn crowded_exit(clear: Clearance) -> Plan {
+  var plan = hall_with(24, 15, [(:west, 6, 3), (:east, 6, 3)], visitors: 100)
+  plan.limits.clear_at_exits = clear
+  for y in [4, 7] { plan.add(:booth, rect(17, y, 3, 3)) }
   plan
 }

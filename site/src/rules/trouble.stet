@@ -2,7 +2,7 @@
 import ./grid { Grid, Square }
 import ./hall { Exit }
 import ./patches { middle_of, patches_of, times_in }
-import ./plan { Piece }
+import ./plan { Piece, Plan }
 import ./survey { Outcome, Survey }
 
 // Lengths and widths are in centimeters.
@@ -10,6 +10,7 @@ pub type Problem =
   | cut_off(people: Int)
   | booths_cut_off(count: Int)
   | overload(exit: Exit, people: Int)
+  | booths_in_front(exit: Exit, count: Int)
   | dead_end(length: Int)
   | long_walk(length: Int)
   | narrow_aisle(width: Int)
@@ -25,6 +26,7 @@ pub fn find_trouble(survey: Survey, outcome: Outcome) -> List<Trouble> {
   var found = cut_off_floor(survey, outcome)
   found.append(cut_off_booths(survey, outcome))
   found.append(overloads(survey, outcome))
+  found.append(blocked_approaches(survey, outcome))
   found.append(long_dead_ends(survey, outcome))
   found.append(long_walks(survey, outcome))
   found.append(narrow_aisles(survey, outcome))
@@ -99,6 +101,28 @@ fn overloads(survey: Survey, outcome: Outcome) -> List<Trouble> {
     if people <= survey.plan.limits.capacity(exit) { continue }
     squares = survey.plan.hall.doorway(exit).squares()
     found.push(Trouble { problem: :overload(exit, people), pin: middle_of(squares), squares })
+  }
+
+  found
+}
+
+// Closing an exit moves no booth, so these are marked only with every exit open.
+fn blocked_approaches(survey: Survey, outcome: Outcome) -> List<Trouble> {
+  claim every spot in result { is_true_spot(survey, outcome, spot) }
+  claim marks_approaches(survey, outcome, result)
+
+  if outcome.closed is not none { return [] }
+  var found = List<Trouble>()
+  for exit in survey.plan.exits {
+    approach = survey.plan.approach(exit) else continue
+    booths = survey.plan.booths().filter(booth => booth.area.overlaps(approach))
+    squares = approach.squares().filter(square => booths.any(booth => booth.area.has(square)))
+    if squares.is_empty() { continue }
+    found.push(Trouble {
+      problem: :booths_in_front(exit, booths.size),
+      pin: middle_of(squares),
+      squares,
+    })
   }
 
   found
@@ -181,6 +205,7 @@ pub spec fn is_all_the_trouble(survey: Survey, outcome: Outcome, spots: [Trouble
     and marks_cut_off_floor(survey, outcome, spots)
     and marks_cut_off_booths(survey, outcome, spots)
     and marks_overloads(survey, outcome, spots)
+    and marks_approaches(survey, outcome, spots)
     and marks_dead_ends(survey, outcome, spots)
     and marks_long_walks(survey, outcome, spots)
 }
@@ -198,6 +223,10 @@ spec fn is_true_spot(survey: Survey, outcome: Outcome, spot: Trouble) -> Bool {
       and any position, it in survey.plan.exits {
         it == exit and outcome.loads.by_exit.get(position) == people
       }
+    :booths_in_front(exit, _) => outcome.closed is none
+      and survey.plan.exits.has(exit)
+      and spot.squares.size > 0
+      and every square in spot.squares { has_booth_in_front(survey.plan, exit, square) }
     :dead_end(length) => length > limits.dead_end * 100
       and any it in outcome.dead_ends { it.length == length and it.squares == spot.squares }
     :long_walk(length) => spot.squares.has(spot.pin)
@@ -211,6 +240,11 @@ spec fn is_true_spot(survey: Survey, outcome: Outcome, spot: Trouble) -> Bool {
 
 pub spec fn is_cut_off(survey: Survey, outcome: Outcome, square: Square) -> Bool {
   survey.plan.is_free(square) and outcome.walk_at(square) is none
+}
+
+pub spec fn has_booth_in_front(plan: Plan, exit: Exit, square: Square) -> Bool {
+  plan.is_in_front_of(exit, square)
+    and any piece in plan.pieces { piece.tag.kind == :booth and piece.area.has(square) }
 }
 
 spec fn is_stranded(outcome: Outcome, piece: Piece) -> Bool {
@@ -247,6 +281,18 @@ spec fn marks_overloads(survey: Survey, outcome: Outcome, spots: [Trouble]) -> B
     if outcome.loads.by_exit.get(position) is some(people)
         and people > exit.doors * survey.plan.limits.people_per_door {
       any spot in spots { spot.problem == :overload(exit, people) }
+    }
+  }
+}
+
+spec fn marks_approaches(survey: Survey, outcome: Outcome, spots: [Trouble]) -> Bool {
+  every exit in survey.plan.exits {
+    every square: Square {
+      if outcome.closed is none and has_booth_in_front(survey.plan, exit, square) {
+        any spot in spots {
+          spot.problem is :booths_in_front(same, _) and same == exit and spot.squares.has(square)
+        }
+      }
     }
   }
 }

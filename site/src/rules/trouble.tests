@@ -2,8 +2,8 @@
 import ./drawn { drawn_plan }
 import ./hall { Letter }
 import ./model {
-  closures, covers, doors_of, flood, in_reading_order, lengths_over, open_doors, open_floor,
-  sides_of, spots_in, whole_hall,
+  approach_of, closures, covers, doors_of, flood, in_reading_order, lengths_over, open_doors,
+  open_floor, sides_of, spots_in, whole_hall,
 }
 import ./model_ropes { model_dead_ends, narrow_widths }
 import ./plan { Plan }
@@ -36,6 +36,15 @@ fn model_trouble(plan: Plan, review: Review, closed: Letter?) -> List<Spot> {
     people = review.with_closed(closed).outcome.loads.by_exit[position]
     if people > exit.doors * plan.limits.people_per_door {
       spots.push((:overload(exit, people), doors_of(plan, exit)))
+    }
+  }
+
+  for exit in plan.exits {
+    approach = approach_of(plan, exit)
+    booths = plan.booths().filter(booth => approach.any(it => covers(booth.area, it)))
+    if closed is none and not booths.is_empty() {
+      squares = approach.filter(it => booths.any(booth => covers(booth.area, it)))
+      spots.push((:booths_in_front(exit, booths.size), squares))
     }
   }
 
@@ -141,7 +150,7 @@ test "drawn plans break every kind of limit, meet each one exactly, and sometime
 
   expect seen == Set.of<Text>([
     "floor cut off", "booths cut off", "overload", "dead end", "long walk", "narrow aisle",
-    "exact walk", "exact dead end", "exact load", "no trouble",
+    "exact walk", "exact dead end", "exact load", "no trouble", "booths in front",
   ])
 }
 
@@ -150,6 +159,7 @@ fn kind_of(problem: Problem) -> Text {
     :cut_off(_) => "floor cut off"
     :booths_cut_off(_) => "booths cut off"
     :overload(_, _) => "overload"
+    :booths_in_front(_, _) => "booths in front"
     :dead_end(_) => "dead end"
     :long_walk(_) => "long walk"
     :narrow_aisle(_) => "narrow aisle"

@@ -39,6 +39,7 @@ pub fn headline(problem: Problem) -> Text {
     :cut_off(_) => "Floor with no way out"
     :booths_cut_off(count) => "{count.with_noun("booth", "booths")} with no way out"
     :overload(exit, _) => "{exit.title()} is overloaded"
+    :booths_in_front(exit, count) => "{count.with_noun("booth", "booths")} in front of exit {exit.letter.capital()}"
     :dead_end(length) => "Dead end of {meters(length)}"
     :long_walk(length) => "Walk of {meters(length)}"
     :narrow_aisle(width) => "Aisle of only {as_decimal(width / 10)} m"
@@ -59,6 +60,7 @@ pub fn detail(problem: Problem, limits: Limits) -> Text {
     :cut_off(people) => "{people.with_noun("visitor is", "visitors are")} cut off here."
     :booths_cut_off(_) => "No side opens onto an aisle that leads to an exit."
     :overload(exit, people) => "{people.with_commas()} people come here, and it may take {limits.capacity(exit).with_commas()}."
+    :booths_in_front(_, _) => "The first {limits.clear_at_exits} m must be clear."
     :dead_end(_) => "The limit is {limits.dead_end} m."
     :long_walk(_) => "The limit is {limits.walk} m."
     :narrow_aisle(_) => "Aisles must be {limits.narrowest_aisle} m wide."

@@ -75,6 +75,7 @@ fn with_figure(problem: Problem, figure: Figure) -> Problem {
     :cut_off(_) => :cut_off(figure)
     :booths_cut_off(_) => :booths_cut_off(figure)
     :overload(exit, _) => :overload(exit, figure)
+    :booths_in_front(exit, _) => :booths_in_front(exit, figure)
     :dead_end(_) => :dead_end(figure * 100)
     :long_walk(_) => :long_walk(figure * 100)
     :narrow_aisle(_) => :narrow_aisle(figure * 100)

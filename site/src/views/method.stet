@@ -27,9 +27,14 @@ pub view Method() {
       "are drawn by the organizer, and no booth may stand on them. Every check takes them for ordinary floor."
     </li>
     <li>
+      <b>"An exit's approach "</b>
+      "is the floor in front of it, as wide as its doors and as deep as the limit. "
+      "A booth there is trouble, but an obstacle isn't."
+    </li>
+    <li>
       <b>"With an exit closed, "</b>
       "the limits on walks, dead ends and doors are checked again. "
-      "Narrow aisles don't change, so they're marked only with all exits open."
+      "Narrow aisles and booths in front of exits don't change, so they're marked only with all exits open."
     </li>
     <li>
       <b>"Exits "</b>
