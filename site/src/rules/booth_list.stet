@@ -3,6 +3,7 @@ import csv
 import fields
 import ./floor { meter }
 import ./grid { Square }
+import ./hall { Letter }
 import ./plan { Piece, Tag }
 import ./review { Review }
 import ./survey { Outcome }
@@ -84,6 +85,7 @@ fn exit_letter(review: Review, walk: Walk?) -> Text {
 fn verdict(review: Review, booth: Piece, usual: Walk?, fallback: Walk?) -> Text {
   limits = review.survey.plan.limits
   walk = usual else return "No way out"
+  if not review.survey.plan.exits_blocked_by(booth.area).is_empty() { return "In front of an exit" }
   if limits.is_long_walk(walk.length) { return "Too far" }
   if is_on_long_dead_end(review, booth, walk) { return "On a long dead end" }
   next = fallback else return "No second exit"
@@ -144,11 +146,17 @@ fn is_worse_off(before: Review, after: Review, booth: Piece) -> Bool {
   now.walk_over > was.walk_over
     or now.next_walk_over > was.next_walk_over
     or (now.is_on_dead_end and not was.is_on_dead_end)
+    or now.blocked_exits.any(letter => not was.blocked_exits.has(letter))
 }
 
-// All that's wrong with a booth's way out, and not just the gravest. Having no way out is worse on
-// every count than having one.
-data Faults { walk_over: Int = 0, next_walk_over: Int = 0, is_on_dead_end: Bool = false }
+// All that's wrong with a booth's way out, and not just the gravest. Having no way out is worse
+// than any walk or dead end.
+data Faults {
+  walk_over: Int = 0,
+  next_walk_over: Int = 0,
+  is_on_dead_end: Bool = false,
+  blocked_exits: List<Letter> = [],
+}
 
 fn faults(review: Review, booth: Piece) -> Faults {
   claim (result == Faults {}) == (row_for(review, booth).verdict == all_clear)
@@ -159,6 +167,7 @@ fn faults(review: Review, booth: Piece) -> Faults {
     walk_over: over_the_limit(review, walk),
     next_walk_over: over_the_limit(review, review.survey.booth_walk(booth, walk?.exit)),
     is_on_dead_end: walk.map(it => is_on_long_dead_end(review, booth, it)) else true,
+    blocked_exits: review.survey.plan.exits_blocked_by(booth.area),
   }
 }
 
@@ -223,6 +232,7 @@ spec fn has_right_verdict(review: Review, booth: Piece, row: BoothRow) -> Bool {
   longest = review.survey.plan.limits.walk * 100
   match (row.walk, row.next_walk) {
     (none, _) => row.verdict == "No way out"
+    _ if review.survey.plan.is_on_an_approach(booth.area) => row.verdict == "In front of an exit"
     (some(first), _) if first > longest => row.verdict == "Too far"
     (some(first), _) if starts_on_long_dead_end(review, booth, first) =>
       row.verdict == "On a long dead end"

@@ -1,9 +1,9 @@
 import ./changes { changed }
 import ./drawn { drawn_plan }
-import ./model { Model, closures, model_of, model_walk, sides_of }
+import ./model { Model, approach_of, closures, covers, model_of, model_walk, sides_of }
 import ./model_ropes { model_dead_ends }
 import ./plan { Kind, Plan, Tag }
-import ./sketches { full_show, hall_with, rect }
+import ./sketches { crowded_exit, full_show, hall_with, rect }
 
 test "a booth that's as near to two exits has the earlier letter first, and the other second" {
   rows = booth_rows(Review(full_show())).filter(row => [8, 29, 88, 100].has(row.number))
@@ -37,6 +37,7 @@ fn model_row(plan: Plan, model: Model, booth: Piece) -> BoothRow {
   best_sides = sides.filter(side => model_walk(model, none, [side])?.0 == usual?.0)
   long_dead_ends = model_dead_ends(plan, none).filter(it => it.1 > plan.limits.dead_end * 100)
   longest = plan.limits.walk * 100
+  approaches = plan.exits.flat_map(exit => approach_of(plan, exit))
   BoothRow {
     number: booth.tag.number,
     exhibitor: booth.name,
@@ -48,6 +49,7 @@ fn model_row(plan: Plan, model: Model, booth: Piece) -> BoothRow {
     next_walk: second.map(walk => walk.0),
     verdict: match (usual, second) {
       (none, _) => "No way out"
+      _ if approaches.any(square => covers(booth.area, square)) => "In front of an exit"
       (some((length, _)), _) if length > longest => "Too far"
       _ if long_dead_ends.any(it => best_sides.any(side => it.0.has(side))) => "On a long dead end"
       (_, none) => "No second exit"
@@ -96,4 +98,24 @@ test "a flagged booth is worse off if it's moved further out, and not if it's mo
   (dx, expected) = each((1, 1), (0, 0), (-1, 0), (-2, 0), (-3, 0))
   moved = changed(plan, :move([plan.pieces[0].tag], dx, 0))
   expect worse_booths(Review(plan), Review(moved)).size == expected
+}
+
+test "a booth in front of an exit keeps its walk, and is flagged for that before a long walk" {
+  var plan = crowded_exit(5)
+  plan.limits.walk = each(45, 3)
+  expect booth_rows(Review(plan)).map(row => (row.exit, row.walk, row.verdict))
+    == List.filled<(Text, Int?, Text)>(2, ("B", 400, "In front of an exit"))
+}
+
+// The spot in front of the exit keeps its squares and its count, so only the booths can tell.
+test "a booth that takes another's place on an approach is worse off, though it was on another" {
+  var plan = hall_with(24, 15, [(:west, 6, 3), (:east, 6, 3)])
+  plan.limits.clear_at_exits = 6
+  (first, second) = (rect(each(3, 10), 6, 3, 3), rect(18, 6, 3, 3))
+  before = Review(changed(plan, :lay_booths([first, second])))
+  after = Review(changed(plan, :lay_booths([second, first])))
+  expect after.checks == before.checks
+  expect worse_booths(before, after).map(row => row.number)
+    == if first.x == 3 { [1, 2].list() } else { [1].list() }
+  expect worse_booths(before, before) == []
 }

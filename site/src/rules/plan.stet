@@ -223,6 +223,19 @@ pub fn Plan.approach(self, exit: Exit) -> Rect? {
   }
 }
 
+// The exits whose approaches an area is on.
+pub fn Plan.exits_blocked_by(self, area: Rect) -> List<Letter> {
+  claim result.is_empty() == not @is_on_an_approach(area)
+
+  @exits.filter(exit => @approach(exit) is some(it) and it.overlaps(area)).map(exit => exit.letter)
+}
+
+pub spec fn Plan.is_on_an_approach(self, area: Rect) -> Bool {
+  any exit in @exits {
+    any square: Square { area.has(square) and @is_in_front_of(exit, square) }
+  }
+}
+
 // It's in the hall, in line with one of the doors, and within the limit of their wall.
 pub spec fn Plan.is_in_front_of(self, exit: Exit, square: Square) -> Bool {
   (along, inward) = match exit.wall {

@@ -1,7 +1,8 @@
 import csv
-import test_tabs { BrowserTab, css }
+import test_tabs { BrowserTab, css, wait }
 import ../pages { empty_show, open_with, point }
 import ../rules/plan { Plan }
+import ../rules/sample { sample_plan }
 import ../rules/sketches { hall_with, rect, small_show }
 
 with test_tabs
@@ -47,6 +48,23 @@ test "the download has the same figures, and no name can run as a formula" {
   rows = csv.rows(tab.downloads()[0].text(), ',')
   expect rows.size == 6
   expect rows[1] == ["1", "'=Bolt, Inc", "4 × 3 m", "12", "A", "1", "B", "8.5", "OK"]
+}
+
+test "a booth in front of an exit is flagged on the plan, in the list and in the CSV" {
+  set_time_limit(120s)
+  var plan = sample_plan()
+  plan.limits.clear_at_exits = 4
+  tab = open_with(plan)
+  expect tab.texts(css(".trouble b")) == ["1 booth in front of exit B", "Dead end of 12 m"]
+  expect tab.count(css(".trouble-area[d='M50 11h1v1h-1z']")) == 1
+  tab.click("Booth list")
+  tab.click("Download CSV")
+  flagged = csv.rows(tab.downloads()[0].text(), ',').filter(row => row[8] == "In front of an exit")
+  expect flagged.map(row => row[0]) == ["36"]
+  tab.type(css("input[type=search]"), "in front")
+  wait(1s)
+  expect lines(tab).size == 1 and lines(tab)[0].starts_with("36|")
+  expect lines(tab)[0].ends_with("|In front of an exit")
 }
 
 test "an empty list says what to do" {

@@ -1,6 +1,6 @@
 import test_tabs { css }
 import ../pages { click_square, empty_show, open_with, point }
-import ../rules/sketches { hall_with, rect, small_show }
+import ../rules/sketches { crowded_exit, hall_with, rect, small_show }
 import ../rules/trouble { Problem }
 
 with test_tabs
@@ -65,6 +65,17 @@ test "a booth that leaves its neighbor too far out isn't called harmless" {
   point(tab, 6, 0)
   expect tab.texts(css(".impact li"))
     == ["Booth 1: Second exit too far", "No dead end changes in length"]
+}
+
+test "a second booth in front of an exit is counted against it" {
+  tab = open_with(crowded_exit(5))
+  click_square(tab, 17, 7)
+  tab.press("delete")
+  expect tab.texts(css(".impact .danger")) == []
+  tab.click("Booths")
+  point(tab, 17, 7)
+  expect tab.texts(css(".impact .danger"))
+    == ["Breaks a limit: 2 booths in front of exit B", "Booth 2: In front of an exit"]
 }
 
 type Figure = Int where 2 <= it <= 999
