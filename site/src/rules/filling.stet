@@ -1,9 +1,9 @@
-// Looks for room for more booths, by growing the blocks that are there.
+// Looks for room for more booths, along the aisles or by growing the blocks that are there.
 import ./blocks { BoothSize }
 import ./booth_list { flags_no_other_booth, worse_booths }
 import ./changes { changed }
 import ./floor { Floor }
-import ./grid { Grid }
+import ./grid { Grid, Square }
 import ./impact { has_nothing_new_but_people_cut_off, is_tolerable }
 import ./patches { patches_of }
 import ./plan { Plan }
@@ -26,9 +26,60 @@ pub fn places_beside(area: Rect, size: BoothSize) -> List<Rect> {
   places
 }
 
-// The plan with one more booth, unless that wouldn't fit, would close an aisle, would add
-// trouble to any check, or would make the booth list worse. Any booth leaves a little more of the
-// crowd on floor that's cut off already, so that alone doesn't count.
+// The places for a booth that line an aisle and are on no zone, in reading order.
+pub fn places_along_aisles(survey: Survey, size: BoothSize) -> List<Rect> {
+  hall = survey.plan.hall
+  var places = List<Rect>()
+  for y in 0..=hall.depth - size.depth {
+    for x in 0..=hall.width - size.width {
+      place = Rect { x, y, width: size.width, depth: size.depth }
+      if not survey.plan.is_zoned(place) and lines_an_aisle(survey, place) { places.push(place) }
+    }
+  }
+
+  places
+}
+
+// One side may run along several aisles.
+fn lines_an_aisle(survey: Survey, area: Rect) -> Bool {
+  claim result == has_side_on_aisle(survey.plan, area)
+
+  sides = [
+    Rect { ..area, y: area.y - 1, depth: 1 },
+    Rect { ..area, y: area.y + area.depth, depth: 1 },
+    Rect { ..area, x: area.x - 1, width: 1 },
+    Rect { ..area, x: area.x + area.width, width: 1 },
+  ]
+  sides.any(side => side.squares().all(square => is_open_aisle(survey, square)))
+}
+
+fn is_open_aisle(survey: Survey, square: Square) -> Bool {
+  survey.floor.is_open(square)
+    and survey.plan.zones.any(zone => zone.kind == :aisle and zone.area.has(square))
+}
+
+spec fn has_side_on_aisle(plan: Plan, area: Rect) -> Bool {
+  (west, east, north, south) = (area.x, area.x + area.width, area.y, area.y + area.depth)
+  is_aisle_floor(plan, west, east, north - 1, north)
+    or is_aisle_floor(plan, west, east, south, south + 1)
+    or is_aisle_floor(plan, west - 1, west, north, south)
+    or is_aisle_floor(plan, east, east + 1, north, south)
+}
+
+// Every square between those four lines is free, and in some aisle.
+spec fn is_aisle_floor(plan: Plan, west: Int, east: Int, north: Int, south: Int) -> Bool {
+  every square: Square {
+    if west <= square.x < east and north <= square.y < south {
+      plan.is_free(square)
+        and any zone in plan.zones { zone.kind == :aisle and zone.area.has(square) }
+    }
+  }
+}
+
+// The plan with one more booth, unless that wouldn't fit, would line none of the plan's aisles,
+// would close an aisle, would add trouble to any check, or would make the booth list worse. Any
+// booth leaves a little more of the crowd on floor that's cut off already, so that alone doesn't
+// count.
 pub fn with_harmless_booth(review: Review, area: Rect) -> Plan? {
   claim if result is some(plan) { has_one_more_booth(review.survey.plan, plan, area) }
   claim if result is some(plan) and Review(plan) returns after {
@@ -39,8 +90,15 @@ pub fn with_harmless_booth(review: Review, area: Rect) -> Plan? {
     flags_no_other_booth(review, after)
   }
 
+  claim if result is some(plan) { not plan.is_on_an_approach(area) }
+  claim if result is some(plan) and plan.zones.any(zone => zone.kind == :aisle) {
+    has_side_on_aisle(plan, area)
+  }
+
   plan = changed(review.survey.plan, :lay_booths([area])) catch _ { return none }
   prove has_one_more_booth(review.survey.plan, plan, area)
+  if not plan.exits_blocked_by(area).is_empty() { return none }
+  if plan.has_aisle() and not lines_an_aisle(review.survey, area) { return none }
   if closes_an_aisle(review.survey.floor, area) { return none }
   survey = Survey(plan)
   is_harmless =
@@ -68,8 +126,8 @@ spec fn has_one_more_booth(before: Plan, after: Plan, area: Rect) -> Bool {
   booth.tag.kind == :booth
     and booth.area == area
     and after.pieces == before.pieces + [booth]
-    and (after.hall, after.exits, after.limits, after.visitors)
-      == (before.hall, before.exits, before.limits, before.visitors)
+    and (after.hall, after.exits, after.zones, after.limits, after.visitors)
+      == (before.hall, before.exits, before.zones, before.limits, before.visitors)
 }
 
 // A booth that plugs an aisle leaves the open squares round it in more than one piece.

@@ -1,8 +1,12 @@
 import ./booth_list { booth_rows }
-import ./drawn { drawn_areas, lenient_plan, sealed_plan }
+import ./drawn { drawn_areas, lenient_plan, sealed_plan, with_drawn_zones }
 import ./impact { setbacks }
-import ./model { closures, covers, flood, open_doors, open_floor, spots_in }
+import ./model {
+  approach_of, closures, covers, faces_an_aisle, flood, open_doors, open_floor, spots_in,
+  whole_hall,
+}
 import ./model_harm { harms_that_bar_a_booth }
+import ./plan { ZoneKind }
 import ./sample { sample_plan }
 import ./sketches { hall_with, rect }
 
@@ -92,6 +96,51 @@ test "a booth is refused only if it doesn't fit, plugs an aisle, or does more th
       and worse_booths(review, after).is_empty()
     expect with_harmless_booth(review, area) == if is_harmless { some(fuller) } else { none }
   }
+}
+
+test "zones refuse a booth only if it's on one or faces no aisle, and none is fitted on an approach" (
+  seed: u32,
+) {
+  set_time_limit(120s)
+  bare = lenient_plan(seed)
+  plan = with_drawn_zones(bare, seed)
+  (bare_review, review) = (Review(bare), Review(plan))
+  approaches = plan.exits.flat_map(exit => approach_of(plan, exit))
+  for area in drawn_areas(seed, plan.hall) + places_along_aisles(review.survey, :kiosk) {
+    is_allowed = not is_on_a_zone(plan, area)
+      and (plan.zones.all(zone => zone.kind != :aisle) or faces_an_aisle(plan, area))
+    fuller = with_harmless_booth(review, area)
+    expect fuller?.pieces
+      == if is_allowed { with_harmless_booth(bare_review, area)?.pieces } else { none }
+    expect fuller is none or not approaches.any(square => covers(area, square))
+  }
+}
+
+fn is_on_a_zone(plan: Plan, area: Rect) -> Bool {
+  whole_hall(plan).any(it => covers(area, it) and plan.zones.any(zone => covers(zone.area, it)))
+}
+
+test "the places along aisles are all that face one and are on no zone, row by row" (
+  seed: u32,
+  size: BoothSize,
+) {
+  set_time_limit(120s)
+  plan = with_drawn_zones(lenient_plan(seed), seed)
+  expect places_along_aisles(Survey(plan), size)
+    == whole_hall(plan)
+      .map(it => rect(it.x, it.y, size.width, size.depth))
+      .filter(it => it.x + it.width <= plan.hall.width and it.y + it.depth <= plan.hall.depth)
+      .filter(it => faces_an_aisle(plan, it) and not is_on_a_zone(plan, it))
+}
+
+test "a side may run along two aisles, but not past an obstacle or floor that's only kept clear" {
+  var plan = hall_with(12, 6, [])
+  for (kind, x) in [(ZoneKind.aisle, 0), (ZoneKind.aisle, 4), (ZoneKind.keep_clear, 8)] {
+    plan.add_zone(kind, rect(x, 3, 4, 3))
+  }
+
+  plan.add(:obstacle, rect(1, 3, 1, 1))
+  expect places_along_aisles(Survey(plan), :standard) == [2, 3, 4, 5].map(x => rect(x, 0, 3, 3))
 }
 
 // Without this, a change to `lenient_plan` could leave the tests above with no booth to judge.

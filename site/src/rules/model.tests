@@ -30,6 +30,16 @@ pub fn sides_of(plan: Plan, area: Rect) -> List<Square> {
   open_floor(plan).filter(square => inside.any(it => are_side_by_side(it, square)))
 }
 
+// Whether a step in some one direction takes all of an area's edge onto open floor in aisles.
+pub fn faces_an_aisle(plan: Plan, area: Rect) -> Bool {
+  aisles = plan.zones.filter(zone => zone.kind == :aisle)
+  floor = open_floor(plan).filter(square => aisles.any(zone => covers(zone.area, square)))
+  inside = whole_hall(plan).filter(square => covers(area, square))
+  [(0, -1), (0, 1), (-1, 0), (1, 0)].any(
+    ((dx, dy)) => inside.map(it => at(it.x + dx, it.y + dy)).all(it => covers(area, it) or floor.has(it))
+  )
+}
+
 pub fn doors_of(plan: Plan, exit: Exit) -> List<Square> {
   whole_hall(plan).filter(square => {
     (is_on_wall, along) = match exit.wall {

@@ -163,6 +163,8 @@ pub fn Plan.place_exit(edit self, exit: Exit) {
 
 pub fn Plan.remove_exit(edit self, letter: Letter) { @exits.retain(exit => exit.letter != letter) }
 
+pub fn Plan.has_aisle(self) -> Bool { @zones.any(zone => zone.kind == :aisle) }
+
 // Whether any of an area is in a zone.
 pub fn Plan.is_zoned(self, area: Rect) -> Bool { @zones.any(zone => area.overlaps(zone.area)) }
 

@@ -1,11 +1,12 @@
 import test_tabs { BrowserTab, becomes_true, css, wait }
 import ../pages { empty_show, open_with, saved_areas, saved_plan }
-import ../rules/drawn { lenient_plan, sealed_plan }
+import ../rules/drawn { lenient_plan, sealed_plan, with_drawn_zones }
+import ../rules/model { faces_an_aisle, whole_hall }
 import ../rules/model_harm { harms, harms_that_bar_a_booth }
 import ../rules/plan { Plan }
 import ../rules/review { Review }
 import ../rules/sample { sample_plan }
-import ../rules/sketches { hall_with, lined_hall, rect }
+import ../rules/sketches { hall_with, hall_with_aisles, lined_hall, open_hall, rect }
 
 with test_tabs
 
@@ -93,8 +94,7 @@ fn message(tab: BrowserTab) -> Text { tab.texts(css(".toast"))[0].cut_text(" ×"
 // The booths that are added, and the message at the end.
 fn fit_into(plan: Plan) -> (List<Rect>, Text) {
   tab = open_with(plan)
-  tab.click("Fit more booths")
-  expect becomes_true(60s, () => tab.is_visible("Fit more booths"))
+  fit(tab)
   found = (saved_areas(tab)[plan.pieces.size..].list(), message(tab))
   tab.close()
   found
@@ -128,4 +128,120 @@ test "more people cut off with an exit closed don't stop a booth, and only the p
 test "the sample has room for ten more booths" {
   set_time_limit(120s)
   expect fit_into(sample_plan()).1 == "Added 10 booths, with no new trouble."
+}
+
+test "floor that's kept clear takes no booth as the sample's blocks grow" {
+  set_time_limit(120s)
+  var plan = sample_plan()
+  zones = [rect(0, 24, 15, 6), rect(42, 27, 3, 9)]
+  for area in zones { plan.add_zone(:keep_clear, area) }
+  (added, said) = fit_into(plan)
+  expect said == "Added 6 booths, with no new trouble."
+  expect not added.any(area => zones.any(zone => zone.overlaps(area)))
+}
+
+fn loads(tab: BrowserTab) -> List<Text> { tab.texts(css(".sign .load")) }
+
+fn fit(tab: BrowserTab) {
+  tab.click("Fit more booths")
+  expect becomes_true(60s, () => tab.is_visible("Fit more booths"))
+}
+
+test "an empty hall's aisles are lined with booths, which are undone in one step" {
+  set_time_limit(120s)
+  tab = open_with(hall_with_aisles())
+  fit(tab)
+  expect message(tab) == "Added 76 booths, with no new trouble."
+  row = [0, 3, 6, 9, 12, 15, 18, 27, 30, 33, 36, 39, 42, 45]
+  expect saved_areas(tab) == [0, 6, 9, 18, 21, 27].flat_map(
+    y => (if y is 0 | 27 { row[..] } else { row[1..13] }).map(x => rect(x, y, 3, 3))
+  )
+  expect saved_plan(tab).pieces.map(it => it.tag.number) == List.filled_by(76, i => i + 1)
+  expect loads(tab) == ["259", "259", "241", "241"]
+  expect tab.texts(css(".checks small")) == List.filled<Text>(5, "No trouble")
+  fit(tab)
+  expect tab.is_visible("No aisle has room for another booth of 3 × 3 m without more trouble.")
+  tab.click("Undo")
+  expect saved_plan(tab) == hall_with_aisles()
+}
+
+test "booths go round floor that's kept clear beside an aisle" {
+  set_time_limit(120s)
+  var plan = hall_with_aisles()
+  plan.add_zone(:keep_clear, rect(3, 6, 6, 6))
+  tab = open_with(plan)
+  fit(tab)
+  expect saved_areas(tab).size == 72 and saved_areas(tab)[14] == rect(9, 6, 3, 3)
+  expect loads(tab) == ["298", "247", "225", "230"]
+}
+
+test "a lone aisle is lined in reading order, leaving out an exit's approach" {
+  set_time_limit(120s)
+  var plan = open_hall()
+  plan.add_zone(:aisle, rect(18, 6, 12, 3))
+  plan.limits.clear_at_exits = 0
+  expect fit_into(plan).0.map(it => (it.x, it.y))
+    == [(18, 3), (21, 3), (24, 3), (27, 3), (15, 6), (30, 6), (18, 9), (24, 9)]
+  plan.limits.clear_at_exits = 6
+  expect fit_into(plan).0.map(it => (it.x, it.y))
+    == [(18, 3), (27, 3), (15, 6), (30, 6), (18, 9), (21, 9), (24, 9)]
+}
+
+test "floor to keep clear is nothing to start from" {
+  var plan = empty_show()
+  plan.add_zone(:keep_clear, rect(0, 0, 12, 3))
+  expect open_with(plan).is_disabled("Fit more booths")
+}
+
+test "lining the aisles can be stopped, which keeps what has been added" {
+  tab = open_with(hall_with_aisles())
+  tab.click("Fit more booths")
+  while saved_areas(tab).size < 5 { wait(1ms) }
+  so_far = saved_areas(tab)
+  tab.click("Stop fitting")
+  wait(1s)
+  expect saved_areas(tab) == so_far and so_far.size < 76
+}
+
+// Tries every place in the hall, round after round. It also returns how many rounds added a booth.
+fn model_lining(take plan: Plan) -> (Plan, Int) {
+  var rounds = 0
+  loop {
+    count_before = plan.pieces.size
+    for corner in whole_hall(plan) {
+      place = rect(corner.x, corner.y, 2, 2)
+      if not faces_an_aisle(plan, place) { continue }
+      plan = with_harmless_booth(Review(plan), place) else continue
+    }
+
+    if plan.pieces.size == count_before { return (plan, rounds) }
+    rounds += 1
+  }
+}
+
+// Most of a drawn plan's pieces are taken away, to leave room for several booths.
+fn roomy_plan(seed: u32) -> Plan {
+  var plan = lenient_plan(seed)
+  plan.remove(plan.pieces[min(2, plan.pieces.size)..].map(piece => piece.tag))
+  with_drawn_zones(plan, seed)
+}
+
+test "drawn aisles get the booths that whole rounds would give them, in the same order" {
+  set_time_limit(120s)
+  var with_second_round = 0
+
+  // A second round seldom adds a booth, but it does for the last two of these.
+  for seed in List.filled_by(80, i => u32(i)) + [331, 821] {
+    plan = roomy_plan(seed)
+    (expected, rounds) = model_lining(plan)
+    if rounds == 0 { continue }
+    if rounds > 1 { with_second_round += 1 }
+    tab = open_with(plan)
+    tab.type("Booth size", "2 × 2 m")
+    fit(tab)
+    expect saved_plan(tab) == expected and harms_that_bar_a_booth(plan, expected) == []
+    tab.close()
+  }
+
+  expect with_second_round == 2
 }

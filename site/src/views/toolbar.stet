@@ -53,9 +53,11 @@ pub view Toolbar() {
 }
 
 view FillButton() {
+  live has_aisle = document.plan.has_aisle()
+
   <button
-    data-tip="Grow the blocks wherever that adds no trouble"
-    disabled={document.plan.booths().is_empty() or document.plan.exits.is_empty()}
+    data-tip="{if @has_aisle { "Line the aisles" } else { "Grow the blocks" }} wherever that adds no trouble"
+    disabled={(document.plan.booths().is_empty() and not @has_aisle) or document.plan.exits.is_empty()}
     on.click={if filler.fill.running { filler.fill.stop() } else { filler.fill() }}
   >
     <Icon name={icons.sparkles}/>
