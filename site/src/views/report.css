@@ -6,6 +6,10 @@ dd { margin: 0; font-weight: 600; }
 h3 { margin: 0 0 8px; }
 h3 small { margin-inline-start: 6px; font-weight: 400; }
 
+.figure { line-height: 1.6; white-space: nowrap; }
+.over { padding: 0 4px; border: 1px solid; border-radius: 3px; color: var(--destructive); font-weight: 700; }
+.key { margin: 6px 0 0; font-size: 12px; }
+
 .maps { display: grid; grid-template-columns: repeat(auto-fill, minmax(max(40%, 18rem), 1fr)); gap: 24px; }
 .map { break-inside: avoid; }
 .map:first-child { grid-column: 1 / -1; }

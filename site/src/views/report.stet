@@ -13,14 +13,25 @@ import ./legend { Legend }
 import ./method { Method }
 import ./results { TroubleList }
 
-data CheckRow { title: Text, walk: Text, dead_end: Text, loads: Text, cut_off: Int, trouble: Int }
+// A figure in words, and whether it's over its limit.
+data Figure { text: Text, is_over: Bool }
+
+data CheckRow {
+  title: Text,
+  walk: Figure,
+  dead_end: Figure,
+  loads: List<Figure>,
+  cut_off: Int,
+  trouble: Int,
+}
+
 pub CheckRow is fields.Fields
 
 live check_columns = [
   column("title", "Check", sortable: false),
-  column("walk", "Longest walk", sortable: false, numeric: true),
-  column("dead_end", "Longest dead end", sortable: false, numeric: true),
-  column("loads", "People at each exit", sortable: false, cell_class: "wrap"),
+  column("walk.text", "Longest walk", sortable: false, numeric: true),
+  column("dead_end.text", "Longest dead end", sortable: false, numeric: true),
+  column("loads", "People at each exit", sortable: false, cell_class: "wrap", has_data: false),
   column("cut_off", "Cut off", sortable: false),
   column("trouble", "Trouble spots", sortable: false),
 ]
@@ -76,21 +87,56 @@ view CheckTable() {
   live rows = document.review.checks.map(check => check_row(document.plan, check))
   live table = data_table.table(@rows, row => row.title, @check_columns)
 
-  <data_table.Table table={@table} label="Checks" class="check-table" cards={false}/>
+  <section>
+    <data_table.Table table={@table} label="Checks" class="check-table" cards={false}>
+      view cell(row, field) {
+        match field {
+          "walk.text" => <MarkedFigure figure={row.walk}/>
+          "dead_end.text" => <MarkedFigure figure={row.dead_end}/>
+          "loads" => <Loads loads={row.loads}/>
+          else => "{@table.cell_text(row, field)}"
+        }
+      }
+    </data_table.Table>
+    <p class="key muted">"▲ marks a figure that's over its limit."</p>
+  </section>
+}
+
+view Loads(loads: [Figure]) {
+  for i, load in loads key i {
+    if i > 0 { "\u{a0}· " }
+    <MarkedFigure figure={load}/>
+  }
+}
+
+// The mark needs no color, so that it shows in black and white.
+view MarkedFigure(figure: Figure) {
+  <span class="figure" class.over={figure.is_over}>
+    if figure.is_over { "▲\u{a0}" }
+    "{figure.text}"
+  </span>
 }
 
 fn check_row(plan: Plan, check: Check) -> CheckRow {
-  var loads = List<Text>()
+  var loads = List<Figure>()
   for position, exit in plan.exits {
     if check.closed == exit.letter { continue }
-    loads.push("{exit.letter.capital()} {check.outcome.loads.by_exit[position]}")
+    load = check.outcome.loads.by_exit[position]
+    loads.push(Figure {
+      text: "{exit.letter.capital()}\u{a0}{load}",
+      is_over: load > plan.limits.capacity(exit),
+    })
   }
 
+  (walk, dead_end) = (check.outcome.longest_walk?.length, check.outcome.longest_dead_end())
   CheckRow {
     title: check_title(check.closed),
-    walk: meters_or_none(check.outcome.longest_walk?.length),
-    dead_end: meters_or_none(check.outcome.longest_dead_end()),
-    loads: loads.join(" · "),
+    walk: Figure { text: meters_or_none(walk), is_over: plan.limits.is_long_walk(walk else 0) },
+    dead_end: Figure {
+      text: meters_or_none(dead_end),
+      is_over: plan.limits.is_long_dead_end(dead_end else 0),
+    },
+    loads,
     cut_off: check.outcome.loads.cut_off,
     trouble: check.trouble.size,
   }

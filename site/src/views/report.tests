@@ -1,5 +1,7 @@
 import test_tabs { css }
 import ../pages { click_square, open_with, saved_plan }
+import ../rules/hall { Wall }
+import ../rules/sample { sample_plan }
 import ../rules/sketches { hall_with, rect, room_with_opening, small_show }
 
 with test_tabs
@@ -11,8 +13,8 @@ test "the report has the limits, every check with its trouble, and the booths" {
     == ["12 × 6 m", "300", "120", "A 120 · B 120", "9 m", "3 m", "1 m", "2 m", "0 m"]
   expect tab.texts(css(".check-table td")).chunks(6).map(row => row.join("|")) == [
     "All exits open|8.5 m|3 m|A 120 · B 60|120|2",
-    "Exit A closed|12 m|11 m|B 180|120|6",
-    "Exit B closed|12 m|11 m|A 180|120|5",
+    "Exit A closed|▲ 12 m|▲ 11 m|▲ B 180|120|6",
+    "Exit B closed|▲ 12 m|▲ 11 m|▲ A 180|120|5",
   ]
   expect tab.texts(css(".sign .load")) == ["120", "60", "closed", "180", "180", "closed"]
   expect tab.count(css(".pin")) == 13 and tab.count(css(".trouble li")) == 13
@@ -26,7 +28,7 @@ test "the report has a dead end with a pillar in its mouth, and says what would 
   tab = open_with(plan)
   tab.click("Report")
   expect tab.texts(css(".check-table td")).chunks(6).map(row => (row[2], row[5]))
-    == List.filled<(Text, Text)>(3, ("15.4 m", "1"))
+    == List.filled<(Text, Text)>(3, ("▲ 15.4 m", "1"))
   expect tab.has_text(css(".report"), "Anything else that splits an opening makes two ways out")
 }
 
@@ -36,6 +38,31 @@ test "exits that touch are closed one at a time, and the report says that spacin
   expect tab.texts(css(".check-table td")).chunks(6).map(row => row[3])
     == ["A 24 · B 24", "B 48", "A 48"]
   expect tab.has_text(css(".report"), "The page doesn't check how far apart exits are.")
+}
+
+test "the sample's dead ends and its one long walk are marked, but not a walk at the limit" {
+  set_time_limit(120s)
+  var plan = sample_plan()
+  plan.limits.clear_at_exits = 4
+  tab = open_with(plan)
+  tab.click("Report")
+  tab.set_printing(true)
+  rows = tab.texts(css(".check-table td")).chunks(6).map(row => (row[1], row[2]))
+  expect rows.map(row => row.0) == ["32.9 m", "36 m", "36 m", "▲ 38 m", "36 m"]
+  expect rows.map(row => row.1) == List.filled<Text>(5, "▲ 12 m")
+  expect tab.count(css(".check-table .over")) == 6
+}
+
+test "no line breaks between an exit's letter and its load, however narrow the table" {
+  set_time_limit(120s)
+  exits = Wall.all.flat_map(wall => [1, 4, 7].map(start => (wall, start, 2)))
+  tab = open_with(hall_with(10, 10, exits, visitors: 3900))
+  tab.click("Report")
+  for width in [360, 700, 1000] {
+    tab.resize(width, 800)
+    heights = tab.bounding_boxes(css(".check-table td:nth-child(4) .figure")).map(box => box.height)
+    expect heights.size == 12 + 12 * 11 and heights.all(height => height < 25.0)
+  }
 }
 
 test "keys don't change the plan while the report is open" {
