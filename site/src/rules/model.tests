@@ -36,7 +36,9 @@ pub fn faces_an_aisle(plan: Plan, area: Rect) -> Bool {
   floor = open_floor(plan).filter(square => aisles.any(zone => covers(zone.area, square)))
   inside = whole_hall(plan).filter(square => covers(area, square))
   [(0, -1), (0, 1), (-1, 0), (1, 0)].any(
-    ((dx, dy)) => inside.map(it => at(it.x + dx, it.y + dy)).all(it => covers(area, it) or floor.has(it))
+    ((dx, dy)) => inside
+      .map(it => at(it.x + dx, it.y + dy))
+      .all(it => covers(area, it) or floor.has(it))
   )
 }
 

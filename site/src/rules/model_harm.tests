@@ -1,7 +1,9 @@
 // What an organizer would call worse, put without a word about trouble spots.
 import ./grid { Square }
 import ./hall { Letter }
-import ./model { approach_of, closures, covers, lengths_over, open_doors, open_floor, sides_of, whole_hall }
+import ./model {
+  approach_of, closures, covers, lengths_over, open_doors, open_floor, sides_of, whole_hall,
+}
 import ./model_ropes { model_dead_ends, narrow_widths }
 import ./plan { Plan }
 import ./review { Review }

@@ -182,6 +182,8 @@ fn Plan.place_zone(edit self, take zone: Zone) {
 }
 
 pub fn Plan.add_zone(edit self, kind: ZoneKind, area: Rect, name: Str = "") {
+  claim @differs_only_in_zones(old self)
+
   taken = Set.of(@zones.map(zone => zone.id))
   var id = 1
   while taken.has(id) { id += 1 }
@@ -190,6 +192,8 @@ pub fn Plan.add_zone(edit self, kind: ZoneKind, area: Rect, name: Str = "") {
 
 // It keeps its place in the list, since moving a zone makes it no newer.
 pub fn Plan.move_zone(edit self, id: Int, dx: Int, dy: Int) {
+  claim @differs_only_in_zones(old self)
+
   position = @zones.find_where(zone => zone.id == id) else return
   area = @zones[position].area.moved(dx, dy)
   @check_room_for_zone(area)
@@ -201,7 +205,16 @@ pub fn Plan.rename_zone(edit self, id: Int, name: Str) {
   @zones[position].name = name
 }
 
-pub fn Plan.remove_zone(edit self, id: Int) { @zones.retain(zone => zone.id != id) }
+pub fn Plan.remove_zone(edit self, id: Int) {
+  claim @differs_only_in_zones(old self)
+
+  @zones.retain(zone => zone.id != id)
+}
+
+spec fn Plan.differs_only_in_zones(self, other: Plan) -> Bool {
+  (@hall, @exits, @pieces, @limits, @visitors)
+    == (other.hall, other.exits, other.pieces, other.limits, other.visitors)
+}
 
 // The same plan in a hall of another size. It fails if anything no longer fits.
 pub fn Plan.resized(self, hall: Hall) -> Plan { SavedPlan { ..@stand_in(), hall }.laid_out() }
@@ -229,13 +242,34 @@ pub fn Plan.approach(self, exit: Exit) -> Rect? {
 pub fn Plan.exits_blocked_by(self, area: Rect) -> List<Letter> {
   claim result.is_empty() == not @is_on_an_approach(area)
 
-  @exits.filter(exit => @approach(exit) is some(it) and it.overlaps(area)).map(exit => exit.letter)
+  var letters = List<Letter>()
+  for i, exit in @exits {
+    invariant letters.is_empty() == every done in @exits[..i] { not @faces(done, area) }
+
+    if @is_on_approach_to(exit, area) { letters.push(exit.letter) }
+  }
+
+  letters
+}
+
+fn Plan.is_on_approach_to(self, exit: Exit, area: Rect) -> Bool {
+  proved require @exits.has(exit)
+  claim result == @faces(exit, area)
+
+  approach = @approach(exit) else return false
+
+  // If they overlap, they share this square.
+  spec corner = Square { x: max(area.x, approach.x), y: max(area.y, approach.y) }
+  prove approach.overlaps(area) == (area.has(corner) and @is_in_front_of(exit, corner))
+  approach.overlaps(area)
 }
 
 pub spec fn Plan.is_on_an_approach(self, area: Rect) -> Bool {
-  any exit in @exits {
-    any square: Square { area.has(square) and @is_in_front_of(exit, square) }
-  }
+  any exit in @exits { @faces(exit, area) }
+}
+
+spec fn Plan.faces(self, exit: Exit, area: Rect) -> Bool {
+  any square: Square { area.has(square) and @is_in_front_of(exit, square) }
 }
 
 // It's in the hall, in line with one of the doors, and within the limit of their wall.

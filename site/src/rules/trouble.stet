@@ -112,20 +112,24 @@ fn blocked_approaches(survey: Survey, outcome: Outcome) -> List<Trouble> {
   claim marks_approaches(survey, outcome, result)
 
   if outcome.closed is not none { return [] }
-  var found = List<Trouble>()
-  for exit in survey.plan.exits {
-    approach = survey.plan.approach(exit) else continue
-    booths = survey.plan.booths().filter(booth => booth.area.overlaps(approach))
-    squares = approach.squares().filter(square => booths.any(booth => booth.area.has(square)))
-    if squares.is_empty() { continue }
-    found.push(Trouble {
-      problem: :booths_in_front(exit, booths.size),
-      pin: middle_of(squares),
-      squares,
-    })
+  survey.plan.exits.filter_map(exit => blocked_approach(survey.plan, exit))
+}
+
+fn blocked_approach(plan: Plan, exit: Exit) -> Trouble? {
+  proved require plan.exits.has(exit)
+  claim if result is some(spot) {
+    spot.problem is :booths_in_front(same, _) and same == exit and spot.squares.size > 0
   }
 
-  found
+  claim every square: Square {
+    (result is some(spot) and spot.squares.has(square)) == has_booth_in_front(plan, exit, square)
+  }
+
+  approach = try plan.approach(exit)
+  booths = plan.booths().filter(booth => booth.area.overlaps(approach))
+  squares = approach.squares().filter(square => booths.any(booth => booth.area.has(square)))
+  if squares.is_empty() { return none }
+  Trouble { problem: :booths_in_front(exit, booths.size), pin: middle_of(squares), squares }
 }
 
 fn long_dead_ends(survey: Survey, outcome: Outcome) -> List<Trouble> {

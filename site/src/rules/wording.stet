@@ -39,7 +39,8 @@ pub fn headline(problem: Problem) -> Text {
     :cut_off(_) => "Floor with no way out"
     :booths_cut_off(count) => "{count.with_noun("booth", "booths")} with no way out"
     :overload(exit, _) => "{exit.title()} is overloaded"
-    :booths_in_front(exit, count) => "{count.with_noun("booth", "booths")} in front of exit {exit.letter.capital()}"
+    :booths_in_front(exit, count) =>
+      "{count.with_noun("booth", "booths")} in front of exit {exit.letter.capital()}"
     :dead_end(length) => "Dead end of {meters(length)}"
     :long_walk(length) => "Walk of {meters(length)}"
     :narrow_aisle(width) => "Aisle of only {as_decimal(width / 10)} m"

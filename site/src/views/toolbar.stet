@@ -57,7 +57,9 @@ view FillButton() {
 
   <button
     data-tip="{if @has_aisle { "Line the aisles" } else { "Grow the blocks" }} wherever that adds no trouble"
-    disabled={(document.plan.booths().is_empty() and not @has_aisle) or document.plan.exits.is_empty()}
+    disabled={
+      (document.plan.booths().is_empty() and not @has_aisle) or document.plan.exits.is_empty()
+    }
     on.click={if filler.fill.running { filler.fill.stop() } else { filler.fill() }}
   >
     <Icon name={icons.sparkles}/>
