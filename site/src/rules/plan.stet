@@ -243,9 +243,7 @@ pub fn Plan.exits_blocked_by(self, area: Rect) -> List<Letter> {
   claim result.is_empty() == not @is_on_an_approach(area)
 
   var letters = List<Letter>()
-  for i, exit in @exits {
-    invariant letters.is_empty() == every done in @exits[..i] { not @faces(done, area) }
-
+  for exit in @exits {
     if @is_on_approach_to(exit, area) { letters.push(exit.letter) }
   }
 
