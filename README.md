@@ -27,14 +27,15 @@ The browser keeps one plan. **New empty hall**, **Open the sample** and **Open a
 - A click in a doorway selects the exit, even on a zone, since the keyboard has no other way to reach an exit. So to select a zone that's all under doorways, obstacles or newer zones, move one of those first.
 - An exit's *approach* is the floor in front of it, as wide as its doors, and as deep as **Clear in front of exits** says, up to the far wall. That's 0 to 20 m. It's 3 on the sample, and 0 in a plan that was saved before there was such a limit.
 - A booth may stand on an approach, but each such exit has one trouble spot, with all exits open. Obstacles don't count. A booth on two approaches counts at both.
+- A zone's name is always shown. It runs along the zone, and moves off obstacles and other names if there's room.
 - If there's an aisle zone, **Fit more booths** tries each place where every square along one side is open floor in some aisle zone. It goes row by row from the north, and west to east, and round again until a round adds none. It never puts a booth on a zone or an approach.
 - In the report's table of checks, a ▲ marks each walk, dead end and load that's over its limit.
 
 ## Choices where the brief is silent
 
-- A hall is a rectangle of 1 m squares, up to 120 m a side, with up to 12 exits. At that size a change takes about half a second, so in a large hall the preview waits for the pointer to rest.
+- A hall is a rectangle of 1 m squares, up to 120 m a side, with up to 12 exits. At that size a change takes about half a second, so in a large hall the preview waits for the pointer to rest. Fitting takes about two seconds a booth there.
 - **A door is 1 m wide,** so an exit of 4 m may take four times the limit for people per door.
-- **The same limits apply with an exit closed,** though narrow aisles are marked only with all exits open. A figure that's exactly at its limit passes.
+- **The same limits apply with an exit closed,** though narrow aisles and booths in front of exits are marked only with all exits open. A figure that's exactly at its limit passes.
 - **The page doesn't check how far apart exits are.** Two that touch are two exits, and are closed one at a time.
 - Walks go straight or diagonally between squares, so across open floor they can be up to about 9% longer than a straight line. A booth's walk starts at its edge, on its best side. A tie between exits goes to the earlier letter.
 - A dead end is floor that one rope across one aisle would shut off from every open exit. An opening of over 6 m isn't taken for an aisle, and you can change that. A rope runs along the grid, or between two corners that face each other if it passes over half a meter from anything else. A square that's right on a rope is part of the dead end.
@@ -59,10 +60,13 @@ These are proved for every plan, whenever the code returns an answer. That it al
 - **Closing an exit never shortens anyone's walk,** from a square or from a booth, and never gives a way out to someone who had none. (`walks.stet`, `review.stet`)
 - **Of equally near open exits, a visitor or a booth gets the one with the earliest letter,** in whatever order a saved plan lists them. (`plan.stet`, `survey.stet`)
 - **The booth list has one row for each booth,** with the shortest walk from any square that shares a side with it, its second exit and walk, and its verdict. A booth that's OK has a walk within the limit whichever exit is closed. The verdict takes the dead ends as they were found. (`rect.stet`, `booth_list.stet`)
-- **Every broken limit has a trouble spot, and nothing else has one.** That's proved for long walks, overloaded exits, floor and booths with no way out, and the dead ends that were found. Finding dead ends and narrow aisles is only tested. So are how squares are grouped into spots, and how many people or booths a spot with no way out has. (`trouble.stet`, `review.stet`)
-- **The preview finds no setback just when no spot is new, has spread or has a worse figure on any square,** and each setback that it lists is one of those. With none, no more floor is cut off, no more squares are too far out, and no exit is overloaded by more people to a door. No walk that's too long has then grown, and a dead end that's too long lies in one that was as long. That no aisle has got tighter rests on the widths that were found, which are only tested. (`impact.stet`)
+- **Every broken limit has a trouble spot, and nothing else has one.** That's proved for long walks, overloaded exits, booths in front of exits, floor and booths with no way out, and the dead ends that were found. Finding dead ends and narrow aisles is only tested. So are how squares are grouped into spots, and how many people or booths a spot with no way out, or in front of an exit, has. (`trouble.stet`, `review.stet`)
+- **The preview finds no setback just when no spot is new, has spread or has a worse figure on any square,** and each setback that it lists is one of those. With none, no more floor is cut off, no more of an exit's approach is built on, no more squares are too far out, and no exit is overloaded by more people to a door. No walk that's too long has then grown, and a dead end that's too long lies in one that was as long. That no aisle has got tighter rests on the widths that were found, which are only tested. (`impact.stet`)
 - **If the preview lists no booth, every booth that's flagged was there and flagged before.** Which of those it lists as worse off is only tested. (`booth_list.stet`)
-- **A booth that's fitted cuts off no more floor, leaves no booth newly flagged, and has no setback but more people on floor that was already cut off.** Each one is checked for that before it's added, and what's proved is that this covers every check and every booth of the new plan, and that the other pieces, the exits and the limits stay as they were. That a harmless booth is accepted, and that no aisle is closed, is only tested. (`filling.stet`)
+- **A booth that's fitted cuts off no more floor, leaves no booth newly flagged, and has no setback but more people on floor that was already cut off.** Each one is checked for that before it's added, and what's proved is that this covers every check and every booth of the new plan, and that the other pieces, the exits, the zones and the limits stay as they were. That a harmless booth is accepted, and that no aisle is closed, is only tested. (`filling.stet`)
+- **A booth that's fitted is on no approach, and if the plan has an aisle zone, it has a whole side on open aisle floor.** Each one is checked for that before it's added. Which places are tried, and in what order, is only tested. (`filling.stet`, `plan.stet`)
+- **No booth ever stands on a zone,** and every zone is inside the hall. That holds of every plan, including one that's read from a file. (`plan.stet`)
+- **Adding, moving or deleting a zone leaves the hall, exits, booths, obstacles, limits and crowd as they were.** That the checks take no notice of zones is only tested. (`plan.stet`)
 - **The File menu replaces a plan only after finding that it isn't laid out, or getting a yes.** Which plans count as laid out, and that only **Replace** gives a yes, is only tested. (`state/replacing.stet`, `app.stet`)
 - Booths and obstacles stay inside the hall, off each other and out of doorways, and no two booths share a number. A saved plan is checked for this as it's read. (`plan.stet`)
 
@@ -74,8 +78,9 @@ On plans drawn at random, of up to 12 × 10 m, these are compared with slow mode
 - Gaps, and each dead end's floor and length. The model tries a rope between every two corners of the grid, by the rule given above. Three tests do without ropes: floor that one blocked square would trap is in a dead end, a new pillar moves no other square into or out of one, wherever it stands, and an aisle that a tape measure finds too narrow is marked.
 - Every check's trouble spots, with their squares, figures and pins.
 - The preview's setbacks, and its changes to dead ends and loads. A booth that the preview calls harmless, or that's fitted, is also held up against a separate list of harms.
+- The places along aisles, and the booths that whole rounds of them give.
 
-A drawn plan that's turned or mirrored is tested to have the same dead ends, trouble and booth list, leaving the crowd aside.
+Adding, moving or deleting a zone on a drawn plan is tested to change no check and no row of the booth list. A drawn plan that's turned or mirrored is tested to have the same dead ends, trouble and booth list, leaving the crowd aside.
 
 All that the page draws and does, its wording and the CSV are tested on plans made by hand. **Fit more booths** and the pins are also tested on drawn plans, and Undo, Redo and selecting by keyboard on drawn runs of steps.
 
