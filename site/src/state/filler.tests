@@ -1,5 +1,6 @@
 import test_tabs { BrowserTab, becomes_true, css, wait }
 import ../pages { empty_show, open_with, saved_areas, saved_plan }
+import ../rules/booth_list { booth_rows }
 import ../rules/drawn { lenient_plan, sealed_plan, with_drawn_zones }
 import ../rules/model { faces_an_aisle, whole_hall }
 import ../rules/model_harm { harms, harms_that_bar_a_booth }
@@ -130,11 +131,13 @@ test "the sample has room for ten more booths" {
   expect fit_into(sample_plan()).1 == "Added 10 booths, with no new trouble."
 }
 
-test "floor that's kept clear takes no booth as the sample's blocks grow" {
+test "floor that's kept clear changes none of the sample's checks, and takes no booth as blocks grow" {
   set_time_limit(120s)
   var plan = sample_plan()
   zones = [rect(0, 24, 15, 6), rect(42, 27, 3, 9)]
   for area in zones { plan.add_zone(:keep_clear, area) }
+  (before, after) = (Review(sample_plan()), Review(plan))
+  expect after.checks == before.checks and booth_rows(after) == booth_rows(before)
   (added, said) = fit_into(plan)
   expect said == "Added 6 booths, with no new trouble."
   expect not added.any(area => zones.any(zone => zone.overlaps(area)))
