@@ -31,6 +31,15 @@ The browser keeps one plan. **New empty hall**, **Open the sample** and **Open a
 - If there's an aisle zone, **Fit more booths** tries each place where every square along one side is open floor in some aisle zone. It goes row by row from the north, and west to east, and round again until a round adds none. It never puts a booth on a zone or an approach.
 - In the report's table of checks, a ▲ marks each walk, dead end and load that's over its limit.
 
+## Booth numbers
+
+- A booth that's laid or fitted gets the lowest free number. To number an aisle, select its booths, enter a **First number** from 1 to 9999, choose to **Count by** 1 or 2, and press **Renumber**. They're taken by their north-west corners, row by row from the north, and west to east in each row.
+- Only the selected booths' numbers change, in one step to undo, or none if they had those numbers already. The same booths stay selected, through Undo and Redo too, and **Your last change** compares each booth with itself, whatever its number was.
+- A count that would pass 9999 is refused, and nothing changes.
+- **So is a count that would reach the number of a booth that isn't selected,** since no two booths may share one. The message gives the lowest such number. Select that booth too, or give it another number first. A number that a count by 2 steps over doesn't matter.
+- The two fields start afresh when other booths are selected, or the selected ones move. **First number** also follows their lowest number, and is blank if a file gave them one outside 1 to 9999.
+- On the plan, a number shrinks as far as it must to fit inside its booth.
+
 ## Choices where the brief is silent
 
 - A hall is a rectangle of 1 m squares, up to 120 m a side, with up to 12 exits. At that size a change takes about half a second, so in a large hall the preview waits for the pointer to rest. Fitting takes about two seconds a booth there.
