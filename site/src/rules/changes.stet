@@ -2,7 +2,7 @@
 // during a drag is the very one that's made at its end.
 import ./hall { Exit, Hall, Letter, Wall }
 import ./limits { Limits }
-import ./plan { Piece, Plan, Refusal, Tag, Visitors, ZoneKind }
+import ./plan { FirstNumber, Piece, Plan, Refusal, Stride, Tag, Visitors, ZoneKind }
 import ./rect { Extent, Position, Rect }
 
 pub type Change =
@@ -11,6 +11,7 @@ pub type Change =
   | move(tags: List<Tag>, dx: Int, dy: Int)
   | turn(Tag)
   | rename(tag: Tag, name: Text)
+  | renumber(tags: List<Tag>, first: FirstNumber, stride: Stride)
   | remove(List<Tag>)
   | add_exit(wall: Wall, start: Position, doors: Extent)
   | replace_exit(Exit)
@@ -32,6 +33,7 @@ pub fn changed(take plan: Plan, change: Change) -> Plan {
     :move(tags, dx, dy) => rearrange(edit plan, tags, area => area.moved(dx, dy))
     :turn(tag) => rearrange(edit plan, [tag], area => area.turned())
     :rename(tag, name) => plan.rename(tag, name)
+    :renumber(tags, first, stride) => plan.renumber(tags, first, stride)
     :remove(tags) => plan.remove(tags)
     :add_exit(wall, start, doors) =>
       plan.place_exit(Exit { letter: plan.free_letter(), wall, start, doors })

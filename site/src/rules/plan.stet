@@ -8,6 +8,12 @@ import ./rect { Rect }
 
 pub type Visitors = Int where 0 <= it <= 100_000, "Enter 0 to 100,000 people."
 
+const highest_number = 9999
+
+// Where a renumbering starts, and what it counts by.
+pub type FirstNumber = Int where 1 <= it <= highest_number, "Enter a whole number from 1 to 9999."
+pub type Stride = Int where 1 <= it <= 2
+
 pub table Kind | label: Str {
   booth        | "Booth"
   obstacle     | "Obstacle"
@@ -29,15 +35,31 @@ pub table ZoneKind | label: Str {
 // Floor where no booth may stand. The checks take no notice of it.
 pub data Zone { key id: Int, kind: ZoneKind, area: Rect, name: Text = "" }
 
-pub table Refusal | reason: Str {
-  outside         | "That doesn't fit in the hall."
-  occupied        | "Something already stands there."
-  blocks_doors    | "Nothing may stand in an exit's doorway."
-  exits_overlap   | "There's already an exit there."
-  too_many_exits  | "A hall can have 12 exits at most."
-  duplicate       | "That's already on the plan."
-  kept_clear      | "That floor is kept clear."
-  booth_there     | "A booth stands there."
+pub type Refusal =
+  | outside
+  | occupied
+  | blocks_doors
+  | exits_overlap
+  | too_many_exits
+  | duplicate
+  | kept_clear
+  | booth_there
+  | number_too_high
+  | number_taken(Int)
+
+pub fn Refusal.reason(self) -> Text {
+  match self {
+    :outside => "That doesn't fit in the hall."
+    :occupied => "Something already stands there."
+    :blocks_doors => "Nothing may stand in an exit's doorway."
+    :exits_overlap => "There's already an exit there."
+    :too_many_exits => "A hall can have 12 exits at most."
+    :duplicate => "That's already on the plan."
+    :kept_clear => "That floor is kept clear."
+    :booth_there => "A booth stands there."
+    :number_too_high => "Booth numbers go up to {highest_number}."
+    :number_taken(number) => "There's already a booth {number}, and it isn't selected."
+  }
 }
 
 pub type Plan {
@@ -143,6 +165,25 @@ pub fn Plan.remove(edit self, tags: [Tag]) { @pieces.retain(piece => not tags.ha
 pub fn Plan.rename(edit self, tag: Tag, name: Str) {
   position = @pieces.find_where(piece => piece.tag == tag) else return
   @pieces[position].name = name
+}
+
+// Numbers the booths among `tags` in the reading order of their north-west corners.
+pub fn Plan.renumber(edit self, tags: [Tag], first: FirstNumber, stride: Stride) {
+  in_order = @booths()
+    .filter(booth => tags.has(booth.tag))
+    .sorted_by(booth => (booth.area.y, booth.area.x))
+    .map(booth => booth.tag)
+  if first + (in_order.size - 1) * stride > highest_number { fail Refusal.number_too_high }
+  for place in 0..in_order.size {
+    tag = Tag { kind: :booth, number: first + place * stride }
+    if not tags.has(tag) and @pieces.any(piece => piece.tag == tag) {
+      fail Refusal.number_taken(tag.number)
+    }
+  }
+
+  for edit piece in @pieces {
+    if in_order.find(piece.tag) is some(place) { piece.tag.number = first + place * stride }
+  }
 }
 
 pub fn Plan.free_letter(self) -> Letter {

@@ -28,7 +28,7 @@ pub live can_redo = @history.can_redo()
 // Makes a change, or tells the organizer why it can't be made.
 pub fn make(change: Change) {
   next = changed(@plan, change) catch refusal {
-    toasts.show(refusal.reason, kind: :warning)
+    toasts.show(refusal.reason(), kind: :warning)
     return
   }
 

@@ -15,7 +15,7 @@ import ./walkers { Walkers }
 pub view Board() {
   <div class="caption">
     <span class="muted">
-      if shown.preview is :refused(refusal) { {refusal.reason} } else { {editor.tool.hint} }
+      if shown.preview is :refused(refusal) { {refusal.reason()} } else { {editor.tool.hint} }
     </span>
     <b role="status">{booth_totals(document.plan)}</b>
   </div>
