@@ -4,7 +4,7 @@ import fields
 import ./floor { meter }
 import ./grid { Square }
 import ./hall { Letter }
-import ./plan { Piece, Tag }
+import ./plan { Piece }
 import ./review { Review }
 import ./survey { Outcome }
 import ./walks { Walk }
@@ -111,8 +111,9 @@ pub fn worse_booths(before: Review, after: Review) -> List<BoothRow> {
   claim if result.is_empty() { flags_no_other_booth(before, after) }
   claim every row in result { row.verdict != all_clear }
 
+  is_renumbered = after.survey.plan.is_renumbering_of(before.survey.plan)
   after.survey.plan.booths()
-    .filter(booth => is_worse_off(before, after, booth))
+    .filter(booth => is_worse_off(before, after, booth, is_renumbered))
     .sorted_by(booth => booth.tag.number)
     .map(booth => row_for(after, booth))
 }
@@ -121,27 +122,29 @@ pub fn worse_booths(before: Review, after: Review) -> List<BoothRow> {
 pub spec fn flags_no_other_booth(before: Review, after: Review) -> Bool {
   every piece in after.survey.plan.pieces {
     if piece.tag.kind == :booth and row_for(after, piece).verdict != all_clear {
-      was_flagged(before, piece.tag)
+      was_flagged(before, piece, after.survey.plan.is_renumbering_of(before.survey.plan))
     }
   }
 }
 
-spec fn was_flagged(review: Review, tag: Tag) -> Bool {
+spec fn was_flagged(review: Review, booth: Piece, is_renumbered: Bool) -> Bool {
   any piece in review.survey.plan.pieces {
-    piece.tag == tag and row_for(review, piece).verdict != all_clear
+    (if is_renumbered { piece.area == booth.area } else { piece.tag == booth.tag })
+      and row_for(review, piece).verdict != all_clear
   }
 }
 
-fn is_worse_off(before: Review, after: Review, booth: Piece) -> Bool {
+fn is_worse_off(before: Review, after: Review, booth: Piece, is_renumbered: Bool) -> Bool {
   claim if row_for(after, booth).verdict == all_clear {
     not result
   } else {
-    result or was_flagged(before, booth.tag)
+    result or was_flagged(before, booth, is_renumbered)
   }
 
   now = faults(after, booth)
   if now == Faults {} { return false }
-  known = before.survey.plan.pieces.first_where(piece => piece.tag == booth.tag) else return true
+  known = before.survey.plan.pieces.first_where(piece => piece.is_same_as(booth, is_renumbered))
+    else return true
   was = faults(before, known)
   now.walk_over > was.walk_over
     or now.next_walk_over > was.next_walk_over

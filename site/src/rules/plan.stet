@@ -19,7 +19,8 @@ pub table Kind | label: Str {
   obstacle     | "Obstacle"
 }
 
-// A piece keeps its tag when it's moved, since exhibitors are told their booth's number.
+// A piece keeps its tag when it's moved, since exhibitors are told their booth's number. Only a
+// renumbering changes it.
 pub data Tag { kind: Kind, number: Int }
 
 pub fn Tag.title(self) -> Text { "{@kind.label} {@number}" }
@@ -184,6 +185,18 @@ pub fn Plan.renumber(edit self, tags: [Tag], first: FirstNumber, stride: Stride)
   for edit piece in @pieces {
     if in_order.find(piece.tag) is some(place) { piece.tag.number = first + place * stride }
   }
+}
+
+// The same pieces stand in the same places, but some have other numbers. A renumbering keeps the
+// pieces in their order, which tells it from booths that have taken each other's places.
+pub fn Plan.is_renumbering_of(self, other: Plan) -> Bool {
+  @pieces.map(it => (it.tag.kind, it.area)) == other.pieces.map(it => (it.tag.kind, it.area))
+    and @pieces.map(it => it.tag) != other.pieces.map(it => it.tag)
+}
+
+// Across a renumbering a piece is known by its place, and across any other change by its tag.
+pub fn Piece.is_same_as(self, other: Piece, is_renumbered: Bool) -> Bool {
+  if is_renumbered { @area == other.area } else { @tag == other.tag }
 }
 
 pub fn Plan.free_letter(self) -> Letter {

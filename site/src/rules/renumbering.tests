@@ -1,8 +1,9 @@
 import json
 import random
-import ./booth_list { BoothRow, booth_rows }
+import ./booth_list { BoothRow, booth_rows, worse_booths }
 import ./changes { changed }
 import ./drawn { drawn_plan }
+import ./impact { setbacks }
 import ./plan { FirstNumber, Piece, Plan, Refusal, Stride, Tag }
 import ./review { Review }
 import ./sample { sample_plan }
@@ -104,4 +105,26 @@ test "a renumbering changes no check, and nothing in a booth's row but its numbe
 
 fn unnumbered_rows(review: Review) -> List<BoothRow> {
   booth_rows(review).map(row => BoothRow { ..row, number: 0 }).sorted_by(row => row.exhibitor[..])
+}
+
+test "neither a renumbering nor its undoing is a setback, or leaves a booth worse off" (seed: u32) {
+  set_time_limit(120s)
+  plan = drawn_plan(seed)
+  (tags, first, stride) = drawn_count(seed, plan)
+  renumbered = changed(plan, :renumber(tags, first, stride)) catch _ { return }
+  (before, after) = (Review(plan), Review(renumbered))
+  expect setbacks(before, after) == [] and worse_booths(before, after) == []
+  expect setbacks(after, before) == [] and worse_booths(after, before) == []
+}
+
+test "a renumbered booth is still worse off if it's moved further out, or a limit is lowered" {
+  var plan = hall_with(20, 6, [(:west, 0, 3), (:west, 3, 3)])
+  (plan.limits.walk, plan.limits.dead_end) = (10, 999)
+  plan.add(:booth, rect(12, 0, 3, 3))
+  renumbered = changed(plan, :renumber([booth(1)], 700, 1))
+  var stricter = copy renumbered
+  stricter.limits.walk = 9
+  moved = changed(renumbered, :move([booth(700)], 1, 0))
+  expect worse_booths(Review(renumbered), Review(moved)).map(row => row.number) == [700]
+  expect worse_booths(Review(plan), Review(stricter)).map(row => row.number) == [700]
 }
