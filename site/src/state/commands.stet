@@ -1,10 +1,19 @@
-// The keyboard's shortcuts, which the toolbar's buttons share.
+// The keyboard's shortcuts, which the toolbar's and the panel's buttons share.
 import widgets/shortcuts { Command }
+import ../rules/plan { FirstNumber, Stride }
 import ./document
 import ./editor { Tool }
 import ./selection
 
-pub type Action = pick(Tool) | turn | delete | backspace | undo | redo | cancel
+pub type Action =
+  | pick(Tool)
+  | turn
+  | renumber(first: FirstNumber, stride: Stride)
+  | delete
+  | backspace
+  | undo
+  | redo
+  | cancel
 
 pub const all: List<Command<Action>> = [
   Command { id: Action.pick(:select), label: "Select", keys: "v" },
@@ -25,12 +34,16 @@ pub const all: List<Command<Action>> = [
 pub fn run(chosen: Action) {
   // A drag was aimed at the plan as it was, so any command ends it.
   editor.cancel()
+  before = copy document.plan
   match chosen {
     :pick(tool) => editor.pick_tool(tool)
     :undo => document.step_back()
     :redo => document.step_forward()
     :turn => selection.turn()
+    :renumber(first, stride) => selection.renumber(first, stride)
     :delete | :backspace => selection.delete()
     :cancel => selection.clear()
   }
+
+  selection.follow_numbers(before)
 }

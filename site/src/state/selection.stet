@@ -2,7 +2,7 @@
 import ../rules/drags { Grip, along, exit_at, piece_at, zone_at }
 import ../rules/grid { Square }
 import ../rules/hall { Exit, Letter }
-import ../rules/plan { Tag }
+import ../rules/plan { FirstNumber, Plan, Stride, Tag }
 import ../rules/rect { Rect }
 import ./document
 
@@ -11,6 +11,7 @@ var letter: Letter? = none
 var zone_id: Int? = none
 
 pub live pieces = document.plan.pieces.filter(piece => @tags.has(piece.tag))
+pub live booths = @pieces.filter(piece => piece.tag.kind == :booth)
 pub live exit = document.plan.exits.first_where(it => it.letter == @letter)
 pub live zone = document.plan.zones.first_where(it => it.id == @zone_id)
 pub live is_empty = @pieces.is_empty() and @exit is none and @zone is none
@@ -64,6 +65,17 @@ pub fn delete() {
 
 pub fn turn() {
   if @pieces is [piece] { document.make(:turn(piece.tag)) }
+}
+
+pub fn renumber(first: FirstNumber, stride: Stride) {
+  document.make(:renumber(@booths.map(it => it.tag), first, stride))
+}
+
+// Keeps the same pieces selected, if their numbers have changed since `before`.
+pub fn follow_numbers(before: Plan) {
+  if not document.plan.is_renumbering_of(before) { return }
+  places = Set.of(before.pieces.filter(it => @tags.has(it.tag)).map(it => it.area))
+  @tags = document.plan.pieces.filter(it => places.has(it.area)).map(it => it.tag)
 }
 
 pub fn nudge(dx: Int, dy: Int) {

@@ -1,7 +1,7 @@
 // The details of what's selected.
 import icons { Icon }
 import ../rules/hall { Exit }
-import ../rules/plan { Piece, Plan, Zone }
+import ../rules/plan { FirstNumber, Piece, Plan, Stride, Zone }
 import ../rules/walks { Walk }
 import ../rules/wording { meters }
 import ../state/commands
@@ -25,6 +25,11 @@ pub view Inspector() {
         title="{selection.pieces.size} selected"
         size="{selection.pieces.sum(it => it.area.size())} m²"
       />
+    }
+    if selection.booths.map(it => it.tag.number).min() is some(lowest) {
+      // Their places are the key, so that the form keeps its entries and the focus as they're
+      // renumbered.
+      <RenumberForm lowest={lowest} key={selection.booths.map(it => it.area)}/>
     }
   </section>
 }
@@ -68,6 +73,29 @@ view PieceDetails(piece: Piece) {
 fn way_out(plan: Plan, found: Walk?) -> Text {
   walk = found else return "It has no way out."
   "Its walk is {meters(walk.length)}, to {plan.exits[walk.exit].title()}."
+}
+
+view RenumberForm(lowest: Int) {
+  var first = FirstNumber.of(lowest)
+  var stride: Stride = 1
+
+  task follow_lowest {
+    restart on lowest
+
+    @first = FirstNumber.of(lowest)
+  }
+
+  <form on.submit={commands.run(:renumber(@first else return, @stride))}>
+    <label>"First number" <input type="number" min="1" max="9999" required value={edit @first}/></label>
+    <label>
+      "Count by"
+      <select value={edit @stride}>
+        <option value="1">"1"</option>
+        <option value="2">"2"</option>
+      </select>
+    </label>
+    <button>"Renumber"</button>
+  </form>
 }
 
 view ZoneDetails(zone: Zone) {
