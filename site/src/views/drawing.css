@@ -27,6 +27,8 @@ text { text-anchor: middle; transform: translateY(0.35em); text-rendering: geome
 
 .piece rect { fill: var(--booth); stroke: var(--ink); stroke-width: 0.09; }
 .piece text { fill: var(--ink); }
+/* A number is set large and scaled down, since browsers measure glyphs in whole units. */
+.piece .tenfold { font-size: 10.5px; }
 .piece .name { font-size: 0.85px; font-weight: 450; }
 .piece[data-kind="obstacle"] rect { fill: var(--obstacle); }
 .piece[data-kind="obstacle"] text { fill: white; font-size: 1px; }

@@ -125,9 +125,9 @@ view PieceShape(piece: Piece) {
     <rect width={@area.width} height={@area.depth}/>
     <g transform="translate({F64(@area.width) / 2.0} {F64(@area.depth) / 2.0})">
       if @is_booth {
-        <text y={if @shows_name { -0.55 } else { 0.0 }}>
-          "{piece.tag.number}"
-        </text>
+        <g transform="translate(0 {if @shows_name { -0.55 } else { 0.0 }}) scale({number_scale(piece) / 10.0})">
+          <text class="tenfold">"{piece.tag.number}"</text>
+        </g>
       }
       if @shows_name {
         <text class="name" y={if @is_booth { 0.6 } else { 0.0 }}>
@@ -136,6 +136,13 @@ view PieceShape(piece: Piece) {
       }
     </g>
   </g>
+}
+
+// A long number shrinks to stay inside its booth. In the widest of the usual fonts, a digit takes
+// 0.74 m.
+fn number_scale(booth: Piece) -> F64 {
+  digits = "{booth.tag.number}".size
+  min((F64(booth.area.width) - 0.3) / (0.74 * F64(digits)), 1.0)
 }
 
 table degrees(wall: Wall) -> Int {

@@ -4,6 +4,7 @@ import ../pages { open_with }
 import ../rules/drawn { drawn_plan }
 import ../rules/hall { Hall, Wall }
 import ../rules/plan { Plan }
+import ../rules/sample { sample_plan }
 import ../rules/sketches { hall_with, hall_with_aisles, large_show, rect, small_show }
 
 with test_tabs
@@ -56,6 +57,29 @@ test "a name is shown however long it is, and however small its zone" {
   name = each("A", "Keep free ".repeat(40).trim())
   for _ in 0..2 { plan.add_zone(:keep_clear, rect(5, 5, 1, 1), name: name) }
   expect open_with(plan).texts(css(".zone-name")) == [name, name]
+}
+
+fn expect_number_inside(tab: BrowserTab, drawing: Str, x: Int, y: Int) {
+  booth = "{drawing} .piece[transform='translate({x} {y})']"
+  outline = tab.bounding_box(css("{booth} rect"))
+  number = tab.bounding_box(css("{booth} text", text: "8888"))
+  expect outline.x < number.x and number.x + number.width < outline.x + outline.width
+  expect outline.y < number.y and number.y + number.height < outline.y + outline.height
+  expect number.width > outline.width / 2.0
+}
+
+// The page lays none under 2 m, but a file may have one.
+test "four digits fit inside the smallest booths, on the plan and in the report" {
+  set_time_limit(120s)
+  var plan = sample_plan()
+  (width, depth) = each((2, 2), (2, 3), (3, 2), (3, 3), (1, 1))
+  plan.add(:booth, rect(24, 9, width, depth), name: "Kiln")
+  plan.renumber([plan.pieces[72].tag], 8888, 1)
+  tab = open_with(plan)
+  tab.resize(1400, 900)
+  expect_number_inside(tab, "#plan", 24, 9)
+  tab.click("Report")
+  for map in [1, 2] { expect_number_inside(tab, ".map:nth-child({map})", 24, 9) }
 }
 
 // Every sign is whole, is at least 20 pixels tall, and has no pin or other sign on it.

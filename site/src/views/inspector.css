@@ -2,5 +2,6 @@
 .heading { display: flex; align-items: center; gap: 6px; }
 h2 { flex: 1; }
 small { color: var(--muted-foreground); font-weight: 400; }
-form { display: grid; grid-template-columns: minmax(0, 3fr) minmax(0, 2fr) auto; align-items: end; gap: 8px; }
+form { display: grid; grid-template-columns: minmax(0, 3fr) minmax(0, 2fr) auto; gap: 8px; }
 form label { font-weight: 400; }
+form button { align-self: end; }
