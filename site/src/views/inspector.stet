@@ -86,7 +86,9 @@ view RenumberForm(lowest: Int) {
   }
 
   <form on.submit={commands.run(:renumber(@first else return, @stride))}>
-    <label>"First number" <input type="number" min="1" max="9999" required value={edit @first}/></label>
+    <label>
+      "First number" <input type="number" min="1" max="9999" required value={edit @first}/>
+    </label>
     <label>
       "Count by"
       <select value={edit @stride}>
