@@ -43,6 +43,22 @@ test "Stop keeps what has been added, and Undo ends the filling too" {
   expect saved_areas(tab).size == left
 }
 
+test "a renumbering ends the filling, isn't overwritten by it, and is a step of its own" {
+  var plan = empty_show()
+  plan.add(:booth, rect(0, 3, 3, 3))
+  tab = open_with(plan)
+  tab.focus(css("#plan"))
+  for key in ["left", "left", "left", "left", "enter", "enter"] { tab.press(key) }
+  tab.type("First number", "101")
+  tab.click("Fit more booths")
+  while saved_areas(tab).size < 2 { wait(1ms) }
+  tab.click("Renumber")
+  wait(1s)
+  expect saved_plan(tab).pieces.map(it => it.tag.number) == [101, 2]
+  tab.click("Undo")
+  expect saved_plan(tab).pieces.map(it => it.tag.number) == [1, 2]
+}
+
 fn cut_off(plan: Plan) -> Int { Review(plan).checks[0].outcome.loads.cut_off }
 
 fn has_trouble_and_room(plan: Plan) -> Bool {

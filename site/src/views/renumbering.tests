@@ -71,9 +71,15 @@ test "a block is renumbered row by row, stays selected, and gets its numbers bac
   expect tab.value("First number") == "13"
 }
 
+fn on_long_dead_ends(rows: [List<Text>]) -> List<Text> {
+  rows.filter(row => row[8] == "On a long dead end").map(row => row[0])
+}
+
 test "the whole hall is renumbered with no new trouble, and a second time makes no step to undo" {
   set_time_limit(120s)
   tab = open_with(sample_plan())
+  expect on_long_dead_ends(csv_rows(tab)) == ["54", "55", "56", "70"]
+  tab.click("Plan")
   drag(tab, (0, 0), (53, 35))
   expect tab.has_text(css(".inspector h2"), "72 selected")
   renumber(tab, "1")
@@ -93,8 +99,7 @@ test "the whole hall is renumbered with no new trouble, and a second time makes 
   rows = csv_rows(tab)
   expect rows.filter(row => row[1] != "").map(row => "{row[0]} {row[1]}")
     == ["41 Alder Looms", "42 Kiln & Co.", "63 Paper Mill", "64 Tin Fox"]
-  expect rows.filter(row => row[8] == "On a long dead end").map(row => row[0])
-    == ["54", "55", "56", "64"]
+  expect on_long_dead_ends(rows) == ["54", "55", "56", "64"]
 }
 
 test "an aisle gets odd numbers on one side and even on the other, in whatever order it's picked" {
