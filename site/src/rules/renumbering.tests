@@ -1,8 +1,8 @@
 import json
 import random
 import ./booth_list { BoothRow, booth_rows, worse_booths }
-import ./changes { changed }
-import ./drawn { drawn_plan }
+import ./changes { Change, changed }
+import ./drawn { drawn_areas, drawn_plan }
 import ./impact { setbacks }
 import ./plan { FirstNumber, Piece, Plan, Refusal, Stride, Tag }
 import ./review { Review }
@@ -127,4 +127,22 @@ test "a renumbered booth is still worse off if it's moved further out, or a limi
   moved = changed(renumbered, :move([booth(700)], 1, 0))
   expect worse_booths(Review(renumbered), Review(moved)).map(row => row.number) == [700]
   expect worse_booths(Review(plan), Review(stricter)).map(row => row.number) == [700]
+}
+
+test "no other change to the pieces is taken for a renumbering, done or undone" (seed: u32) {
+  set_time_limit(120s)
+  plan = drawn_plan(seed)
+  tags = plan.pieces.map(piece => piece.tag)
+  var changes: List<Change> = drawn_areas(seed, plan.hall).map(area => :lay_booths([area]))
+  for i, tag in tags {
+    changes.extend([:turn(tag), :rename(tag, "Eve"), :remove([tag])])
+    for step in -3..=3 {
+      changes.extend([:move(tags[i..], step, 0), :move([tag], 0, step)])
+    }
+  }
+
+  for change in changes {
+    next = changed(plan, change) catch _ { continue }
+    expect not next.is_renumbering_of(plan) and not plan.is_renumbering_of(next)
+  }
 }
