@@ -38,6 +38,7 @@ The browser keeps one plan. **New empty hall**, **Open the sample** and **Open a
 - A count that would pass 9999 is refused, and nothing changes.
 - **So is a count that would reach the number of a booth that isn't selected,** since no two booths may share one. The message gives the lowest such number. Select that booth too, or give it another number first. A number that a count by 2 steps over doesn't matter.
 - The two fields start afresh when other booths are selected, or the selected ones move. **First number** also follows their lowest number, and is blank if a file gave them one outside 1 to 9999.
+- If another tab renumbers the plan, this tab's selection stays with the numbers, and not with the booths.
 - On the plan, a number shrinks as far as it must to fit inside its booth.
 
 ## Choices where the brief is silent
@@ -71,11 +72,12 @@ These are proved for every plan, whenever the code returns an answer. That it al
 - **The booth list has one row for each booth,** with the shortest walk from any square that shares a side with it, its second exit and walk, and its verdict. A booth that's OK has a walk within the limit whichever exit is closed. The verdict takes the dead ends as they were found. (`rect.stet`, `booth_list.stet`)
 - **Every broken limit has a trouble spot, and nothing else has one.** That's proved for long walks, overloaded exits, booths in front of exits, floor and booths with no way out, and the dead ends that were found. Finding dead ends and narrow aisles is only tested. So are how squares are grouped into spots, and how many people or booths a spot with no way out, or in front of an exit, has. (`trouble.stet`, `review.stet`)
 - **The preview finds no setback just when no spot is new, has spread or has a worse figure on any square,** and each setback that it lists is one of those. With none, no more floor is cut off, no more of an exit's approach is built on, no more squares are too far out, and no exit is overloaded by more people to a door. No walk that's too long has then grown, and a dead end that's too long lies in one that was as long. That no aisle has got tighter rests on the widths that were found, which are only tested. (`impact.stet`)
-- **If the preview lists no booth, every booth that's flagged was there and flagged before.** Which of those it lists as worse off is only tested. (`booth_list.stet`)
+- **If the preview lists no booth, every booth that's flagged was there and flagged before.** A booth is known by its number, or across a renumbering by its place. Which of those it lists as worse off is only tested, and so is that no other change is taken for a renumbering. (`booth_list.stet`)
 - **A booth that's fitted cuts off no more floor, leaves no booth newly flagged, and has no setback but more people on floor that was already cut off.** Each one is checked for that before it's added, and what's proved is that this covers every check and every booth of the new plan, and that the other pieces, the exits, the zones and the limits stay as they were. That a harmless booth is accepted, and that no aisle is closed, is only tested. (`filling.stet`)
 - **A booth that's fitted is on no approach, and if the plan has an aisle zone, it has a whole side on open aisle floor.** Each one is checked for that before it's added. Which places are tried, and in what order, is only tested. (`filling.stet`, `plan.stet`)
 - **No booth ever stands on a zone,** and every zone is inside the hall. That holds of every plan, including one that's read from a file. (`plan.stet`)
 - **Adding, moving or deleting a zone leaves the hall, exits, booths, obstacles, limits and crowd as they were.** That the checks take no notice of zones is only tested. (`plan.stet`)
+- **Renumbering changes nothing in the plan but the numbers of the booths that it's given.** Each gets a number from the count, and they rise row by row from the north, and west to east. It's refused just if the count would pass 9999 or reach another booth's number, and then nothing changes. That walks, verdicts and checks take no notice of numbers is only tested. So are the reason that a refusal gives, the selection, and Undo. (`plan.stet`)
 - **The File menu replaces a plan only after finding that it isn't laid out, or getting a yes.** Which plans count as laid out, and that only **Replace** gives a yes, is only tested. (`state/replacing.stet`, `app.stet`)
 - Booths and obstacles stay inside the hall, off each other and out of doorways, and no two booths share a number. A saved plan is checked for this as it's read. (`plan.stet`)
 
@@ -88,6 +90,8 @@ On plans drawn at random, of up to 12 × 10 m, these are compared with slow mode
 - Every check's trouble spots, with their squares, figures and pins.
 - The preview's setbacks, and its changes to dead ends and loads. A booth that the preview calls harmless, or that's fitted, is also held up against a separate list of harms.
 - The places along aisles, and the booths that whole rounds of them give.
+
+A renumbering of a drawn plan is compared with a model that walks the hall square by square (`rules/renumbering.tests`). It's tested to change no check, to change nothing in the booth list but numbers and order, and to be no setback, done or undone.
 
 Adding, moving or deleting a zone on a drawn plan is tested to change no check and no row of the booth list. A drawn plan that's turned or mirrored is tested to have the same dead ends, trouble and booth list, leaving the crowd aside.
 

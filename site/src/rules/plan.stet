@@ -230,6 +230,7 @@ pub fn Plan.renumber(edit self, tags: [Tag], first: FirstNumber, stride: Stride)
     }
   }
 
+  // No booth that keeps its number is in the way, so no number will be given twice.
   prove every piece in was {
     if piece.tag.kind == :booth and not tags.has(piece.tag) {
       not is_in_count(piece.tag.number, first, stride, count)
@@ -240,6 +241,7 @@ pub fn Plan.renumber(edit self, tags: [Tag], first: FirstNumber, stride: Stride)
     if in_order.find(piece.tag) is some(place) { piece.tag.number = first + place * stride }
   }
 
+  // A booth's number follows its place in the sorted list, and its place follows its corner.
   prove every i, piece in @pieces {
     if is_picked(was[i], tags) {
       in_order.find(was[i].tag) is some(place)
