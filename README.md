@@ -61,25 +61,31 @@ The browser keeps one plan. **New empty hall**, **Open the sample** and **Open a
 
 ## The rules, and what's proved
 
-These are proved for every plan, whenever the code returns an answer. That it always does isn't proved: its indexes and sums are checked at run time where the compiler can't rule a mistake out.
+These are proved for every plan. Three things are only tested throughout:
+
+- That the code gives an answer, and doesn't stop at an error.
+- That a click or a key makes the change that you meant, and that the page, the report and the CSV show the figures that were worked out.
+- Finding dead ends, and measuring aisles. The rules below take those as they were found.
+
+The rules:
 
 - **Distances follow the open aisles, and never cut through a booth.** Each distance to an exit is the length of a real route to its doors, which enters no booth or obstacle and crosses no corner of one. No route over the squares is shorter, and a square has no distance only if it has no route. (`floor.stet`, `hall.stet`, `routes.stet`, `survey.stet`)
 - **A review has one check with all exits open, and one for each exit,** with that exit closed and its letter on it. In each, every open square has its shortest walk to an open exit, if there is one, and the longest walk is the longest of those. (`review.stet`, `survey.stet`)
 - **Every visitor is assigned to exactly one exit, or reported as cut off.** The crowd stands on just the open squares, each counted once. Each exit's load is the people for whom it's the nearest open one, a closed exit has none, and the loads and those cut off add up to the crowd. (`crowd.stet`, `survey.stet`, `review.stet`)
-- **Each exit's load, and the number cut off, is less than one person from its share,** or less than two with an exit closed. Closing an exit takes nobody from another. Which shares are rounded up is only tested: the rounding itself is proved, but not that the loads are its answer. (`shares.stet`, `crowd.stet`, `survey.stet`)
+- **Each exit's load, and the number cut off, is less than one person from its share,** or less than two with an exit closed. Closing an exit takes nobody from another. Which exits get the people left over by rounding is only tested. (`shares.stet`, `crowd.stet`, `survey.stet`)
 - **Closing an exit never shortens anyone's walk,** from a square or from a booth, and never gives a way out to someone who had none. (`walks.stet`, `review.stet`)
 - **Of equally near open exits, a visitor or a booth gets the one with the earliest letter,** in whatever order a saved plan lists them. (`plan.stet`, `survey.stet`)
-- **The booth list has one row for each booth,** with the shortest walk from any square that shares a side with it, its second exit and walk, and its verdict. A booth that's OK has a walk within the limit whichever exit is closed. The verdict takes the dead ends as they were found. (`rect.stet`, `booth_list.stet`)
-- **Every broken limit has a trouble spot, and nothing else has one.** That's proved for long walks, overloaded exits, booths in front of exits, floor and booths with no way out, and the dead ends that were found. Finding dead ends and narrow aisles is only tested. So are how squares are grouped into spots, and how many people or booths a spot with no way out, or in front of an exit, has. (`trouble.stet`, `review.stet`)
-- **The preview finds no setback just when no spot is new, has spread or has a worse figure on any square,** and each setback that it lists is one of those. With none, no more floor is cut off, no more of an exit's approach is built on, no more squares are too far out, and no exit is overloaded by more people to a door. No walk that's too long has then grown, and a dead end that's too long lies in one that was as long. That no aisle has got tighter rests on the widths that were found, which are only tested. (`impact.stet`)
-- **If the preview lists no booth, every booth that's flagged was there and flagged before.** A booth is known by its number, or across a renumbering by its place. Which of those it lists as worse off is only tested, and so is that no other change is taken for a renumbering. (`booth_list.stet`)
-- **A booth that's fitted cuts off no more floor, leaves no booth newly flagged, and has no setback but more people on floor that was already cut off.** Each one is checked for that before it's added, and what's proved is that this covers every check and every booth of the new plan, and that the other pieces, the exits, the zones and the limits stay as they were. That a harmless booth is accepted, and that no aisle is closed, is only tested. (`filling.stet`)
+- **The booth list has one row for each booth,** with the shortest walk from any square that shares a side with it, its second exit and walk, and its verdict. A booth that's OK has a walk within the limit whichever exit is closed. (`rect.stet`, `booth_list.stet`)
+- **Every broken limit has a trouble spot, and nothing else has one.** That's proved for long walks, overloaded exits, booths in front of exits, long dead ends, and floor and booths with no way out. That each narrow aisle gets a spot is only tested. So are how squares are grouped into spots, and the counts of people and booths at a spot that has no way out or is in front of an exit. (`trouble.stet`, `review.stet`)
+- **The preview warns whenever a trouble spot is new, has spread or has a worse figure.** If it gives no warning, no more floor is cut off or too far out, no walk or dead end that's too long has grown, no overloaded exit has more people to a door, and no more of an approach is built on. That it warns when a narrow aisle gets tighter away from its tightest point is only tested. So is that a warning about a walk or an aisle is never a false alarm. Any other warning is proved to be real. (`impact.stet`)
+- **If the preview lists no booth, no booth is newly flagged in the booth list.** It matches booths by number, or by place after a renumbering. Telling a renumbering from other changes is only tested. So is listing a booth that was flagged already and is now worse off. (`booth_list.stet`)
+- **A booth that's fitted cuts off no more floor, leaves no booth newly flagged, and adds no trouble that the preview would warn of,** except more people on floor that was already cut off. Each one is checked for that before it's added. It's proved that this covers every check and every booth, and that the other booths, the obstacles, exits, zones and limits stay as they were. That a harmless booth is accepted, and that no aisle is closed, is only tested. (`filling.stet`)
 - **A booth that's fitted is on no approach, and if the plan has an aisle zone, it has a whole side on open aisle floor.** Each one is checked for that before it's added. Which places are tried, and in what order, is only tested. (`filling.stet`, `plan.stet`)
 - **No booth ever stands on a zone,** and every zone is inside the hall. That holds of every plan, including one that's read from a file. (`plan.stet`)
 - **Adding, moving or deleting a zone leaves the hall, exits, booths, obstacles, limits and crowd as they were.** That the checks take no notice of zones is only tested. (`plan.stet`)
-- **Renumbering changes nothing in the plan but the numbers of the booths that it's given.** Each gets a number from the count, and they rise row by row from the north, and west to east. It's refused just if the count would pass 9999 or reach another booth's number, and then nothing changes. That walks, verdicts and checks take no notice of numbers is only tested. So are the reason that a refusal gives, the selection, and Undo. (`plan.stet`)
-- **The File menu replaces a plan only after finding that it isn't laid out, or getting a yes.** Which plans count as laid out, and that only **Replace** gives a yes, is only tested. (`state/replacing.stet`, `app.stet`)
-- Booths and obstacles stay inside the hall, off each other and out of doorways, and no two booths share a number. A saved plan is checked for this as it's read. (`plan.stet`)
+- **Renumbering changes nothing in the plan but the selected booths' numbers.** Each gets a number from the count, and they rise row by row from the north, and west to east. It's refused just if the count would pass 9999 or reach another booth's number, and then nothing changes. That walks, verdicts and checks take no notice of numbers is only tested. So are the reason that a refusal gives, which booths are selected, and Undo. (`plan.stet`)
+- **The File menu replaces a plan only if it finds no work to lose, or you agree.** What counts as work to lose, and that only **Replace** agrees, is only tested. (`state/replacing.stet`, `app.stet`)
+- **Booths and obstacles stay inside the hall, off each other and out of doorways, and no two booths share a number.** A saved plan is checked for this as it's read. (`plan.stet`)
 
 ## What's tested
 
@@ -88,10 +94,10 @@ On plans drawn at random, of up to 12 × 10 m, these are compared with slow mode
 - Every square's and booth's walk and exit, the loads, and each row of the booth list.
 - Gaps, and each dead end's floor and length. The model tries a rope between every two corners of the grid, by the rule given above. Three tests do without ropes: floor that one blocked square would trap is in a dead end, a new pillar moves no other square into or out of one, wherever it stands, and an aisle that a tape measure finds too narrow is marked.
 - Every check's trouble spots, with their squares, figures and pins.
-- The preview's setbacks, and its changes to dead ends and loads. A booth that the preview calls harmless, or that's fitted, is also held up against a separate list of harms.
+- The preview's warnings, and its changes to dead ends and loads. A booth that the preview calls harmless, or that's fitted, is also held up against a separate list of harms.
 - The places along aisles, and the booths that whole rounds of them give.
 
-A renumbering of a drawn plan is compared with a model that walks the hall square by square (`rules/renumbering.tests`). It's tested to change no check, to change nothing in the booth list but numbers and order, and to be no setback, done or undone.
+A renumbering of a drawn plan is compared with a model that walks the hall square by square (`rules/renumbering.tests`). It's tested to change no check, to change nothing in the booth list but numbers and order, and to bring no warning, done or undone.
 
 Adding, moving or deleting a zone on a drawn plan is tested to change no check and no row of the booth list. A drawn plan that's turned or mirrored is tested to have the same dead ends, trouble and booth list, leaving the crowd aside.
 
