@@ -1,5 +1,5 @@
 import test_tabs { BrowserTab, css, open_blank_tab, open_tab }
-import ../pages { click_square, open_with, saved_plan }
+import ../pages { click_square, drag, open_with, saved_plan }
 import ../rules/changes { Change, changed }
 import ../rules/plan { Tag }
 import ../rules/sample { sample_plan }
@@ -82,6 +82,28 @@ test "a new hall starts with the Exit tool, and can be undone" {
   expect saved_plan(tab) == small_show()
 }
 
+test "a new hall is checked with the crowd that she entered, also after a reload" {
+  set_time_limit(120s)
+  tab = open_tab("/")
+  tab.click("Hall and limits")
+  for (field, entry) in [
+    ("Visitors at once", "5000"), ("Hall width (m)", "60"), ("Longest walk (m)", "70"),
+  ] {
+    tab.type(field, entry)
+    tab.press("enter")
+  }
+
+  choose(tab, "New empty hall")
+  tab.click("Replace")
+  for y in [0, 35] { drag(tab, (26, y), (33, y)) }
+  expect tab.value("Visitors at once") == "5000" and tab.value("Title") == "Untitled show"
+  tab.reload()
+  expect tab.texts(css(".exit-load .count")) == ["2,500 of 1,280", "2,500 of 1,280"]
+  expect tab.texts(css(".checks small")) == ["2 trouble spots", "1 trouble spot", "1 trouble spot"]
+  tab.click(css(".checks b", text: "Exit A closed"))
+  expect tab.texts(css(".exit-load .count")) == ["closed", "5,000 of 1,280"]
+}
+
 test "a saved plan that can't be read is reported" {
   tab = open_blank_tab()
   tab.store(:local, "plan", "scribbles")
@@ -115,7 +137,7 @@ test "a changed sample can be saved or kept, and is emptied only on Replace" {
 test "the unchanged sample and an empty hall are replaced with no question" {
   tab = open_tab("/")
   choose(tab, "New empty hall")
-  expect booths_shown(tab) == 0 and not is_asking(tab)
+  expect booths_shown(tab) == 0 and not is_asking(tab) and saved_plan(tab).visitors == 1500
   choose(tab, "Open the sample")
   expect booths_shown(tab) == 70 and not is_asking(tab)
 }
