@@ -39,8 +39,12 @@ fn is_laid_out(plan: Plan) -> Bool {
   not is_bare and plan != sample_plan()
 }
 
-// The venue's limits are likely to be the same for the next show.
 fn emptied(plan: Plan) -> Plan {
+  // What's drawn goes, with the title. All that the checks are run against stays.
+  claim result.exits == [] and result.pieces == [] and result.zones == []
+  claim result.title == "Untitled show"
+  claim (result.visitors, result.hall, result.limits) == (plan.visitors, plan.hall, plan.limits)
+
   var empty = Plan(plan.hall)
   empty.limits = plan.limits
   empty
