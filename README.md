@@ -18,7 +18,7 @@ It runs in the browser, with no server, and keeps the plan there. It's written i
 
 Help lists the keys. The last 200 changes can be undone, until the page is reloaded or another tab changes the plan.
 
-The browser keeps one plan. **New empty hall**, **Open the sample** and **Open a file** ask before they replace it, and offer to save it to a file, unless it has no exits, booths, obstacles or zones, or is the sample unchanged. Undo brings a replaced plan back. A browser that's killed can lose the last minute of changes.
+The browser keeps one plan. **New empty hall**, **Open the sample** and **Open a file** ask before they replace it, and offer to save it to a file, unless it has no exits, booths, obstacles or zones, or is the sample unchanged. Undo brings a replaced plan back. An empty hall keeps your crowd, the hall's size and the limits, and is called "Untitled show". The sample and a file bring their own. A browser that's killed can lose the last minute of changes.
 
 ## Zones, and clear floor at exits
 
@@ -85,6 +85,7 @@ The rules:
 - **Adding, moving or deleting a zone leaves the hall, exits, booths, obstacles, limits and crowd as they were.** That the checks take no notice of zones is only tested. (`plan.stet`)
 - **Renumbering changes nothing in the plan but the selected booths' numbers.** Each gets a number from the count, and they rise row by row from the north, and west to east. It's refused just if the count would pass 9999 or reach another booth's number, and then nothing changes. That walks, verdicts and checks take no notice of numbers is only tested. So are the reason that a refusal gives, which booths are selected, and Undo. (`plan.stet`)
 - **The File menu replaces a plan only if it finds no work to lose, or you agree.** What counts as work to lose, and that only **Replace** agrees, is only tested. (`state/replacing.stet`, `app.stet`)
+- **An empty hall has the crowd, the size and the limits of the plan that it's made from,** and no exit, booth, obstacle or zone. That **New empty hall** makes it from the plan on the screen is only tested. (`state/replacing.stet`)
 - **Booths and obstacles stay inside the hall, off each other and out of doorways, and no two booths share a number.** A saved plan is checked for this as it's read. (`plan.stet`)
 
 ## What's tested

@@ -46,6 +46,7 @@ fn emptied(plan: Plan) -> Plan {
   claim (result.visitors, result.hall, result.limits) == (plan.visitors, plan.hall, plan.limits)
 
   var empty = Plan(plan.hall)
+  empty.visitors = plan.visitors
   empty.limits = plan.limits
   empty
 }

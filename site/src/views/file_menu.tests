@@ -166,7 +166,7 @@ fn ask_for(tab: BrowserTab, item: Item) {
 
 fn expect_opened(tab: BrowserTab, item: Item, old_plan: Plan) {
   var empty = Plan(old_plan.hall)
-  empty.limits = old_plan.limits
+  (empty.visitors, empty.limits) = (old_plan.visitors, old_plan.limits)
   expect tab.count(css("dialog")) == 0
   expect saved_plan(tab) == match item {
     :new_hall => empty
