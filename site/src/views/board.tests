@@ -1,7 +1,7 @@
 import test_tabs { BrowserTab, css, open_tab, wait }
 import ../pages { click_square, drag, empty_show, open_with, saved_areas, saved_plan, start_drag }
-import ../rules/hall { Exit, Hall }
-import ../rules/sketches { rect }
+import ../rules/hall { Exit, Hall, Wall }
+import ../rules/sketches { hall_with, rect }
 
 with test_tabs
 
@@ -44,6 +44,62 @@ test "exits, obstacles and other sizes of booth are drawn, undone and redone" {
   expect saved_plan(tab) == empty_show() and tab.is_disabled("Undo")
   tab.click("Redo")
   expect saved_plan(tab).exits.size == 3
+}
+
+fn open_to_draw_exits() -> BrowserTab {
+  tab = open_with(hall_with(54, 36, []))
+  tab.click("Exit")
+  tab
+}
+
+fn outline(tab: BrowserTab) -> List<Text?> {
+  ["x", "y", "width", "height"].map(name => tab.attribute(css(".proposed rect"), name))
+}
+
+// Each has its start and its end, and then the exit's wall, start and doors.
+fn expect_exits_drawn(drags: [((Int, Int), (Int, Int), Wall, Int, Int)]) {
+  tab = open_to_draw_exits()
+  for (from, to, wall, start, doors) in drags {
+    exit = Exit { letter: :a, wall, start, doors }
+    area = saved_plan(tab).hall.doorway(exit)
+    start_drag(tab, from, to)
+    expect outline(tab) == [area.x, area.y, area.width, area.depth].map(it => some("{it}"))
+    tab.pointer_up()
+    expect saved_plan(tab).exits == [exit]
+    tab.click("Undo")
+  }
+}
+
+test "an exit that's dragged from a corner is outlined and drawn in the wall that it runs along" {
+  set_time_limit(120s)
+  expect_exits_drawn([
+    ((0, 0), (0, 5), :west, 0, 6),
+    ((53, 0), (53, 5), :east, 0, 6),
+    ((53, 35), (48, 35), :south, 48, 6),
+    ((0, 35), (0, 30), :west, 30, 6),
+    ((1, 1), (1, 6), :west, 1, 6),
+    ((0, 0), (5, 0), :north, 0, 6),
+  ])
+}
+
+test "a click in a corner, a slanting drag from one, and a drag away from a wall take the nearest" {
+  set_time_limit(120s)
+  expect_exits_drawn([
+    ((0, 0), (4, 4), :north, 0, 5),
+    ((0, 0), (0, 0), :north, 0, 1),
+    ((53, 35), (53, 35), :east, 35, 1),
+    ((10, 0), (10, 5), :north, 10, 1),
+  ])
+}
+
+test "an exit is dragged from a corner by keyboard too" {
+  tab = open_with(hall_with(6, 6, []))
+  tab.click("Exit")
+  tab.focus(css("#plan"))
+  for key in ["left", "left", "left", "up", "up", "up", "enter", "down", "down"] { tab.press(key) }
+  expect outline(tab) == ["0", "0", "1", "3"]
+  tab.press("enter")
+  expect saved_plan(tab).exits == [Exit { letter: :a, wall: :west, start: 0, doors: 3 }]
 }
 
 test "zones are drawn by pointer or keyboard, saved, undone and redone" {
