@@ -22,6 +22,18 @@ pub type Grip =
 pub data Drag { grip: Grip, from: Square, to: Square }
 
 pub fn Drag.change(self, hall: Hall) -> Change? {
+  // A new exit is in a wall that's nearest to where the drag began, and no wall that's just as near
+  // would have given it more doors.
+  claim if @grip == :new_exit {
+    result is some(:add_exit(wall, _, doors))
+      and doors == meters_covered(hall, wall, @from, @to)
+      and every other: Wall {
+        inward(hall, other, @from) > inward(hall, wall, @from)
+          or (inward(hall, other, @from) == inward(hall, wall, @from)
+            and meters_covered(hall, other, @from, @to) <= doors)
+      }
+  }
+
   (from, to) = (nearest_inside(hall, @from), nearest_inside(hall, @to))
   match @grip {
     :new_booths(size) => :lay_booths(block(hall, size, from, to))
@@ -37,6 +49,17 @@ pub fn Drag.change(self, hall: Hall) -> Change? {
     :exit(exit) if @from != @to => :replace_exit(carried(hall, exit, @from, @to))
     else => none
   }
+}
+
+// The part of a drag that's past a wall's end doesn't count.
+spec fn meters_covered(hall: Hall, wall: Wall, from: Square, to: Square) -> Int {
+  (a, b, length) = if wall.out_x == 0 {
+    (from.x, to.x, hall.width)
+  } else {
+    (from.y, to.y, hall.depth)
+  }
+
+  max(a, b).clamp(0, length - 1) - min(a, b).clamp(0, length - 1) + 1
 }
 
 // The rectangles that show where the drag would put things.

@@ -1,4 +1,4 @@
-import ./sketches { at, rect, small_show }
+import ./sketches { at, hall_with, rect, small_show }
 
 fn change_of(grip: Grip, from: Square, to: Square) -> Change? {
   Drag { grip, from, to }.change(Hall { width: 20, depth: 10 })
@@ -7,6 +7,17 @@ fn change_of(grip: Grip, from: Square, to: Square) -> Change? {
 test "an exit is drawn on the wall where the drag began, and ends at the corner" {
   expect change_of(:new_exit, at(8, 9), at(6, 1)) == :add_exit(:south, 6, 3)
   expect change_of(:new_exit, at(21, 7), at(21, 30)) == :add_exit(:east, 7, 3)
+}
+
+test "every drag along the foot of a wall is outlined as just the squares that it covers" {
+  plan = hall_with(7, 6, [])
+  for row in [rect(0, 0, 7, 1), rect(6, 0, 1, 6), rect(0, 5, 7, 1), rect(0, 0, 1, 6)] {
+    for from in row.squares() {
+      for to in row.squares() {
+        expect Drag { grip: :new_exit, from, to }.outlines(plan) == [Rect.between(from, to)]
+      }
+    }
+  }
 }
 
 test "an exit slides along its wall, and can be carried to another" {
