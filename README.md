@@ -45,6 +45,7 @@ The browser keeps one plan. **New empty hall**, **Open the sample** and **Open a
 
 - A hall is a rectangle of 1 m squares, up to 120 m a side, with up to 12 exits. At that size a change takes about half a second, so in a large hall the preview waits for the pointer to rest. Fitting takes about two seconds a booth there.
 - **A door is 1 m wide,** so an exit of 4 m may take four times the limit for people per door.
+- A new exit goes in the wall that's nearest to where its drag began. Of two that are equally near, it takes the one along which the drag goes farther, not counting any part that's past a wall's end. If that's equal too, as for a click, the order is north, east, south, west.
 - **The same limits apply with an exit closed,** though narrow aisles and booths in front of exits are marked only with all exits open. A figure that's exactly at its limit passes.
 - **The page doesn't check how far apart exits are.** Two that touch are two exits, and are closed one at a time.
 - Walks go straight or diagonally between squares, so across open floor they can be up to about 9% longer than a straight line. A booth's walk starts at its edge, on its best side. A tie between exits goes to the earlier letter.
@@ -84,6 +85,7 @@ The rules:
 - **No booth ever stands on a zone,** and every zone is inside the hall. That holds of every plan, including one that's read from a file. (`plan.stet`)
 - **Adding, moving or deleting a zone leaves the hall, exits, booths, obstacles, limits and crowd as they were.** That the checks take no notice of zones is only tested. (`plan.stet`)
 - **Renumbering changes nothing in the plan but the selected booths' numbers.** Each gets a number from the count, and they rise row by row from the north, and west to east. It's refused just if the count would pass 9999 or reach another booth's number, and then nothing changes. That walks, verdicts and checks take no notice of numbers is only tested. So are the reason that a refusal gives, which booths are selected, and Undo. (`plan.stet`)
+- **A new exit is in a wall that's nearest to where its drag began,** with a door for each meter of that wall that the drag covers, and no wall that's just as near would have given it more. Which of two equally good walls it takes, and its outline, are only tested. (`drags.stet`)
 - **The File menu replaces a plan only if it finds no work to lose, or you agree.** What counts as work to lose, and that only **Replace** agrees, is only tested. (`state/replacing.stet`, `app.stet`)
 - **An empty hall has the crowd, the size and the limits of the plan that it's made from,** and no exit, booth, obstacle or zone. That **New empty hall** makes it from the plan on the screen is only tested. (`state/replacing.stet`)
 - **Booths and obstacles stay inside the hall, off each other and out of doorways, and no two booths share a number.** A saved plan is checked for this as it's read. (`plan.stet`)

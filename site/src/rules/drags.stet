@@ -40,7 +40,7 @@ pub fn Drag.change(self, hall: Hall) -> Change? {
     :new_obstacle => :add_obstacle(Rect.between(from, to))
     :new_zone(kind) => :add_zone(kind, Rect.between(from, to))
     :new_exit => {
-      wall = nearest_wall(hall, @from)
+      wall = wall_drawn_along(hall, @from, Rect.between(from, to))
       (first, last) = (along(wall, from), along(wall, to))
       :add_exit(wall, min(first, last), (last - first).abs() + 1)
     }
@@ -92,6 +92,16 @@ pub fn nearest_inside(hall: Hall, square: Square) -> Square {
 
 fn nearest_wall(hall: Hall, square: Square) -> Wall {
   Wall.all.min_by(wall => inward(hall, wall, square)) else panic("a hall has walls")
+}
+
+// Near a corner two walls can be equally near, and then the shape of the drag decides.
+fn wall_drawn_along(hall: Hall, start: Square, covered: Rect) -> Wall {
+  Wall.all.min_by(
+    wall => (
+      inward(hall, wall, start),
+      -(if wall is :north | :south { covered.width } else { covered.depth }),
+    )
+  ) else panic("a hall has walls")
 }
 
 // How far a square is inside a wall. It's negative outside.

@@ -20,6 +20,11 @@ test "every drag along the foot of a wall is outlined as just the squares that i
   }
 }
 
+test "a drag that leaves a corner past the end of one wall runs along the other" {
+  expect change_of(:new_exit, at(0, 0), at(-4, 2)) == :add_exit(:west, 0, 3)
+  expect change_of(:new_exit, at(20, 10), at(17, 15)) == :add_exit(:south, 17, 3)
+}
+
 test "an exit slides along its wall, and can be carried to another" {
   exit = Exit { letter: :b, wall: :north, start: 5, doors: 3 }
   expect change_of(:exit(exit), at(6, -2), at(8, -1)) == :replace_exit(Exit { ..exit, start: 7 })
