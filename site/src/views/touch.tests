@@ -1,6 +1,7 @@
 // Fingers on the plan, on a phone.
-import test_tabs { BrowserTab, css, wait }
-import ../pages { open_with, saved_areas, saved_plan }
+import random
+import test_tabs { BoundingBox, BrowserTab, css, wait }
+import ../pages { click_square, empty_show, open_with, saved_areas, saved_plan }
 import ../rules/plan { Plan }
 import ../rules/sample { sample_plan }
 import ../rules/sketches { hall_with, rect }
@@ -69,4 +70,99 @@ test "a finger that slides before a pinch, or after it, lays nothing, but the ne
   put(tab, 1, 25, 18)
   lift(tab, [1])
   expect saved_areas(tab) == [rect(25, 18, 3, 3)]
+}
+
+// There's a booth, a zone or an exit under most of the plan.
+fn busy_show() -> Plan {
+  var plan = empty_show()
+  plan.add(:booth, rect(1, 1, 4, 4))
+  plan.add_zone(:aisle, rect(6, 0, 4, 6))
+  plan
+}
+
+// Up to three fingers come, slide and go in a drawn order. The first may slide alone, but stays
+// until there's a second. `check` is called after each step from then on.
+fn play_touch(tab: BrowserTab, seed: u32, check: fn()) {
+  var rng = random.new(seed), down = List<Int>(), has_had_two = false, steps = 0
+  loop {
+    finger = 1 + rng.below(3)
+    (x, y) = (F64(60 + rng.below(240)), F64(70 + rng.below(150)))
+    steps += 1
+    if not down.has(finger) {
+      if has_had_two and steps > 8 { continue }
+      tab.finger_down(css(".board"), x, y, finger: finger)
+      down.push(finger)
+    } else if has_had_two and (steps > 8 or rng.below(3) == 0) {
+      tab.finger_up(finger: finger)
+      down.retain(it => it != finger)
+    } else {
+      tab.finger_move(css(".board"), x, y, finger: finger)
+    }
+
+    if down.size > 1 { has_had_two = true }
+    if has_had_two { check() }
+    if down.is_empty() { return }
+  }
+}
+
+test "no touch that has had two fingers draws, moves or selects anything, with any tool" {
+  set_time_limit(120s)
+  position = each(0..7)
+  tab = open_on_phone(busy_show(), :select)
+  tab.set_reduced_motion(true)
+  click_square(tab, 7, 3)
+  tab.click(Tool.all[position].label)
+
+  // Picking a tool that draws lets go of the zone.
+  selected = if Tool.all[position] is :select | :pan { 1 } else { 0 }
+  for seed in 0..5 {
+    play_touch(tab, u32(position * 5 + seed), () => {
+      expect saved_plan(tab) == busy_show() and tab.count(css(".proposed rect")) == 0
+      expect tab.count(css(".selected rect")) == selected
+      expect tab.count(css(".selected rect[x='6']")) == selected
+    })
+
+    tab.press_in(css("#plan"), "0")
+  }
+
+  expect tab.is_disabled("Undo")
+}
+
+test "a second finger that's off the plan abandons a drag too, and so does one that came first" {
+  (on_plan, beside) = each((1, 2), (2, 1))
+  tab = open_on_phone(empty_show(), :booths)
+  for finger in [1, 2] {
+    if finger == on_plan {
+      put(tab, finger, 2, 2)
+    } else {
+      tab.finger_down(css(".caption"), 20.0, 20.0, finger: finger)
+    }
+  }
+
+  lift(tab, [beside])
+  slide(tab, on_plan, 6, 2)
+  lift(tab, [on_plan])
+  expect saved_areas(tab) == []
+}
+
+// The hall is so shallow that its frame has room above and below it. A finger that's 20 pixels down
+// is there, and one that's 145 down is on the plan.
+fn box_after_pinch(tool: Tool, first_y: F64, second_y: F64) -> BoundingBox {
+  tab = open_on_phone(hall_with(54, 12, []), tool)
+  tab.finger_down(css(".board"), 120.0, first_y)
+  tab.finger_down(css(".board"), 180.0, second_y, finger: 2)
+  tab.finger_move(css(".board"), 300.0, second_y, finger: 2)
+  tab.finger_move(css(".board"), 40.0, first_y)
+  wait(1s)
+  lift(tab, [1, 2])
+  expect tab.is_enabled("Zoom out") and saved_areas(tab) == []
+  box = tab.bounding_box(css("#plan"))
+  tab.close()
+  box
+}
+
+test "a pinch zooms just as it does with Pan, even if one finger is beside the hall" {
+  set_time_limit(120s)
+  (first_y, second_y) = each((145.0, 145.0), (145.0, 20.0), (20.0, 145.0))
+  expect box_after_pinch(:booths, first_y, second_y) == box_after_pinch(:pan, first_y, second_y)
 }
