@@ -18,6 +18,8 @@ It runs in the browser, with no server, and keeps the plan there. It's written i
 
 Help lists the keys. The last 200 changes can be undone, until the page is reloaded or another tab changes the plan.
 
+On a touch screen, one finger uses the tool, and a pinch zooms with any tool. A second finger, wherever on the page it lands, abandons what the first had begun, including what it selected. Nothing is then drawn or moved until every finger has lifted.
+
 The browser keeps one plan. **New empty hall**, **Open the sample** and **Open a file** ask before they replace it, and offer to save it to a file, unless it has no exits, booths, obstacles or zones, or is the sample unchanged. Undo brings a replaced plan back. An empty hall keeps your crowd, the hall's size and the limits, and is called "Untitled show". The sample and a file bring their own. A browser that's killed can lose the last minute of changes.
 
 ## Zones, and clear floor at exits
@@ -104,7 +106,7 @@ A renumbering of a drawn plan is compared with a model that walks the hall squar
 
 Adding, moving or deleting a zone on a drawn plan is tested to change no check and no row of the booth list. A drawn plan that's turned or mirrored is tested to have the same dead ends, trouble and booth list, leaving the crowd aside.
 
-All that the page draws and does, its wording and the CSV are tested on plans made by hand. **Fit more booths** and the pins are also tested on drawn plans, and Undo, Redo and selecting by keyboard on drawn runs of steps.
+All that the page draws and does, its wording and the CSV are tested on plans made by hand. **Fit more booths** and the pins are also tested on drawn plans, and Undo, Redo and selecting by keyboard on drawn runs of steps. That a touch with two fingers changes nothing is tested on drawn touches with each tool, on an emulated screen.
 
 ## The code
 

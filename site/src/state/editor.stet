@@ -87,3 +87,9 @@ pub fn cancel() {
   @held = none
   @pointer = none
 }
+
+// Cancels a drag, and also takes back what its press selected.
+pub fn abandon() {
+  if @is_holding and @tool == :select { selection.undo_grab() }
+  cancel()
+}

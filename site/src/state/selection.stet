@@ -9,6 +9,7 @@ import ./document
 var tags: List<Tag> = []
 var letter: Letter? = none
 var zone_id: Int? = none
+var before_grab: (List<Tag>, Letter?, Int?) = ([], none, none)
 
 pub live pieces = document.plan.pieces.filter(piece => @tags.has(piece.tag))
 pub live booths = @pieces.filter(piece => piece.tag.kind == :booth)
@@ -32,6 +33,7 @@ pub fn click_floor(square: Square) {
 // Selects what's on a square, and returns what a drag from there would hold. With `extends`, a
 // piece joins the selection or leaves it. A zone is held only if it's selected already.
 pub fn grab(square: Square, extends: Bool) -> Grip? {
+  @before_grab = (@tags, @letter, @zone_id)
   held_zone: Int? = if @zone is some(chosen) and chosen.area.has(square) { chosen.id } else { none }
   (@letter, @zone_id) = (none, none)
   if exit_at(document.plan, square) is some(found) {
@@ -55,6 +57,8 @@ pub fn grab(square: Square, extends: Bool) -> Grip? {
 
   :pieces(@pieces.map(it => it.tag))
 }
+
+pub fn undo_grab() { (@tags, @letter, @zone_id) = @before_grab }
 
 pub fn delete() {
   if @exit is some(chosen) { document.make(:remove_exit(chosen.letter)) }

@@ -1,4 +1,5 @@
 // The drawing, as something to work on.
+import browser
 import extra/zoomable { Zoomable }
 import ../rules/drags { nearest_inside }
 import ../rules/grid { Square }
@@ -25,23 +26,31 @@ pub view Board() {
 }
 
 view Surface() {
-  // Only the pointer that began a drag may go on with it.
-  var pressed_id: Int? = none
+  // Only the pointer that began a drag may go on with it. This is its latest event.
+  var pressed: PointerEvent? = none
   var last_square: Square? = none
+
+  fn is_shut_out(event: PointerEvent) -> Bool { @pressed is some(owner) and owner.id != event.id }
 
   fn press(event: PointerEvent) {
     if event.button != 0 or editor.tool == :pan { return }
+    if event.touch and browser.event_of(event.handle) is some(raw) and is_extra_finger(raw) {
+      return
+    }
 
     // Otherwise the frame would pan.
     event.stop_propagation()
-    if @pressed_id is some(id) and id != event.id { return }
-    @pressed_id = event.id
+    if is_shut_out(event) { return }
+    @pressed = event
     editor.press(square_under(event), event.shift)
   }
 
   fn follow(event: PointerEvent) {
+    // A finger that isn't drawing is pinching or panning, which shows no preview.
+    if is_shut_out(event) or (event.touch and @pressed is none) { return }
+    if @pressed is not none { @pressed = event }
     square = square_under(event)
-    if (@pressed_id else event.id) == event.id and @last_square != square { move_to(square) }
+    if @last_square != square { move_to(square) }
   }
 
   fn move_to(square: Square) {
@@ -50,15 +59,28 @@ view Surface() {
   }
 
   fn lift(event: PointerEvent) {
-    if @pressed_id != event.id { return }
-    @pressed_id = none
+    if @pressed?.id != event.id { return }
+    @pressed = none
     editor.release()
   }
 
   fn leave(event: PointerEvent) {
-    if (@pressed_id else event.id) != event.id { return }
-    (@pressed_id, @last_square) = (none, none)
+    if is_shut_out(event) { return }
+    (@pressed, @last_square) = (none, none)
     editor.cancel()
+  }
+
+  // A second finger counts wherever on the page it lands.
+  fn watch_fingers() {
+    window.on_pointerdown(event => if is_extra_finger(event) { begin_pinch() }, capture: true)
+  }
+
+  // The frame does the zooming. It hears the second finger, but the first was kept from it.
+  fn begin_pinch() {
+    first = copy @pressed else return
+    (@pressed, @last_square) = (none, none)
+    editor.abandon()
+    if first.touch { land_again(first) }
   }
 
   // The arrows move the selection. With Shift, or with nothing selected, they move a cursor for
@@ -91,6 +113,7 @@ view Surface() {
     aria-label="Floor plan"
     tabindex="0"
     data-tool={editor.tool}
+    on.mount={watch_fingers()}
     on.keydown={hear_key(event)}
     on.blur={editor.cancel()}
     on.pointerdown={press(event)}
@@ -102,6 +125,31 @@ view Surface() {
     <Walkers/>
     <Overlays/>
   </Drawing>
+}
+
+// The browser calls a finger primary only if no other was down when it landed. So once there have
+// been two, nothing is drawn until they've all lifted.
+fn is_extra_finger(event: Event) -> Bool {
+  pointer = event.as<browser.PointerEvent>() else return false
+  pointer.pointer_type == "touch" and not pointer.is_primary
+}
+
+// Has a finger land again where it is now, as an extra one, which the frame gets to hear.
+action land_again(finger: PointerEvent) {
+  overlap if running
+
+  surface = window.document.get_element_by_id("plan") else return
+  _ = await surface.dispatch_event(
+    browser.PointerEvent(
+      "pointerdown",
+      pointer_id: finger.id,
+      pointer_type: "touch",
+      is_primary: false,
+      client_x: finger.client_x,
+      client_y: finger.client_y,
+      bubbles: true,
+    )
+  )
 }
 
 // The drawing is as large as fits in its element, with the middle of the hall in the middle.

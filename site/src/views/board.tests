@@ -150,7 +150,7 @@ test "a drag that's interrupted by a key draws nothing" {
   }
 }
 
-test "a finger draws too, and neither a second finger nor a canceled touch does" {
+test "a finger draws too, but not if its touch is canceled or a second finger joins it" {
   tab = open_to_lay_booths()
   tab.finger_down(css("#plan"), 2.5, 2.5)
   tab.cancel_touch()
@@ -158,6 +158,9 @@ test "a finger draws too, and neither a second finger nor a canceled touch does"
   tab.finger_down(css("#plan"), 2.5, 2.5)
   tab.finger_down(css("#plan"), 9.5, 2.5, finger: 2)
   tab.finger_up(finger: 2)
+  tab.finger_up()
+  expect saved_areas(tab) == []
+  tab.finger_down(css("#plan"), 2.5, 2.5)
   tab.finger_up()
   expect saved_areas(tab) == [rect(2, 2, 3, 3)]
 }
