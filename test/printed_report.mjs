@@ -20,6 +20,22 @@ function hallWithPairs(count) {
   };
 }
 
+// A walled-in square is a trouble spot in every check, so the lists that stand side by side are long
+// too. The limits give each check a few more of its own.
+function hallWithSealedSquares(count) {
+  const areas = Array.from({ length: count }, (_, i) => [2 + (i % 10) * 4, 3 + Math.floor(i / 10) * 4])
+    .flatMap(([x, y]) => [[x, y - 1], [x - 1, y], [x + 1, y], [x, y + 1]])
+    .map(([x, y]) => ({ x, y, width: 1, depth: 1 }));
+  return {
+    visitors: 700,
+    limits: { walk: 35, narrowest_aisle: 1, widest_mouth: 1 },
+    hall: { width: 42, depth: 30 + (count % 7) * 3 },
+    exits: ["north", "south", "east", "west"].slice(0, 2 + (count % 3))
+      .map((wall, i) => ({ letter: "abcd"[i], wall, start: i * 5, doors: 1 + i })),
+    pieces: areas.map((area, i) => ({ tag: { kind: "obstacle", number: i + 1 }, area })),
+  };
+}
+
 await withTab(async (tab) => {
   const faults = [];
 
@@ -37,6 +53,13 @@ await withTab(async (tab) => {
 
   assert.deepEqual(await print("63 pairs", hallWithPairs(63)), [66, 2, 2]);
   assert.deepEqual(await print("18 pairs", hallWithPairs(18)), [21, 2, 2]);
+
+  // As a list grows, its end falls all over the sheet.
+  for (let count = 0; count <= 60; count += 10) {
+    await print(`${count} pairs`, hallWithPairs(count));
+    const spots = await print(`${count} sealed squares`, hallWithSealedSquares(count));
+    assert(spots.every((it) => it >= count));
+  }
 
   assert.deepEqual(faults, []);
 });

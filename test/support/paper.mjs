@@ -49,8 +49,10 @@ function colorParts() {
 function pagesOf(pdf) {
   const text = pdf.toString("latin1");
   return [...text.matchAll(/\/Contents (\d+) 0 R/g)].map(([, id]) => {
-    const start = text.indexOf("stream\n", text.indexOf(`\n${id} 0 obj`)) + "stream\n".length;
-    return inflateSync(pdf.subarray(start, text.indexOf("\nendstream", start))).toString("latin1");
+    const head = text.match(new RegExp(`\\n${id} 0 obj\\n<<([^>]*)/Length (\\d+)>> stream\\n`));
+    const start = head.index + head[0].length;
+    const stream = pdf.subarray(start, start + Number(head[2]));
+    return (head[1].includes("/FlateDecode") ? inflateSync(stream) : stream).toString("latin1");
   });
 }
 
