@@ -6,6 +6,7 @@ It runs in the browser, with no server, and keeps the plan there. It's written i
 
     stet run --watch    # serves the page, and needs Node 22.15 or later
     stet test           # the tests that use the pointer need Chromium
+    stet test --scripts # also prints the report and times the fitting, in Chromium
     stet prove
 
 ## Using it
@@ -107,6 +108,8 @@ A renumbering of a drawn plan is compared with a model that walks the hall squar
 Adding, moving or deleting a zone on a drawn plan is tested to change no check and no row of the booth list. A drawn plan that's turned or mirrored is tested to have the same dead ends, trouble and booth list, leaving the crowd aside.
 
 All that the page draws and does, its wording and the CSV are tested on plans made by hand. **Fit more booths** and the pins are also tested on drawn plans, and Undo, Redo and selecting by keyboard on drawn runs of steps. That a touch with two fingers changes nothing is tested on drawn touches with each tool, on an emulated screen.
+
+A script prints the report as a PDF from the built page, on A4 and Letter, with lists of up to 66 trouble spots. Each spot has to be whole, with nothing printed over it (`test/printed_report.mjs`).
 
 ## The code
 

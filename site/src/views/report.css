@@ -20,4 +20,13 @@ h3 small { margin-inline-start: 6px; font-weight: 400; }
   .booth-table { zoom: 0.72; }
   .booth-table :global(td) { height: auto; padding-block: 4px; }
   .map :global(svg) { max-height: 12cm; }
+
+  /* Chromium can misjudge the height of a grid that runs over a sheet, and start what follows too
+     soon. So on paper, whatever can run over is a block or a float. */
+  .report, .map :global(.trouble) { display: block; }
+  .report > * + * { margin-top: 24px; }
+  .map :global(.trouble li + li) { margin-top: 8px; }
+  .maps { display: flow-root; }
+  .map + .map { float: left; width: calc(50% - 12px); margin-top: 24px; }
+  .map:nth-child(even) { clear: left; margin-right: 24px; }
 }
