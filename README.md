@@ -48,6 +48,7 @@ The browser keeps one plan. **New empty hall**, **Open the sample** and **Open a
 
 - A hall is a rectangle of 1 m squares, up to 120 m a side, with up to 12 exits. At that size a change takes about half a second, so in a large hall the preview waits for the pointer to rest. Fitting takes about two seconds a booth there.
 - **A door is 1 m wide,** so an exit of 4 m may take four times the limit for people per door.
+- **An exit counts all its doors, however narrow the way to them.** An exit of 20 doors that's reached through one opening of 3 m may still take 20 times that limit.
 - A new exit goes in the wall that's nearest to where its drag began. Of two that are equally near, it takes the one along which the drag goes farther, not counting any part that's past a wall's end. If that's equal too, as for a click, the order is north, east, south, west.
 - **The same limits apply with an exit closed,** though narrow aisles and booths in front of exits are marked only with all exits open. A figure that's exactly at its limit passes.
 - **The page doesn't check how far apart exits are.** Two that touch are two exits, and are closed one at a time.

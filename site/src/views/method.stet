@@ -38,7 +38,8 @@ pub view Method() {
     </li>
     <li>
       <b>"Exits "</b>
-      "are closed one at a time, even if they touch. The page doesn't check how far apart exits are."
+      "are closed one at a time, even if they touch. The page doesn't check how far apart exits are. "
+      "An exit counts all its doors, however narrow the way to them."
     </li>
   </ul>
   <p class="muted">

@@ -40,6 +40,18 @@ test "exits that touch are closed one at a time, and the report says that spacin
   expect tab.has_text(css(".report"), "The page doesn't check how far apart exits are.")
 }
 
+test "an exit behind a narrow opening counts all its doors, and the report says so" {
+  var plan = hall_with(12, 8, [(:north, 1, 10)])
+  for x in [0, 7] { plan.add(:obstacle, rect(x, 3, 5, 1)) }
+  tab = open_with(plan)
+  tab.click("Report")
+  expect tab.texts(css(".facts dd"))[3] == "A 1600"
+  expect tab.has_text(
+    css(".report"),
+    "An exit counts all its doors, however narrow the way to them.",
+  )
+}
+
 test "the sample's dead ends and its one long walk are marked, but not a walk at the limit" {
   set_time_limit(120s)
   var plan = sample_plan()
