@@ -1,0 +1,52 @@
+#!/usr/bin/env node
+// Times "Fit more booths" in the largest hall. The page tests can't, since their clock stands still
+// while the page works.
+import assert from "node:assert/strict";
+import { withTab } from "./support/browser.mjs";
+
+// Thirteen aisles cross it, and there are 3,068 places along them.
+function largeHall(visitors, limits) {
+  const exits = ["north", "south", "west", "east"]
+    .flatMap((wall) => [21, 57, 93].map((start) => ({ wall, start, doors: 4 })));
+  return {
+    visitors,
+    limits: { clear_at_exits: 3, ...limits },
+    hall: { width: 120, depth: 120 },
+    exits: exits.map((exit, i) => ({ letter: "abcdefghijkl"[i], ...exit })),
+    zones: Array.from({ length: 13 }, (_, i) => (
+      { id: i + 1, kind: "aisle", area: { x: 0, y: 3 + i * 9, width: 120, depth: 3 } }
+    )),
+  };
+}
+
+// This runs in the page. It reads the counts at each frame, until the fitting ends or time is up.
+async function watchFitting(mostSeconds) {
+  const seconds = () => performance.now() / 1000, start = seconds();
+  const text = (selector) => document.querySelector(selector)?.textContent;
+  [...document.querySelectorAll("button")].find((it) => it.textContent === "Fit more booths").click();
+  let counts, changedAt = start, longestSilence = 0;
+  while (!text(".toast") && seconds() - start < mostSeconds) {
+    await new Promise(requestAnimationFrame);
+    longestSilence = Math.max(longestSilence, seconds() - changedAt);
+    if (text(".fitting") !== counts) [counts, changedAt] = [text(".fitting"), seconds()];
+  }
+
+  const { pieces = [] } = JSON.parse(localStorage.getItem("plan"));
+  const booths = pieces.map(({ area }) => [area.x, area.y]);
+  return { seconds: seconds() - start, longestSilence, counts, message: text(".toast"), booths };
+}
+
+await withTab(async (tab) => {
+  async function fit(title, plan, mostSeconds) {
+    await tab.open(plan);
+    const run = await tab.run(watchFitting, mostSeconds);
+    console.log(`${title}: ${run.seconds.toFixed(1)} s, silent for at most ${run.longestSilence.toFixed(1)} s`);
+    assert(run.longestSilence <= 2, `${title}: the counts stood still for over 2 s`);
+    return run;
+  }
+
+  const one = await fit("room for one", largeHall(5000, { walk: 70 }), 60);
+  assert.equal(one.message, "Added 1 booth, with no new trouble.×");
+  assert.deepEqual(one.booths, [[0, 42]]);
+  assert(one.seconds <= 60 && one.counts === undefined);
+});
