@@ -2,6 +2,7 @@ import test_tabs { BrowserTab, becomes_true, css, wait }
 import ../pages { empty_show, open_with, saved_areas, saved_plan }
 import ../rules/booth_list { booth_rows }
 import ../rules/drawn { lenient_plan, sealed_plan, with_drawn_zones }
+import ../rules/hall { Wall }
 import ../rules/model { faces_an_aisle, whole_hall }
 import ../rules/model_harm { harms, harms_that_bar_a_booth }
 import ../rules/plan { Plan }
@@ -41,6 +42,51 @@ test "Stop keeps what has been added, and Undo ends the filling too" {
   tab.click(button)
   wait(1s)
   expect saved_areas(tab).size == left
+}
+
+// Each thing that the page says of how far it has got, until the fitting ends.
+fn counts_shown(tab: BrowserTab) -> List<Text> {
+  var shown = List<Text>()
+  while tab.is_visible("Stop fitting") {
+    [counts] = tab.texts(css(".fitting")) else panic("the counts show for as long as it runs")
+    if shown.last() != counts { shown.push(counts) }
+    wait(4ms)
+  }
+
+  expect tab.count(css(".fitting")) == 0
+  shown
+}
+
+test "in drawn halls the counts show while it runs, and give each booth as it's added" {
+  set_time_limit(120s)
+  var with_room = 0
+  for plan in List.filled_by(30, i => roomy_plan(u32(i))) {
+    if plan.exits.is_empty() or plan.booths().is_empty() { continue }
+    tab = open_with(plan)
+    tab.type("Booth size", "2 × 2 m")
+    tab.click("Fit more booths")
+    added = counts_shown(tab).filter_map(counts => counts.words().list()[1].to_int())
+    total = saved_areas(tab).size - plan.pieces.size
+    expect Set.of(added).keys() == List.filled_by(total + 1, i => i)
+    if total > 0 { with_room += 1 }
+    tab.close()
+  }
+
+  expect with_room >= 5
+}
+
+test "Stop takes the counts away in the largest hall, and adds nothing more" {
+  set_time_limit(120s)
+  exits = Wall.all.flat_map(wall => [21, 57, 93].map(start => (wall, start, 4)))
+  var plan = hall_with(120, 120, exits, visitors: 5000)
+  plan.limits.walk = 70
+  for y in 3..=111 by 9 { plan.add_zone(:aisle, rect(0, y, 120, 3)) }
+  tab = open_with(plan)
+  tab.click("Fit more booths")
+  expect tab.texts(css(".fitting")) == ["Fitting: 0 booths added, 3,068 places left to try"]
+  tab.click("Stop fitting")
+  wait(1s)
+  expect tab.count(css(".fitting")) == 0 and saved_plan(tab) == plan
 }
 
 test "a renumbering ends the filling, isn't overwritten by it, and is a step of its own" {
