@@ -40,6 +40,14 @@ pub fn places_along_aisles(survey: Survey, size: BoothSize) -> List<Rect> {
   places
 }
 
+// The places that are on open floor and haven't been tried. They're taken from the end of the list,
+// so of a place that's listed twice, the later is kept.
+pub fn left_to_try(plan: Plan, places: [Rect], tried: Set<Rect>) -> List<Rect> {
+  floor = plan.floor()
+  Set.of(places.reversed()).keys().reversed()
+    .filter(place => not tried.has(place) and place.squares().all(square => floor.is_open(square)))
+}
+
 // One side may run along several aisles.
 fn lines_an_aisle(survey: Survey, area: Rect) -> Bool {
   claim result == has_side_on_aisle(survey.plan, area)

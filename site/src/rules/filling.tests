@@ -172,3 +172,10 @@ test "the places beside a block are flush with each of its sides, at both ends" 
   expect places_beside(rect(10, 10, 6, 6), :shallow).map(place => (place.x, place.y))
     == [(7, 10), (16, 10), (7, 14), (16, 14), (10, 8), (10, 16), (13, 8), (13, 16)]
 }
+
+test "a place is left to try once, and not if it's been tried, is taken or is outside the hall" {
+  var plan = hall_with(12, 6, [])
+  plan.add(:obstacle, rect(11, 2, 1, 1))
+  places = [0, 3, 0, 6, 9, -1].map(x => rect(x, 0, 3, 3))
+  expect left_to_try(plan, places, Set.of([rect(6, 0, 3, 3)])).map(place => place.x) == [3, 0]
+}

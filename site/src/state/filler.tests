@@ -44,35 +44,41 @@ test "Stop keeps what has been added, and Undo ends the filling too" {
   expect saved_areas(tab).size == left
 }
 
-// Each thing that the page says of how far it has got, until the fitting ends.
-fn counts_shown(tab: BrowserTab) -> List<Text> {
-  var shown = List<Text>()
-  while tab.is_visible("Stop fitting") {
-    [counts] = tab.texts(css(".fitting")) else panic("the counts show for as long as it runs")
-    if shown.last() != counts { shown.push(counts) }
-    wait(4ms)
-  }
-
-  expect tab.count(css(".fitting")) == 0
-  shown
+// The booths added and the places left, as the page gives them.
+fn counts_shown(tab: BrowserTab) -> (Int, Int) {
+  words =
+    tab.texts(css(".fitting")).join(" ").replace(",", "").words().list().map(it => it.to_int())
+  [added, left] = words.filter_map(number => number) else panic("the counts show while it runs")
+  (added, left)
 }
 
-test "in drawn halls the counts show while it runs, and give each booth as it's added" {
+// The last booth of the row has only the floor to its north left. That of the others has been
+// tried.
+test "the places that are counted as left are those that are free and untried" {
+  tab = start_filling()
+  while saved_areas(tab).size < 4 { wait(1ms) }
+  expect tab.texts(css(".fitting")) == ["Fitting: 3 booths added, 1 place left to try"]
+}
+
+test "in drawn halls the counts show for just as long as it runs, and have each booth that's added" {
   set_time_limit(120s)
-  var with_room = 0
-  for plan in List.filled_by(30, i => roomy_plan(u32(i))) {
+  var readings = 0
+  for plan in List.filled_by(80, i => roomy_plan(u32(i))) {
     if plan.exits.is_empty() or plan.booths().is_empty() { continue }
     tab = open_with(plan)
     tab.type("Booth size", "2 × 2 m")
     tab.click("Fit more booths")
-    added = counts_shown(tab).filter_map(counts => counts.words().list()[1].to_int())
-    total = saved_areas(tab).size - plan.pieces.size
-    expect Set.of(added).keys() == List.filled_by(total + 1, i => i)
-    if total > 0 { with_room += 1 }
+    while tab.is_visible("Stop fitting") {
+      expect counts_shown(tab).0 == saved_areas(tab).size - plan.pieces.size
+      readings += 1
+      wait(1ms)
+    }
+
+    expect tab.count(css(".fitting")) == 0
     tab.close()
   }
 
-  expect with_room >= 5
+  expect readings >= 10
 }
 
 test "Stop takes the counts away in the largest hall, and adds nothing more" {
@@ -83,7 +89,9 @@ test "Stop takes the counts away in the largest hall, and adds nothing more" {
   for y in 3..=111 by 9 { plan.add_zone(:aisle, rect(0, y, 120, 3)) }
   tab = open_with(plan)
   tab.click("Fit more booths")
-  expect tab.texts(css(".fitting")) == ["Fitting: 0 booths added, 3,068 places left to try"]
+  (added, left) = counts_shown(tab)
+  wait(1ms)
+  expect added == 0 and 2800 < counts_shown(tab).1 < left <= 3068
   tab.click("Stop fitting")
   wait(1s)
   expect tab.count(css(".fitting")) == 0 and saved_plan(tab) == plan

@@ -1,5 +1,6 @@
 /* The caption keeps its height, so that the plan never shifts under a drag. */
 .caption { display: flex; flex: none; justify-content: space-between; gap: 2px 16px; height: 30px; padding: 8px 16px 0; font-size: 13px; line-height: 1.2; }
+.fitting { font-variant-numeric: tabular-nums; }
 .board { flex: 1 1 75vw; min-height: 0; margin: 0 8px; }
 .board :global(.zoomable-frame) { background: none; }
 .board :global(#plan) { cursor: crosshair; touch-action: none; outline-offset: -2px; }

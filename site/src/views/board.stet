@@ -6,6 +6,7 @@ import ../rules/grid { Square }
 import ../rules/wording { booth_totals }
 import ../state/document
 import ../state/editor
+import ../state/filler
 import ../state/selection
 import ../state/shown
 import ./drawing { Drawing }
@@ -15,9 +16,16 @@ import ./walkers { Walkers }
 
 pub view Board() {
   <div class="caption">
-    <span class="muted">
-      if shown.preview is :refused(refusal) { {refusal.reason()} } else { {editor.tool.hint} }
-    </span>
+    if filler.progress is some(progress) {
+      <span class="fitting">
+        "Fitting: {progress.added.with_noun("booth", "booths")} added, "
+        "{progress.places_left.with_noun("place", "places")} left to try"
+      </span>
+    } else {
+      <span class="muted">
+        if shown.preview is :refused(refusal) { {refusal.reason()} } else { {editor.tool.hint} }
+      </span>
+    }
     <b role="status">{booth_totals(document.plan)}</b>
   </div>
   <div class="board">
