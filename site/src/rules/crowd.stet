@@ -168,6 +168,33 @@ pub fn count_out(groups: [Group], exits: [Routes], closed: Size?) -> Loads {
   Loads { by_exit, cut_off }
 }
 
+// The loads that `spread` and `count_out` give, with every exit open and then with each closed,
+// from just the number of squares that have each nearest and second exit, as
+// `areas[nearest][second]`. It has to round as `spread_load` does.
+pub fn loads_by_area(visitors: Size, areas: [List<Size>]) -> List<Loads> {
+  catchments = areas.map(parts => Size(parts.sum()))
+  (whole, cut_off) = (catchments.sum(), areas.size - 1)
+  if whole == 0 {
+    return List.filled(areas.size, Loads { by_exit: List.filled(cut_off, 0), cut_off: visitors })
+  }
+
+  usual = apportion(visitors, catchments)
+  var checks: List<List<Int>> = [usual]
+  for closed in 0..cut_off {
+    var loads = usual, carried = max(usual[closed] * whole - visitors * catchments[closed], 0)
+    loads[closed] = 0
+    for second, part in areas[closed] {
+      due = visitors * part + carried
+      loads[second] += due / whole
+      carried = due % whole
+    }
+
+    checks.push(loads)
+  }
+
+  checks.map(loads => Loads { by_exit: loads[..cut_off], cut_off: loads[cut_off] })
+}
+
 pub spec fn sent_to(groups: [Group], exits: [Routes], closed: Size?, exit: Size?) -> Int {
   groups.sum(group => if walk_from(exits, closed, group.square)?.exit == exit {
     group.people

@@ -3,6 +3,7 @@ import ./blocks { BoothSize }
 import ./booth_list { flags_no_other_booth, worse_booths }
 import ./changes { changed }
 import ./floor { Floor }
+import ./forecast { worsens_a_walk_or_a_load }
 import ./grid { Grid, Square }
 import ./impact { has_nothing_new_but_people_cut_off, is_tolerable }
 import ./patches { patches_of }
@@ -44,7 +45,9 @@ pub fn places_along_aisles(survey: Survey, size: BoothSize) -> List<Rect> {
 // so of a place that's listed twice, the later is kept.
 pub fn left_to_try(plan: Plan, places: [Rect], tried: Set<Rect>) -> List<Rect> {
   floor = plan.floor()
-  Set.of(places.reversed()).keys().reversed()
+  Set.of(places.reversed())
+    .keys()
+    .reversed()
     .filter(place => not tried.has(place) and place.squares().all(square => floor.is_open(square)))
 }
 
@@ -108,6 +111,9 @@ pub fn with_harmless_booth(review: Review, area: Rect) -> Plan? {
   if not plan.exits_blocked_by(area).is_empty() { return none }
   if plan.has_aisle() and not lines_an_aisle(review.survey, area) { return none }
   if closes_an_aisle(review.survey.floor, area) { return none }
+
+  // The checks below would refuse these too, but in a large hall they take a hundred times as long.
+  if worsens_a_walk_or_a_load(review, area) { return none }
   survey = Survey(plan)
   is_harmless =
     review.checks.all(before => is_tolerable(before, Check(survey, before.outcome.closed)))

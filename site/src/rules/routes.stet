@@ -129,7 +129,7 @@ fn settle(floor: Floor, goals: [Square], square: Square, edit posts: Signposts) 
   improved
 }
 
-fn around(square: Square) -> [Square; 8] {
+pub fn around(square: Square) -> [Square; 8] {
   claim every other: Square {
     if -1 <= other.x - square.x <= 1 and -1 <= other.y - square.y <= 1 {
       other == square or result.has(other)

@@ -1,0 +1,138 @@
+// Works out what one more booth would do to walks and loads, without a new review. A booth changes
+// only the walks that it stands in the way of, which in a large hall are very few.
+import ./crowd { Loads, loads_by_area }
+import ./floor { Floor, meter, step_length }
+import ./grid { Square }
+import ./rect { Rect }
+import ./review { Review }
+import ./routes { around }
+import ./survey { Outcome }
+import ./walks { Walk }
+
+// The walks that change in one check. A square has none if it's cut off.
+type Detours = Map<Square, Walk?>
+
+// Whether a booth on this open floor would, in some check, lengthen a walk to over the limit or
+// bring more people to an exit than it may take and than it had.
+pub fn worsens_a_walk_or_a_load(review: Review, area: Rect) -> Bool {
+  plan = review.survey.plan
+  floor = built_on(review.survey.floor, area)
+  var detours = List<Detours>()
+  for check in review.checks {
+    changed = detours_round(floor, check.outcome, area)
+    for square, found in changed {
+      walk = found else continue
+      if plan.limits.is_long_walk(walk.length)
+          and check.outcome.walk_at(square)?.length != walk.length {
+        return true
+      }
+    }
+
+    detours.push(changed)
+  }
+
+  for i, loads in loads_after(review, area, detours) {
+    before = review.checks[i].outcome.loads
+    for position, exit in plan.exits {
+      if loads.by_exit[position] > max(plan.limits.capacity(exit), before.by_exit[position]) {
+        return true
+      }
+    }
+  }
+
+  false
+}
+
+fn built_on(take floor: Floor, area: Rect) -> Floor {
+  for square in area.squares() { floor.squares.set(square, false) }
+  floor
+}
+
+// `floor` has the booth on it, and `outcome` is from before.
+fn detours_round(floor: Floor, outcome: Outcome, area: Rect) -> Detours {
+  // A walk is lost once it has no first step to a square whose walk still holds.
+  var detours = Detours(), doubtful = area.grown().squares()
+  while doubtful.pop() is some(square) {
+    if not floor.is_open(square) or detours.has(square) { continue }
+    walk = outcome.walk_at(square) else continue
+    if walk.length == meter or walk_by_a_neighbor(floor, outcome, detours, square) == walk {
+      continue
+    }
+
+    detours[square] = none
+    for other in around(square) {
+      if outcome.walk_at(other) == step_onto(walk, other) { doubtful.push(other) }
+    }
+  }
+
+  // New walks then spread in from the squares that kept theirs.
+  var offers = Heap<Walk>()
+  for square, _ in detours {
+    if walk_by_a_neighbor(floor, outcome, detours, square) is some(walk) {
+      offers.push(walk, is_better)
+    }
+  }
+
+  while offers.pop(is_better) is some(walk) {
+    if detours[walk.from] is not none { continue }
+    detours[walk.from] = walk
+    for other in around(walk.from) {
+      if detours.get(other) is some(none) and floor.can_step(other, walk.from) {
+        offers.push(step_onto(walk, other), is_better)
+      }
+    }
+  }
+
+  detours
+}
+
+// The best walk that begins with a step.
+fn walk_by_a_neighbor(floor: Floor, outcome: Outcome, detours: Detours, from: Square) -> Walk? {
+  var best: Walk? = none
+  for next in around(from) {
+    walk = step_onto(walk_after(outcome, detours, next) else continue, from)
+    if best is some(known) and not is_better(walk, known) { continue }
+    if floor.can_step(from, next) { best = walk }
+  }
+
+  best
+}
+
+fn step_onto(walk: Walk, from: Square) -> Walk {
+  Walk { from, exit: walk.exit, length: walk.length + step_length(from, walk.from) }
+}
+
+// In a tie, the first exit wins.
+fn is_better(a: Walk, b: Walk) -> Bool { (a.length, a.exit) < (b.length, b.exit) }
+
+fn walk_after(outcome: Outcome, detours: Detours, square: Square) -> Walk? {
+  if detours.get(square) is some(walk) { walk } else { outcome.walk_at(square) }
+}
+
+// The loads in each check.
+fn loads_after(review: Review, area: Rect, detours: [Detours]) -> List<Loads> {
+  checks = review.checks
+  var areas = List.filled(checks.size, List.filled<Size>(checks.size, 0))
+  for group in review.survey.crowd {
+    if area.has(group.square) { continue }
+    (nearest, second) = ways_out(review, i => checks[i].outcome.walk_at(group.square))
+    areas[nearest][second] += 1
+  }
+
+  for square in Set.of(detours.flat_map(changed => changed.keys())) {
+    was = ways_out(review, i => checks[i].outcome.walk_at(square))
+    now = ways_out(review, i => walk_after(checks[i].outcome, detours[i], square))
+    areas[was.0][was.1] -= 1
+    areas[now.0][now.1] += 1
+  }
+
+  loads_by_area(review.survey.plan.visitors, areas)
+}
+
+// The positions of a square's nearest exit, and of its nearest when that's closed, given its walk
+// in each check. Being cut off comes after the last.
+fn ways_out(review: Review, walk_in: fn(Size) -> Walk?) -> (Size, Size) {
+  cut_off = review.survey.plan.exits.size
+  nearest = walk_in(0)?.exit else return (cut_off, cut_off)
+  (nearest, walk_in(nearest + 1)?.exit else cut_off)
+}
