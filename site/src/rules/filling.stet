@@ -9,7 +9,7 @@ import ./impact { has_nothing_new_but_people_cut_off, is_tolerable }
 import ./patches { patches_of }
 import ./plan { Plan }
 import ./rect { Rect }
-import ./review { Check, Review }
+import ./review { Review, review_if_all }
 import ./survey { Survey }
 
 // The places for a booth that are flush with one side of an area, and in line with another.
@@ -114,22 +114,7 @@ pub fn with_harmless_booth(review: Review, area: Rect) -> Plan? {
 
   // The checks below would refuse these too, but in a large hall they take a hundred times as long.
   if worsens_a_walk_or_a_load(review, area) { return none }
-  survey = Survey(plan)
-  is_harmless =
-    review.checks.all(before => is_tolerable(before, Check(survey, before.outcome.closed)))
-  if not is_harmless { return none }
-
-  fuller = Review(plan)
-  prove every i, check in fuller.checks {
-    check.closed == review.checks[i].closed
-      and check.outcome.closed == review.checks[i].outcome.closed
-  }
-
-  prove every i, check in fuller.checks {
-    identical(review.with_closed(check.closed), review.checks[i])
-      and identical(check, Check(survey, review.checks[i].outcome.closed))
-  }
-
+  fuller = try review_if_all(plan, check => is_tolerable(review.with_closed(check.closed), check))
   prove has_nothing_new_but_people_cut_off(review, fuller)
   if worse_booths(review, fuller).is_empty() { plan } else { none }
 }

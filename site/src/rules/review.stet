@@ -30,6 +30,25 @@ pub fn Review.new(plan: Plan) -> Review {
   Review { survey, checks }
 }
 
+// The plan's review if all its checks pass a test. It gives up at the first that doesn't.
+pub fn review_if_all(plan: Plan, passes: fn(Check) -> Bool) -> Review? {
+  claim if result is some(review) and Review(plan) returns whole { identical(review, whole) }
+  claim if result is some(review) {
+    every check in review.checks { passes(check) }
+  }
+
+  survey = Survey(plan)
+  var checks: List<Check> = [Check(survey, none)]
+  if not passes(checks[0]) { return none }
+  for closed in 0..plan.exits.size {
+    check = Check(survey, closed)
+    if not passes(check) { return none }
+    checks.push(check)
+  }
+
+  Review { survey, checks }
+}
+
 pub fn Check.new(survey: Survey, closed: Size?) -> Check {
   outcome = survey.outcome(closed)
   trouble = find_trouble(survey, outcome)
