@@ -19,13 +19,13 @@ function largeHall(visitors, limits) {
   };
 }
 
-// Blocks of eight booths fill the same hall, which has no aisle zones.
-function crowdedHall() {
+// Blocks of eight booths fill most of the same hall, which has no aisle zones.
+function crowdedHall(limits) {
   const starts = Array.from({ length: 38 }, (_, i) => 3 + i * 3);
-  const areas = starts.filter((y) => y % 9 !== 0)
+  const areas = starts.filter((y) => y % 9 !== 0 && y < 100)
     .flatMap((y) => starts.filter((x) => x % 15 !== 0).map((x) => ({ x, y, width: 3, depth: 3 })));
   const pieces = areas.map((area, i) => ({ tag: { kind: "booth", number: i + 1 }, area }));
-  return { ...largeHall(1000, { walk: 200, dead_end: 200 }), zones: [], pieces };
+  return { ...largeHall(1000, { walk: 200, ...limits }), zones: [], pieces };
 }
 
 // This runs in the page. It reads the counts at each frame, until the fitting ends or time is up.
@@ -60,7 +60,8 @@ await withTab(async (tab) => {
   assert(one.seconds <= 60 && one.counts === undefined);
 
   // The counts have to keep up whatever the work is, so a few seconds of each kind are watched.
-  await fit("booths added one after another", largeHall(1000, { walk: 90 }), 5);
-  await fit("booths refused for narrow aisles", largeHall(1000, { walk: 200, narrowest_aisle: 20 }), 5);
-  await fit("blocks to grow", crowdedHall(), 5);
+  const roomy = await fit("aisles with room", largeHall(1000, { walk: 90 }), 5);
+  assert.match(roomy.counts, /^Fitting: [1-9]\d* booths? added, [\d,]+ places left to try$/);
+  await fit("blocks with room", crowdedHall({}), 5);
+  await fit("blocks with narrow aisles", crowdedHall({ narrowest_aisle: 20 }), 5);
 });
