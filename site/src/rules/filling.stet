@@ -3,7 +3,7 @@ import ./blocks { BoothSize }
 import ./booth_list { flags_no_other_booth, worse_booths }
 import ./changes { changed }
 import ./floor { Floor }
-import ./forecast { worsens_a_walk_or_a_load }
+import ./forecast { is_sure_to_add_trouble }
 import ./grid { Grid, Square }
 import ./impact { has_nothing_new_but_people_cut_off, is_tolerable }
 import ./patches { patches_of }
@@ -113,7 +113,7 @@ pub fn with_harmless_booth(review: Review, area: Rect) -> Plan? {
   if closes_an_aisle(review.survey.floor, area) { return none }
 
   // The checks below would refuse these too, but in a large hall they take a hundred times as long.
-  if worsens_a_walk_or_a_load(review, area) { return none }
+  if is_sure_to_add_trouble(review, area) { return none }
   fuller = try review_if_all(plan, check => is_tolerable(review.with_closed(check.closed), check))
   prove has_nothing_new_but_people_cut_off(review, fuller)
   if worse_booths(review, fuller).is_empty() { plan } else { none }

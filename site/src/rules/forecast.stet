@@ -1,7 +1,8 @@
-// Works out what one more booth would do to walks and loads, without a new review. A booth changes
-// only the walks that it stands in the way of, which in a large hall are very few.
+// Works out what one more booth would do to walks, loads and aisles, without a new review. A booth
+// changes only the walks that it stands in the way of, which in a large hall are very few.
 import ./crowd { Loads, loads_by_area }
 import ./floor { Floor, meter, step_length }
+import ./gaps { narrow_widths }
 import ./grid { Square }
 import ./rect { Rect }
 import ./review { Review }
@@ -12,9 +13,9 @@ import ./walks { Walk }
 // The walks that change in one check. A square has none if it's cut off.
 type Detours = Map<Square, Walk?>
 
-// Whether a booth on this open floor would, in some check, lengthen a walk to over the limit or
-// bring more people to an exit than it may take and than it had.
-pub fn worsens_a_walk_or_a_load(review: Review, area: Rect) -> Bool {
+// Whether a booth on this open floor would make a long walk, an overload or a narrow aisle, or make
+// one worse, in any check. It doesn't look for other trouble.
+pub fn is_sure_to_add_trouble(review: Review, area: Rect) -> Bool {
   plan = review.survey.plan
   floor = built_on(review.survey.floor, area)
   var detours = List<Detours>()
@@ -40,7 +41,12 @@ pub fn worsens_a_walk_or_a_load(review: Review, area: Rect) -> Bool {
     }
   }
 
-  false
+  usual = review.checks[0].outcome
+  narrow_widths(floor, plan.limits.narrowest_aisle).any(
+    (square, width) => floor.is_open(square)
+      and walk_after(usual, detours[0], square) is not none
+      and not (usual.narrow_widths.get(square) is some(was) and was <= width)
+  )
 }
 
 fn built_on(take floor: Floor, area: Rect) -> Floor {

@@ -19,13 +19,13 @@ fn check_forecast(review: Review, area: Rect) -> Bool {
   }
 
   expect loads_after(review, area, detours) == after.checks.map(check => check.outcome.loads)
-  is_worse = worsens_a_walk_or_a_load(review, area)
-  expect is_worse
-    == setbacks(review, after).any(it => it.problem is :long_walk(_) | :overload(_, _))
+  is_worse = is_sure_to_add_trouble(review, area)
+  expect is_worse == setbacks(review, after)
+    .any(it => it.problem is :long_walk(_) | :overload(_, _) | :narrow_aisle(_))
   is_worse
 }
 
-test "a forecast has the walks, the loads and the warnings about them that a whole review has" (
+test "a forecast has the walks, the loads and the warnings of its three kinds that a whole review has" (
   seed: u32,
 ) {
   set_time_limit(120s)
@@ -39,6 +39,7 @@ test "so it has all over the sample, when its exits are overloaded already" {
   set_time_limit(120s)
   var plan = sample_plan()
   (plan.visitors, plan.limits.people_per_door, plan.limits.walk) = (300, 20, 999)
+  plan.limits.narrowest_aisle = 1
   review = Review(plan)
   areas = review.survey.floor.open_squares().chunks(23).map(run => rect(run[0].x, run[0].y, 1, 1))
   refused = areas.count(area => check_forecast(review, area))
