@@ -13,7 +13,7 @@ It runs in the browser, with no server, and keeps the plan there. It's written i
 
 1. Under **Hall and limits**, enter the hall's size, the crowd and the venue's limits. The page opens with a sample, and **File** has an empty hall.
 2. With **Exit**, drag along a wall. With **Obstacle**, mark stages and pillars. With **Aisle** and **Keep clear**, drag out floor where no booth may stand.
-3. With **Booths**, click for one or drag out a block. **Fit more booths** lines your aisles, or grows your blocks if you've drawn none, wherever that adds no trouble and closes no aisle, though it may leave more people on floor that was already cut off. It takes the first places that work, so it may not find the most.
+3. With **Booths**, click for one or drag out a block. **Fit more booths** lines your aisles, or grows your blocks if you've drawn none, wherever that adds no trouble and closes no aisle, though it may leave more people on floor that was already cut off. It takes the first places that work, so it may not find the most. While it runs, the line above the plan counts the booths added and the places left to try. A new booth can bring more places, so that count can rise.
 4. The buttons under the plan show each check, with its trouble spots numbered. With **Select**, point at a booth to see its way out. **Run a drill** shows the crowd leaving.
 5. Download the **Booth list** as CSV, and print the **Report** for the venue.
 
@@ -44,9 +44,23 @@ The browser keeps one plan. **New empty hall**, **Open the sample** and **Open a
 - If another tab renumbers the plan, this tab's selection stays with the numbers, and not with the booths.
 - On the plan, a number shrinks as far as it must to fit inside its booth.
 
+## How long fitting takes
+
+These were measured in Chromium on a machine with four cores, for booths of 3 × 3 m. A large hall is 120 × 120 m, with 12 exits. Its aisles have 3,068 places along them.
+
+| Hall | Booths added | Time |
+|-|-|-|
+| The sample | 10 | 0.6 s |
+| Large, with aisles, 5,000 visitors and walks of 70 m | 1 | 7 to 9 s |
+| The same, with 9,000 visitors and walks of 45 m | none | 4 to 5 s |
+| The same, with 1,000 visitors and walks of 90 m | 65 when it was stopped | 50 s |
+| Large, with 616 booths in blocks 4 m apart | 57 | 44 s |
+
+So in a large hall each booth that's added takes about 0.8 s, and filling an empty one takes many minutes. A place that's refused for a walk, a load or a narrow aisle takes a few milliseconds, or about 35 with the narrowest aisle at 20 m. One that's refused only for a dead end or the booth list needs the full checks, at 0.2 to 0.5 s, so a large hall with thousands of those would still take minutes. The counts never stood still for as long as a second.
+
 ## Choices where the brief is silent
 
-- A hall is a rectangle of 1 m squares, up to 120 m a side, with up to 12 exits. At that size a change takes about half a second, so in a large hall the preview waits for the pointer to rest. Fitting takes about two seconds a booth there.
+- A hall is a rectangle of 1 m squares, up to 120 m a side, with up to 12 exits. At that size a change takes about half a second, so in a large hall the preview waits for the pointer to rest.
 - **A door is 1 m wide,** so an exit of 4 m may take four times the limit for people per door.
 - **An exit counts all its doors, however narrow the way to them.** An exit of 20 doors that's reached through one opening of 3 m may still take 20 times that limit.
 - A new exit goes in the wall that's nearest to where its drag began. Of two that are equally near, it takes the one along which the drag goes farther, not counting any part that's past a wall's end. If that's equal too, as for a click, the order is north, east, south, west.
@@ -84,7 +98,7 @@ The rules:
 - **Every broken limit has a trouble spot, and nothing else has one.** That's proved for long walks, overloaded exits, booths in front of exits, long dead ends, and floor and booths with no way out. That each narrow aisle gets a spot is only tested. So are how squares are grouped into spots, and the counts of people and booths at a spot that has no way out or is in front of an exit. (`trouble.stet`, `review.stet`)
 - **The preview warns whenever a trouble spot is new, has spread or has a worse figure.** If it gives no warning, no more floor is cut off or too far out, no walk or dead end that's too long has grown, no overloaded exit has more people to a door, and no more of an approach is built on. That it warns when a narrow aisle gets tighter away from its tightest point is only tested. So is that a warning about a walk or an aisle is never a false alarm. Any other warning is proved to be real. (`impact.stet`)
 - **If the preview lists no booth, no booth is newly flagged in the booth list.** It matches booths by number, or by place after a renumbering. Telling a renumbering from other changes is only tested. So is listing a booth that was flagged already and is now worse off. (`booth_list.stet`)
-- **A booth that's fitted cuts off no more floor, leaves no booth newly flagged, and adds no trouble that the preview would warn of,** except more people on floor that was already cut off. Each one is checked for that before it's added. It's proved that this covers every check and every booth, and that the other booths, the obstacles, exits, zones and limits stay as they were. That a harmless booth is accepted, and that no aisle is closed, is only tested. (`filling.stet`)
+- **A booth that's fitted cuts off no more floor, leaves no booth newly flagged, and adds no trouble that the preview would warn of,** except more people on floor that was already cut off. Each one is checked for that before it's added. It's proved that this covers every check and every booth, and that the other booths, the obstacles, exits, zones and limits stay as they were. That a harmless booth is accepted, and that no aisle is closed, is only tested. So is the quick forecast that refuses most places, which can never accept one. (`filling.stet`)
 - **A booth that's fitted is on no approach, and if the plan has an aisle zone, it has a whole side on open aisle floor.** Each one is checked for that before it's added. Which places are tried, and in what order, is only tested. (`filling.stet`, `plan.stet`)
 - **No booth ever stands on a zone,** and every zone is inside the hall. That holds of every plan, including one that's read from a file. (`plan.stet`)
 - **Adding, moving or deleting a zone leaves the hall, exits, booths, obstacles, limits and crowd as they were.** That the checks take no notice of zones is only tested. (`plan.stet`)
@@ -104,13 +118,15 @@ On plans drawn at random, of up to 12 × 10 m, these are compared with slow mode
 - The preview's warnings, and its changes to dead ends and loads. A booth that the preview calls harmless, or that's fitted, is also held up against a separate list of harms.
 - The places along aisles, and the booths that whole rounds of them give.
 
+The forecast of one more booth is tested on drawn plans to give just the walks, loads and warnings that a whole review does (`rules/forecast.tests`).
+
 A renumbering of a drawn plan is compared with a model that walks the hall square by square (`rules/renumbering.tests`). It's tested to change no check, to change nothing in the booth list but numbers and order, and to bring no warning, done or undone.
 
 Adding, moving or deleting a zone on a drawn plan is tested to change no check and no row of the booth list. A drawn plan that's turned or mirrored is tested to have the same dead ends, trouble and booth list, leaving the crowd aside.
 
 All that the page draws and does, its wording and the CSV are tested on plans made by hand. **Fit more booths** and the pins are also tested on drawn plans, and Undo, Redo and selecting by keyboard on drawn runs of steps. That a touch with two fingers changes nothing is tested on drawn touches with each tool, on an emulated screen.
 
-A script prints the report as a PDF from the built page, on A4 and Letter, with lists of up to 66 trouble spots. Each spot has to be whole, with nothing printed over it (`test/printed_report.mjs`).
+A script prints the report as a PDF from the built page, on A4 and Letter, with lists of up to 66 trouble spots. Each spot has to be whole, with nothing printed over it (`test/printed_report.mjs`). Another times the fitting in large halls, where the counts have to change at least every two seconds, and the table's second hall has to be done in a minute (`test/fitting.mjs`).
 
 ## The code
 
