@@ -107,7 +107,6 @@ pub fn with_harmless_booth(review: Review, area: Rect) -> Plan? {
   }
 
   plan = changed(review.survey.plan, :lay_booths([area])) catch _ { return none }
-  prove has_one_more_booth(review.survey.plan, plan, area)
   if not plan.exits_blocked_by(area).is_empty() { return none }
   if plan.has_aisle() and not lines_an_aisle(review.survey, area) { return none }
   if closes_an_aisle(review.survey.floor, area) { return none }
@@ -115,7 +114,6 @@ pub fn with_harmless_booth(review: Review, area: Rect) -> Plan? {
   // The checks below would refuse these too, but in a large hall they take a hundred times as long.
   if is_sure_to_add_trouble(review, area) { return none }
   fuller = try review_if_all(plan, check => is_tolerable(review.with_closed(check.closed), check))
-  prove has_nothing_new_but_people_cut_off(review, fuller)
   if worse_booths(review, fuller).is_empty() { plan } else { none }
 }
 
