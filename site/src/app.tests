@@ -1,6 +1,6 @@
 import test_tabs { css, open_tab }
 import ./pages { open_with }
-import ./rules/sketches { small_show }
+import ./rules/handmade { small_show }
 
 with test_tabs
 

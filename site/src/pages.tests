@@ -1,9 +1,9 @@
 // Helpers for the tests that open the page.
 import json
 import test_tabs { BrowserTab, css, open_blank_tab }
+import ./rules/handmade { small_show }
 import ./rules/plan { Plan }
 import ./rules/rect { Rect }
-import ./rules/sketches { small_show }
 
 pub fn open_with(plan: Plan) -> BrowserTab {
   tab = open_blank_tab()

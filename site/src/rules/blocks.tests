@@ -1,4 +1,4 @@
-import ./sketches { at, rect }
+import ./handmade { at, rect }
 
 const room = Hall { width: 11, depth: 9 }
 

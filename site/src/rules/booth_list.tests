@@ -1,9 +1,9 @@
 import ./changes { changed }
 import ./drawn { drawn_plan }
+import ./handmade { crowded_exit, full_show, hall_with, long_hall, rect }
 import ./model { Model, approach_of, closures, covers, model_of, model_walk, sides_of }
 import ./model_ropes { model_dead_ends }
 import ./plan { Kind, Plan, Tag }
-import ./sketches { crowded_exit, full_show, hall_with, rect }
 
 test "a booth that's as near to two exits has the earlier letter first, and the other second" {
   rows = booth_rows(Review(full_show())).filter(row => [8, 29, 88, 100].has(row.number))
@@ -92,9 +92,7 @@ test "a booth that's OK has a walk within the limit, whichever exit is closed" (
 }
 
 test "a flagged booth is worse off if it's moved further out, and not if it's moved nearer" {
-  var plan = hall_with(20, 6, [(:west, 0, 3), (:west, 3, 3)])
-  (plan.limits.walk, plan.limits.dead_end) = (10, 999)
-  plan.add(:booth, rect(12, 0, 3, 3))
+  plan = long_hall(booths: [rect(12, 0, 3, 3)])
   (dx, expected) = each((1, 1), (0, 0), (-1, 0), (-2, 0), (-3, 0))
   moved = changed(plan, :move([plan.pieces[0].tag], dx, 0))
   expect worse_booths(Review(plan), Review(moved)).size == expected

@@ -3,11 +3,9 @@ import random
 import ./blocks { block }
 import ./booth_list { booth_rows }
 import ./drawn { drawn_areas, drawn_plan, pillared_plan, with_drawn_zones }
+import ./handmade { at, booth, open_hall, rect, small_show }
 import ./model { covers, whole_hall }
 import ./review { Review }
-import ./sketches { at, open_hall, rect, small_show }
-
-fn booth(number: Int) -> Tag { Tag { kind: :booth, number } }
 
 fn two_booths() -> Plan {
   changed(Plan(Hall { width: 9, depth: 6 }), :lay_booths([rect(0, 0, 3, 2), rect(3, 0, 3, 2)]))

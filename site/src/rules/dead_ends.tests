@@ -2,11 +2,12 @@ import ./changes { changed }
 import ./drawn { drawn_plan, pillared_plan, with_each_pillar }
 import ./gaps { find_gaps }
 import ./hall { Wall }
+import ./handmade { at, hall_with, rect, room_with_opening }
 import ./model { closures, covers, flood, in_reading_order, open_doors, open_floor }
 import ./model_ropes { is_pillar, model_dead_ends }
 import ./plan { Plan }
 import ./review { Review }
-import ./sketches { at, floor_of, hall_with, rect, room_with_opening }
+import ./sketches { floor_of }
 import ./wording { headline }
 
 // The doors are in the west and east walls, in the top row. A sketch has only booths, so there are

@@ -1,4 +1,4 @@
-import ./sketches { at, hall_with, rect, small_show }
+import ./handmade { at, hall_with, rect, small_show }
 
 fn change_of(grip: Grip, from: Square, to: Square) -> Change? {
   Drag { grip, from, to }.change(Hall { width: 20, depth: 10 })

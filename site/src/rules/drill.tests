@@ -1,4 +1,4 @@
-import ./sketches { at }
+import ./handmade { at }
 
 test "a walker takes longer over a diagonal, and is gone at the door" {
   route = [at(0, 0), at(1, 1), at(2, 1)]

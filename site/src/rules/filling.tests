@@ -1,5 +1,6 @@
 import ./booth_list { booth_rows }
 import ./drawn { drawn_areas, lenient_plan, sealed_plan, with_drawn_zones }
+import ./handmade { hall_with, long_hall, rect }
 import ./impact { setbacks }
 import ./model {
   approach_of, closures, covers, faces_an_aisle, flood, open_doors, open_floor, spots_in,
@@ -8,7 +9,6 @@ import ./model {
 import ./model_harm { harms_that_bar_a_booth }
 import ./plan { ZoneKind }
 import ./sample { sample_plan }
-import ./sketches { hall_with, rect }
 
 test "a booth may finish a row, but may not plug an aisle or leave a narrow one" {
   var plan = sample_plan()
@@ -25,13 +25,6 @@ test "a booth is refused for trouble that only shows with an exit closed" {
   expect with_harmless_booth(Review(plan), by_main_exit) is none
   plan.limits.walk = 60
   expect with_harmless_booth(Review(plan), by_main_exit) is not none
-}
-
-// Both exits are at the west end, so the east end is too far out already.
-fn long_hall() -> Plan {
-  var plan = hall_with(20, 6, [(:west, 0, 3), (:west, 3, 3)])
-  (plan.limits.walk, plan.limits.dead_end) = (10, 999)
-  plan
 }
 
 fn verdicts(plan: Plan) -> List<Text> { booth_rows(Review(plan)).map(row => row.verdict) }
@@ -156,7 +149,7 @@ test "some drawn plans have room for a booth, though they have trouble already" 
   expect fitted >= 15
 }
 
-test "some have room for a booth that leaves more people cut off, which the preview warns of" {
+test "some drawn plans have room for a booth that leaves more people cut off, which the preview warns of" {
   var fitted = 0
   for seed in u32(0)..200 {
     review = Review(sealed_plan(seed))

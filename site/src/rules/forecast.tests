@@ -1,7 +1,7 @@
 import ./drawn { drawn_areas, drawn_plan, lenient_plan, sealed_plan }
+import ./handmade { hall_with, rect }
 import ./impact { setbacks }
 import ./sample { sample_plan }
-import ./sketches { hall_with, rect }
 
 // Holds a forecast up against a review, and returns what it said, or false if the booth doesn't
 // fit.
@@ -35,7 +35,7 @@ test "a forecast has the walks, the loads and the warnings of its three kinds th
 }
 
 // Each booth sends a fraction of a person more to each exit, so rounding decides which are refused.
-test "so it has all over the sample, when its exits are overloaded already" {
+test "a forecast agrees with a whole review all over the sample, when its exits are overloaded" {
   set_time_limit(120s)
   var plan = sample_plan()
   (plan.visitors, plan.limits.people_per_door, plan.limits.walk) = (300, 20, 999)

@@ -1,7 +1,8 @@
 import ./drawn { drawn_plan }
+import ./handmade { at, facing_corners, rect }
 import ./model_ropes { ropes_in }
 import ./plan { Plan }
-import ./sketches { at, facing_corners, floor_of, rect }
+import ./sketches { floor_of }
 
 test "a gap runs from a booth to the wall, along each of its sides" {
   gaps = find_gaps(floor_of(["...", "...", "...", "#..", "...", "...", "..."]), 2)
@@ -35,14 +36,14 @@ test "the gaps are just the ropes that the model can tie, and bar the same steps
 }
 
 // Drawn plans seldom have a long slanting gap, such as one of exactly 5 m.
-test "so are the gaps between facing corners, at every distance and limit" {
+test "the gaps between facing corners are the model's ropes, at every distance and limit" {
   set_time_limit(120s)
   expect_the_models_ropes(
     facing_corners(each(1..=6), each(1..=6), each(false, true), limit: each(1..=6))
   )
 }
 
-test "and so they are with a pillar anywhere between the corners" {
+test "the gaps between facing corners are the model's ropes, with a pillar anywhere between them" {
   set_time_limit(120s)
   (across, down) = each((1, 1), (4, 4), (5, 3), (2, 4))
   var plan = facing_corners(across, down, each(false, true), limit: 6)

@@ -3,11 +3,11 @@ import ./changes { Change, changed }
 import ./drawn { drawn_areas, drawn_plan, lenient_plan }
 import ./grid { Square }
 import ./hall { Exit, Letter }
+import ./handmade { at, crowded_exit, hall_with, rect, small_show }
 import ./model { closures, lengths_over, open_doors, open_floor }
 import ./model_harm { harms }
 import ./model_ropes { model_dead_ends, narrow_widths }
 import ./plan { Plan }
-import ./sketches { at, crowded_exit, hall_with, rect, small_show }
 
 fn after(change: Change) -> Review { Review(changed(small_show(), change)) }
 

@@ -2,9 +2,9 @@
 // idea of a step, a door and a booth's side, and must never call the code that it checks.
 import ./grid { Square }
 import ./hall { Exit, Letter }
+import ./handmade { at }
 import ./plan { Plan }
 import ./rect { Rect }
-import ./sketches { at }
 
 const no_way = 1_000_000
 

@@ -2,10 +2,10 @@
 // must never call the code that it checks.
 import ./grid { Square }
 import ./hall { Letter }
+import ./handmade { at }
 import ./model { are_side_by_side, flood, lengths_over, open_doors, open_floor, spots_in }
 import ./plan { Piece, Plan }
 import ./rect { Rect }
-import ./sketches { at }
 
 type Steps = List<(Square, Square)>
 

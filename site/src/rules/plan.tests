@@ -1,5 +1,6 @@
+import ./handmade { booth, hall_with, rect, small_show }
 import ./model { approach_of }
-import ./sketches { floor_of, hall_with, rect, small_show }
+import ./sketches { floor_of }
 
 fn small_plan() -> Plan {
   var plan = Plan(Hall { width: 8, depth: 6 })
@@ -25,9 +26,9 @@ test "a piece is refused outside the hall, on another piece and in a doorway" {
 test "a booth keeps its number, and a number that's freed is used again" {
   var plan = small_plan()
   plan.add(:booth, rect(0, 0, 2, 2))
-  plan.remove([Tag { kind: :booth, number: 1 }])
+  plan.remove([booth(1)])
   plan.add(:booth, rect(0, 2, 2, 2))
-  expect plan.booths().map(booth => booth.tag.title()) == ["Booth 2", "Booth 1"]
+  expect plan.booths().map(it => it.tag.title()) == ["Booth 2", "Booth 1"]
 }
 
 test "exits can't overlap, and run out after the twelfth" {

@@ -3,13 +3,11 @@ import random
 import ./booth_list { BoothRow, booth_rows, worse_booths }
 import ./changes { Change, changed }
 import ./drawn { drawn_areas, drawn_plan }
+import ./handmade { booth, hall_with, long_hall, rect }
 import ./impact { setbacks }
 import ./plan { FirstNumber, Piece, Plan, Refusal, Stride, Tag }
 import ./review { Review }
 import ./sample { sample_plan }
-import ./sketches { hall_with, rect }
-
-fn booth(number: Int) -> Tag { Tag { kind: :booth, number } }
 
 fn booths(from: Int, to: Int) -> List<Tag> { List.filled_by(to - from + 1, i => booth(from + i)) }
 
@@ -118,9 +116,7 @@ test "neither a renumbering nor its undoing is a setback, or leaves a booth wors
 }
 
 test "a renumbered booth is still worse off if it's moved further out, or a limit is lowered" {
-  var plan = hall_with(20, 6, [(:west, 0, 3), (:west, 3, 3)])
-  (plan.limits.walk, plan.limits.dead_end) = (10, 999)
-  plan.add(:booth, rect(12, 0, 3, 3))
+  plan = long_hall(booths: [rect(12, 0, 3, 3)])
   renumbered = changed(plan, :renumber([booth(1)], 700, 1))
   var stricter = copy renumbered
   stricter.limits.walk = 9

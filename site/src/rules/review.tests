@@ -1,7 +1,7 @@
 import ./crowd { Loads }
 import ./hall { Hall }
+import ./handmade { at, crowded_exit, full_show, hall_with, rect, small_show }
 import ./sample { sample_plan }
-import ./sketches { at, crowded_exit, full_show, hall_with, rect, small_show }
 import ./trouble { Problem }
 
 fn problems(plan: Plan, closed: Letter? = none) -> List<Problem> {

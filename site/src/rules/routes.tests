@@ -1,4 +1,5 @@
-import ./sketches { at, floor_of, marked }
+import ./handmade { at }
+import ./sketches { floor_of, marked }
 
 fn routes_in(sketch: [Str]) -> Routes { Routes(floor_of(sketch), marked(sketch, 'A')) }
 

@@ -1,6 +1,6 @@
 import ./drags { exit_at }
 import ./hall { Side, Wall }
-import ./sketches { at, hall_with, large_show }
+import ./handmade { at, hall_with, large_show }
 
 type Start = Int where 0 <= it < 120
 

@@ -1,13 +1,13 @@
 // Compares the survey with the slow model.
 import json
 import ./hall { Exit, Hall, Letter, Wall }
+import ./handmade { rect, saved_backward }
 import ./model {
   Model, closures, in_reading_order, lengths_over, model_of, model_walk, open_doors, open_floor,
   sides_of, whole_hall,
 }
 import ./plan { Visitors }
 import ./review { Review }
-import ./sketches { rect, saved_backward }
 
 const width = 8
 const depth = 6

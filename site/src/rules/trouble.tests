@@ -1,6 +1,7 @@
 // Holds the trouble spots on drawn plans up against the slow models.
 import ./drawn { drawn_plan }
 import ./hall { Letter }
+import ./handmade { at, facing_corners }
 import ./model {
   approach_of, closures, covers, doors_of, flood, in_reading_order, lengths_over, open_doors,
   open_floor, sides_of, spots_in, whole_hall,
@@ -8,7 +9,6 @@ import ./model {
 import ./model_ropes { model_dead_ends, narrow_widths }
 import ./plan { Plan }
 import ./review { Review }
-import ./sketches { at, facing_corners }
 
 type Spot = (Problem, List<Square>)
 

@@ -3,11 +3,11 @@ import ./booth_list { BoothRow, booth_rows }
 import ./drawn { drawn_plan, pillared_plan }
 import ./grid { Square }
 import ./hall { Exit, Hall, Wall }
+import ./handmade { at, facing_corners }
 import ./model { in_reading_order }
 import ./plan { Plan }
 import ./rect { Rect }
 import ./review { Review }
-import ./sketches { at, facing_corners }
 import ./wording { headline }
 
 // Between them, these two make every turn and reflection.
@@ -90,7 +90,7 @@ test "a hall that's turned or mirrored has the same dead ends, trouble and booth
   )
 }
 
-test "so does one with a room behind facing corners, at every distance" {
+test "a room behind facing corners has the same findings when turned or mirrored, at any distance" {
   set_time_limit(120s)
   expect_the_same_when_flipped(facing_corners(each(1..=5), each(1..=5), each(false, true), 6))
 }

@@ -1,4 +1,5 @@
-import ./sketches { at, exits_of }
+import ./handmade { at }
+import ./sketches { exits_of }
 
 test "the nearest exit is the nearest on foot, and not as the crow flies" {
   exits = exits_of(["A#...B", ".#....", "......"])

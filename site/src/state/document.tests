@@ -1,7 +1,7 @@
 import test_tabs { BrowserTab, css }
 import ../pages { empty_show, open_with, saved_plan }
+import ../rules/handmade { rect }
 import ../rules/plan { Piece }
-import ../rules/sketches { rect }
 
 with test_tabs
 

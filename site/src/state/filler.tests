@@ -3,12 +3,12 @@ import ../pages { empty_show, open_with, saved_areas, saved_plan }
 import ../rules/booth_list { booth_rows }
 import ../rules/drawn { lenient_plan, sealed_plan, with_drawn_zones }
 import ../rules/hall { Wall }
+import ../rules/handmade { hall_with, hall_with_aisles, lined_hall, open_hall, rect }
 import ../rules/model { faces_an_aisle, whole_hall }
 import ../rules/model_harm { harms, harms_that_bar_a_booth }
 import ../rules/plan { Plan }
 import ../rules/review { Review }
 import ../rules/sample { sample_plan }
-import ../rules/sketches { hall_with, hall_with_aisles, lined_hall, open_hall, rect }
 
 with test_tabs
 

@@ -1,7 +1,7 @@
 import test_tabs { BrowserTab, css }
 import ../pages { click_square, drag, empty_show, open_with, saved_areas, saved_plan, start_drag }
+import ../rules/handmade { rect }
 import ../rules/sample { sample_plan }
-import ../rules/sketches { rect }
 
 with test_tabs
 

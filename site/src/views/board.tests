@@ -1,7 +1,7 @@
 import test_tabs { BrowserTab, css, open_tab, wait }
 import ../pages { click_square, drag, empty_show, open_with, saved_areas, saved_plan, start_drag }
 import ../rules/hall { Exit, Hall, Wall }
-import ../rules/sketches { hall_with, rect }
+import ../rules/handmade { hall_with, rect }
 
 with test_tabs
 

@@ -1,9 +1,9 @@
 import csv
 import test_tabs { BrowserTab, css, wait }
 import ../pages { empty_show, open_with, point }
+import ../rules/handmade { hall_with, rect, small_show }
 import ../rules/plan { Plan }
 import ../rules/sample { sample_plan }
-import ../rules/sketches { hall_with, rect, small_show }
 
 with test_tabs
 

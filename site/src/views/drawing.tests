@@ -3,9 +3,9 @@ import test_tabs { BrowserTab, css }
 import ../pages { open_with }
 import ../rules/drawn { drawn_plan }
 import ../rules/hall { Hall, Wall }
+import ../rules/handmade { hall_with, hall_with_aisles, large_show, rect, small_show }
 import ../rules/plan { Plan }
 import ../rules/sample { sample_plan }
-import ../rules/sketches { hall_with, hall_with_aisles, large_show, rect, small_show }
 
 with test_tabs
 

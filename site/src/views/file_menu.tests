@@ -1,11 +1,10 @@
 import test_tabs { BrowserTab, css, open_blank_tab, open_tab }
 import ../pages { click_square, drag, open_with, saved_plan }
 import ../rules/changes { Change, changed }
-import ../rules/plan { Tag }
-import ../rules/sample { sample_plan }
-import ../rules/sketches {
-  hall_with, hall_with_aisles, rect, room_with_opening, saved_backward, small_show,
+import ../rules/handmade {
+  booth, hall_with, hall_with_aisles, rect, room_with_opening, saved_backward, small_show,
 }
+import ../rules/sample { sample_plan }
 
 with test_tabs
 
@@ -187,7 +186,7 @@ fn laid_out_plans() -> List<Plan> {
   edits: List<Change> = [
     :set_title("Mine"),
     :set_visitors(1501),
-    :rename(Tag { kind: :booth, number: 1 }, "Eve"),
+    :rename(booth(1), "Eve"),
   ]
   additions.map(it => changed(hall_with(8, 6, []), it))
     + edits.map(it => changed(sample_plan(), it))

@@ -1,6 +1,6 @@
 import test_tabs { css }
 import ../pages { click_square, empty_show, open_with, point }
-import ../rules/sketches { crowded_exit, hall_with, rect, small_show }
+import ../rules/handmade { crowded_exit, long_hall, rect, small_show }
 import ../rules/trouble { Problem }
 
 with test_tabs
@@ -57,10 +57,7 @@ test "a change that only cuts more people off isn't called harmless" {
 }
 
 test "a booth that leaves its neighbor too far out isn't called harmless" {
-  var plan = hall_with(20, 6, [(:west, 0, 3), (:west, 3, 3)])
-  (plan.limits.walk, plan.limits.dead_end) = (10, 999)
-  plan.add(:booth, rect(9, 0, 3, 3))
-  tab = open_with(plan)
+  tab = open_with(long_hall(booths: [rect(9, 0, 3, 3)]))
   tab.click("Booths")
   point(tab, 6, 0)
   expect tab.texts(css(".impact li"))

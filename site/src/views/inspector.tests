@@ -1,6 +1,6 @@
 import test_tabs { css }
 import ../pages { click_square, empty_show, open_with, point, saved_plan }
-import ../rules/sketches { small_show }
+import ../rules/handmade { small_show }
 
 with test_tabs
 

@@ -2,10 +2,10 @@
 import csv
 import test_tabs { BrowserTab, css, wait }
 import ../pages { click_square, drag, empty_show, open_with, saved_plan }
-import ../rules/plan { Piece, Tag }
+import ../rules/handmade { booth, rect }
+import ../rules/plan { Piece }
 import ../rules/review { Review }
 import ../rules/sample { sample_plan }
-import ../rules/sketches { rect }
 
 with test_tabs
 
@@ -212,7 +212,7 @@ test "the keyboard alone renumbers a booth, keeps its focus, and deletes nothing
 
 test "a booth to which a file gave a number out of range still opens, and can be renumbered" {
   var plan = empty_show()
-  plan.place(Piece { tag: Tag { kind: :booth, number: each(0, 12_345) }, area: rect(5, 2, 3, 3) })
+  plan.place(Piece { tag: booth(each(0, 12_345)), area: rect(5, 2, 3, 3) })
   tab = open_with(plan)
   click_square(tab, 5, 2)
   expect tab.value("First number") == ""

@@ -1,8 +1,8 @@
 import test_tabs { css }
 import ../pages { click_square, open_with, saved_plan }
 import ../rules/hall { Wall }
+import ../rules/handmade { hall_with, rect, room_with_opening, small_show }
 import ../rules/sample { sample_plan }
-import ../rules/sketches { hall_with, rect, room_with_opening, small_show }
 
 with test_tabs
 

@@ -1,8 +1,8 @@
 import test_tabs { css }
 import ../pages { open_with }
 import ../rules/hall { Hall }
+import ../rules/handmade { small_show }
 import ../rules/plan { Plan }
-import ../rules/sketches { small_show }
 
 with test_tabs
 

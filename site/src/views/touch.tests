@@ -2,9 +2,9 @@
 import random
 import test_tabs { BoundingBox, BrowserTab, css, wait }
 import ../pages { click_square, empty_show, open_with, saved_areas, saved_plan }
+import ../rules/handmade { hall_with, rect }
 import ../rules/plan { Plan }
 import ../rules/sample { sample_plan }
-import ../rules/sketches { hall_with, rect }
 import ../state/editor { Tool }
 
 with test_tabs

@@ -1,6 +1,6 @@
 import test_tabs { BrowserTab, css }
 import ../pages { open_with, saved_plan }
-import ../rules/sketches { small_show }
+import ../rules/handmade { small_show }
 
 with test_tabs
 
