@@ -1,4 +1,5 @@
 // Helpers for the tests that open the page.
+import csv
 import json
 import test_tabs { BrowserTab, css, open_blank_tab }
 import ./rules/handmade { small_show }
@@ -44,4 +45,43 @@ pub fn saved_plan(tab: BrowserTab) -> Plan {
 
 pub fn saved_areas(tab: BrowserTab) -> List<Rect> {
   saved_plan(tab).pieces.map(piece => piece.area)
+}
+
+// A field's entry takes effect at Enter.
+pub fn enter(tab: BrowserTab, label: Str, text: Str) {
+  tab.type(label, text)
+  tab.press("enter")
+}
+
+// Picks an item from the File menu.
+pub fn choose(tab: BrowserTab, item: Str) {
+  tab.click("File")
+  tab.click(item)
+}
+
+pub fn open_file(tab: BrowserTab, text: Str) {
+  choose(tab, "Open a file…")
+  tab.add_file("plan.json", "application/json", text.bytes)
+  tab.drop_files(css(".drop-zone"), ["plan.json"])
+}
+
+pub fn last_download(tab: BrowserTab) -> Text {
+  (tab.downloads().last() else panic("nothing was downloaded")).text()
+}
+
+// Downloads the booth list, and returns the rows under its heading.
+pub fn csv_rows(tab: BrowserTab) -> List<List<Text>> {
+  tab.click("Booth list")
+  tab.click("Download CSV")
+  csv.rows(last_download(tab), ',')[1..]
+}
+
+// The cells of a table, row by row. The booth list draws only the rows that are in view.
+pub fn table_rows(tab: BrowserTab, table: Str = "table") -> List<List<Text>> {
+  tab.texts(css("{table} td")).chunks(tab.count(css("{table} th"))).map(row => row.list())
+}
+
+// The same, with a | between cells.
+pub fn table_lines(tab: BrowserTab, table: Str = "table") -> List<Text> {
+  table_rows(tab, table: table).map(row => row.join("|"))
 }

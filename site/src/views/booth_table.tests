@@ -1,6 +1,5 @@
-import csv
 import test_tabs { BrowserTab, css, wait }
-import ../pages { empty_show, open_with, point }
+import ../pages { csv_rows, empty_show, open_with, point, table_lines, table_rows }
 import ../rules/handmade { hall_with, rect, small_show }
 import ../rules/plan { Plan }
 import ../rules/sample { sample_plan }
@@ -13,14 +12,10 @@ fn open_list(plan: Plan) -> BrowserTab {
   tab
 }
 
-fn lines(tab: BrowserTab) -> List<Text> {
-  tab.texts(css("tbody td")).chunks(8).map(row => row.join("|"))
-}
-
 test "each booth is listed with both its walks, and what's wrong with them" {
   tab = open_list(small_show())
   expect tab.is_visible("5 booths on 42 m², 58% of the hall")
-  expect lines(tab) == [
+  expect table_lines(tab) == [
     "1||4 × 3 m|A|1 m|B|8.5 m|OK",
     "2||6 × 3 m|B|1 m|A|6.5 m|OK",
     "3||6 × 1 m|A|8 m|B|10 m|Second exit too far",
@@ -33,21 +28,19 @@ test "a booth is flagged for a long dead end, a long walk, or having only one ex
   set_time_limit(120s)
   var plan = small_show()
   plan.limits.dead_end = 2
-  expect lines(open_list(plan))[2].ends_with("|On a long dead end")
+  expect table_lines(open_list(plan))[2].ends_with("|On a long dead end")
   plan.limits.walk = 7
-  expect lines(open_list(plan))[2].ends_with("|Too far")
+  expect table_lines(open_list(plan))[2].ends_with("|Too far")
   plan.remove_exit(:a)
-  expect lines(open_list(plan))[1] == "2||6 × 3 m|B|1 m||none|No second exit"
+  expect table_lines(open_list(plan))[1] == "2||6 × 3 m|B|1 m||none|No second exit"
 }
 
 test "the download has the same figures, and no name can run as a formula" {
   var plan = small_show()
   plan.rename(plan.pieces[0].tag, "=Bolt, Inc")
-  tab = open_list(plan)
-  tab.click("Download CSV")
-  rows = csv.rows(tab.downloads()[0].text(), ',')
-  expect rows.size == 6
-  expect rows[1] == ["1", "'=Bolt, Inc", "4 × 3 m", "12", "A", "1", "B", "8.5", "OK"]
+  rows = csv_rows(open_with(plan))
+  expect rows.size == 5
+  expect rows[0] == ["1", "'=Bolt, Inc", "4 × 3 m", "12", "A", "1", "B", "8.5", "OK"]
 }
 
 test "a booth in front of an exit is flagged on the plan, in the list and in the CSV" {
@@ -57,14 +50,12 @@ test "a booth in front of an exit is flagged on the plan, in the list and in the
   tab = open_with(plan)
   expect tab.texts(css(".trouble b")) == ["1 booth in front of exit B", "Dead end of 12 m"]
   expect tab.count(css(".trouble-area[d='M50 11h1v1h-1z']")) == 1
-  tab.click("Booth list")
-  tab.click("Download CSV")
-  flagged = csv.rows(tab.downloads()[0].text(), ',').filter(row => row[8] == "In front of an exit")
+  flagged = csv_rows(tab).filter(row => row[8] == "In front of an exit")
   expect flagged.map(row => row[0]) == ["36"]
   tab.type(css("input[type=search]"), "in front")
   wait(1s)
-  expect lines(tab).size == 1 and lines(tab)[0].starts_with("36|")
-  expect lines(tab)[0].ends_with("|In front of an exit")
+  expect table_lines(tab).size == 1 and table_lines(tab)[0].starts_with("36|")
+  expect table_lines(tab)[0].ends_with("|In front of an exit")
 }
 
 test "an empty list says what to do" {
@@ -76,11 +67,10 @@ test "a booth's tie goes to the earliest letter in the list, the CSV, the report
   var plan = hall_with(9, 9, [(:east, 3, 3), (:south, 3, 3), (:north, 3, 3)])
   plan.add(:booth, rect(3, 3, 3, 3))
   tab = open_list(plan)
-  expect lines(tab) == ["1||3 × 3 m|A|3 m|B|3 m|OK"]
-  tab.click("Download CSV")
-  expect csv.rows(tab.downloads()[0].text(), ',')[1][4..8] == ["A", "3", "B", "3"]
+  expect table_lines(tab) == ["1||3 × 3 m|A|3 m|B|3 m|OK"]
+  expect csv_rows(tab)[0][4..8] == ["A", "3", "B", "3"]
   tab.click("Report")
-  expect tab.texts(css(".booth-table td"))[3..7] == ["A", "3 m", "B", "3 m"]
+  expect table_rows(tab, table: ".booth-table")[0][3..7] == ["A", "3 m", "B", "3 m"]
   tab.click("Plan")
   point(tab, 4, 4)
   expect tab.attribute(css(".route path"), "d") == "M6 3L7 3L8 3l1 0"

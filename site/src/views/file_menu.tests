@@ -1,5 +1,7 @@
 import test_tabs { BrowserTab, css, open_blank_tab, open_tab }
-import ../pages { click_square, drag, open_with, saved_plan }
+import ../pages {
+  choose, click_square, drag, enter, last_download, open_file, open_with, saved_plan, table_rows,
+}
 import ../rules/changes { Change, changed }
 import ../rules/handmade {
   booth, hall_with, hall_with_aisles, rect, room_with_opening, saved_backward, small_show,
@@ -7,17 +9,6 @@ import ../rules/handmade {
 import ../rules/sample { sample_plan }
 
 with test_tabs
-
-fn choose(tab: BrowserTab, item: Str) {
-  tab.click("File")
-  tab.click(item)
-}
-
-fn open_text(tab: BrowserTab, text: Str) {
-  choose(tab, "Open a file…")
-  tab.add_file("plan.json", "application/json", text.bytes)
-  tab.drop_files(css(".drop-zone"), ["plan.json"])
-}
 
 fn is_asking(tab: BrowserTab) -> Bool { tab.is_visible("Replace") }
 
@@ -29,7 +20,7 @@ test "a plan that's saved to a file opens again" {
   choose(tab, "Open the sample")
   tab.click("Replace")
   expect saved_plan(tab) == sample_plan()
-  open_text(tab, tab.downloads()[0].text())
+  open_file(tab, last_download(tab))
   expect saved_plan(tab) == small_show()
 }
 
@@ -41,13 +32,13 @@ test "zones come back from a file with their kinds and names, unless a booth was
   plan.add(:booth, rect(9, 6, 3, 3))
   tab = open_with(plan)
   choose(tab, "Save to a file")
-  saved = tab.downloads()[0].text()
+  saved = last_download(tab)
   choose(tab, "New empty hall")
   tab.click("Replace")
-  open_text(tab, saved.replace(`"x":9,"y":6`, `"x":3,"y":6`))
+  open_file(tab, saved.replace(`"x":9,"y":6`, `"x":3,"y":6`))
   expect tab.has_text(css(".toast"), "it's damaged") and saved_plan(tab).zones == []
   tab.click("Cancel")
-  open_text(tab, saved)
+  open_file(tab, saved)
   expect saved_plan(tab) == plan and plan.zones.size == 7
 }
 
@@ -55,19 +46,19 @@ test "a tie goes to the earlier letter in a file, or in storage, that lists the 
   set_time_limit(120s)
   saved = saved_backward(hall_with(7, 6, [(:west, 0, 6), (:east, 0, 6)], visitors: 42))
   tab = open_with(small_show())
-  open_text(tab, saved)
+  open_file(tab, saved)
   tab.click("Replace")
   expect tab.texts(css("[data-exit=a] .load")) == ["24"]
   expect tab.texts(css("[data-exit=b] .load")) == ["18"]
   tab.store(:local, "plan", saved)
   tab.reload()
   tab.click("Report")
-  expect tab.texts(css(".check-table td"))[3] == "A 24 · B 18"
+  expect table_rows(tab, table: ".check-table")[0][3] == "A 24 · B 18"
 }
 
 test "a file that isn't a plan changes nothing" {
   tab = open_with(small_show())
-  open_text(tab, `{"hall": 3}`)
+  open_file(tab, `{"hall": 3}`)
   expect tab.has_text(css(".toast"), "isn't a floor plan") and saved_plan(tab) == small_show()
 }
 
@@ -85,13 +76,9 @@ test "a new hall is checked with the crowd that she entered, also after a reload
   set_time_limit(120s)
   tab = open_tab("/")
   tab.click("Hall and limits")
-  for (field, entry) in [
-    ("Visitors at once", "5000"), ("Hall width (m)", "60"), ("Longest walk (m)", "70"),
-  ] {
-    tab.type(field, entry)
-    tab.press("enter")
-  }
-
+  enter(tab, "Visitors at once", "5000")
+  enter(tab, "Hall width (m)", "60")
+  enter(tab, "Longest walk (m)", "70")
   choose(tab, "New empty hall")
   tab.click("Replace")
   for y in [0, 35] { drag(tab, (26, y), (33, y)) }
@@ -143,10 +130,10 @@ test "the unchanged sample and an empty hall are replaced with no question" {
 
 test "a good file asks first, and a damaged one is only refused" {
   tab = open_with(room_with_opening(5))
-  open_text(tab, "scribbles")
+  open_file(tab, "scribbles")
   expect tab.has_text(css(".toast"), "isn't a floor plan") and not is_asking(tab)
   tab.click("Cancel")
-  open_text(tab, json.encode(small_show()))
+  open_file(tab, json.encode(small_show()))
   expect saved_plan(tab) == room_with_opening(5)
   expect tab.texts(css("dialog b")) == ["Untitled show", "0 booths"]
   tab.click("Replace")
@@ -159,7 +146,7 @@ fn ask_for(tab: BrowserTab, item: Item) {
   match item {
     :new_hall => choose(tab, "New empty hall")
     :sample => choose(tab, "Open the sample")
-    :file => open_text(tab, json.encode(small_show()))
+    :file => open_file(tab, json.encode(small_show()))
   }
 }
 

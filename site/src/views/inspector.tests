@@ -1,5 +1,5 @@
 import test_tabs { css }
-import ../pages { click_square, empty_show, open_with, point, saved_plan }
+import ../pages { click_square, empty_show, enter, open_with, point, saved_plan }
 import ../rules/handmade { small_show }
 
 with test_tabs
@@ -64,11 +64,7 @@ test "a name that's retyped from its first letter comes back with Undo" {
 test "more doors let an exit take more people, but only as many as fit in its wall" {
   tab = open_with(empty_show())
   click_square(tab, -3, 0)
-  for doors in ["3", "7"] {
-    tab.type("Doors, each 1 m wide", doors)
-    tab.press("enter")
-  }
-
+  for doors in ["3", "7"] { enter(tab, "Doors, each 1 m wide", doors) }
   expect tab.value("Doors, each 1 m wide") == "3"
   expect tab.texts(css(".exit-load .count"))[0].ends_with(" of 360")
 }

@@ -1,7 +1,9 @@
 // Renumbering on the page. Each test starts from the sample, unless it says otherwise.
-import csv
 import test_tabs { BrowserTab, css, wait }
-import ../pages { click_square, drag, empty_show, open_with, saved_plan }
+import ../pages {
+  choose, click_square, csv_rows, drag, empty_show, enter, last_download, open_file, open_with,
+  saved_plan, table_lines,
+}
 import ../rules/handmade { booth, rect }
 import ../rules/plan { Piece }
 import ../rules/review { Review }
@@ -33,19 +35,6 @@ fn numbers_at(tab: BrowserTab, corners: [(Int, Int)]) -> Text {
 fn is_just_selected(tab: BrowserTab, corners: [(Int, Int)]) -> Bool {
   tab.count(css(".selected rect")) == corners.size
     and corners.all(((x, y)) => tab.count(css(".selected rect[x='{x}'][y='{y}']")) == 1)
-}
-
-// The booth list draws only the rows that are in view.
-fn last_rows(tab: BrowserTab) -> List<List<Text>> {
-  tab.click("Booth list")
-  tab.scroll_by(css("table"), 0.0, 9000.0)
-  tab.texts(css("tbody td")).chunks(8).map(row => row.list())
-}
-
-fn csv_rows(tab: BrowserTab) -> List<List<Text>> {
-  tab.click("Booth list")
-  tab.click("Download CSV")
-  csv.rows((tab.downloads().last() else panic("it was downloaded")).text(), ',')[1..]
 }
 
 // The booths' numbers in the order of the CSV, which has to be that of the report too.
@@ -128,15 +117,15 @@ test "a booth takes its exhibitor to a number of four digits, and leaves its old
   renumber(tab, "1200")
   expect tab.texts(css(".inspector h2")) == ["Booth 1200 6 × 6 m"]
   expect csv_rows(tab).last()?.join("|") == "1200|Alder Looms|6 × 6 m|36|C|15.5|A|15.9|OK"
-  expect last_rows(tab).last()?.join("|") == "1200|Alder Looms|6 × 6 m|C|15.5 m|A|15.9 m|OK"
+  tab.scroll_by(css("table"), 0.0, 9000.0)
+  expect table_lines(tab).last() == "1200|Alder Looms|6 × 6 m|C|15.5 m|A|15.9 m|OK"
   tab.type(css("input[type=search]"), "1200")
   wait(1s)
   expect tab.texts(css("tbody td b")) == ["1200"]
 
-  for step in ["File", "Save to a file", "File", "Open the sample", "Replace"] { tab.click(step) }
-  for step in ["File", "Open a file…"] { tab.click(step) }
-  tab.add_file("plan.json", "application/json", tab.downloads()[1].text().bytes)
-  tab.drop_files(css(".drop-zone"), ["plan.json"])
+  for item in ["Save to a file", "Open the sample"] { choose(tab, item) }
+  tab.click("Replace")
+  open_file(tab, last_download(tab))
   tab.click("Booths")
   click_square(tab, 24, 9)
   expect numbers_at(tab, [(18, 15), (24, 9)]) == "1200 45"
@@ -200,8 +189,7 @@ test "the keyboard alone renumbers a booth, keeps its focus, and deletes nothing
   tab = open_with(plan)
   tab.focus(css("#plan"))
   for key in ["enter", "enter"] { tab.press(key) }
-  tab.type("First number", "7")
-  tab.press("enter")
+  enter(tab, "First number", "7")
   expect numbers_at(tab, [(5, 2)]) == "7" and tab.is_focused("First number")
   tab.type("First number", "8")
   for key in ["tab", "backspace", "tab", "enter"] { tab.press(key) }

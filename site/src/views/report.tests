@@ -1,5 +1,5 @@
 import test_tabs { css }
-import ../pages { click_square, open_with, saved_plan }
+import ../pages { click_square, open_with, saved_plan, table_lines, table_rows }
 import ../rules/hall { Wall }
 import ../rules/handmade { hall_with, rect, room_with_opening, small_show }
 import ../rules/sample { sample_plan }
@@ -11,7 +11,7 @@ test "the report has the limits, every check with its trouble, and the booths" {
   tab.click("Report")
   expect tab.texts(css(".facts dd"))
     == ["12 × 6 m", "300", "120", "A 120 · B 120", "9 m", "3 m", "1 m", "2 m", "0 m"]
-  expect tab.texts(css(".check-table td")).chunks(6).map(row => row.join("|")) == [
+  expect table_lines(tab, table: ".check-table") == [
     "All exits open|8.5 m|3 m|A 120 · B 60|120|2",
     "Exit A closed|▲ 12 m|▲ 11 m|▲ B 180|120|6",
     "Exit B closed|▲ 12 m|▲ 11 m|▲ A 180|120|5",
@@ -27,7 +27,7 @@ test "the report has a dead end with a pillar in its mouth, and says what would 
   plan.add(:obstacle, rect(12, 9, 1, 1))
   tab = open_with(plan)
   tab.click("Report")
-  expect tab.texts(css(".check-table td")).chunks(6).map(row => (row[2], row[5]))
+  expect table_rows(tab, table: ".check-table").map(row => (row[2], row[5]))
     == List.filled<(Text, Text)>(3, ("▲ 15.4 m", "1"))
   expect tab.has_text(css(".report"), "Anything else that splits an opening makes two ways out")
 }
@@ -35,7 +35,7 @@ test "the report has a dead end with a pillar in its mouth, and says what would 
 test "exits that touch are closed one at a time, and the report says that spacing isn't checked" {
   tab = open_with(hall_with(8, 6, [(:west, 0, 3), (:west, 3, 3)], visitors: 48))
   tab.click("Report")
-  expect tab.texts(css(".check-table td")).chunks(6).map(row => row[3])
+  expect table_rows(tab, table: ".check-table").map(row => row[3])
     == ["A 24 · B 24", "B 48", "A 48"]
   expect tab.has_text(css(".report"), "The page doesn't check how far apart exits are.")
 }
@@ -59,7 +59,7 @@ test "the sample's dead ends and its one long walk are marked, but not a walk at
   tab = open_with(plan)
   tab.click("Report")
   tab.set_printing(true)
-  rows = tab.texts(css(".check-table td")).chunks(6).map(row => (row[1], row[2]))
+  rows = table_rows(tab, table: ".check-table").map(row => (row[1], row[2]))
   expect rows.map(row => row.0) == ["32.9 m", "36 m", "36 m", "▲ 38 m", "36 m"]
   expect rows.map(row => row.1) == List.filled<Text>(5, "▲ 12 m")
   expect tab.count(css(".check-table .over")) == 6

@@ -1,13 +1,8 @@
-import test_tabs { BrowserTab, css }
-import ../pages { open_with, saved_plan }
+import test_tabs { css }
+import ../pages { enter, open_with, saved_plan }
 import ../rules/handmade { small_show }
 
 with test_tabs
-
-fn enter(tab: BrowserTab, label: Str, text: Str) {
-  tab.type(label, text)
-  tab.press("enter")
-}
 
 test "each field sets its own figure, and the checks follow" {
   tab = open_with(small_show())
