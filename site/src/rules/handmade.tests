@@ -63,6 +63,13 @@ pub fn long_hall(booths: [Rect] = []) -> Plan {
   plan
 }
 
+// The smallest hall, with one booth and no exits.
+pub fn lone_booth() -> Plan {
+  var plan = hall_with(6, 6, [])
+  plan.add(:booth, rect(0, 0, 3, 3), name: "Kiln")
+  plan
+}
+
 // Sixteen blocks of eight booths, and an exit in the middle of each wall.
 pub fn full_show() -> Plan {
   exits: List<(Wall, Int, Int)> = [(:north, 30, 3), (:east, 18, 3), (:south, 30, 3), (:west, 18, 3)]

@@ -1,6 +1,6 @@
 import test_tabs { BrowserTab, css }
-import ../pages { empty_show, open_with, saved_plan }
-import ../rules/handmade { rect }
+import ../pages { empty_show, open_with, saved_areas, saved_plan }
+import ../rules/handmade { lone_booth, rect }
 import ../rules/plan { Piece }
 
 with test_tabs
@@ -58,4 +58,19 @@ test "Undo and Redo go through just the plans that each visit or turn left" (ste
     expect as_seen(tab) == seen[at]
     expect tab.is_enabled("Undo") == (at > 0) and tab.is_enabled("Redo") == (at < seen.size - 1)
   }
+}
+
+test "only the last 200 changes can be undone" {
+  set_time_limit(120s)
+  tab = open_with(lone_booth())
+  tab.focus(css("#plan"))
+  for key in ["left", "up", "enter", "enter", "down"] { tab.press(key) }
+  for _ in 0..100 {
+    for key in ["right", "left"] { tab.press(key) }
+  }
+
+  for _ in 0..199 { tab.press("ctrl+z") }
+  expect saved_areas(tab) == [rect(1, 1, 3, 3)]
+  tab.click("Undo")
+  expect saved_areas(tab) == [rect(0, 1, 3, 3)] and tab.is_disabled("Undo")
 }

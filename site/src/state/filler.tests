@@ -201,6 +201,31 @@ test "the sample has room for ten more booths" {
   expect fit_into(sample_plan()).1 == "Added 10 booths, with no new trouble."
 }
 
+test "the sample's blocks grow in the same order, whichever check is on the screen" {
+  set_time_limit(120s)
+  tab = open_with(sample_plan())
+  tab.click(css(".checks b", text: each("All exits open", "Exit C closed")))
+  fit(tab)
+  expect added_to_sample(tab) == [
+    (71, 42, 27), (72, 42, 30), (73, 42, 33), (74, 21, 30), (75, 12, 24),
+    (76, 9, 24), (77, 48, 0), (78, 51, 0), (79, 3, 0), (80, 0, 0),
+  ]
+}
+
+test "the sample has room for three booths of 6 × 3 m" {
+  set_time_limit(120s)
+  tab = open_with(sample_plan())
+  tab.type("Booth size", "6 × 3 m")
+  fit(tab)
+  expect added_to_sample(tab) == [(71, 9, 24), (72, 48, 0), (73, 0, 0)]
+}
+
+// Each new booth's number and corner.
+fn added_to_sample(tab: BrowserTab) -> List<(Int, Int, Int)> {
+  saved_plan(tab).pieces[sample_plan().pieces.size..]
+    .map(it => (it.tag.number, it.area.x, it.area.y))
+}
+
 test "floor that's kept clear changes none of the sample's checks, and takes no booth as blocks grow" {
   set_time_limit(120s)
   var plan = sample_plan()

@@ -1,5 +1,7 @@
 import test_tabs { BrowserTab, css }
-import ../pages { click_square, drag, empty_show, open_with, saved_areas, saved_plan, start_drag }
+import ../pages {
+  click_square, drag, empty_show, enter, open_with, saved_areas, saved_plan, start_drag,
+}
 import ../rules/handmade { rect }
 import ../rules/sample { sample_plan }
 
@@ -123,6 +125,29 @@ test "the Pan tool moves the view, and not the booths" {
 }
 
 fn heading(tab: BrowserTab) -> List<Text> { tab.texts(css(".inspector h2")) }
+
+test "the arrows move an exit only along its wall, and it stays selected if a move is refused" {
+  set_time_limit(120s)
+  tab = open_with(sample_plan())
+  click_square(tab, 26, 0)
+  tab.press("down")
+  expect saved_plan(tab) == sample_plan() and tab.is_disabled("Undo")
+  tab.press("right")
+  expect saved_plan(tab).exits[0].start == 26 and tab.count(css(".toast")) == 0
+  tab.press("right")
+  expect tab.has_text(css(".toast"), "Nothing may stand in an exit's doorway.")
+  expect heading(tab) == ["Exit A north wall"] and saved_plan(tab).exits[0].start == 26
+}
+
+test "an exit or a zone stays selected when a renumbering is undone" {
+  tab = open_with_zones()
+  click_square(tab, 0, 4)
+  enter(tab, "First number", "7")
+  (x, y, title) = each((0, 0, "Exit A west wall"), (2, 1, "Aisle 12 × 2 m"))
+  click_square(tab, x, y)
+  tab.click("Undo")
+  expect saved_plan(tab).pieces[0].tag.number == 1 and heading(tab) == [title]
+}
 
 fn zone_areas(tab: BrowserTab) -> List<Rect> { saved_plan(tab).zones.map(zone => zone.area) }
 

@@ -1,5 +1,7 @@
 import test_tabs { BrowserTab, css, open_tab, wait }
-import ../pages { click_square, drag, empty_show, open_with, saved_areas, saved_plan, start_drag }
+import ../pages {
+  click_square, drag, empty_show, open_with, point, saved_areas, saved_plan, start_drag,
+}
 import ../rules/hall { Exit, Hall, Wall }
 import ../rules/handmade { hall_with, rect }
 
@@ -138,6 +140,16 @@ test "a booth in a doorway is refused, with the reason" {
   click_square(tab, 0, 0)
   expect tab.has_text(css(".toast"), "Nothing may stand in an exit's doorway.")
   expect saved_areas(tab) == [] and tab.is_disabled("Undo")
+}
+
+test "pointing at a place that's taken says why above the plan, and previews nothing" {
+  set_time_limit(120s)
+  tab = open_tab("/")
+  tab.click("Booths")
+  point(tab, 19, 16)
+  expect tab.texts(css(".caption .muted")) == ["Something already stands there."]
+  expect tab.count(css(".proposed.refused rect")) == 1 and tab.count(css(".toast")) == 0
+  expect tab.texts(css(".impact h2")) == ["What would one more booth do?"]
 }
 
 test "a drag that's interrupted by a key draws nothing" {

@@ -1,6 +1,6 @@
 import test_tabs { BrowserTab, css, wait }
 import ../pages { csv_rows, empty_show, open_with, point, table_lines, table_rows }
-import ../rules/handmade { hall_with, rect, small_show }
+import ../rules/handmade { hall_with, lone_booth, rect, small_show }
 import ../rules/plan { Plan }
 import ../rules/sample { sample_plan }
 
@@ -41,6 +41,28 @@ test "the download has the same figures, and no name can run as a formula" {
   rows = csv_rows(open_with(plan))
   expect rows.size == 5
   expect rows[0] == ["1", "'=Bolt, Inc", "4 × 3 m", "12", "A", "1", "B", "8.5", "OK"]
+}
+
+test "the CSV has a byte-order mark, a heading, CR LF, and blanks where there's no way out" {
+  tab = open_list(lone_booth())
+  tab.click("Download CSV")
+  expect tab.downloads()[0].body == concat([
+    "\u{feff}Booth,Exhibitor,Size,Area (m²),Nearest exit,Walk (m),Second exit,Second walk (m),Way out\r\n",
+    "1,Kiln,3 × 3 m,9,,,,,No way out\r\n",
+  ])
+}
+
+test "verdicts are sorted, searched and filtered by their words" {
+  tab = open_list(small_show())
+  tab.click(css("th button", text: "Way out"))
+  expect table_rows(tab).map(row => row[0]) == ["4", "5", "1", "2", "3"]
+  tab.type(css("input[type=search]"), "second exit too")
+  wait(1s)
+  expect table_rows(tab).map(row => row[0]) == ["3"]
+  tab.type(css("input[type=search]"), "")
+  wait(1s)
+  for step in ["Filter by Way out", "No way out"] { tab.click(step) }
+  expect table_rows(tab).map(row => row[0]) == ["4", "5"]
 }
 
 test "a booth in front of an exit is flagged on the plan, in the list and in the CSV" {

@@ -1,6 +1,7 @@
 import test_tabs { css }
-import ../pages { click_square, empty_show, open_with, point }
+import ../pages { click_square, csv_rows, empty_show, enter, open_with, point, saved_plan }
 import ../rules/handmade { crowded_exit, long_hall, rect, small_show }
+import ../rules/sample { sample_plan }
 import ../rules/trouble { Problem }
 
 with test_tabs
@@ -73,6 +74,39 @@ test "a second booth in front of an exit is counted against it" {
   point(tab, 17, 7)
   expect tab.texts(css(".impact .danger"))
     == ["Breaks a limit: 2 booths in front of exit B", "Booth 2: In front of an exit"]
+}
+
+test "the card lists three setbacks, with the exit that's closed for each, and counts the rest" {
+  set_time_limit(120s)
+  tab = open_with(sample_plan())
+  tab.click("Hall and limits")
+  enter(tab, "People per 1 m door", "100")
+  tab.click("Results")
+  expect tab.texts(css(".impact h2")) == ["Your last change"]
+  expect tab.texts(css(".impact li")) == [
+    "With Exit A closed: Exit C is overloaded, with 636 people",
+    "With Exit A closed: Exit D is overloaded, with 487 people",
+    "With Exit B closed: Exit A is overloaded, with 557 people",
+    "and 5 more",
+    "No dead end changes in length",
+  ]
+  overloads = Review(saved_plan(tab)).checks
+    .map(check => check.trouble.count(spot => spot.problem is :overload(_, _)))
+  expect overloads[0] == 0 and overloads.sum() == 8
+}
+
+test "a booth that's moved further over the walking limit counts, though its verdict hides that" {
+  var plan = long_hall(booths: [rect(12, 0, 3, 3)])
+  plan.limits.clear_at_exits = 20
+  tab = open_with(plan)
+  expect csv_rows(tab).map(row => (row[5], row[8])) == [("12", "In front of an exit")]
+  tab.click("Plan")
+  click_square(tab, 13, 1)
+  (key, rest) = each(("left", "and 1 more"), ("right", "and 2 more"))
+  tab.press(key)
+  expect setbacks(Review(plan), Review(saved_plan(tab))).size == 4
+  expect tab.texts(css(".impact .danger")).last() == rest
+  expect csv_rows(tab)[0][8] == "In front of an exit"
 }
 
 type Figure = Int where 2 <= it <= 999

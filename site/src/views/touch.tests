@@ -40,6 +40,17 @@ test "a pinch on a booth zooms in, and doesn't move it" {
   expect tab.is_enabled("Zoom out")
 }
 
+test "a second finger gives back the selection that the first one took" {
+  set_time_limit(120s)
+  tab = open_on_phone(sample_plan(), :select)
+  click_square(tab, 26, 0)
+  put(tab, 1, 20, 17)
+  expect tab.texts(css(".inspector h2")) == ["Booth 45 6 × 6 m"]
+  put(tab, 2, 20, 22)
+  lift(tab, [1, 2])
+  expect tab.texts(css(".inspector h2")) == ["Exit A north wall"]
+}
+
 test "with each tool a pinch zooms in, and the hall stays empty" {
   set_time_limit(120s)
   plan = hall_with(54, 36, [])
