@@ -1,6 +1,7 @@
 // The booth list: each booth with its walk, and the worst that closing one exit does to that.
 import csv
 import fields
+import ./approaches { exits_blocked_by, is_on_an_approach }
 import ./floor { meter }
 import ./grid { Square }
 import ./hall { Letter }
@@ -85,7 +86,10 @@ fn exit_letter(review: Review, walk: Walk?) -> Text {
 fn verdict(review: Review, booth: Piece, usual: Walk?, fallback: Walk?) -> Text {
   limits = review.survey.plan.limits
   walk = usual else return "No way out"
-  if not review.survey.plan.exits_blocked_by(booth.area).is_empty() { return "In front of an exit" }
+  if not exits_blocked_by(review.survey.plan, booth.area).is_empty() {
+    return "In front of an exit"
+  }
+
   if limits.is_long_walk(walk.length) { return "Too far" }
   if is_on_long_dead_end(review, booth, walk) { return "On a long dead end" }
   next = fallback else return "No second exit"
@@ -170,7 +174,7 @@ fn faults(review: Review, booth: Piece) -> Faults {
     walk_over: over_the_limit(review, walk),
     next_walk_over: over_the_limit(review, review.survey.booth_walk(booth, walk?.exit)),
     is_on_dead_end: walk.map(it => is_on_long_dead_end(review, booth, it)) else true,
-    blocked_exits: review.survey.plan.exits_blocked_by(booth.area),
+    blocked_exits: exits_blocked_by(review.survey.plan, booth.area),
   }
 }
 
@@ -235,7 +239,7 @@ spec fn has_right_verdict(review: Review, booth: Piece, row: BoothRow) -> Bool {
   longest = review.survey.plan.limits.walk * 100
   match (row.walk, row.next_walk) {
     (none, _) => row.verdict == "No way out"
-    _ if review.survey.plan.is_on_an_approach(booth.area) => row.verdict == "In front of an exit"
+    _ if is_on_an_approach(review.survey.plan, booth.area) => row.verdict == "In front of an exit"
     (some(first), _) if first > longest => row.verdict == "Too far"
     (some(first), _) if starts_on_long_dead_end(review, booth, first) =>
       row.verdict == "On a long dead end"

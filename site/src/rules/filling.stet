@@ -1,4 +1,5 @@
 // Looks for room for more booths, along the aisles or by growing the blocks that are there.
+import ./approaches { exits_blocked_by, is_on_an_approach }
 import ./blocks { BoothSize }
 import ./booth_list { flags_no_other_booth, worse_booths }
 import ./changes { changed }
@@ -44,7 +45,7 @@ pub fn places_along_aisles(survey: Survey, size: BoothSize) -> List<Rect> {
 // The places that are on open floor and haven't been tried. They're taken from the end of the list,
 // so of a place that's listed twice, the later is kept.
 pub fn left_to_try(plan: Plan, places: [Rect], tried: Set<Rect>) -> List<Rect> {
-  floor = plan.floor()
+  floor = Floor(plan)
   Set.of(places.reversed())
     .keys()
     .reversed()
@@ -101,13 +102,13 @@ pub fn with_harmless_booth(review: Review, area: Rect) -> Plan? {
     flags_no_other_booth(review, after)
   }
 
-  claim if result is some(plan) { not plan.is_on_an_approach(area) }
+  claim if result is some(plan) { not is_on_an_approach(plan, area) }
   claim if result is some(plan) and plan.zones.any(zone => zone.kind == :aisle) {
     has_side_on_aisle(plan, area)
   }
 
   plan = changed(review.survey.plan, :lay_booths([area])) catch _ { return none }
-  if not plan.exits_blocked_by(area).is_empty() { return none }
+  if not exits_blocked_by(plan, area).is_empty() { return none }
   if plan.has_aisle() and not lines_an_aisle(review.survey, area) { return none }
   if closes_an_aisle(review.survey.floor, area) { return none }
 

@@ -1,5 +1,6 @@
 // Where a person can stand and step. Every distance on the page is built from these steps.
 import ./grid { Grid, Square }
+import ./plan { Plan }
 
 // Lengths are in centimeters. A diagonal is rounded up, so that no walk is understated.
 pub const meter = 100
@@ -7,6 +8,24 @@ const diagonal = 142
 
 // A square is true if it's open, and false if something stands on it.
 pub data Floor { squares: Grid<Bool> }
+
+pub fn Floor.new(plan: Plan) -> Floor {
+  claim every square: Square { result.is_open(square) == plan.is_free(square) }
+
+  var floor = Floor { squares: Grid.new(plan.hall.width, plan.hall.depth, true) }
+  for piece in plan.pieces { floor.cover(piece.area.squares()) }
+
+  floor
+}
+
+pub fn Floor.cover(edit self, covered: [Square]) {
+  claim @squares.width == old @squares.width and @squares.depth == old @squares.depth
+  claim every square: Square {
+    @is_open(square) == ((old self).is_open(square) and not covered.has(square))
+  }
+
+  for square in covered { @squares.set(square, false) }
+}
 
 pub fn Floor.is_open(self, square: Square) -> Bool { @squares.has(square) and @squares.at(square) }
 

@@ -19,7 +19,7 @@ test "corners that face each other leave a slanting gap, whichever way it leans"
 }
 
 fn expect_the_models_ropes(plan: Plan) {
-  gaps = find_gaps(plan.floor(), plan.limits.widest_mouth)
+  gaps = find_gaps(Floor(plan), plan.limits.widest_mouth)
     .sorted_by(gap => (gap.from.y, gap.from.x, gap.to.y, gap.to.x))
   ropes = ropes_in(plan, plan.limits.widest_mouth)
   expect gaps.map(gap => (at(gap.from.x, gap.from.y), at(gap.to.x, gap.to.y), gap.width()))

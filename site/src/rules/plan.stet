@@ -1,7 +1,6 @@
 // A floor plan: the hall, its exits, what stands in it, and the floor where no booth may.
 import json { Json }
-import ./floor { Floor }
-import ./grid { Grid, Square }
+import ./grid { Square }
 import ./hall { Exit, Hall, Letter }
 import ./limits { Limits }
 import ./rect { Rect }
@@ -354,95 +353,9 @@ spec fn Plan.differs_only_in_zones(self, other: Plan) -> Bool {
 // The same plan in a hall of another size. It fails if anything no longer fits.
 pub fn Plan.resized(self, hall: Hall) -> Plan { SavedPlan { ..@stand_in(), hall }.laid_out() }
 
-// The floor in front of an exit that booths should stay off. It ends at the far wall.
-pub fn Plan.approach(self, exit: Exit) -> Rect? {
-  proved require @exits.has(exit)
-  claim every square: Square {
-    (result is some(area) and area.has(square)) == @is_in_front_of(exit, square)
-  }
-
-  meters = @limits.clear_at_exits
-  if meters == 0 { return none }
-  doorway = @hall.doorway(exit)
-  (width, depth) = (min(meters, @hall.width), min(meters, @hall.depth))
-  match exit.wall {
-    :north => Rect { ..doorway, depth }
-    :south => Rect { ..doorway, y: @hall.depth - depth, depth }
-    :west => Rect { ..doorway, width }
-    :east => Rect { ..doorway, x: @hall.width - width, width }
-  }
-}
-
-// The exits whose approaches an area is on.
-pub fn Plan.exits_blocked_by(self, area: Rect) -> List<Letter> {
-  claim result.is_empty() == not @is_on_an_approach(area)
-
-  var letters = List<Letter>()
-  for exit in @exits {
-    if @is_on_approach_to(exit, area) { letters.push(exit.letter) }
-  }
-
-  letters
-}
-
-fn Plan.is_on_approach_to(self, exit: Exit, area: Rect) -> Bool {
-  proved require @exits.has(exit)
-  claim result == @faces(exit, area)
-
-  approach = @approach(exit) else return false
-
-  // If they overlap, they share this square.
-  spec corner = Square { x: max(area.x, approach.x), y: max(area.y, approach.y) }
-  prove approach.overlaps(area) == (area.has(corner) and @is_in_front_of(exit, corner))
-  approach.overlaps(area)
-}
-
-pub spec fn Plan.is_on_an_approach(self, area: Rect) -> Bool {
-  any exit in @exits { @faces(exit, area) }
-}
-
-spec fn Plan.faces(self, exit: Exit, area: Rect) -> Bool {
-  any square: Square { area.has(square) and @is_in_front_of(exit, square) }
-}
-
-// It's in the hall, in line with one of the doors, and within the limit of their wall.
-pub spec fn Plan.is_in_front_of(self, exit: Exit, square: Square) -> Bool {
-  (along, inward) = match exit.wall {
-    :north => (square.x, square.y)
-    :south => (square.x, @hall.depth - 1 - square.y)
-    :west => (square.y, square.x)
-    :east => (square.y, @hall.width - 1 - square.x)
-  }
-
-  0 <= square.x < @hall.width
-    and 0 <= square.y < @hall.depth
-    and exit.start <= along < exit.start + exit.doors
-    and inward < @limits.clear_at_exits
-}
-
-pub fn Plan.floor(self) -> Floor {
-  claim every square: Square { result.is_open(square) == @is_free(square) }
-
-  var squares = Grid.new(@hall.width, @hall.depth, true)
-  for piece in @pieces { cover(edit squares, piece.area.squares()) }
-
-  Floor { squares }
-}
-
 // A square is free if it's in the hall and nothing stands on it.
 pub spec fn Plan.is_free(self, square: Square) -> Bool {
   0 <= square.x < @hall.width
     and 0 <= square.y < @hall.depth
     and every piece in @pieces { not piece.area.has(square) }
-}
-
-fn cover(edit squares: Grid<Bool>, covered: [Square]) {
-  claim squares.width == old squares.width and squares.depth == old squares.depth
-  claim every square: Square {
-    if squares.has(square) {
-      squares.at(square) == ((old squares).at(square) and not covered.has(square))
-    }
-  }
-
-  for square in covered { squares.set(square, false) }
 }

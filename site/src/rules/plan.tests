@@ -1,5 +1,5 @@
-import ./handmade { booth, hall_with, rect, small_show }
-import ./model { approach_of }
+import ./floor { Floor }
+import ./handmade { booth, rect, small_show }
 import ./sketches { floor_of }
 
 fn small_plan() -> Plan {
@@ -11,7 +11,7 @@ fn small_plan() -> Plan {
 }
 
 test "booths and obstacles are taken out of the floor" {
-  expect small_plan().floor()
+  expect Floor(small_plan())
     == floor_of(["........", "...###..", "...###..", "........", "........", "#......."])
 }
 
@@ -106,12 +106,4 @@ test "a plan that was saved before there were zones opens as it was" {
     """
   plan = json.decode<Plan>(saved)
   expect plan == small_show() and plan.zones == [] and plan.limits.clear_at_exits == 0
-}
-
-test "an approach is as wide as its doors and as deep as the limit, up to the far wall" {
-  var plan = hall_with(9, 7, [(:north, 1, 2), (:east, 2, 3), (:south, 5, 1), (:west, 3, 4)])
-  plan.limits.clear_at_exits = each(0, 1, 3, 7, 8, 9, 20)
-  for exit in plan.exits {
-    expect (plan.approach(exit)?.squares() else []) == approach_of(plan, exit)
-  }
 }

@@ -51,7 +51,7 @@ pub data Outcome {
 pub fn Survey.new(plan: Plan) -> Survey {
   claim identical(result.plan, plan)
 
-  floor = plan.floor()
+  floor = Floor(plan)
   exits = plan.exits.map(exit => Routes(floor, plan.hall.doorway(exit).squares()))
 
   // Taking the floor patch by patch gives each sealed spot its own share.

@@ -1,4 +1,5 @@
 // Holds what was measured up against the venue's limits.
+import ./approaches { approach_to, is_in_front_of }
 import ./grid { Grid, Square }
 import ./hall { Exit }
 import ./patches { middle_of, patches_of, times_in }
@@ -125,7 +126,7 @@ fn blocked_approach(plan: Plan, exit: Exit) -> Trouble? {
     (result is some(spot) and spot.squares.has(square)) == has_booth_in_front(plan, exit, square)
   }
 
-  approach = try plan.approach(exit)
+  approach = try approach_to(plan, exit)
   booths = plan.booths().filter(booth => booth.area.overlaps(approach))
   squares = approach.squares().filter(square => booths.any(booth => booth.area.has(square)))
   if squares.is_empty() { return none }
@@ -247,7 +248,7 @@ pub spec fn is_cut_off(survey: Survey, outcome: Outcome, square: Square) -> Bool
 }
 
 pub spec fn has_booth_in_front(plan: Plan, exit: Exit, square: Square) -> Bool {
-  plan.is_in_front_of(exit, square)
+  is_in_front_of(plan, exit, square)
     and any piece in plan.pieces { piece.tag.kind == :booth and piece.area.has(square) }
 }
 

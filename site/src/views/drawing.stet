@@ -1,4 +1,5 @@
 // The plan as a drawing, with what one check found.
+import ../rules/approaches { approach_to }
 import ../rules/hall { Hall, Wall }
 import ../rules/plan { Piece, Zone }
 import ../rules/review { Check }
@@ -29,7 +30,7 @@ pub view Drawing(survey: Survey, check: Check, children: view(), ...svg) {
     }
     for piece in survey.plan.pieces key piece.tag.title() { <PieceShape piece={piece}/> }
     for exit in survey.plan.exits {
-      area = survey.plan.approach(exit) else continue
+      area = approach_to(survey.plan, exit) else continue
       <rect
         class="approach"
         data-exit={exit.letter}
