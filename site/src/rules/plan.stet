@@ -7,6 +7,9 @@ import ./rect { Rect }
 
 pub type Visitors = Int where 0 <= it <= 100_000, "Enter 0 to 100,000 people."
 
+const default_title = "Untitled show"
+const default_visitors = 1000
+
 const highest_number = 9999
 
 // Where a renumbering starts, and what it counts by.
@@ -63,8 +66,8 @@ pub fn Refusal.reason(self) -> Text {
 }
 
 pub type Plan {
-  pub title: Text = "Untitled show",
-  pub visitors: Visitors = 1000,
+  pub title: Text = default_title,
+  pub visitors: Visitors = default_visitors,
   pub limits: Limits = Limits {},
   pub readonly hall: Hall,
   pub readonly exits: List<Exit> = [],
@@ -104,8 +107,8 @@ pub type Plan {
 
 // A plan as it's kept in a file or in the browser, where its exits may be in any order.
 pub data SavedPlan is Json {
-  title: Text = "Untitled show",
-  visitors: Visitors = 1000,
+  title: Text = default_title,
+  visitors: Visitors = default_visitors,
   limits: Limits = Limits {},
   hall: Hall,
   exits: List<Exit> = [],
@@ -149,15 +152,15 @@ pub fn Plan.place(edit self, take piece: Piece) {
 
 // Places a new piece, which gets the lowest number that's free.
 pub fn Plan.add(edit self, kind: Kind, area: Rect, name: Str = "") {
-  taken = Set.of(@pieces.filter_map(piece => if piece.tag.kind == kind {
-    some(piece.tag.number)
-  } else {
-    none
-  }))
+  number = lowest_free(@pieces.filter(it => it.tag.kind == kind).map(it => it.tag.number))
+  @place(Piece { tag: Tag { kind, number }, area, name })
+}
 
+fn lowest_free(numbers: [Int]) -> Int {
+  taken = Set.of(numbers)
   var number = 1
   while taken.has(number) { number += 1 }
-  @place(Piece { tag: Tag { kind, number }, area, name })
+  number
 }
 
 pub fn Plan.remove(edit self, tags: [Tag]) { @pieces.retain(piece => not tags.has(piece.tag)) }
@@ -318,9 +321,7 @@ fn Plan.place_zone(edit self, take zone: Zone) {
 pub fn Plan.add_zone(edit self, kind: ZoneKind, area: Rect, name: Str = "") {
   claim @differs_only_in_zones(old self)
 
-  taken = Set.of(@zones.map(zone => zone.id))
-  var id = 1
-  while taken.has(id) { id += 1 }
+  id = lowest_free(@zones.map(zone => zone.id))
   @place_zone(Zone { id, kind, area, name })
 }
 

@@ -90,6 +90,12 @@ test "a file is damaged if a zone is on a booth, is outside the hall or has anot
   expect json.try_decode<Plan>(saved.replace(sound, broken)) is none
 }
 
+test "a file that gives only a hall has the title and the crowd of a new plan" {
+  plan = json.decode<Plan>(`{"hall": {"width": 7, "depth": 6}}`)
+  expect plan == Plan(Hall { width: 7, depth: 6 })
+  expect plan.title == "Untitled show" and plan.visitors == 1000
+}
+
 test "a plan that was saved before there were zones opens as it was" {
   saved = """
     \{"title":"Untitled show","visitors":300,
