@@ -2,8 +2,9 @@
 // during a drag is the very one that's made at its end.
 import ./hall { Exit, Hall, Letter, Wall }
 import ./limits { Limits }
-import ./plan { FirstNumber, Piece, Plan, Refusal, Stride, Tag, Visitors, ZoneKind }
+import ./plan { Piece, Plan, Refusal, Tag, Visitors, ZoneKind }
 import ./rect { Extent, Position, Rect }
+import ./renumbering { FirstNumber, Stride, renumber }
 
 pub type Change =
   | lay_booths(List<Rect>)
@@ -33,7 +34,7 @@ pub fn changed(take plan: Plan, change: Change) -> Plan {
     :move(tags, dx, dy) => rearrange(edit plan, tags, area => area.moved(dx, dy))
     :turn(tag) => rearrange(edit plan, [tag], area => area.turned())
     :rename(tag, name) => plan.rename(tag, name)
-    :renumber(tags, first, stride) => plan.renumber(tags, first, stride)
+    :renumber(tags, first, stride) => renumber(edit plan, tags, first, stride)
     :remove(tags) => plan.remove(tags)
     :add_exit(wall, start, doors) =>
       plan.place_exit(Exit { letter: plan.free_letter(), wall, start, doors })

@@ -10,11 +10,7 @@ pub type Visitors = Int where 0 <= it <= 100_000, "Enter 0 to 100,000 people."
 const default_title = "Untitled show"
 const default_visitors = 1000
 
-const highest_number = 9999
-
-// Where a renumbering starts, and what it counts by.
-pub type FirstNumber = Int where 1 <= it <= highest_number, "Enter a whole number from 1 to 9999."
-pub type Stride = Int where 1 <= it <= 2
+pub const highest_number = 9999
 
 pub table Kind | label: Str {
   booth        | "Booth"
@@ -170,104 +166,20 @@ pub fn Plan.rename(edit self, tag: Tag, name: Str) {
   @pieces[position].name = name
 }
 
-// Numbers the booths among `tags` in the reading order of their north-west corners.
-pub fn Plan.renumber(edit self, tags: [Tag], first: FirstNumber, stride: Stride) {
-  spec was = old @pieces
-  spec count = was.count(piece => is_picked(piece, tags))
-
-  // It's refused just if the count would pass 9999, or reach a booth that keeps its number.
-  claim fails
-    == (first + (count - 1) * stride > 9999 or any piece in was {
-      piece.tag.kind == :booth
-        and not tags.has(piece.tag)
-        and is_in_count(piece.tag.number, first, stride, count)
-    })
-
-  claim if fails { identical(self, old self) }
-
-  // Nothing changes but the numbers of the booths that were picked.
-  claim identical(self, Plan { ..old self, pieces: @pieces }) and @pieces.size == was.size
-  claim every i, piece in @pieces {
-    (piece.tag.kind, piece.area, piece.name) == (was[i].tag.kind, was[i].area, was[i].name)
-      and (is_picked(was[i], tags) or piece == was[i])
-  }
-
-  // Each of those gets a number from the count, and they rise in reading order.
-  claim if succeeds {
-    every i, piece in @pieces {
-      if is_picked(was[i], tags) { is_in_count(piece.tag.number, first, stride, count) }
+// Gives each piece the number that's at its position. The caller has to prove that none is doubled.
+pub fn Plan.assign_numbers(edit self, numbers: [Int]) {
+  proved require numbers.size == @pieces.size
+  proved require every i, a in @pieces {
+    every j, b in @pieces {
+      i == j or a.tag.kind != b.tag.kind or numbers[i] != numbers[j]
     }
   }
 
-  claim if succeeds {
-    every i, a in @pieces {
-      every j, b in @pieces {
-        if is_picked(was[i], tags)
-            and is_picked(was[j], tags)
-            and (a.area.y, a.area.x) < (b.area.y, b.area.x) {
-          a.tag.number < b.tag.number
-        }
-      }
-    }
-  }
-
-  // So the page never takes it for booths that have moved.
-  claim @pieces == was or @is_renumbering_of(old self)
-
-  picked = @pieces
-    .filter(piece => piece.tag.kind == :booth and tags.has(piece.tag))
-    .sorted_by(booth => (booth.area.y, booth.area.x))
-  in_order = picked.map(booth => booth.tag)
-  prove in_order.size == count
-  prove every piece in was { in_order.has(piece.tag) == is_picked(piece, tags) }
-  prove every piece in was {
-    if in_order.find(piece.tag) is some(place) { picked[place] == piece }
-  }
-
-  if first + (in_order.size - 1) * stride > highest_number { fail Refusal.number_too_high }
-  for place in 0..in_order.size {
-    tag = Tag { kind: :booth, number: first + place * stride }
-    if not tags.has(tag) and @pieces.any(piece => piece.tag == tag) {
-      fail Refusal.number_taken(tag.number)
-    }
-  }
-
-  // No booth that keeps its number is in the way, so no number will be given twice.
-  prove every piece in was {
-    if piece.tag.kind == :booth and not tags.has(piece.tag) {
-      not is_in_count(piece.tag.number, first, stride, count)
-    }
-  }
-
-  for edit piece in @pieces {
-    if in_order.find(piece.tag) is some(place) { piece.tag.number = first + place * stride }
-  }
-
-  // A booth's number follows its place in the sorted list, and its place follows its corner.
-  prove every i, piece in @pieces {
-    if is_picked(was[i], tags) {
-      in_order.find(was[i].tag) is some(place)
-        and piece.tag.number == first + place * stride
-        and picked[place] == was[i]
-        and is_in_count(piece.tag.number, first, stride, count)
-    } else {
-      piece == was[i]
-    }
-  }
-
-  prove every i, a in picked {
-    every j, b in picked {
-      if (a.area.y, a.area.x) < (b.area.y, b.area.x) { i < j }
-    }
-  }
+  for i, number in numbers { @pieces[i].tag.number = number }
 }
 
-spec fn is_picked(piece: Piece, tags: [Tag]) -> Bool {
-  piece.tag.kind == :booth and tags.has(piece.tag)
-}
-
-spec fn is_in_count(number: Int, first: Int, stride: Int, count: Int) -> Bool {
-  first <= number <= first + (count - 1) * stride and (stride == 1 or (number - first) % 2 == 0)
+pub spec fn Plan.differs_only_in_pieces(self, other: Plan) -> Bool {
+  identical(self, Plan { ..other, pieces: @pieces })
 }
 
 // The same pieces stand in the same places, but some have other numbers. A renumbering keeps the

@@ -5,7 +5,6 @@ import ./changes { Change, changed }
 import ./drawn { drawn_areas, drawn_plan }
 import ./handmade { booth, hall_with, long_hall, rect }
 import ./impact { setbacks }
-import ./plan { FirstNumber, Piece, Plan, Refusal, Stride, Tag }
 import ./review { Review }
 import ./sample { sample_plan }
 

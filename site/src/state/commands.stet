@@ -1,6 +1,6 @@
 // The keyboard's shortcuts, which the toolbar's and the panel's buttons share.
 import widgets/shortcuts { Command }
-import ../rules/plan { FirstNumber, Stride }
+import ../rules/renumbering { FirstNumber, Stride }
 import ./document
 import ./editor { Tool }
 import ./selection

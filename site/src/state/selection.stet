@@ -2,8 +2,9 @@
 import ../rules/drags { Grip, along, exit_at, piece_at, zone_at }
 import ../rules/grid { Square }
 import ../rules/hall { Exit, Letter }
-import ../rules/plan { FirstNumber, Plan, Stride, Tag }
+import ../rules/plan { Plan, Tag }
 import ../rules/rect { Rect }
+import ../rules/renumbering { FirstNumber, Stride }
 import ./document
 
 var tags: List<Tag> = []

@@ -5,6 +5,7 @@ import ../rules/drawn { drawn_plan }
 import ../rules/hall { Hall, Wall }
 import ../rules/handmade { hall_with, hall_with_aisles, large_show, rect, small_show }
 import ../rules/plan { Plan }
+import ../rules/renumbering { renumber }
 import ../rules/sample { sample_plan }
 
 with test_tabs
@@ -74,7 +75,7 @@ test "four digits fit inside the smallest booths, on the plan and in the report"
   var plan = sample_plan()
   (width, depth) = each((2, 2), (2, 3), (3, 2), (3, 3), (1, 1))
   plan.add(:booth, rect(24, 9, width, depth), name: "Kiln")
-  plan.renumber([plan.pieces[72].tag], 8888, 1)
+  renumber(edit plan, [plan.pieces[72].tag], 8888, 1)
   tab = open_with(plan)
   tab.resize(1400, 900)
   expect_number_inside(tab, "#plan", 24, 9)

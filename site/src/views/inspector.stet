@@ -1,7 +1,8 @@
 // The details of what's selected.
 import icons { Icon }
 import ../rules/hall { Exit }
-import ../rules/plan { FirstNumber, Piece, Plan, Stride, Zone }
+import ../rules/plan { Piece, Plan, Zone }
+import ../rules/renumbering { FirstNumber, Stride }
 import ../rules/walks { Walk }
 import ../rules/wording { meters }
 import ../state/commands
