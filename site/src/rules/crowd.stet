@@ -76,8 +76,7 @@ fn Density.spread_load(
       < if way == nearest or closed == nearest { @area } else { 1 }
   }
 
-  // A share that was rounded up starts with what it gained.
-  gained = max(load * @area - @visitors * catchment.size, 0)
+  gained = @gained_by_rounding(load, catchment.size)
   parts = by_nearest_exit(catchment, exits, nearest)
   var groups = List<Group>(), carried = gained
   for second, part in parts {
@@ -113,8 +112,20 @@ fn Density.spread_load(
   groups
 }
 
-// People don't divide, so what's left of a square's share is carried on to the next. That keeps any
-// run of squares less than one person from its share.
+// What an exit's load gained if its share was rounded up. Its floor starts with that carried.
+fn Density.gained_by_rounding(self, load: Int, squares: Size) -> Int {
+  max(load * @area - @visitors * squares, 0)
+}
+
+// The people on the next so many squares. People don't divide, so what's left of their share is
+// carried on, in parts of which `area` make a person. That keeps any run of squares less than one
+// person from its share, and gives it the same people whether it's taken whole or square by square.
+fn Density.people_on(self, squares: Size, edit carried: Int) -> Int {
+  due = @visitors * squares + carried
+  carried = due % @area
+  due / @area
+}
+
 fn Density.spread_along(self, squares: [Square], edit carried: Int) -> List<Group> {
   proved require 0 <= carried < @area
   claim 0 <= carried < @area and result.map(group => group.square) == squares
@@ -124,9 +135,7 @@ fn Density.spread_along(self, squares: [Square], edit carried: Int) -> List<Grou
 
   var groups = List<Group>()
   for square in squares {
-    due = @visitors + carried
-    groups.push(Group { square, people: due / @area })
-    carried = due % @area
+    groups.push(Group { square, people: @people_on(1, edit carried) })
   }
 
   groups
@@ -170,7 +179,7 @@ pub fn count_out(groups: [Group], exits: [Routes], closed: Size?) -> Loads {
 
 // The loads that `spread` and `count_out` give, with every exit open and then with each closed,
 // from just the number of squares that have each nearest and second exit, as
-// `areas[nearest][second]`. It has to round as `spread_load` does.
+// `areas[nearest][second]`.
 pub fn loads_by_area(visitors: Size, areas: [List<Size>]) -> List<Loads> {
   catchments = areas.map(parts => Size(parts.sum()))
   (whole, cut_off) = (catchments.sum(), areas.size - 1)
@@ -178,17 +187,13 @@ pub fn loads_by_area(visitors: Size, areas: [List<Size>]) -> List<Loads> {
     return List.filled(areas.size, Loads { by_exit: List.filled(cut_off, 0), cut_off: visitors })
   }
 
+  density = Density { visitors, area: whole }
   usual = apportion(visitors, catchments)
   var checks: List<List<Int>> = [usual]
   for closed in 0..cut_off {
-    var loads = usual, carried = max(usual[closed] * whole - visitors * catchments[closed], 0)
+    var loads = usual, carried = density.gained_by_rounding(usual[closed], catchments[closed])
     loads[closed] = 0
-    for second, part in areas[closed] {
-      due = visitors * part + carried
-      loads[second] += due / whole
-      carried = due % whole
-    }
-
+    for second, part in areas[closed] { loads[second] += density.people_on(part, edit carried) }
     checks.push(loads)
   }
 

@@ -4,11 +4,11 @@ import ./crowd { Loads, loads_by_area }
 import ./floor { Floor, meter, step_length }
 import ./gaps { narrow_widths }
 import ./grid { Square }
+import ./limits { Limits }
 import ./rect { Rect }
 import ./review { Review }
-import ./routes { around }
 import ./survey { Outcome }
-import ./walks { Walk }
+import ./walks { Walk, is_better }
 
 // The walks that change in one check. A square has none if it's cut off.
 type Detours = Map<Square, Walk?>
@@ -16,23 +16,30 @@ type Detours = Map<Square, Walk?>
 // Whether a booth on this open floor would make a long walk, an overload or a narrow aisle, or make
 // one worse, in any check. It doesn't look for other trouble.
 pub fn is_sure_to_add_trouble(review: Review, area: Rect) -> Bool {
-  plan = review.survey.plan
-  floor = built_on(review.survey.floor, area)
+  var floor = copy review.survey.floor
+  floor.cover(area.squares())
   var detours = List<Detours>()
   for check in review.checks {
-    changed = detours_round(floor, check.outcome, area)
-    for square, found in changed {
-      walk = found else continue
-      if plan.limits.is_long_walk(walk.length)
-          and check.outcome.walk_at(square)?.length != walk.length {
-        return true
-      }
-    }
-
-    detours.push(changed)
+    found = detours_round(floor, check.outcome, area)
+    if worsens_a_walk(review.survey.plan.limits, check.outcome, found) { return true }
+    detours.push(found)
   }
 
-  for i, loads in loads_after(review, area, detours) {
+  worsens_a_load(review, loads_after(review, area, detours))
+    or worsens_an_aisle(review, floor, detours[0])
+}
+
+fn worsens_a_walk(limits: Limits, before: Outcome, detours: Detours) -> Bool {
+  detours.any(
+    (square, found) => found is some(walk)
+      and limits.is_long_walk(walk.length)
+      and before.walk_at(square)?.length != walk.length
+  )
+}
+
+fn worsens_a_load(review: Review, after: [Loads]) -> Bool {
+  plan = review.survey.plan
+  for i, loads in after {
     before = review.checks[i].outcome.loads
     for position, exit in plan.exits {
       if loads.by_exit[position] > max(plan.limits.capacity(exit), before.by_exit[position]) {
@@ -41,17 +48,17 @@ pub fn is_sure_to_add_trouble(review: Review, area: Rect) -> Bool {
     }
   }
 
-  usual = review.checks[0].outcome
-  narrow_widths(floor, plan.limits.narrowest_aisle).any(
-    (square, width) => floor.is_open(square)
-      and walk_after(usual, detours[0], square) is not none
-      and not (usual.narrow_widths.get(square) is some(was) and was <= width)
-  )
+  false
 }
 
-fn built_on(take floor: Floor, area: Rect) -> Floor {
-  for square in area.squares() { floor.squares.set(square, false) }
-  floor
+// `floor` has the booth on it, and `detours` are those with every exit open.
+fn worsens_an_aisle(review: Review, floor: Floor, detours: Detours) -> Bool {
+  usual = review.checks[0].outcome
+  narrow_widths(floor, review.survey.plan.limits.narrowest_aisle).any(
+    (square, width) => floor.is_open(square)
+      and walk_after(usual, detours, square) is not none
+      and not (usual.narrow_widths.get(square) is some(was) and was <= width)
+  )
 }
 
 // `floor` has the booth on it, and `outcome` is from before.
@@ -66,7 +73,7 @@ fn detours_round(floor: Floor, outcome: Outcome, area: Rect) -> Detours {
     }
 
     detours[square] = none
-    for other in around(square) {
+    for other in square.neighbors() {
       if outcome.walk_at(other) == step_onto(walk, other) { doubtful.push(other) }
     }
   }
@@ -82,7 +89,7 @@ fn detours_round(floor: Floor, outcome: Outcome, area: Rect) -> Detours {
   while offers.pop(is_better) is some(walk) {
     if detours[walk.from] is not none { continue }
     detours[walk.from] = walk
-    for other in around(walk.from) {
+    for other in walk.from.neighbors() {
       if detours.get(other) is some(none) and floor.can_step(other, walk.from) {
         offers.push(step_onto(walk, other), is_better)
       }
@@ -95,7 +102,7 @@ fn detours_round(floor: Floor, outcome: Outcome, area: Rect) -> Detours {
 // The best walk that begins with a step.
 fn walk_by_a_neighbor(floor: Floor, outcome: Outcome, detours: Detours, from: Square) -> Walk? {
   var best: Walk? = none
-  for next in around(from) {
+  for next in from.neighbors() {
     walk = step_onto(walk_after(outcome, detours, next) else continue, from)
     if best is some(known) and not is_better(walk, known) { continue }
     if floor.can_step(from, next) { best = walk }
@@ -107,9 +114,6 @@ fn walk_by_a_neighbor(floor: Floor, outcome: Outcome, detours: Detours, from: Sq
 fn step_onto(walk: Walk, from: Square) -> Walk {
   Walk { from, exit: walk.exit, length: walk.length + step_length(from, walk.from) }
 }
-
-// In a tie, the first exit wins.
-fn is_better(a: Walk, b: Walk) -> Bool { (a.length, a.exit) < (b.length, b.exit) }
 
 fn walk_after(outcome: Outcome, detours: Detours, square: Square) -> Walk? {
   if detours.get(square) is some(walk) { walk } else { outcome.walk_at(square) }
@@ -125,7 +129,7 @@ fn loads_after(review: Review, area: Rect, detours: [Detours]) -> List<Loads> {
     areas[nearest][second] += 1
   }
 
-  for square in Set.of(detours.flat_map(changed => changed.keys())) {
+  for square in Set.of(detours.flat_map(it => it.keys())) {
     was = ways_out(review, i => checks[i].outcome.walk_at(square))
     now = ways_out(review, i => walk_after(checks[i].outcome, detours[i], square))
     areas[was.0][was.1] -= 1

@@ -9,7 +9,7 @@ fn check_forecast(review: Review, area: Rect) -> Bool {
   var plan = review.survey.plan
   plan.add(:booth, area) catch _ { return false }
   after = Review(plan)
-  floor = built_on(review.survey.floor, area)
+  floor = after.survey.floor
   detours = review.checks.map(check => detours_round(floor, check.outcome, area))
   for i, check in after.checks {
     for square in floor.open_squares() {

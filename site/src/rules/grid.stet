@@ -7,6 +7,18 @@ pub fn Square.plus(self, dx: Int, dy: Int) -> Square { Square { x: @x + dx, y: @
 // The four squares that share a side with this one.
 pub fn Square.sides(self) -> [Square; 4] { [@plus(0, -1), @plus(-1, 0), @plus(1, 0), @plus(0, 1)] }
 
+// Those four, and then the four that share only a corner.
+pub fn Square.neighbors(self) -> [Square; 8] {
+  claim every other: Square {
+    if -1 <= other.x - @x <= 1 and -1 <= other.y - @y <= 1 { other == self or result.has(other) }
+  }
+
+  [
+    @plus(0, -1), @plus(-1, 0), @plus(1, 0), @plus(0, 1),
+    @plus(-1, -1), @plus(1, -1), @plus(-1, 1), @plus(1, 1),
+  ]
+}
+
 // A value for each square of a rectangle.
 pub type Grid<T> { pub readonly width: Size, pub readonly depth: Size, rows: List<List<T>> }
   claim @rows.size == @depth

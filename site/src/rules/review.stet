@@ -24,10 +24,7 @@ pub fn Review.new(plan: Plan) -> Review {
     identical(check, Check(result.survey, check.outcome.closed))
   }
 
-  survey = Survey(plan)
-  var checks: List<Check> = [Check(survey, none)]
-  for closed in 0..plan.exits.size { checks.push(Check(survey, closed)) }
-  Review { survey, checks }
+  review_if_all(plan, _ => true) else panic("a test that passes everything gives up at no check")
 }
 
 // The plan's review if all its checks pass a test. It gives up at the first that doesn't.

@@ -107,7 +107,7 @@ fn settle(floor: Floor, goals: [Square], square: Square, edit posts: Signposts) 
   }
 
   post = post_at(posts, square) else return []
-  neighbors = around(square)
+  neighbors = square.neighbors()
   var improved = List<Square>()
   for i, from in neighbors {
     invariant fits(floor, posts) and only_improved(old posts, posts, improved)
@@ -127,19 +127,6 @@ fn settle(floor: Floor, goals: [Square], square: Square, edit posts: Signposts) 
   }
 
   improved
-}
-
-pub fn around(square: Square) -> [Square; 8] {
-  claim every other: Square {
-    if -1 <= other.x - square.x <= 1 and -1 <= other.y - square.y <= 1 {
-      other == square or result.has(other)
-    }
-  }
-
-  [
-    square.plus(0, -1), square.plus(-1, 0), square.plus(1, 0), square.plus(0, 1),
-    square.plus(-1, -1), square.plus(1, -1), square.plus(-1, 1), square.plus(1, 1),
-  ]
 }
 
 // The length of the shortest route, or none if there's no route.

@@ -5,7 +5,12 @@ import ./routes { Routes }
 
 pub data Walk { from: Square, exit: Size, length: Int }
 
-// The walk to the nearest exit that isn't `closed`. In a tie, the first exit wins.
+// The shorter walk is the better. In a tie, the first exit wins.
+pub fn is_better(a: Walk, b: Walk) -> Bool {
+  a.length < b.length or (a.length == b.length and a.exit < b.exit)
+}
+
+// The walk to the nearest exit that isn't `closed`.
 pub fn walk_from(exits: [Routes], closed: Size?, from: Square) -> Walk? {
   claim if result is some(walk) { walk.from == from and is_real(exits, closed, walk) }
   claim is_first_choice(exits, closed, from, result)
@@ -14,15 +19,15 @@ pub fn walk_from(exits: [Routes], closed: Size?, from: Square) -> Walk? {
   for exit, routes in exits {
     if closed == exit { continue }
     length = routes.distance(from) else continue
-    if best is some(known) and known.length <= length { continue }
-    best = Walk { from, exit, length }
+    walk = Walk { from, exit, length }
+    if best is some(known) and not is_better(walk, known) { continue }
+    best = walk
   }
 
   best
 }
 
-// The shortest walk from any of `starts`, such as the squares along a booth's sides. In a tie, the
-// first exit wins here too, whichever start it's reached from.
+// The best walk from any of `starts`, such as the squares along a booth's sides.
 pub fn walk_from_any(exits: [Routes], closed: Size?, starts: [Square]) -> Walk? {
   claim if result is some(walk) { starts.has(walk.from) and is_real(exits, closed, walk) }
   claim every start in starts { is_first_choice(exits, closed, start, result) }
@@ -30,7 +35,7 @@ pub fn walk_from_any(exits: [Routes], closed: Size?, starts: [Square]) -> Walk? 
   var best: Walk? = none
   for start in starts {
     walk = walk_from(exits, closed, start) else continue
-    if best is some(known) and (known.length, known.exit) <= (walk.length, walk.exit) { continue }
+    if best is some(known) and not is_better(walk, known) { continue }
     best = walk
   }
 
