@@ -1,6 +1,5 @@
-import ./changes { changed }
 import ./drawn { drawn_plan }
-import ./handmade { crowded_exit, full_show, hall_with, long_hall, rect }
+import ./handmade { crowded_exit, full_show, hall_with, rect }
 import ./model { Model, approach_of, closures, covers, model_of, model_walk, sides_of }
 import ./model_ropes { model_dead_ends }
 import ./plan { Kind, Plan, Tag }
@@ -27,7 +26,7 @@ test "a booth with one of its best sides on a long dead end is flagged, however 
   }
 
   [row] = booth_rows(Review(plan)) else panic("there's one booth")
-  expect row.walk == 500 and row.verdict == "On a long dead end"
+  expect row.walk == 500 and row.verdict.label == "On a long dead end"
 }
 
 fn model_row(plan: Plan, model: Model, booth: Piece) -> BoothRow {
@@ -48,13 +47,13 @@ fn model_row(plan: Plan, model: Model, booth: Piece) -> BoothRow {
     next_exit: second.map(walk => walk.1.capital()) else "",
     next_walk: second.map(walk => walk.0),
     verdict: match (usual, second) {
-      (none, _) => "No way out"
-      _ if approaches.any(square => covers(booth.area, square)) => "In front of an exit"
-      (some((length, _)), _) if length > longest => "Too far"
-      _ if long_dead_ends.any(it => best_sides.any(side => it.0.has(side))) => "On a long dead end"
-      (_, none) => "No second exit"
-      (_, some((length, _))) if length > longest => "Second exit too far"
-      else => "OK"
+      (none, _) => :no_way_out
+      _ if approaches.any(square => covers(booth.area, square)) => :in_front_of_exit
+      (some((length, _)), _) if length > longest => :too_far
+      _ if long_dead_ends.any(it => best_sides.any(side => it.0.has(side))) => :on_long_dead_end
+      (_, none) => :no_second_exit
+      (_, some((length, _))) if length > longest => :second_exit_too_far
+      else => :ok
     },
   }
 }
@@ -81,7 +80,7 @@ test "a booth that's OK has a walk within the limit, whichever exit is closed" (
   set_time_limit(120s)
   plan = drawn_plan(seed)
   model = model_of(plan)
-  for row in booth_rows(Review(plan)).filter(row => row.verdict == all_clear) {
+  for row in booth_rows(Review(plan)).filter(row => row.verdict == :ok) {
     booth = plan.pieces.first_where(piece => piece.tag == Tag { kind: :booth, number: row.number })
       else panic("a row is for a booth")
     for closed in closures(plan) {
@@ -91,29 +90,9 @@ test "a booth that's OK has a walk within the limit, whichever exit is closed" (
   }
 }
 
-test "a flagged booth is worse off if it's moved further out, and not if it's moved nearer" {
-  plan = long_hall(booths: [rect(12, 0, 3, 3)])
-  (dx, expected) = each((1, 1), (0, 0), (-1, 0), (-2, 0), (-3, 0))
-  moved = changed(plan, :move([plan.pieces[0].tag], dx, 0))
-  expect worse_booths(Review(plan), Review(moved)).size == expected
-}
-
 test "a booth in front of an exit keeps its walk, and is flagged for that before a long walk" {
   var plan = crowded_exit(5)
   plan.limits.walk = each(45, 3)
   expect booth_rows(Review(plan)).map(row => (row.exit, row.walk, row.verdict))
-    == List.filled<(Text, Int?, Text)>(2, ("B", 400, "In front of an exit"))
-}
-
-// The spot in front of the exit keeps its squares and its count, so only the booths can tell.
-test "a booth that takes another's place on an approach is worse off, though it was on another" {
-  var plan = hall_with(24, 15, [(:west, 6, 3), (:east, 6, 3)])
-  plan.limits.clear_at_exits = 6
-  (first, second) = (rect(each(3, 10), 6, 3, 3), rect(18, 6, 3, 3))
-  before = Review(changed(plan, :lay_booths([first, second])))
-  after = Review(changed(plan, :lay_booths([second, first])))
-  expect after.checks == before.checks
-  expect worse_booths(before, after).map(row => row.number)
-    == if first.x == 3 { [1, 2].list() } else { [1].list() }
-  expect worse_booths(before, before) == []
+    == List.filled<(Text, Int?, Verdict)>(2, ("B", 400, :in_front_of_exit))
 }

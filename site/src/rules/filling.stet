@@ -1,7 +1,6 @@
 // Looks for room for more booths, along the aisles or by growing the blocks that are there.
 import ./approaches { exits_blocked_by, is_on_an_approach }
 import ./blocks { BoothSize }
-import ./booth_list { flags_no_other_booth, worse_booths }
 import ./changes { changed }
 import ./floor { Floor }
 import ./forecast { is_sure_to_add_trouble }
@@ -12,6 +11,7 @@ import ./plan { Plan }
 import ./rect { Rect }
 import ./review { Review, review_if_all }
 import ./survey { Survey }
+import ./worse_booths { flags_no_other_booth, worse_booths }
 
 // The places for a booth that are flush with one side of an area, and in line with another.
 pub fn places_beside(area: Rect, size: BoothSize) -> List<Rect> {

@@ -9,6 +9,7 @@ import ./model {
 import ./model_harm { harms_that_bar_a_booth }
 import ./plan { ZoneKind }
 import ./sample { sample_plan }
+import ./way_out { Verdict }
 
 test "a booth may finish a row, but may not plug an aisle or leave a narrow one" {
   var plan = sample_plan()
@@ -27,18 +28,18 @@ test "a booth is refused for trouble that only shows with an exit closed" {
   expect with_harmless_booth(Review(plan), by_main_exit) is not none
 }
 
-fn verdicts(plan: Plan) -> List<Text> { booth_rows(Review(plan)).map(row => row.verdict) }
+fn verdicts(plan: Plan) -> List<Verdict> { booth_rows(Review(plan)).map(row => row.verdict) }
 
 test "a booth isn't fitted where the booth list would flag it" {
   area = rect(17, 0, 3, 3)
-  expect verdicts(changed(long_hall(), :lay_booths([area]))) == ["Too far"]
+  expect verdicts(changed(long_hall(), :lay_booths([area]))) == [:too_far]
   expect with_harmless_booth(Review(long_hall()), area) is none
 }
 
 test "a booth isn't fitted against the only side from which another is near enough" {
   (plan, area) = (changed(long_hall(), :lay_booths([rect(9, 0, 3, 3)])), rect(6, 0, 3, 3))
-  expect verdicts(plan) == ["OK"]
-  expect verdicts(changed(plan, :lay_booths([area]))) == ["Second exit too far", "OK"]
+  expect verdicts(plan) == [:ok]
+  expect verdicts(changed(plan, :lay_booths([area]))) == [:second_exit_too_far, :ok]
   expect with_harmless_booth(Review(plan), area) is none
 }
 

@@ -1,4 +1,3 @@
-import ./booth_list { worse_booths }
 import ./changes { Change, changed }
 import ./drawn { drawn_areas, drawn_plan, lenient_plan }
 import ./grid { Square }
@@ -8,6 +7,7 @@ import ./model { closures, lengths_over, open_doors, open_floor }
 import ./model_harm { harms }
 import ./model_ropes { model_dead_ends, narrow_widths }
 import ./plan { Plan }
+import ./worse_booths { worse_booths }
 
 fn after(change: Change) -> Review { Review(changed(small_show(), change)) }
 

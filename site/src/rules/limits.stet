@@ -22,6 +22,8 @@ pub data Limits is Json {
 
 pub fn Limits.capacity(self, exit: Exit) -> Int { exit.doors * @people_per_door }
 
-pub fn Limits.is_long_walk(self, centimeters: Int) -> Bool { centimeters > @walk * meter }
+pub fn Limits.walk_in_centimeters(self) -> Int { @walk * meter }
+
+pub fn Limits.is_long_walk(self, centimeters: Int) -> Bool { centimeters > @walk_in_centimeters() }
 
 pub fn Limits.is_long_dead_end(self, centimeters: Int) -> Bool { centimeters > @dead_end * meter }

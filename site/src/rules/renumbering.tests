@@ -1,12 +1,13 @@
 import json
 import random
-import ./booth_list { BoothRow, booth_rows, worse_booths }
+import ./booth_list { BoothRow, booth_rows }
 import ./changes { Change, changed }
 import ./drawn { drawn_areas, drawn_plan }
 import ./handmade { booth, hall_with, long_hall, rect }
 import ./impact { setbacks }
 import ./review { Review }
 import ./sample { sample_plan }
+import ./worse_booths { worse_booths }
 
 fn booths(from: Int, to: Int) -> List<Tag> { List.filled_by(to - from + 1, i => booth(from + i)) }
 

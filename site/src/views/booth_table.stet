@@ -2,7 +2,8 @@
 import browser
 import icons { Icon }
 import extra/data_table { DataTable, column }
-import ../rules/booth_list { BoothRow, all_clear, as_csv, booth_rows }
+import ../rules/booth_csv { as_csv }
+import ../rules/booth_list { BoothRow, booth_rows }
 import ../rules/wording { booth_totals, meters_or_none }
 import ../state/document
 
@@ -53,8 +54,8 @@ pub view BoothCell(row: BoothRow, field: Text) {
     "walk" => "{meters_or_none(row.walk)}"
     "next_exit" => "{row.next_exit}"
     "next_walk" => "{meters_or_none(row.next_walk)}"
-    else => <span class={if row.verdict == all_clear { "success" } else { "danger" }}>
-      {row.verdict}
+    else => <span class={if row.verdict == :ok { "success" } else { "danger" }}>
+      {row.verdict.label}
     </span>
   }
 }

@@ -1,9 +1,9 @@
 // What the change under the pointer would do, or else what the last one did.
-import ../rules/booth_list { worse_booths }
 import ../rules/impact { DeadEndChange, Setback, dead_end_changes, setbacks }
 import ../rules/review { Review }
 import ../rules/survey { Outcome }
 import ../rules/wording { headline_with_figure, meters, meters_or_none, signed }
+import ../rules/worse_booths { worse_booths }
 import ../state/shown
 
 const most_listed = 3
@@ -22,7 +22,7 @@ pub view ImpactCard() {
 view Comparison(before: Frozen<Review>, after: Frozen<Review>) {
   live more_booths = after.survey.plan.booths().size - before.survey.plan.booths().size
   live worse = setbacks(before, after).map(describe_setback)
-    + worse_booths(before, after).map(row => "Booth {row.number}: {row.verdict}")
+    + worse_booths(before, after).map(row => "Booth {row.number}: {row.verdict.label}")
 
   <h2>
     if shown.is_preview { "If you do this" } else { "Your last change" }
