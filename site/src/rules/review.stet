@@ -1,5 +1,6 @@
 // The whole check of a plan: with every exit open, and again with each one closed.
-import ./grid { Square }
+import ./dead_ends { DeadEnd }
+import ./grid { Grid, Square }
 import ./hall { Letter }
 import ./plan { Plan }
 import ./survey { Outcome, Survey }
@@ -7,7 +8,13 @@ import ./trouble { Trouble, find_trouble, is_all_the_trouble }
 
 pub data Check { closed: Letter?, outcome: Outcome, trouble: List<Trouble> }
 
-pub type Review { pub readonly survey: Survey, pub readonly checks: List<Check> }
+// `long_dead_ends` marks the floor of those that are too long with every exit open, so that each
+// booth needn't search them all.
+pub type Review {
+  pub readonly survey: Survey,
+  pub readonly checks: List<Check>,
+  long_dead_ends: Grid<Bool>,
+}
   // The first check has every exit open. Then each exit has one, with its letter on it.
   claim @checks.size == @survey.plan.exits.size + 1
   claim @checks[0].closed is none and @checks[0].outcome.closed is none
@@ -16,6 +23,7 @@ pub type Review { pub readonly survey: Survey, pub readonly checks: List<Check> 
   }
   claim every check in @checks { @survey.has_measured(check.outcome) }
   claim every check in @checks { is_all_the_trouble(@survey, check.outcome, check.trouble) }
+  claim marks_long_dead_ends(@long_dead_ends, @survey.plan, @checks[0].outcome.dead_ends)
 
 pub fn Review.new(plan: Plan) -> Review {
   claim identical(result.survey.plan, plan)
@@ -23,6 +31,11 @@ pub fn Review.new(plan: Plan) -> Review {
   claim every check in result.checks {
     identical(check, Check(result.survey, check.outcome.closed))
   }
+
+  claim identical(
+    result.long_dead_ends,
+    mark_long_dead_ends(plan, result.checks[0].outcome.dead_ends),
+  )
 
   review_if_all(plan, _ => true) else panic("a test that passes everything gives up at no check")
 }
@@ -43,7 +56,32 @@ pub fn review_if_all(plan: Plan, passes: fn(Check) -> Bool) -> Review? {
     checks.push(check)
   }
 
-  Review { survey, checks }
+  long_dead_ends = mark_long_dead_ends(plan, checks[0].outcome.dead_ends)
+  Review { survey, checks, long_dead_ends }
+}
+
+fn mark_long_dead_ends(plan: Plan, dead_ends: [DeadEnd]) -> Grid<Bool> {
+  claim marks_long_dead_ends(result, plan, dead_ends)
+
+  var marked = Grid.new(plan.hall.width, plan.hall.depth, false)
+  for dead_end in dead_ends {
+    if not plan.limits.is_long_dead_end(dead_end.length) { continue }
+    for square in dead_end.squares { marked.set(square, true) }
+  }
+
+  marked
+}
+
+spec fn marks_long_dead_ends(marked: Grid<Bool>, plan: Plan, dead_ends: [DeadEnd]) -> Bool {
+  every square: Square {
+    (marked.has(square) and marked.at(square)) == any it in dead_ends {
+      it.length > plan.limits.dead_end * 100 and it.squares.has(square)
+    }
+  }
+}
+
+pub fn Review.is_in_long_dead_end(self, square: Square) -> Bool {
+  @long_dead_ends.has(square) and @long_dead_ends.at(square)
 }
 
 pub fn Check.new(survey: Survey, closed: Size?) -> Check {

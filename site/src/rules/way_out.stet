@@ -68,11 +68,8 @@ fn is_on_long_dead_end(review: Review, booth: Piece, walk: Walk) -> Bool {
   claim result == starts_on_long_dead_end(review, booth, walk.length)
 
   usual = review.checks[0].outcome
-  best_sides = booth.area.border().filter(side => usual.walk_at(side)?.length == walk.length)
-  usual.dead_ends.any(
-    it => review.survey.plan.limits.is_long_dead_end(it.length)
-      and best_sides.any(side => it.squares.has(side))
-  )
+  booth.area.border()
+    .any(side => review.is_in_long_dead_end(side) and usual.walk_at(side)?.length == walk.length)
 }
 
 pub spec fn starts_on_long_dead_end(review: Review, booth: Piece, length: Int) -> Bool {
