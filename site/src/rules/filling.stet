@@ -1,6 +1,5 @@
-// Looks for room for more booths, along the aisles or by growing the blocks that are there.
+// Judges whether one more booth may be fitted at a place.
 import ./approaches { exits_blocked_by, is_on_an_approach }
-import ./blocks { BoothSize }
 import ./changes { changed }
 import ./floor { Floor }
 import ./forecast { is_sure_to_add_trouble }
@@ -13,47 +12,8 @@ import ./review { Review, review_if_all }
 import ./survey { Survey }
 import ./worse_booths { flags_no_other_booth, worse_booths }
 
-// The places for a booth that are flush with one side of an area, and in line with another.
-pub fn places_beside(area: Rect, size: BoothSize) -> List<Rect> {
-  booth = Rect { ..area, width: size.width, depth: size.depth }
-  var places = List<Rect>()
-  for dy in [0, area.depth - size.depth] {
-    places.extend([booth.moved(-size.width, dy), booth.moved(area.width, dy)])
-  }
-
-  for dx in [0, area.width - size.width] {
-    places.extend([booth.moved(dx, -size.depth), booth.moved(dx, area.depth)])
-  }
-
-  places
-}
-
-// The places for a booth that line an aisle and are on no zone, in reading order.
-pub fn places_along_aisles(survey: Survey, size: BoothSize) -> List<Rect> {
-  hall = survey.plan.hall
-  var places = List<Rect>()
-  for y in 0..=hall.depth - size.depth {
-    for x in 0..=hall.width - size.width {
-      place = Rect { x, y, width: size.width, depth: size.depth }
-      if not survey.plan.is_zoned(place) and lines_an_aisle(survey, place) { places.push(place) }
-    }
-  }
-
-  places
-}
-
-// The places that are on open floor and haven't been tried. They're taken from the end of the list,
-// so of a place that's listed twice, the later is kept.
-pub fn left_to_try(plan: Plan, places: [Rect], tried: Set<Rect>) -> List<Rect> {
-  floor = Floor(plan)
-  Set.of(places.reversed())
-    .keys()
-    .reversed()
-    .filter(place => not tried.has(place) and place.squares().all(square => floor.is_open(square)))
-}
-
 // One side may run along several aisles.
-fn lines_an_aisle(survey: Survey, area: Rect) -> Bool {
+pub fn lines_an_aisle(survey: Survey, area: Rect) -> Bool {
   claim result == has_side_on_aisle(survey.plan, area)
 
   sides = [

@@ -1,13 +1,13 @@
 import ./booth_list { booth_rows }
 import ./drawn { drawn_areas, lenient_plan, sealed_plan, with_drawn_zones }
-import ./handmade { hall_with, long_hall, rect }
+import ./handmade { long_hall, rect }
 import ./impact { setbacks }
 import ./model {
-  approach_of, closures, covers, faces_an_aisle, flood, open_doors, open_floor, spots_in,
-  whole_hall,
+  approach_of, closures, covers, faces_an_aisle, flood, is_on_a_zone, open_doors, open_floor,
+  spots_in,
 }
 import ./model_harm { harms_that_bar_a_booth }
-import ./plan { ZoneKind }
+import ./places { places_along_aisles }
 import ./sample { sample_plan }
 import ./way_out { Verdict }
 
@@ -110,33 +110,6 @@ test "zones refuse a booth only if it's on one or faces no aisle, and none is fi
   }
 }
 
-fn is_on_a_zone(plan: Plan, area: Rect) -> Bool {
-  whole_hall(plan).any(it => covers(area, it) and plan.zones.any(zone => covers(zone.area, it)))
-}
-
-test "the places along aisles are all that face one and are on no zone, row by row" (
-  seed: u32,
-  size: BoothSize,
-) {
-  set_time_limit(120s)
-  plan = with_drawn_zones(lenient_plan(seed), seed)
-  expect places_along_aisles(Survey(plan), size)
-    == whole_hall(plan)
-      .map(it => rect(it.x, it.y, size.width, size.depth))
-      .filter(it => it.x + it.width <= plan.hall.width and it.y + it.depth <= plan.hall.depth)
-      .filter(it => faces_an_aisle(plan, it) and not is_on_a_zone(plan, it))
-}
-
-test "a side may run along two aisles, but not past an obstacle or floor that's only kept clear" {
-  var plan = hall_with(12, 6, [])
-  for (kind, x) in [(ZoneKind.aisle, 0), (ZoneKind.aisle, 4), (ZoneKind.keep_clear, 8)] {
-    plan.add_zone(kind, rect(x, 3, 4, 3))
-  }
-
-  plan.add(:obstacle, rect(1, 3, 1, 1))
-  expect places_along_aisles(Survey(plan), :standard) == [2, 3, 4, 5].map(x => rect(x, 0, 3, 3))
-}
-
 // Without this, a change to `lenient_plan` could leave the tests above with no booth to judge.
 test "some drawn plans have room for a booth, though they have trouble already" {
   var fitted = 0
@@ -160,16 +133,4 @@ test "some drawn plans have room for a booth that leaves more people cut off, wh
   }
 
   expect fitted >= 15
-}
-
-test "the places beside a block are flush with each of its sides, at both ends" {
-  expect places_beside(rect(10, 10, 6, 6), :shallow).map(place => (place.x, place.y))
-    == [(7, 10), (16, 10), (7, 14), (16, 14), (10, 8), (10, 16), (13, 8), (13, 16)]
-}
-
-test "a place is left to try once, and not if it's been tried, is taken or is outside the hall" {
-  var plan = hall_with(12, 6, [])
-  plan.add(:obstacle, rect(11, 2, 1, 1))
-  places = [0, 3, 0, 6, 9, -1].map(x => rect(x, 0, 3, 3))
-  expect left_to_try(plan, places, Set.of([rect(6, 0, 3, 3)])).map(place => place.x) == [3, 0]
 }

@@ -149,3 +149,7 @@ pub fn spots_in(squares: [Square]) -> List<List<Square>> {
 
   spots
 }
+
+pub fn is_on_a_zone(plan: Plan, area: Rect) -> Bool {
+  whole_hall(plan).any(it => covers(area, it) and plan.zones.any(zone => covers(zone.area, it)))
+}

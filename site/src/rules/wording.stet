@@ -1,6 +1,8 @@
 // How figures and trouble are put into words, on the page and in the report.
+import ./blocks { BoothSize }
 import ./hall { Letter }
 import ./limits { Limits }
+import ./places { Method }
 import ./plan { Plan }
 import ./trouble { Problem }
 
@@ -66,4 +68,15 @@ pub fn detail(problem: Problem, limits: Limits) -> Text {
     :long_walk(_) => "The limit is {limits.walk} m."
     :narrow_aisle(_) => "Aisles must be {limits.narrowest_aisle} m wide."
   }
+}
+
+pub fn no_room_message(method: Method, size: BoothSize) -> Text {
+  "No {method.noun} has room for another booth of {size.label()} without more trouble."
+}
+
+// More people on floor that was cut off already is the one trouble that fitting may add.
+pub fn fitted_message(added: Int, cut_off_before: Int, cut_off: Int) -> Text {
+  booths = added.with_noun("booth", "booths")
+  if cut_off <= cut_off_before { return "Added {booths}, with no new trouble." }
+  "Added {booths}. The number of visitors cut off rose from {cut_off_before.with_commas()} to {cut_off.with_commas()}."
 }

@@ -1,8 +1,9 @@
 // Adds booths one at a time, wherever they do no harm.
 import widgets/toasts
-import ../rules/filling { left_to_try, places_along_aisles, places_beside, with_harmless_booth }
+import ../rules/filling { with_harmless_booth }
+import ../rules/places { Places }
 import ../rules/plan { Plan }
-import ../rules/rect { Rect }
+import ../rules/wording { fitted_message, no_room_message }
 import ./document
 import ./editor
 
@@ -20,56 +21,42 @@ pub live progress: Progress? = if fill.running { @latest } else { none }
 pub action fill() {
   skip if running
 
-  size = editor.booth_size
   cut_off_before = people_cut_off()
+  var places = Places(document.review.survey, editor.booth_size)
   var plan = document.plan, added = 0
-  var tried = Set<Rect>()
-  has_aisle = plan.has_aisle()
-  var places = if has_aisle {
-    places_along_aisles(document.review.survey, size).reversed()
-  } else {
-    plan.booths().flat_map(booth => places_beside(booth.area, size))
-  }
-
-  places = left_to_try(plan, places, tried)
-  var drawn_at = await show(plan, added, places.size) else return
-  while places.pop() is some(place) {
-    tried.add(place)
+  var drawn_at = await show(plan, added, places.left()) else return
+  while places.take_next() is some(place) {
     fuller = with_harmless_booth(document.review, place)
-    is_frame_due = @latest.places_left - places.size >= places_a_frame
-      or Clock.monotonic() - drawn_at >= time_a_frame
 
     // In a large hall it takes as long to draw a booth as to try it, so there's a frame between.
-    if is_frame_due or fuller is not none {
-      drawn_at = await show(plan, added, places.size) else return
+    if fuller is not none or is_frame_due(drawn_at, places.left()) {
+      drawn_at = await show(plan, added, places.left()) else return
     }
 
     plan = fuller else continue
-    if added == 0 { document.replace_with(plan) } else { document.amend(plan) }
     added += 1
-    if has_aisle {
-      // This booth may have made room where there was none, so what's been tried waits for the
-      // next round.
-      places = tried.keys().reversed() + places
-      tried.clear()
-    } else {
-      places.append(places_beside(place, size))
-    }
-
-    places = left_to_try(plan, places, tried)
-    drawn_at = await show(plan, added, places.size) else return
+    keep(plan, added)
+    places.go_on_after(plan, place)
+    drawn_at = await show(plan, added, places.left()) else return
   }
 
-  (booths, cut_off) = (added.with_noun("booth", "booths"), people_cut_off())
   toasts.show(
     if added == 0 {
-      "No {if has_aisle { "aisle" } else { "block" }} has room for another booth of {size.label()} without more trouble."
-    } else if cut_off > cut_off_before {
-      "Added {booths}. The number of visitors cut off rose from {cut_off_before.with_commas()} to {cut_off.with_commas()}."
+      no_room_message(places.method, places.size)
     } else {
-      "Added {booths}, with no new trouble."
+      fitted_message(added, cut_off_before, people_cut_off())
     }
   )
+}
+
+// The first booth makes a step to undo, and the rest join it.
+fn keep(plan: Plan, added: Int) {
+  if added == 1 { document.replace_with(plan) } else { document.amend(plan) }
+}
+
+fn is_frame_due(drawn_at: MonotonicTime, places_left: Int) -> Bool {
+  @latest.places_left - places_left >= places_a_frame
+    or Clock.monotonic() - drawn_at >= time_a_frame
 }
 
 // Lets the page draw the counts, and returns the time. It's none if the organizer has taken over

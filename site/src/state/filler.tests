@@ -6,7 +6,9 @@ import ../rules/hall { Wall }
 import ../rules/handmade { hall_with, hall_with_aisles, lined_hall, open_hall, rect }
 import ../rules/model { faces_an_aisle, whole_hall }
 import ../rules/model_harm { harms, harms_that_bar_a_booth }
+import ../rules/places { places_beside }
 import ../rules/plan { Plan }
+import ../rules/rect as rects { Rect }
 import ../rules/review { Review }
 import ../rules/sample { sample_plan }
 
