@@ -209,6 +209,16 @@ test "a double click lays one booth, and doesn't zoom" {
   expect saved_areas(tab).size == 1 and tab.is_disabled("Zoom out")
 }
 
+test "the keyboard's cursor goes on from the pointer, and starts afresh with the screen" {
+  tab = open_to_lay_booths()
+  point(tab, 2, 1)
+  tab.press_in(css("#plan"), "right")
+  expect outline(tab) == ["3", "1", "3", "3"]
+  for screen in ["Report", "Plan"] { tab.click(screen) }
+  tab.press_in(css("#plan"), "right")
+  expect outline(tab) == ["7", "3", "3", "3"]
+}
+
 test "a drag by keyboard ends when the focus leaves the plan" {
   tab = open_to_lay_booths()
   tab.press_in(css("#plan"), "enter")

@@ -177,3 +177,45 @@ test "a pinch zooms just as it does with Pan, even if one finger is beside the h
   (first_y, second_y) = each((145.0, 145.0), (145.0, 20.0), (20.0, 145.0))
   expect box_after_pinch(:booths, first_y, second_y) == box_after_pinch(:pan, first_y, second_y)
 }
+
+// The finger goes past the frame's edge on its way.
+test "a finger that draws doesn't pan the zoomed plan, and two quick taps don't zoom it" {
+  set_time_limit(120s)
+  tab = open_on_phone(hall_with(54, 36, []), :obstacle)
+  tab.set_reduced_motion(true)
+  tab.click("Zoom in")
+  box = tab.bounding_box(css("#plan"))
+  put(tab, 1, 25, 17)
+  slide(tab, 1, 28, 34)
+  expect tab.bounding_box(css("#plan")) == box
+  slide(tab, 1, 30, 20)
+  lift(tab, [1])
+  for _ in 0..2 {
+    put(tab, 1, 22, 15)
+    lift(tab, [1])
+  }
+
+  wait(1s)
+  expect saved_areas(tab) == [rect(25, 17, 6, 4), rect(22, 15, 1, 1)]
+  expect tab.bounding_box(css("#plan")) == box
+}
+
+test "a pinch starts from where the first finger has slid to, and not from where it landed" {
+  set_time_limit(120s)
+  [slid, unslid] = [(Tool.booths, 60.0), (Tool.pan, 150.0)].map(((tool, first_x)) => {
+    tab = open_on_phone(hall_with(54, 36, []), tool)
+    tab.set_reduced_motion(true)
+    tab.click("Zoom in")
+    tab.finger_down(css(".board"), first_x, 145.0)
+    tab.finger_move(css(".board"), 150.0, 145.0)
+    tab.finger_down(css(".board"), 230.0, 145.0, finger: 2)
+    tab.finger_move(css(".board"), 110.0, 145.0)
+    wait(1s)
+    lift(tab, [1, 2])
+    box = tab.bounding_box(css("#plan"))
+    tab.close()
+    box
+  }) else panic("there are two")
+
+  expect slid == unslid
+}
