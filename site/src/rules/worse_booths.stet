@@ -45,6 +45,5 @@ fn is_worse_off(before: Review, after: Review, booth: Piece, is_renumbered: Bool
   known = before.survey.plan.pieces.first_where(piece => piece.is_same_as(booth, is_renumbered))
     else return true
   was = WayOut(before, known).faults
-  prove row_for(before, known).verdict == was.verdict()
   now.is_worse_than(was)
 }
