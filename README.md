@@ -36,7 +36,7 @@ This is a planning aid. It doesn't model queues or smoke, and its starting limit
 - **A wide mouth hides a dead end too.** A bay whose opening is wider than **Widest dead end**, which starts at 6 m, counts as open floor, however deep it is.
 - **An obstacle in front of an exit isn't marked.** Only booths count there. A plan that was saved before there was **Clear in front of exits** has it at 0 m, and marks no booths there either.
 - **A booth can be "OK" on a dead end that appears only with an exit closed.** That check marks the dead end, but the booth list looks for dead ends only with all exits open.
-- **People still walk through an aisle that's too narrow.** It's marked, but the walks and the loads take no notice of it.
+- **People still walk through an aisle that's too narrow.** A gap that's under **Narrowest aisle** is marked, but the walks and the loads take no notice of it.
 - **Fitting can leave more people on floor that was already cut off.** If their number rises with all exits open, its message gives it before and after. If it rises only with an exit closed, the message says "no new trouble", and only **Your last change** tells you.
 
 ## How a plan is checked
@@ -93,7 +93,7 @@ The browser keeps one plan, and can lose the last minute of changes if it's kill
 
 On a touch screen, one finger uses the tool, and a pinch zooms with any tool. A second finger, wherever on the page it lands, abandons what the first had begun, including what it selected. Nothing is then drawn or moved until every finger has lifted.
 
-A booth's number shrinks to fit inside it. A zone's name is always shown along the zone, and moves off obstacles and other names if there's room. Exits' signs grow with the hall, stay clear of the numbered pins, and move apart along the walls, in order, where exits are close. A pin that would cover another moves aside, if there's room nearby.
+A booth's number shrinks to fit inside it. A zone's name is always shown along the zone, and moves off obstacles and other names if there's room. Exits' signs grow with the hall, stay clear of the numbered pins, and move apart along the walls, in order, where exits are close. A pin that would cover another moves aside, if there's room nearby. In the report, a word of an exhibitor's name that's over about 18 letters long is cut short.
 
 ### How long it takes
 
@@ -138,7 +138,7 @@ What's proved holds for every plan. What's only tested has been tried on some. T
 
 In site/src, `rules/` has plain functions and their claims, `state/` has the vars and what changes them, and `views/` has the markup and its events.
 
-The rules are tested on random plans of up to 12 × 10 m (`rules/drawn.tests`), against slow models that find their own sides, doors, walks and ropes (`rules/model*.tests`). Never merge a model or a spec function with the code that it checks. The same plans are turned, mirrored, zoned and renumbered, to see that the findings stay the same.
+The rules are tested on random plans of up to 12 × 10 m (`rules/drawn.tests`), against slow models that find their own sides, doors, walks and ropes (`rules/model*.tests`). Never merge a model or a spec function with the code that it checks. The same plans are turned, mirrored, zoned and renumbered, to see that the findings stay the same, leaving the crowd aside when they're turned or mirrored.
 
 The page is tested mostly on plans made by hand (`rules/handmade.tests`), with the helpers in `pages.tests`, and `example.tests` runs the example above. Undo, selecting by keyboard and pinching are also tested on random runs of steps. Touch has been tried only on an emulated screen.
 
