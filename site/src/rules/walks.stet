@@ -19,9 +19,11 @@ pub fn walk_from(exits: [Routes], closed: Size?, from: Square) -> Walk? {
   for exit, routes in exits {
     if closed == exit { continue }
     length = routes.distance(from) else continue
-    walk = Walk { from, exit, length }
-    if best is some(known) and not is_better(walk, known) { continue }
-    best = walk
+
+    // The exits come in order, so this is all that's left of `is_better`. It's a review's busiest
+    // loop, which would be slowed by making a Walk for each exit just to compare it.
+    if best is some(known) and known.length <= length { continue }
+    best = Walk { from, exit, length }
   }
 
   best
