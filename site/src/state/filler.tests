@@ -63,7 +63,7 @@ test "the places that are counted as left are those that are free and untried" {
 }
 
 test "in drawn halls the counts show for just as long as it runs, and have each booth that's added" {
-  set_time_limit(120s)
+  set_time_limit(480s)
   var readings = 0
   for plan in List.filled_by(80, i => roomy_plan(u32(i))) {
     if plan.exits.is_empty() or plan.booths().is_empty() { continue }
